@@ -1,0 +1,37 @@
+# Notes
+
+## Open questions
+- **Are touching stretches joined when different people are missing?** Here they are. The joined stretch lists each missing person with their own exact frames, so nothing is lost.
+- **Does a yes cover footage that's cut in later?** Here it does. Permission is for a use of this video, however it's cut, and the performer's screen says so.
+- **Who checks the log?** Nobody. An editor can't change a permission, but could clear a frame by logging the wrong person, or nobody. Each performer can see all that's logged of them.
+
+## Rules that always hold
+### Who may see and do what
+- A visitor can only join, sign in or reset a password.
+- A performer is anyone with an account. They see the video's title, their own answers and where they appear. They see nothing about anyone else.
+- An editor also logs takes, builds the cut, invites performers, and sees everyone's answers and the timelines.
+- An admin is an editor who also gives out roles.
+
+### Permission
+- Only I can change my permission. An editor or an admin can't.
+- A use that I haven't answered isn't allowed.
+- I can always take back a yes, and that counts at once in every piece that I appear in.
+- A yes from a screen that's out of date never undoes a later no.
+- My answers are kept with their dates, and nobody can alter or erase them.
+
+### Takes and the cut
+- Only editors change the takes, who is logged in them, and the cut.
+- No two takes have the same name.
+- Every appearance and every piece lies within its take's frames.
+- A take that's in the cut can't be deleted, and nor can a person who is logged in a take.
+
+### Clearance
+- A frame of the cut is uncleared for a use exactly when it shows someone who hasn't allowed that use.
+- Uncleared stretches that touch or overlap are one stretch, even across pieces.
+- A stretch names everyone whose permission is missing in it, and nobody else.
+- An appearance that's trimmed out of the cut never counts.
+
+## Other rules
+- A server holds one video, with one cut.
+- A range of frames includes both ends, so 10–12 is three frames.
+- The cut's first frame is 1. A take may be numbered from any frame, from 0 to 9,999,999.
