@@ -1,0 +1,44 @@
+import test_tabs { css }
+import server/scenarios { TestClient, anonymous }
+import ../share/frames { span }
+import ./account { joined, signed_in }
+import ./main { play }
+
+// Logs a take, and returns its id.
+pub fn add_take(editor: TestClient, name: TakeName, first: Int, last: Int) -> Text {
+  editor.send(Server.takes.add(TakeDetails { name, frames: span(first, last) }))
+}
+
+test "an editor logs a take, and is told of each mistake" with scenarios, test_tabs {
+  play(() => {
+    editor = signed_in("admin")
+    _ = add_take(editor, "Rooftop", 1001, 1240)
+    tab = editor.open_tab("/takes")
+    tab.click("Log a take")
+    tab.type("Name", " ROOFTOP")
+    tab.type("First frame", "50")
+    tab.type("Last frame", "49")
+    tab.click("Add take")
+    expect tab.screen().contains("The last frame can't come before the first.")
+    tab.type("First frame", "-1")
+    tab.click("Add take")
+    expect tab.screen().contains("Frame numbers go from 0 to 9,999,999.")
+    tab.type("First frame", "0")
+    tab.click("Add take")
+    expect tab.screen().contains("There's already a take called “Rooftop”.")
+    tab.type("Name", "Stoop")
+    tab.click("Add take")
+
+    tab.visit("/takes")
+    expect tab.texts(css("td")) == ["Rooftop", "1001–1240", "240", "Stoop", "0–49", "50"]
+  })
+}
+
+test "only an editor sees the takes or logs one" with scenarios {
+  play(() => {
+    ann = joined("ann")
+    expect ann.send(Server.takes.list()) fails e and e.kind is :forbidden
+    expect add_take(ann, "Rooftop", 1, 10) fails e and e.kind is :forbidden
+    expect anonymous().send(Server.takes.list()) fails e and e.kind is :signed_out
+  })
+}
