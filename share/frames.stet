@@ -17,7 +17,9 @@ pub fn Span.label(self) -> Text {
 
 pub fn Span.has(self, frame: Int) -> Bool { @first <= frame <= @last }
 
-pub fn Span.shifted(self, offset: Int) -> Span { Span { first: @first + offset, last: @last + offset } }
+pub fn Span.shifted(self, offset: Int) -> Span {
+  Span { first: @first + offset, last: @last + offset }
+}
 
 // Returns the frames that are in both, if there are any.
 pub fn Span.overlap(self, other: Span) -> Span? {

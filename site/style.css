@@ -7,6 +7,9 @@
 /* Two fields side by side, such as a first and a last frame. */
 .pair { display: grid; grid-template-columns: 1fr 1fr; gap: 0.75rem; align-items: start }
 
+.person { flex-wrap: nowrap }
+.person small { display: block }
+
 .sign-in { width: 100%; max-width: 24rem; margin-inline: auto }
 .signed-out { visibility: hidden }
 .sign-in-again { width: 26rem; border: 0; background: none; box-shadow: none }

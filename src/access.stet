@@ -1,8 +1,37 @@
 // Who may see what. Queries and mutations get their rows from these functions. Those that take a
 // `Staff` are for editors, since the server only gives one to a caller of that rank or above.
-import server/backend { Staff }
+import server/backend { Staff, User }
+import server/private_rows { Private }
 import ./footage { Take }
-import ./state { State }
+import ./state { Profile, State }
+
+// ## What a performer sees
+
+// Returns none if the row is someone else's.
+pub fn own<T>(user: User, stored: Private<T>) -> read T? {
+  from stored
+
+  claim (result is not none) == (stored.owner == user.id)
+
+  stored.read(private_rows.read_as(user.id))
+}
+
+pub fn own_profile(db: State, user: User) -> Profile {
+  stored = db.profiles.get(user.id) else panic("every account is given a profile")
+  own(user, stored) else panic("a profile is saved under its owner's id")
+}
+
+// ## What an editor sees
+
+pub fn as_editor<T>(_editor: Staff, stored: Private<T>) -> read T {
+  from stored
+
+  stored.read(private_rows.read_as(stored.owner)) else never
+}
+
+pub fn profiles(db: State, editor: Staff) -> Map<Text, Profile> {
+  Map.of(db.profiles.all().to_list(), ((id, stored)) => (id, copy as_editor(editor, stored)))
+}
 
 // Every take by its id, in the order that they were logged.
 pub fn takes(db: State, _editor: Staff) -> Map<Text, Take> { db.takes.all().to_map() }

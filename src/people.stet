@@ -7,12 +7,12 @@
 import server/backend { After, Staff, Tx }
 import server/members
 import server/password_reset
-import ./account
+import server/private_rows { Private }
+import ./access
 import ./account { UserName }
 import ./account_mail
-import ./roles
 import ./roles { Role }
-import ./state { database, State }
+import ./state { database, Profile, State }
 
 // If the role went to whoever joined first, a stranger could take over a new server. If no admin
 // can sign in, a new ADMIN_EMAIL adds another, who can then disable the old ones.
@@ -22,7 +22,10 @@ pub fn add_first_admin() {
     "ADMIN_PASSWORD",
     database,
     Role.admin.rank(),
-    (draft, admin) => { draft.state.names.insert(admin.id, "Admin") },
+    (draft, admin) => {
+      profile = Profile { name: "Admin", email: admin.name }
+      draft.state.profiles.insert(admin.id, Private(admin.id, profile))
+    },
   )
 }
 
@@ -37,9 +40,10 @@ pub data Person {
 }
 
 export query list(staff: Staff) -> List<Person> {
+  profiles = access.profiles(database.state(), staff)
   database.members().list().items.map(member => Person {
     id: member.id,
-    name: account.name_of(database.state(), member.id),
+    name: profiles.get(member.id)?.name else "",
     email: member.name,
     role: roles.with_rank(member.role),
     is_invited: member.invited,
@@ -64,14 +68,14 @@ Invitation is backend.Change {
     if @role is not :performer { roles.check_at_least(staff.role, :admin) }
     member = password_reset.invite(edit tx, @email, members.as_staff(staff), database)
     members.set_role(edit tx, member.id, @role.rank(), members.as_staff(staff), database)
-    db.names.put(member.id, @name)
+    db.profiles.put(member.id, Private(member.id, Profile { name: @name, email: member.name }))
   }
 }
 
 // Removes someone who hasn't accepted, which ends their link and frees their address.
 export mutation withdraw(staff: Staff, edit db: State, edit tx: Tx, id: Text) {
   members.withdraw_invitation(edit tx, id, members.as_staff(staff), database)
-  db.names.remove(id)
+  db.profiles.remove(id)
 }
 
 export mutation set_role(staff: Staff, edit _db: State, edit tx: Tx, id: Text, role: Role) {

@@ -1,6 +1,7 @@
 // What the server saves, and the rules that it follows. Rows are held in memory, and each change is
 // synced to a log on disk before the reply is sent.
 import server/members
+import server/private_rows { Private }
 import server/saved_state
 import server/store
 import ./footage { Take, TakeIndexes }
@@ -10,9 +11,12 @@ import ./roles { Role }
 pub type UserName = Text
   where not it.is_blank() and it.char_count() <= 100, "Enter a name of up to 100 characters."
 
+// Someone with no `email` has no account.
+pub data Profile { name: UserName, email: Text? }
+
 pub type State {
-  // By user id. Show these to others, and not email addresses.
-  pub names: store.Table<Text, UserName> = store.Table(),
+  // By the person's id, which is their account's if they have one. Each row is that person's own.
+  pub profiles: store.Table<Text, Private<Profile>> = store.Table(),
   pub takes: store.Table<Text, Take, store.InMemory, TakeIndexes> = store.Table(),
 }
 
@@ -39,10 +43,10 @@ pub State is saved_state.Stored {
   // This runs after every change, whichever mutation, job or sign-up made it. If a rule is broken,
   // nothing is saved. state.tests breaks each one on purpose.
   fn rules(before: State, after: State, edit tx: saved_state.Tx) {
-    State { names, takes } = after
+    State { profiles, takes } = after
     is_editor = tx.role >= Role.editor.rank()
 
-    only_own_name = names.all_changes(before.names, (id, _, _) => id == tx.user_id)
+    only_own_name = profiles.all_changes(before.profiles, (id, _, _) => id == tx.user_id)
     tx.guard_rule("only an editor can set someone else's name", only_own_name or is_editor)
 
     is_footage_untouched = takes.all_changes(before.takes, (_, _, _) => false)

@@ -8,6 +8,10 @@ fn sample_state() -> State {
   sample
 }
 
+fn set_name(edit db: State, id: Str, name: UserName) {
+  db.profiles.put(id, Private(id, Profile { name, email: "{id}@example.com" }))
+}
+
 // Returns whether the rules let this user make this edit to the sample. Eve is an editor, Max is an
 // admin, and everyone else is a performer.
 fn is_allowed(user_id: Str, make_edit: fn(edit State)) -> Bool {
@@ -25,8 +29,8 @@ fn is_allowed(user_id: Str, make_edit: fn(edit State)) -> Bool {
 }
 
 test "only an editor can set someone else's name" {
-  expect is_allowed(each("ann", "eve"), db => db.names.put("ann", "Ann"))
-  expect not is_allowed("bo", db => db.names.put("ann", "Ann"))
+  expect is_allowed(each("ann", "eve"), db => set_name(edit db, "ann", "Annie"))
+  expect not is_allowed("bo", db => set_name(edit db, "ann", "Annie"))
 }
 
 test "only an editor changes the takes" {

@@ -3,6 +3,7 @@
 import calls { CallError }
 import site
 import ./account_screen
+import ./cast_screen
 import ./layout { Lobby, Shell }
 import ./people_screen
 import ./reset_screens

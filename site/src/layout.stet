@@ -3,6 +3,7 @@ import avatar { Avatar }
 import icons { Icon }
 import router
 import widgets/menus
+import widgets/toasts
 import ../../src/account
 import ./sign_in { SignInAgain }
 
@@ -36,6 +37,7 @@ pub view Shell(children: view()) in Layout {
       if @me.is_editor {
         <nav>
           <NavLink to="takes"><Icon name={icons.film}/>"Takes"</NavLink>
+          <NavLink to="cast"><Icon name={icons.users}/>"Cast"</NavLink>
         </nav>
       }
       <div class="row end">
@@ -53,6 +55,7 @@ pub view Shell(children: view()) in Layout {
     </header>
     <main class="flow">children()</main>
   </div>
+  <toasts.ToastList/>
 }
 
 view NavLink(to: Str, children: view()) {
