@@ -2,6 +2,12 @@
 
 @palette { color: #6d3fd6 }
 
+:root {
+  --cleared: light-dark(#15794c, #4fc98d);
+  --uncleared: light-dark(#cc2f3f, #ff7a85);
+}
+
+.thirds { --column-width: 15rem; --gap: 1rem; align-items: stretch }
 .short-form { max-width: 28rem }
 
 /* Two fields side by side, such as a first and a last frame. */

@@ -2,6 +2,8 @@
 // `Staff` are for editors, since the server only gives one to a caller of that rank or above.
 import server/backend { Staff, User }
 import server/private_rows { Private }
+import ../share/permission { Permission }
+import ./decisions { Decision, in_force }
 import ./footage { Take }
 import ./state { Profile, State }
 
@@ -21,6 +23,11 @@ pub fn own_profile(db: State, user: User) -> Profile {
   own(user, stored) else panic("a profile is saved under its owner's id")
 }
 
+// Their decisions, newest first.
+pub fn own_history(db: State, user: User) -> List<Decision> {
+  db.decisions.all().under(user.id).reversed().values().filter_map(stored => copy own(user, stored))
+}
+
 // ## What an editor sees
 
 pub fn as_editor<T>(_editor: Staff, stored: Private<T>) -> read T {
@@ -31,6 +38,11 @@ pub fn as_editor<T>(_editor: Staff, stored: Private<T>) -> read T {
 
 pub fn profiles(db: State, editor: Staff) -> Map<Text, Profile> {
   Map.of(db.profiles.all().to_list(), ((id, stored)) => (id, copy as_editor(editor, stored)))
+}
+
+pub fn permission_of(db: State, editor: Staff, person_id: Str) -> Permission {
+  latest = db.decisions.all().under(person_id).reversed().limit(1).values()
+  in_force(latest.map(stored => copy as_editor(editor, stored)))
 }
 
 // Every take by its id, in the order that they were logged.

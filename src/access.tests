@@ -4,6 +4,7 @@ import server/two_worlds
 import ./account { joined, signed_in }
 import ./main { play }
 import ./people { invited }
+import ./release { say_yes, seen_choice }
 
 // This fails if a performer can see or change what's another's, or use what's only for editors. It
 // finds each export by itself.
@@ -15,10 +16,9 @@ test "each route keeps users apart" with scenarios {
   ])
 }
 
-// The test above lets a `:shared` route send anything. This one plays a scene twice, changing only
-// a secret, and fails if any route then sends an outsider something different. Copy it for each
-// thing that your app hides, such as a private title or a bid.
-test "only staff can tell what a member's email address is" with scenarios {
+// These play a scene twice, changing only a secret, and fail if any route then sends an outsider
+// something different.
+test "only editors can tell what a performer's email address is" with scenarios {
   set_time_limit(5m)
   two_worlds.run(play, worlds => {
     (admin, (bo, _)) = (signed_in("admin"), invited("bo"))
@@ -27,6 +27,20 @@ test "only staff can tell what a member's email address is" with scenarios {
       outsiders: [bo, anonymous()],
       () => admin.post_call(Server.people.invite("Ann", "ann@example.com", :performer)),
       () => admin.post_call(Server.people.invite("Ann", "amy@example.com", :performer)),
+    )
+  })
+}
+
+test "a performer can't tell what another has answered" with scenarios {
+  set_time_limit(5m)
+  two_worlds.run(play, worlds => {
+    (ann, bo) = (joined("ann"), joined("bo"))
+    yes = Server.release.allow(seen_choice(ann, :online))
+    _ = worlds.secretly_either(
+      owner: ann,
+      outsiders: [bo, anonymous()],
+      () => ann.post_call(yes),
+      () => ann.post_call(Server.release.refuse(:broadcast)),
     )
   })
 }
@@ -44,6 +58,7 @@ fn set_up_users(name: Str) -> Customer {
   expect signed_out.post("/_calls/sign_out", "").status() == 204
   ((clerk, _), (leaver, leaver_id)) =
     (invited("clerk-{name}", :editor), invited("left-{name}", :editor))
+  say_yes(user, :online)
   Customer {
     people: [user],
     staff: [copy admin, copy clerk],  // They may see every user's data.

@@ -4,11 +4,12 @@ import calls
 import unicode
 import server/backend { Staff, Tx }
 import server/private_rows { Private }
+import ../share/permission { Permission }
 import ./access
 import ./state { Profile, State, UserName }
 
 // `name` tells them apart from everyone else. Someone with no `email` has no account.
-pub data CastMember { key id: Text, name: Text, email: Text? }
+pub data CastMember { key id: Text, name: Text, email: Text?, permission: Permission }
 
 // Gives everyone, by name.
 export query list(editor: Staff, db: State) -> List<CastMember> {
@@ -22,7 +23,12 @@ export query list(editor: Staff, db: State) -> List<CastMember> {
   for id, profile in profiles {
     is_unique = namesakes.get(unicode.name_key(profile.name)) == 1
     suffix = if is_unique { "" } else { " ({profile.email else "no account"})" }
-    everyone.push(CastMember { id, name: "{profile.name}{suffix}", email: profile.email })
+    everyone.push(CastMember {
+      id,
+      name: "{profile.name}{suffix}",
+      email: profile.email,
+      permission: access.permission_of(db, editor, id),
+    })
   }
 
   everyone.sorted_by(member => unicode.name_key(member.name))

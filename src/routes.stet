@@ -5,6 +5,7 @@ import ./account
 import ./account_mail
 import ./cast
 import ./people
+import ./release
 import ./reset
 import ./state { database }
 import ./takes
@@ -21,6 +22,7 @@ pub fn add(edit router: backend.Router) {
   account.add_routes(edit router)
   cast.add_routes(edit router)
   people.add_routes(edit router)
+  release.add_routes(edit router)
   reset.add_routes(edit router)
   takes.add_routes(edit router)
   backend.add_sign_out(edit router, database)

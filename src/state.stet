@@ -4,6 +4,7 @@ import server/members
 import server/private_rows { Private }
 import server/saved_state
 import server/store
+import ./decisions { Decision }
 import ./footage { Take, TakeIndexes }
 import ./roles { Role }
 
@@ -17,6 +18,8 @@ pub data Profile { name: UserName, email: Text? }
 pub type State {
   // By the person's id, which is their account's if they have one. Each row is that person's own.
   pub profiles: store.Table<Text, Private<Profile>> = store.Table(),
+  // By the person's id, and how many they had made before. Their latest is the one in force.
+  pub decisions: store.Table<(Text, Int), Private<Decision>> = store.Table(),
   pub takes: store.Table<Text, Take, store.InMemory, TakeIndexes> = store.Table(),
 }
 
@@ -43,11 +46,22 @@ pub State is saved_state.Stored {
   // This runs after every change, whichever mutation, job or sign-up made it. If a rule is broken,
   // nothing is saved. state.tests breaks each one on purpose.
   fn rules(before: State, after: State, edit tx: saved_state.Tx) {
-    State { profiles, takes } = after
+    State { profiles, decisions, takes } = after
     is_editor = tx.role >= Role.editor.rank()
 
     only_own_name = profiles.all_changes(before.profiles, (id, _, _) => id == tx.user_id)
     tx.guard_rule("only an editor can set someone else's name", only_own_name or is_editor)
+
+    only_own_answers = decisions.all_changes(before.decisions, (key, _, decision) => {
+      key.0 == tx.user_id and decision?.owner == tx.user_id
+    })
+
+    kept_own_answers = tx.keeps_rule("only a performer changes their permission", only_own_answers)
+    proved require kept_own_answers
+
+    is_history_fixed = decisions.all_old_rows(before.decisions, _ => false)
+    kept_history = tx.keeps_rule("an answer is never altered or erased", is_history_fixed)
+    proved require kept_history
 
     is_footage_untouched = takes.all_changes(before.takes, (_, _, _) => false)
     kept_footage =

@@ -1,11 +1,17 @@
 // These tests break each rule on purpose. The mutations never do, so nothing else would notice if a
 // rule were weakened or removed.
 import ../share/frames { span }
+import ../share/permission { Permission }
 
 fn sample_state() -> State {
   var sample = State {}
   sample.takes.insert("roof", Take { name: "Roof", frames: span(1, 100) })
+  sample.decisions.insert(("ann", 0), said_no("ann"))
   sample
+}
+
+fn said_no(owner: Str, at: Moment = Moment.epoch()) -> Private<Decision> {
+  Private(owner, Decision { at, use: :online, permission: Permission { online: :refused } })
 }
 
 fn set_name(edit db: State, id: Str, name: UserName) {
@@ -38,4 +44,20 @@ test "only an editor changes the takes" {
   id = each("roof", "stoop")
   expect is_allowed("eve", db => db.takes.put(id, stoop))
   expect not is_allowed("ann", db => db.takes.put(id, stoop))
+}
+
+test "only a performer changes their permission" {
+  expect is_allowed("ann", db => db.decisions.put(("ann", 1), said_no("ann")))
+  other = each("bo", "eve", "max", "")
+  expect not is_allowed(other, db => db.decisions.put(("ann", 1), said_no("ann")))
+  expect not is_allowed(other, db => db.decisions.put(("ann", 1), said_no(other)))
+}
+
+test "an answer is never altered or erased" {
+  anyone = each("ann", "max")
+  expect not is_allowed(anyone, db => db.decisions.remove(("ann", 0)))
+  expect not is_allowed(
+    anyone,
+    db => db.decisions.put(("ann", 0), said_no("ann", at: Moment.epoch() + 1h)),
+  )
 }

@@ -1,11 +1,14 @@
 // The page. Each screen is a view with an address. To add one, write it in a file of its own and
 // import that file here.
 import calls { CallError }
+import router
 import site
+import ../../src/account
 import ./account_screen
 import ./cast_screen
 import ./layout { Lobby, Shell }
 import ./people_screen
+import ./release_screen
 import ./reset_screens
 import ./sign_in { SignInForm }
 import ./takes_screen
@@ -13,7 +16,13 @@ import ./takes_screen
 // The page's settings, which an ordinary app leaves as they are.
 const config = site.Config {}
 
-view Home() at "/" in Shell { <h1>"Welcome"</h1> }
+view Home() at "/" in Shell {
+  live me = await Server.account.me()
+
+  task open_first_screen {
+    router.replace(if @me.is_editor { "/takes" } else { "/release" })
+  }
+}
 
 // This takes a screen's place if there's no such address, or if a query that the screen awaits is
 // refused.

@@ -38,6 +38,7 @@ pub view Shell(children: view()) in Layout {
         <nav>
           <NavLink to="takes"><Icon name={icons.film}/>"Takes"</NavLink>
           <NavLink to="cast"><Icon name={icons.users}/>"Cast"</NavLink>
+          <NavLink to="release"><Icon name={icons.signature}/>"My release"</NavLink>
         </nav>
       }
       <div class="row end">

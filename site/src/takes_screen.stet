@@ -23,7 +23,8 @@ view TakesScreen() at "/takes" in Shell {
     data_table.column("frames", "Frames", sortable: false),
     data_table.column("length", "Length"),
   ]
-  live table = data_table.table(@logged.map(it => TakeRow(it)), row => row.id, @columns)
+  live table =
+    data_table.table(@logged.map(it => TakeRow(it)), row => row.id, @columns, is_paged: false)
   var is_adding = false
 
   <title>"Takes"</title>

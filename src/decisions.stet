@@ -1,0 +1,15 @@
+// The saved record of what performers have said. It's the only place that permission is kept, so
+// the history can't disagree with what's in force.
+import ../share/permission { PastAnswer, Permission, Use }
+
+// One answer that a performer gave for `use`, with their whole permission as that left it.
+pub data Decision { at: Moment, use: Use, permission: Permission }
+
+pub fn Decision.shown(self) -> PastAnswer {
+  PastAnswer { at: @at, use: @use, is_yes: @permission.allows(@use) }
+}
+
+// `history` is one person's decisions, with the newest first.
+pub fn in_force(history: [Decision]) -> Permission {
+  history.first()?.permission else Permission {}
+}
