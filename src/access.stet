@@ -1,10 +1,11 @@
 // Who may see what. Queries and mutations get their rows from these functions. Those that take a
 // `Staff` are for editors, since the server only gives one to a caller of that rank or above.
+import calls
 import server/backend { Staff, User }
 import server/private_rows { Private }
 import ../share/permission { Permission }
 import ./decisions { Decision, in_force }
-import ./footage { Take }
+import ./footage { Appearance, Take }
 import ./state { Profile, State }
 
 // ## What a performer sees
@@ -40,10 +41,27 @@ pub fn profiles(db: State, editor: Staff) -> Map<Text, Profile> {
   Map.of(db.profiles.all().to_list(), ((id, stored)) => (id, copy as_editor(editor, stored)))
 }
 
+pub fn profile(db: State, editor: Staff, id: Str) -> Profile {
+  stored = db.profiles.get(id) else fail calls.not_found("That person is no longer in the cast.")
+  as_editor(editor, stored)
+}
+
 pub fn permission_of(db: State, editor: Staff, person_id: Str) -> Permission {
   latest = db.decisions.all().under(person_id).reversed().limit(1).values()
   in_force(latest.map(stored => copy as_editor(editor, stored)))
 }
 
-// Every take by its id, in the order that they were logged.
-pub fn takes(db: State, _editor: Staff) -> Map<Text, Take> { db.takes.all().to_map() }
+// In the order that they were logged.
+pub fn take_ids(db: State, _editor: Staff) -> List<Text> { db.takes.all().keys() }
+
+pub fn filmed(db: State, _editor: Staff, take_id: Str) -> Take {
+  db.takes.get(take_id) else fail calls.not_found("That take has been deleted.")
+}
+
+pub fn appearances_in(db: State, _editor: Staff, take_id: Str) -> Map<Text, Appearance> {
+  db.appearances.all_with_key(it => it.take_id, take_id).to_map()
+}
+
+pub fn appearance(db: State, _editor: Staff, id: Str) -> Appearance {
+  db.appearances.get(id) else fail calls.not_found("That appearance has been deleted.")
+}

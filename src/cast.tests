@@ -1,7 +1,11 @@
 import test_tabs { css }
-import server/scenarios { checkpoint }
+import server/scenarios { TestClient, checkpoint }
 import ./account { joined, mailed_code, signed_in }
 import ./main { play }
+
+pub fn cast_member(editor: TestClient, name: Str) -> CastMember {
+  editor.send(Server.cast.list()).first_where(it => it.name == name) else panic("not in the cast")
+}
 
 test "the cast has those who joined, were invited or are untraced" with scenarios, test_tabs {
   play(() => {

@@ -1,4 +1,5 @@
 // The saved rows that say what was filmed.
+import calls
 import unicode
 import server/store
 import ../share/frames { possible_frames, Span }
@@ -9,8 +10,29 @@ pub type TakeName = Text
 
 pub data Take { name: TakeName, frames: Span } where frames.is_within(possible_frames)
 
+pub fn Take.check_has(self, frames: Span) {
+  // Just the frames that lie outside the take are refused.
+  claim succeeds == (@frames.first <= frames.first and frames.last <= @frames.last)
+
+  if not frames.is_within(@frames) {
+    fail calls.invalid("“{@name}” only has frames {@frames.label()}.")
+  }
+}
+
 pub data TakeIndexes { name: store.Index<Text> }
 
 pub TakeIndexes is store.Indexes<Text, Take> {
   fn add_keys(edit self, _id: Text, row: Take) { @name.add_unique(unicode.name_key(row.name)) }
+}
+
+// Someone who is on screen in these frames of a take.
+pub data Appearance { take_id: Text, person_id: Text, frames: Span }
+
+pub data AppearanceIndexes { take_id: store.Index<Text>, person_id: store.Index<Text> }
+
+pub AppearanceIndexes is store.Indexes<Text, Appearance> {
+  fn add_keys(edit self, _id: Text, row: Appearance) {
+    @take_id.add(row.take_id)
+    @person_id.add(row.person_id)
+  }
 }

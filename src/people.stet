@@ -72,10 +72,15 @@ Invitation is backend.Change {
   }
 }
 
-// Removes someone who hasn't accepted, which ends their link and frees their address.
+// Removes someone who hasn't accepted, which ends their link and frees their address. If
+// they're logged in a take they stay in the cast, untraced, so their frames still aren't cleared.
 export mutation withdraw(staff: Staff, edit db: State, edit tx: Tx, id: Text) {
   members.withdraw_invitation(edit tx, id, members.as_staff(staff), database)
-  db.profiles.remove(id)
+  if db.is_logged(id) {
+    db.profiles.put(id, Private(id, Profile { ..access.profile(db, staff, id), email: none }))
+  } else {
+    db.profiles.remove(id)
+  }
 }
 
 export mutation set_role(staff: Staff, edit _db: State, edit tx: Tx, id: Text, role: Role) {

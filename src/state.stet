@@ -4,8 +4,9 @@ import server/members
 import server/private_rows { Private }
 import server/saved_state
 import server/store
+import ../share/frames { Span }
 import ./decisions { Decision }
-import ./footage { Take, TakeIndexes }
+import ./footage { Appearance, AppearanceIndexes, Take, TakeIndexes }
 import ./roles { Role }
 
 // A form shows the message that follows each `where`.
@@ -21,6 +22,7 @@ pub type State {
   // By the person's id, and how many they had made before. Their latest is the one in force.
   pub decisions: store.Table<(Text, Int), Private<Decision>> = store.Table(),
   pub takes: store.Table<Text, Take, store.InMemory, TakeIndexes> = store.Table(),
+  pub appearances: store.Table<Text, Appearance, store.InMemory, AppearanceIndexes> = store.Table(),
 }
 
 pub State is store.Tables
@@ -46,7 +48,7 @@ pub State is saved_state.Stored {
   // This runs after every change, whichever mutation, job or sign-up made it. If a rule is broken,
   // nothing is saved. state.tests breaks each one on purpose.
   fn rules(before: State, after: State, edit tx: saved_state.Tx) {
-    State { profiles, decisions, takes } = after
+    State { profiles, decisions, takes, appearances } = after
     is_editor = tx.role >= Role.editor.rank()
 
     only_own_name = profiles.all_changes(before.profiles, (id, _, _) => id == tx.user_id)
@@ -64,8 +66,59 @@ pub State is saved_state.Stored {
     proved require kept_history
 
     is_footage_untouched = takes.all_changes(before.takes, (_, _, _) => false)
+      and appearances.all_changes(before.appearances, (_, _, _) => false)
     kept_footage =
       tx.keeps_rule("only an editor changes the footage", is_editor or is_footage_untouched)
     proved require kept_footage
   }
+
+  // These are true of all the rows, at all times.
+  fn invariants(before: State, after: State, edit checks: saved_state.Checks) {
+    State { profiles, takes, appearances, .. } = after
+
+    new_rows_fit = appearances.all_new_values(
+      before.appearances,
+      row => (row.take_id, row.frames),
+      ((take_id, frames)) => after.was_filmed(take_id, frames),
+    )
+    kept_new_rows = checks.keeps_rule("only frames that were filmed are used", new_rows_fit)
+    proved require kept_new_rows
+
+    old_rows_fit = takes.all_changes(before.takes, (id, old_take, new_take) => {
+      filmed = new_take else return not after.is_in_use(id)
+      old_take is none or after.frames_in_use(id).all(frames => frames.is_within(filmed.frames))
+    })
+
+    kept_old_rows = checks.keeps_rule("a take keeps the frames that are in use", old_rows_fit)
+    proved require kept_old_rows
+
+    people_exist = appearances.all_new_values(
+      before.appearances,
+      row => row.person_id,
+      id => profiles.has(id),
+    )
+      and profiles.all_changes(
+        before.profiles,
+        (id, _, _) => profiles.has(id) or not after.is_logged(id),
+      )
+    kept_people = checks.keeps_rule("everyone who is logged is in the cast", people_exist)
+    proved require kept_people
+  }
+}
+
+fn State.was_filmed(self, take_id: Str, frames: Span) -> Bool {
+  @takes.get(take_id) is some(filmed) and frames.is_within(filmed.frames)
+}
+
+// The parts of a take that other rows refer to.
+pub fn State.frames_in_use(self, take_id: Str) -> List<Span> {
+  @appearances.all_with_key(it => it.take_id, take_id).values().map(row => row.frames)
+}
+
+pub fn State.is_in_use(self, take_id: Str) -> Bool {
+  @appearances.count_by(it => it.take_id, take_id) > 0
+}
+
+pub fn State.is_logged(self, person_id: Str) -> Bool {
+  @appearances.count_by(it => it.person_id, person_id) > 0
 }

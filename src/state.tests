@@ -3,10 +3,14 @@
 import ../share/frames { span }
 import ../share/permission { Permission }
 
+const dance = Appearance { take_id: "roof", person_id: "ann", frames: span(10, 20) }
+
 fn sample_state() -> State {
   var sample = State {}
   sample.takes.insert("roof", Take { name: "Roof", frames: span(1, 100) })
   sample.decisions.insert(("ann", 0), said_no("ann"))
+  set_name(edit sample, "ann", "Ann")
+  sample.appearances.insert("dance", dance)
   sample
 }
 
@@ -60,4 +64,26 @@ test "an answer is never altered or erased" {
     anyone,
     db => db.decisions.put(("ann", 0), said_no("ann", at: Moment.epoch() + 1h)),
   )
+}
+
+test "only an editor logs someone, who has to be in the cast and within the take" {
+  expect is_allowed("eve", db => db.appearances.put("new", dance))
+  expect not is_allowed("ann", db => db.appearances.put("new", dance))
+  expect not is_allowed("ann", db => db.appearances.remove("dance"))
+  wrong = each(
+    Appearance { ..dance, take_id: "stoop" },
+    Appearance { ..dance, person_id: "nobody" },
+    Appearance { ..dance, frames: span(0, 20) },
+    Appearance { ..dance, frames: span(10, 101) },
+  )
+  expect not is_allowed("eve", db => db.appearances.put(each("new", "dance"), wrong))
+}
+
+test "an appearance doesn't lose its person, its take or its frames" {
+  expect not is_allowed("eve", db => db.profiles.remove("ann"))
+  expect not is_allowed("eve", db => db.takes.remove("roof"))
+  expect not is_allowed("eve", db => db.takes.put("roof", Take {
+    name: "Roof",
+    frames: span(11, 100),
+  }))
 }

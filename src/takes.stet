@@ -1,9 +1,10 @@
 // The log of filmed takes, which editors keep.
-import calls
+import calls { Edit, Seen }
 import unicode
 import server/backend { Staff, Tx }
 import ../share/frames { possible_frames, Span }
 import ./access
+import ./appearances { LoggedAppearance }
 import ./footage { Take, TakeName }
 import ./state { State }
 
@@ -11,15 +12,23 @@ import ./state { State }
 pub data TakeDetails { name: TakeName, frames: Span }
   where frames.is_within(possible_frames), "Frame numbers go from 0 to 9,999,999."
 
-pub data LoggedTake { key id: Text, details: TakeDetails }
+pub data LoggedTake { key id: Text, details: TakeDetails, appearances: List<LoggedAppearance> }
 
 fn TakeDetails.new(saved: Take) -> TakeDetails {
   TakeDetails { name: saved.name, frames: saved.frames }
 }
 
-export query list(editor: Staff, db: State) -> List<LoggedTake> {
-  access.takes(db, editor).map((id, saved) => LoggedTake { id, details: TakeDetails(saved) })
+fn describe(db: State, editor: Staff, id: Str) -> LoggedTake {
+  details = TakeDetails(access.filmed(db, editor, id))
+  logged = access.appearances_in(db, editor, id).map((key, saved) => LoggedAppearance(key, saved))
+  LoggedTake { id, details, appearances: logged.sorted_by(it => it.frames.first) }
 }
+
+export query list(editor: Staff, db: State) -> List<LoggedTake> {
+  access.take_ids(db, editor).map(id => describe(db, editor, id))
+}
+
+export query one(editor: Staff, db: State, id: Text) -> LoggedTake { describe(db, editor, id) }
 
 // Returns the new take's id.
 export mutation add(_editor: Staff, edit db: State, edit tx: Tx, details: TakeDetails) -> Text {
@@ -27,6 +36,33 @@ export mutation add(_editor: Staff, edit db: State, edit tx: Tx, details: TakeDe
   check_name_is_free(db, id, details.name)
   db.takes.insert(id, Take { name: details.name, frames: details.frames })
   id
+}
+
+export mutation update(
+  editor: Staff,
+  edit db: State,
+  id: Text,
+  change: Edit<TakeDetails>,
+) -> TakeDetails {
+  details = change.over(TakeDetails(access.filmed(db, editor, id)))
+  check_name_is_free(db, id, details.name)
+  if db.frames_in_use(id).first_where(it => not it.is_within(details.frames)) is some(used) {
+    fail calls.invalid(
+      "The take has to keep frames {used.label()}, which are logged or in the cut."
+    )
+  }
+
+  db.takes.put(id, Take { name: details.name, frames: details.frames })
+  details
+}
+
+// Deletes the take's appearances too.
+export mutation delete(editor: Staff, edit db: State, seen: Seen<LoggedTake>) {
+  id = seen.value.id
+  seen.check_unchanged(describe(db, editor, id))
+  for key in db.appearances.all_with_key(it => it.take_id, id).keys() { db.appearances.remove(key) }
+  if db.is_in_use(id) { panic("nothing refers to the take by now") }
+  db.takes.remove(id)
 }
 
 fn check_name_is_free(db: State, id: Str, name: Str) {

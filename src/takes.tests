@@ -2,11 +2,20 @@ import test_tabs { css }
 import server/scenarios { TestClient, anonymous }
 import ../share/frames { span }
 import ./account { joined, signed_in }
+import ./appearances { log }
 import ./main { play }
 
 // Logs a take, and returns its id.
 pub fn add_take(editor: TestClient, name: TakeName, first: Int, last: Int) -> Text {
   editor.send(Server.takes.add(TakeDetails { name, frames: span(first, last) }))
+}
+
+pub fn resize_take(editor: TestClient, id: Str, first: Int, last: Int) {
+  seen = editor.send(Server.takes.one(id)).details
+  _ = editor.send(Server.takes.update(id, Edit.of(seen, TakeDetails {
+    ..seen,
+    frames: span(first, last),
+  })))
 }
 
 test "an editor logs a take, and is told of each mistake" with scenarios, test_tabs {
@@ -40,5 +49,28 @@ test "only an editor sees the takes or logs one" with scenarios {
     expect ann.send(Server.takes.list()) fails e and e.kind is :forbidden
     expect add_take(ann, "Rooftop", 1, 10) fails e and e.kind is :forbidden
     expect anonymous().send(Server.takes.list()) fails e and e.kind is :signed_out
+  })
+}
+
+test "a take can be shortened, but not past anyone who is logged in it" with scenarios {
+  play(() => {
+    editor = signed_in("admin")
+    roof = add_take(editor, "Roof", 1, 100)
+    log(editor, roof, "Admin", 40, 60)
+    resize_take(editor, roof, 40, 60)
+    expect resize_take(editor, roof, 40, 59) fails e and e.message.contains("keep frames 40–60")
+  })
+}
+
+test "a take isn't deleted if someone has been logged in it since it was seen" with scenarios {
+  play(() => {
+    editor = signed_in("admin")
+    roof = add_take(editor, "Roof", 1, 100)
+    unlogged = editor.send(Server.takes.one(roof))
+    log(editor, roof, "Admin", 40, 60)
+    expect editor.send(Server.takes.delete(Seen.of(unlogged))) fails e
+      and e.code == "changed_elsewhere"
+    editor.send(Server.takes.delete(Seen.of(editor.send(Server.takes.one(roof)))))
+    expect editor.send(Server.takes.list()).is_empty()
   })
 }
