@@ -8,6 +8,7 @@
 }
 
 .thirds { --column-width: 15rem; --gap: 1rem; align-items: stretch }
+.labeled { --gap: 0.375rem }
 .short-form { max-width: 28rem }
 
 /* Two fields side by side, such as a first and a last frame. */

@@ -1,13 +1,49 @@
+import test_tabs { BrowserTab, css, role }
 import server/scenarios { TestClient }
 import ../share/frames { span }
-import ./account { signed_in }
+import ./account { joined, signed_in }
 import ./cast { cast_member }
 import ./main { play }
-import ./takes { add_take }
 import ./people
+import ./takes { add_take }
 
 pub fn log(editor: TestClient, take_id: Str, name: Str, first: Int, last: Int) {
   editor.send(Server.appearances.add(take_id, span(first, last), [cast_member(editor, name).id]))
+}
+
+// Where the bar with this label is drawn, as its left edge and its width.
+pub fn bar_place(tab: BrowserTab, label: Str) -> Text {
+  style = tab.attribute(css(".bar[aria-label=\"{label}\"]"), "style") else ""
+  style.replace("left: ", "").replace("; width:", "").replace(";", "")
+}
+
+test "an editor logs two people at once, corrects one and deletes the other"
+    with scenarios, test_tabs {
+  play(() => {
+    (editor, _, _) = (signed_in("admin"), joined("ann"), joined("bo"))
+    tab = editor.open_tab("/takes/{add_take(editor, "Roof", 101, 300)}")
+    tab.click("Whole take")
+    tab.click("Log appearance")
+    expect tab.is_visible("Choose who appears.")
+    for name in ["ann", "bo"] {
+      tab.type("Who appears", name)
+      tab.click(role(:option, name))
+    }
+
+    tab.press("escape")
+    tab.type("First frame", "151")
+    tab.click("Log appearance")
+    expect bar_place(tab, "ann: 151–300") == "25% 75%"
+      and bar_place(tab, "bo: 151–300") == "25% 75%"
+
+    tab.click("Edit ann in 151–300")
+    tab.type(css("dialog .pair > :last-child input"), "151")
+    tab.click("Save")
+    tab.click("Delete bo in 151–300")
+    tab.click("Delete")
+    expect tab.texts(css("td")) == ["ann", "151", ""]
+    expect tab.count(css(".bar")) == 1 and bar_place(tab, "ann: 151") == "25% 0.5%"
+  })
 }
 
 test "an appearance has to be of someone in the cast, and within its take" with scenarios {

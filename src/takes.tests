@@ -21,7 +21,7 @@ pub fn resize_take(editor: TestClient, id: Str, first: Int, last: Int) {
 test "an editor logs a take, and is told of each mistake" with scenarios, test_tabs {
   play(() => {
     editor = signed_in("admin")
-    _ = add_take(editor, "Rooftop", 1001, 1240)
+    log(editor, add_take(editor, "Rooftop", 1001, 1240), "Admin", 1001, 1002)
     tab = editor.open_tab("/takes")
     tab.click("Log a take")
     tab.type("Name", " ROOFTOP")
@@ -39,7 +39,8 @@ test "an editor logs a take, and is told of each mistake" with scenarios, test_t
     tab.click("Add take")
 
     tab.visit("/takes")
-    expect tab.texts(css("td")) == ["Rooftop", "1001–1240", "240", "Stoop", "0–49", "50"]
+    expect tab.texts(css("td"))
+      == ["Rooftop", "Admin", "1001–1240", "240", "Stoop", "Nobody is logged", "0–49", "50"]
   })
 }
 
@@ -72,5 +73,19 @@ test "a take isn't deleted if someone has been logged in it since it was seen" w
       and e.code == "changed_elsewhere"
     editor.send(Server.takes.delete(Seen.of(editor.send(Server.takes.one(roof)))))
     expect editor.send(Server.takes.list()).is_empty()
+  })
+}
+
+test "an editor renames a take, and deletes it" with scenarios, test_tabs {
+  play(() => {
+    editor = signed_in("admin")
+    tab = editor.open_tab("/takes/{add_take(editor, "Roof", 0, 99)}")
+    tab.click("Edit take")
+    tab.type("Name", "ROOF")
+    tab.click("Save")
+    expect tab.texts(css("hgroup > *")) == ["ROOF", "100 frames, numbered 0–99"]
+    tab.click("Delete take")
+    tab.click("Delete")
+    expect tab.address() == "/takes" and tab.is_visible("No takes have been logged yet.")
   })
 }

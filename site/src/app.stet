@@ -11,6 +11,7 @@ import ./people_screen
 import ./release_screen
 import ./reset_screens
 import ./sign_in { SignInForm }
+import ./take_screen
 import ./takes_screen
 
 // The page's settings, which an ordinary app leaves as they are.

@@ -1,30 +1,34 @@
 // The list of filmed takes.
-import editing { Draft }
 import fields
 import icons { Icon }
 import extra/data_table
+import ../../src/cast { CastMember }
 import ../../src/takes { LoggedTake, TakeDetails }
-import ./forms { Field, FormButtons, FormDialog, SpanFields }
 import ./layout { Shell }
+import ./take_forms { NewTakeDialog }
 
-data TakeRow { id: Text, name: Text, frames: Text, length: Int }
+data TakeRow { id: Text, name: Text, frames: Text, length: Int, people: Text }
 
 TakeRow is fields.Fields
 
-fn TakeRow.new(logged: LoggedTake) -> TakeRow {
+fn TakeRow.new(logged: LoggedTake, everyone: [CastMember]) -> TakeRow {
   TakeDetails { name, frames } = logged.details
-  TakeRow { id: logged.id, name, frames: frames.label(), length: frames.length() }
+  appearing = everyone.filter(member => logged.appearances.any(it => it.person_id == member.id))
+  people = appearing.map(member => member.name).join(", ")
+  TakeRow { id: logged.id, name, frames: frames.label(), length: frames.length(), people }
 }
 
 view TakesScreen() at "/takes" in Shell {
   live logged = await Server.takes.list()
+  live everyone = await Server.cast.list()
+  live rows = @logged.map(it => TakeRow(it, @everyone))
   live columns = [
     data_table.column("name", "Take"),
+    data_table.column("people", "Who appears", sortable: false, cell_class: "wrap"),
     data_table.column("frames", "Frames", sortable: false),
     data_table.column("length", "Length"),
   ]
-  live table =
-    data_table.table(@logged.map(it => TakeRow(it)), row => row.id, @columns, is_paged: false)
+  live table = data_table.table(@rows, row => row.id, @columns, is_paged: false)
   var is_adding = false
 
   <title>"Takes"</title>
@@ -34,25 +38,14 @@ view TakesScreen() at "/takes" in Shell {
       <Icon name={icons.plus}/>"Log a take"
     </button>
   </header>
-  <data_table.DataTable table={@table} label="Takes" empty="No takes have been logged yet."/>
-  if @is_adding { <NewTakeDialog on.close={@is_adding = false}/> }
-}
-
-view NewTakeDialog(on.close) {
-  var draft = Draft<TakeDetails>.blank().preset((edit new) => new.frames.first.set(1))
-
-  <FormDialog title="Log a take" on.close={on.close()}>
-    <form
-      edits={edit @draft}
-      key="new take"
-      on.submit={
-        _ = await Server.takes.add(form)
-        on.close()
+  <data_table.DataTable table={@table} label="Takes" empty="No takes have been logged yet.">
+    view cell(row, field) {
+      match field {
+        "name" => <a class="row-link" href="/takes/{row.id}">{row.name}</a>
+        "people" if row.people.is_empty() => <span class="muted">"Nobody is logged"</span>
+        else => "{@table.cell_text(row, field)}"
       }
-    >
-      <Field label="Name" value={edit @draft.name} required autofocus/>
-      <SpanFields span={edit @draft.frames}/>
-      <FormButtons submit="Add take" on.cancel={on.close()}/>
-    </form>
-  </FormDialog>
+    }
+  </data_table.DataTable>
+  if @is_adding { <NewTakeDialog on.close={@is_adding = false}/> }
 }

@@ -1,0 +1,45 @@
+.lanes { --name-width: 10rem; position: relative; display: grid; gap: 0.375rem; direction: ltr }
+
+.lane {
+  display: grid;
+  grid-template-columns: var(--name-width) minmax(0, 1fr);
+  align-items: center;
+}
+
+.lane-name { display: flex; align-items: center; gap: 0.5rem; padding-right: 0.75rem }
+.lane-name > span { overflow: hidden; text-overflow: ellipsis; white-space: nowrap }
+
+.track {
+  position: relative;
+  height: var(--lane-height, 1.625rem);
+  overflow: hidden;
+  border-radius: 3px;
+  background: var(--track, var(--muted));
+  print-color-adjust: exact;
+}
+
+/* A bar has no padding or border, so its width is exact. But even one frame has to show. */
+.bar {
+  position: absolute;
+  inset-block: 0;
+  min-width: 2px;
+  display: flex;
+  align-items: center;
+  container-type: inline-size;
+  background: var(--bar, var(--primary-text));
+  color: var(--background);
+  font-size: 0.75rem;
+  font-weight: 600;
+}
+
+.bar span { padding-inline: 0.375rem; overflow: hidden; text-overflow: ellipsis; white-space: nowrap }
+@container (max-width: 2.5rem) { .bar span { display: none } }
+
+.ruler { --track: none; --lane-height: 1.25rem; color: var(--muted-foreground); font-size: 0.75rem }
+.tick { position: absolute; inset-block: 0; padding-left: 0.25rem; border-left: 1px solid var(--input) }
+
+@media (max-width: 40rem) {
+  .lanes { --name-width: 0rem }
+  .lane { grid-template-columns: minmax(0, 1fr) }
+  .ruler .lane-name, .tick:nth-child(even), .tick:not(:first-child):last-child { display: none }
+}

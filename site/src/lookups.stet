@@ -1,0 +1,13 @@
+// Ties together what different queries have sent.
+import ../../share/clearance { Sighting }
+import ../../src/cast { CastMember }
+import ../../src/takes { LoggedTake }
+
+// One query's result may be a moment behind another's, so the person may not be listed yet.
+pub fn name_of(everyone: [CastMember], id: Str) -> Text {
+  everyone.first_where(member => member.id == id)?.name else "Someone"
+}
+
+pub fn sightings_in(logged: LoggedTake) -> List<Sighting> {
+  logged.appearances.map(it => Sighting { person_id: it.person_id, frames: it.frames })
+}

@@ -1,0 +1,109 @@
+// The forms that log a take and who appears in it.
+import editing { Draft }
+import router
+import text_search
+import widgets/combobox
+import ../../share/frames { Span }
+import ../../src/appearances { LoggedAppearance }
+import ../../src/cast { CastMember }
+import ../../src/takes { LoggedTake, TakeDetails }
+import ./forms { Field, FormButtons, FormDialog, SpanFields }
+
+pub view NewTakeDialog(on.close) {
+  var draft = Draft<TakeDetails>.blank().preset((edit new) => new.frames.first.set(1))
+
+  <FormDialog title="Log a take" on.close={on.close()}>
+    <form
+      edits={edit @draft}
+      key="new take"
+      on.submit={
+        id = await Server.takes.add(form)
+        router.push("/takes/{id}")
+      }
+    >
+      <TakeFields details={edit @draft}/>
+      <FormButtons submit="Add take" on.cancel={on.close()}/>
+    </form>
+  </FormDialog>
+}
+
+pub view EditTakeDialog(logged: LoggedTake, on.close) {
+  var draft = Draft.of(logged.details)
+
+  <FormDialog title="Edit this take" on.close={on.close()}>
+    <form
+      edits={edit @draft}
+      key={logged.id}
+      on.submit={
+        await Server.takes.update(logged.id, form)
+        on.close()
+      }
+    >
+      <TakeFields details={edit @draft}/>
+      <FormButtons submit="Save" on.cancel={on.close()}/>
+    </form>
+  </FormDialog>
+}
+
+view TakeFields(edit details: Draft<TakeDetails>) {
+  <Field label="Name" value={edit @details.name} required autofocus autocomplete="off"/>
+  <SpanFields span={edit @details.frames}/>
+}
+
+pub view NewAppearanceForm(logged: LoggedTake, everyone: [CastMember]) {
+  var chosen = List<combobox.Option>()
+  var search = ""
+  var draft = Draft<Span>.blank()
+  live options = everyone
+    .filter(member => text_search.contains(member.name, @search))
+    .map(member => combobox.Option { value: member.id, label: member.name })
+
+  <form
+    class="card"
+    edits={edit @draft}
+    key={logged.id}
+    on.submit={
+      await Server.appearances.add(logged.id, form)
+      form.reset()
+      @chosen = []
+    }
+  >
+    <fieldset name="people" class="stack labeled">
+      <label for="who">"Who appears"</label>
+      <combobox.MultiSelect
+        id="who"
+        name="people"
+        chosen={@chosen}
+        options={@options}
+        no_options="Nobody in the cast has that name."
+        on.search={@search = value}
+        on.change={@chosen = value}
+      />
+    </fieldset>
+    <SpanFields span={edit @draft}/>
+    <footer>
+      <button type="button" class="ghost" on.click={@draft.set(logged.details.frames)}>
+        "Whole take"
+      </button>
+      <button class="primary">"Log appearance"</button>
+    </footer>
+  </form>
+}
+
+pub view EditAppearanceDialog(appearance: LoggedAppearance, name: Str, on.close) {
+  var draft = Draft.of(appearance.frames)
+
+  <FormDialog title="Where {name} appears" on.close={on.close()}>
+    <form
+      edits={edit @draft}
+      key={appearance.id}
+      on.submit={
+        await Server.appearances.update(appearance.id, form)
+        on.close()
+      }
+    >
+      <SpanFields span={edit @draft}/>
+      <FormButtons submit="Save" on.cancel={on.close()}/>
+    </form>
+  </FormDialog>
+}
