@@ -5,7 +5,7 @@ import server/backend { Staff, User }
 import server/private_rows { Private }
 import ../share/permission { Permission }
 import ./decisions { Decision, in_force }
-import ./footage { Appearance, Take }
+import ./footage { Appearance, Piece, Take }
 import ./state { Profile, State }
 
 // ## What a performer sees
@@ -64,4 +64,13 @@ pub fn appearances_in(db: State, _editor: Staff, take_id: Str) -> Map<Text, Appe
 
 pub fn appearance(db: State, _editor: Staff, id: Str) -> Appearance {
   db.appearances.get(id) else fail calls.not_found("That appearance has been deleted.")
+}
+
+// In the order that they play.
+pub fn pieces(db: State, _editor: Staff) -> Map<Text, Piece> {
+  db.pieces.all_by(it => it.position).to_map()
+}
+
+pub fn piece(db: State, _editor: Staff, id: Str) -> Piece {
+  db.pieces.get(id) else fail calls.not_found("That piece is no longer in the cut.")
 }

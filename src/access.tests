@@ -2,9 +2,12 @@ import server/access_test { Customer }
 import server/scenarios { anonymous }
 import server/two_worlds
 import ./account { joined, signed_in }
+import ./appearances { log }
+import ./cut { add_piece, piece_at }
 import ./main { play }
 import ./people { invited }
 import ./release { say_yes, seen_choice }
+import ./takes { add_take }
 
 // This fails if a performer can see or change what's another's, or use what's only for editors. It
 // finds each export by itself.
@@ -59,10 +62,18 @@ fn set_up_users(name: Str) -> Customer {
   ((clerk, _), (leaver, leaver_id)) =
     (invited("clerk-{name}", :editor), invited("left-{name}", :editor))
   say_yes(user, :online)
+  solo = add_take(admin, "Solo by {name}", 1, 100)
+  log(admin, solo, name, 1, 50)
+  add_piece(admin, solo, 1, 20)
+  add_piece(admin, solo, 41, 60)
+  admin.send(Server.cut.move(piece_at(admin, 1).id, piece_at(admin, 0).id))
   Customer {
     people: [user],
     staff: [copy admin, copy clerk],  // They may see every user's data.
-    staff_only: ["/_calls/appearances/*", "/_calls/cast/*", "/_calls/people/*", "/_calls/takes/*"],
+    staff_only: [
+      "/_calls/appearances/*", "/_calls/cast/*", "/_calls/cut/*", "/_calls/people/*",
+      "/_calls/takes/*",
+    ],
     refused: [(signed_out, "/_calls/account/me"), (clerk, only_for_admins)],
     leavers: [(leaver, admin.new_call(Server.people.set_disabled(leaver_id, true)))],
   }

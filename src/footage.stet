@@ -36,3 +36,15 @@ pub AppearanceIndexes is store.Indexes<Text, Appearance> {
     @person_id.add(row.person_id)
   }
 }
+
+// Frames of a take that are in the cut. The cut plays its pieces from the lowest `position` up.
+pub data Piece { take_id: Text, frames: Span, position: Int }
+
+pub data PieceIndexes { take_id: store.Index<Text>, position: store.Index<Int> }
+
+pub PieceIndexes is store.Indexes<Text, Piece> {
+  fn add_keys(edit self, _id: Text, row: Piece) {
+    @take_id.add(row.take_id)
+    @position.add(row.position)
+  }
+}

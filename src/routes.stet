@@ -5,6 +5,7 @@ import ./account
 import ./account_mail
 import ./appearances
 import ./cast
+import ./cut
 import ./people
 import ./release
 import ./reset
@@ -23,6 +24,7 @@ pub fn add(edit router: backend.Router) {
   account.add_routes(edit router)
   appearances.add_routes(edit router)
   cast.add_routes(edit router)
+  cut.add_routes(edit router)
   people.add_routes(edit router)
   release.add_routes(edit router)
   reset.add_routes(edit router)

@@ -6,7 +6,7 @@ import server/saved_state
 import server/store
 import ../share/frames { Span }
 import ./decisions { Decision }
-import ./footage { Appearance, AppearanceIndexes, Take, TakeIndexes }
+import ./footage { Appearance, AppearanceIndexes, Piece, PieceIndexes, Take, TakeIndexes }
 import ./roles { Role }
 
 // A form shows the message that follows each `where`.
@@ -23,6 +23,7 @@ pub type State {
   pub decisions: store.Table<(Text, Int), Private<Decision>> = store.Table(),
   pub takes: store.Table<Text, Take, store.InMemory, TakeIndexes> = store.Table(),
   pub appearances: store.Table<Text, Appearance, store.InMemory, AppearanceIndexes> = store.Table(),
+  pub pieces: store.Table<Text, Piece, store.InMemory, PieceIndexes> = store.Table(),
 }
 
 pub State is store.Tables
@@ -48,7 +49,7 @@ pub State is saved_state.Stored {
   // This runs after every change, whichever mutation, job or sign-up made it. If a rule is broken,
   // nothing is saved. state.tests breaks each one on purpose.
   fn rules(before: State, after: State, edit tx: saved_state.Tx) {
-    State { profiles, decisions, takes, appearances } = after
+    State { profiles, decisions, takes, appearances, pieces } = after
     is_editor = tx.role >= Role.editor.rank()
 
     only_own_name = profiles.all_changes(before.profiles, (id, _, _) => id == tx.user_id)
@@ -67,6 +68,7 @@ pub State is saved_state.Stored {
 
     is_footage_untouched = takes.all_changes(before.takes, (_, _, _) => false)
       and appearances.all_changes(before.appearances, (_, _, _) => false)
+      and pieces.all_changes(before.pieces, (_, _, _) => false)
     kept_footage =
       tx.keeps_rule("only an editor changes the footage", is_editor or is_footage_untouched)
     proved require kept_footage
@@ -74,13 +76,18 @@ pub State is saved_state.Stored {
 
   // These are true of all the rows, at all times.
   fn invariants(before: State, after: State, edit checks: saved_state.Checks) {
-    State { profiles, takes, appearances, .. } = after
+    State { profiles, takes, appearances, pieces, .. } = after
 
     new_rows_fit = appearances.all_new_values(
       before.appearances,
       row => (row.take_id, row.frames),
       ((take_id, frames)) => after.was_filmed(take_id, frames),
     )
+      and pieces.all_new_values(
+        before.pieces,
+        row => (row.take_id, row.frames),
+        ((take_id, frames)) => after.was_filmed(take_id, frames),
+      )
     kept_new_rows = checks.keeps_rule("only frames that were filmed are used", new_rows_fit)
     proved require kept_new_rows
 
@@ -113,10 +120,15 @@ fn State.was_filmed(self, take_id: Str, frames: Span) -> Bool {
 // The parts of a take that other rows refer to.
 pub fn State.frames_in_use(self, take_id: Str) -> List<Span> {
   @appearances.all_with_key(it => it.take_id, take_id).values().map(row => row.frames)
+    + @pieces.all_with_key(it => it.take_id, take_id).values().map(row => row.frames)
 }
 
 pub fn State.is_in_use(self, take_id: Str) -> Bool {
-  @appearances.count_by(it => it.take_id, take_id) > 0
+  @appearances.count_by(it => it.take_id, take_id) > 0 or @is_in_cut(take_id)
+}
+
+pub fn State.is_in_cut(self, take_id: Str) -> Bool {
+  @pieces.count_by(it => it.take_id, take_id) > 0
 }
 
 pub fn State.is_logged(self, person_id: Str) -> Bool {

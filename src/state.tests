@@ -4,6 +4,7 @@ import ../share/frames { span }
 import ../share/permission { Permission }
 
 const dance = Appearance { take_id: "roof", person_id: "ann", frames: span(10, 20) }
+const opening = Piece { take_id: "street", frames: span(1, 50), position: 1 }
 
 fn sample_state() -> State {
   var sample = State {}
@@ -11,6 +12,8 @@ fn sample_state() -> State {
   sample.decisions.insert(("ann", 0), said_no("ann"))
   set_name(edit sample, "ann", "Ann")
   sample.appearances.insert("dance", dance)
+  sample.takes.insert("street", Take { name: "Street", frames: span(1, 50) })
+  sample.pieces.insert("opening", opening)
   sample
 }
 
@@ -85,5 +88,17 @@ test "an appearance doesn't lose its person, its take or its frames" {
   expect not is_allowed("eve", db => db.takes.put("roof", Take {
     name: "Roof",
     frames: span(11, 100),
+  }))
+}
+
+test "only an editor changes the cut, and each piece stays within its take" {
+  expect is_allowed("eve", db => db.pieces.put("new", opening))
+  expect not is_allowed("ann", db => db.pieces.put("new", opening))
+  expect not is_allowed("ann", db => db.pieces.remove("opening"))
+  expect not is_allowed("eve", db => db.pieces.put("new", Piece { ..opening, frames: span(1, 51) }))
+  expect not is_allowed("eve", db => db.takes.remove("street"))
+  expect not is_allowed("eve", db => db.takes.put("street", Take {
+    name: "Street",
+    frames: span(1, 49),
   }))
 }

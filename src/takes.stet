@@ -60,6 +60,10 @@ export mutation update(
 export mutation delete(editor: Staff, edit db: State, seen: Seen<LoggedTake>) {
   id = seen.value.id
   seen.check_unchanged(describe(db, editor, id))
+  if db.is_in_cut(id) {
+    fail calls.invalid("This take is in the cut. Remove its pieces first.")
+  }
+
   for key in db.appearances.all_with_key(it => it.take_id, id).keys() { db.appearances.remove(key) }
   if db.is_in_use(id) { panic("nothing refers to the take by now") }
   db.takes.remove(id)

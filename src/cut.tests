@@ -1,0 +1,118 @@
+import tasks
+import server/scenarios { TestClient }
+import ../share/frames { span }
+import ./account { signed_in }
+import ./main { play }
+import ./people { invited }
+import ./takes { add_take, resize_take }
+
+pub fn add_piece(editor: TestClient, take_id: Str, first: Int, last: Int) {
+  editor.send(Server.cut.add(take_id, span(first, last)))
+}
+
+pub fn piece_at(editor: TestClient, index: Int) -> CutPiece {
+  editor.send(Server.cut.pieces())[index].piece
+}
+
+// Writes each piece as its frames in the take, and then in the cut.
+fn listing(editor: TestClient) -> List<Text> {
+  editor.send(Server.cut.pieces()).map(it => "{it.piece.frames.label()} at {it.place.label()}")
+}
+
+// Cuts three pieces from one take, and returns its id.
+fn three_pieces(editor: TestClient) -> Text {
+  roof = add_take(editor, "Roof", 1, 100)
+  add_piece(editor, roof, 11, 20)
+  add_piece(editor, roof, 50, 50)
+  add_piece(editor, roof, 1, 5)
+  roof
+}
+
+test "pieces follow one another with no gap, through every kind of edit" with scenarios {
+  play(() => {
+    editor = signed_in("admin")
+    roof = three_pieces(editor)
+    expect listing(editor) == ["11–20 at 1–10", "50 at 11", "1–5 at 12–16"]
+    editor.send(Server.cut.move(piece_at(editor, 2).id, piece_at(editor, 0).id))
+    expect listing(editor) == ["1–5 at 1–5", "11–20 at 6–15", "50 at 16"]
+    editor.send(Server.cut.split(Seen.of(piece_at(editor, 1)), 20))
+    expect listing(editor) == ["1–5 at 1–5", "11–19 at 6–14", "20 at 15", "50 at 16"]
+    editor.send(Server.cut.remove(Seen.of(piece_at(editor, 0))))
+    editor.send(Server.cut.remove(Seen.of(piece_at(editor, 0))))
+    add_piece(editor, roof, 99, 100)
+    expect listing(editor) == ["20 at 1", "50 at 2", "99–100 at 3–4"]
+    editor.send(Server.cut.move(piece_at(editor, 0).id, none))
+    _ = editor.send(Server.cut.trim(piece_at(editor, 0).id, Edit.of(span(50, 50), span(48, 50))))
+    expect listing(editor) == ["48–50 at 1–3", "99–100 at 4–5", "20 at 6"]
+  })
+}
+
+test "the cut only has frames that were filmed" with scenarios {
+  play(() => {
+    editor = signed_in("admin")
+    roof = three_pieces(editor)
+    first = piece_at(editor, 0)
+    expect add_piece(editor, roof, 90, 101) fails e and e.message == "“Roof” only has frames 1–100."
+    expect editor.send(Server.cut.trim(first.id, Edit.of(first.frames, span(0, 20)))) fails e
+      and e.message == "“Roof” only has frames 1–100."
+    for frame in [11, 21] {
+      expect editor.send(Server.cut.split(Seen.of(first), frame)) fails e
+        and e.message == "Choose a frame after 11, up to 20."
+    }
+
+    expect resize_take(editor, roof, 2, 100) fails e and e.message.contains("keep frames 1–5")
+    expect editor.send(Server.takes.delete(Seen.of(editor.send(Server.takes.one(roof))))) fails e
+      and e.message == "This take is in the cut. Remove its pieces first."
+  })
+}
+
+test "a screen that's out of date can't undo another editor's work" with scenarios {
+  play(() => {
+    (editor, (eve, _)) = (signed_in("admin"), invited("eve", :editor))
+    _ = three_pieces(editor)
+    (trimmed, removed) = (piece_at(eve, 0), piece_at(eve, 2))
+    _ = editor.send(Server.cut.trim(trimmed.id, Edit.of(trimmed.frames, span(11, 15))))
+    editor.send(Server.cut.remove(Seen.of(removed)))
+
+    expect eve.send(Server.cut.trim(trimmed.id, Edit.of(trimmed.frames, span(11, 30)))) fails _
+    expect eve.send(Server.cut.split(Seen.of(trimmed), 13)) fails e
+      and e.code == "changed_elsewhere"
+    expect eve.send(Server.cut.remove(Seen.of(trimmed))) fails e and e.code == "changed_elsewhere"
+    expect eve.send(Server.cut.move(trimmed.id, removed.id)) fails e
+      and e.message.contains("has changed")
+    expect eve.send(Server.cut.move(removed.id, none)) fails e and e.kind is :not_found
+    expect listing(eve) == ["11–15 at 1–5", "50 at 6"]
+  })
+}
+
+test "editors who add, move and split at once lose no frames" with scenarios {
+  play(() => {
+    (editor, (eve, _)) = (signed_in("admin"), invited("eve", :editor))
+    roof = three_pieces(editor)
+    (first, last) = (piece_at(editor, 0), piece_at(editor, 2))
+    simulate(only: [], () => {
+      statuses = tasks.map_index(4, i => match i {
+        0 => editor.post_call(Server.cut.split(Seen.of(first), 16)).status()
+        1 => eve.post_call(Server.cut.split(Seen.of(first), 16)).status()
+        2 => editor.post_call(Server.cut.move(last.id, first.id)).status()
+        else => eve.post_call(Server.cut.add(roof, span(99, 100))).status()
+      })
+
+      expect statuses.count(status => status == 200) == 3
+    })
+
+    expect listing(editor)
+      == ["1–5 at 1–5", "11–15 at 6–10", "16–20 at 11–15", "50 at 16", "99–100 at 17–18"]
+  })
+}
+
+test "a piece is added once, even if the server crashes or its disk fails" with scenarios {
+  play(() => {
+    editor = signed_in("admin")
+    adding = Server.cut.add(add_take(editor, "Roof", 1, 100), span(11, 20))
+    same_call = editor.with_header("idempotency-key", "first-piece")
+    _ = simulate(() => same_call.post_call(adding))
+    same_call.send(adding)
+    expect listing(editor) == ["11–20 at 1–10"]
+  })
+}
