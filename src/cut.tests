@@ -1,7 +1,9 @@
 import tasks
-import server/scenarios { TestClient }
+import test_tabs { css }
+import server/scenarios { TestClient, wait }
 import ../share/frames { span }
 import ./account { signed_in }
+import ./appearances { bar_place, log }
 import ./main { play }
 import ./people { invited }
 import ./takes { add_take, resize_take }
@@ -114,5 +116,54 @@ test "a piece is added once, even if the server crashes or its disk fails" with 
     _ = simulate(() => same_call.post_call(adding))
     same_call.send(adding)
     expect listing(editor) == ["11–20 at 1–10"]
+  })
+}
+
+// ## Through the page
+
+test "an editor cuts around someone, and then splits, trims and removes" with scenarios, test_tabs {
+  play(() => {
+    editor = signed_in("admin")
+    _ = add_take(editor, "Roof", 1, 10)
+    log(editor, add_take(editor, "Stoop", 101, 200), "Admin", 151, 160)
+    tab = editor.open_tab("/cut")
+    tab.click("Add a piece")
+    tab.type("From the take", "Stoop")
+    expect tab.is_visible("100 frames, showing Admin.")
+    tab.type("Last frame", "201")
+    tab.click("Add to the cut")
+    expect tab.is_visible("“Stoop” only has frames 101–200.")
+    tab.type("Last frame", "150")
+    expect tab.is_visible("50 frames, showing nobody.")
+      and bar_place(tab, "This piece: 101–150") == "0% 50%"
+    tab.click("Add to the cut")
+
+    tab.click("Split Stoop at 1–50")
+    tab.type("First frame of the second half", "121")
+    tab.press("enter")
+    tab.click("Trim Stoop at 1–20")
+    tab.type("First frame", "116")
+    tab.click("Save")
+    expect tab.texts(css(".source small")) == ["Take frames 116–120", "Take frames 121–150"]
+    expect tab.texts(css(".place span")) == ["Cut frames 1–5", "Cut frames 6–35"]
+    tab.click("Remove Stoop at 1–5")
+    tab.click("Remove")
+    expect tab.texts(css(".place span")) == ["Cut frames 1–30"]
+  })
+}
+
+test "a moved piece stays where it was dropped while that's saved" with scenarios, test_tabs {
+  play(() => {
+    editor = signed_in("admin")
+    _ = three_pieces(editor)
+    tab = editor.open_tab("/cut")
+    tab.set_network(:late_request(5s))
+    tab.focus("Move Roof at 1–10")
+    for key in ["space", "down", "space"] { tab.press(key) }
+    expect tab.texts(css(".source small"))
+      == ["Take frames 50", "Take frames 11–20", "Take frames 1–5"]
+    tab.set_network(:ok)
+    wait(15s)
+    expect listing(editor) == ["50 at 1", "11–20 at 2–11", "1–5 at 12–16"]
   })
 }

@@ -6,6 +6,7 @@ import site
 import ../../src/account
 import ./account_screen
 import ./cast_screen
+import ./cut_screen
 import ./layout { Lobby, Shell }
 import ./people_screen
 import ./release_screen

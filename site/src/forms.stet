@@ -1,6 +1,6 @@
 // The parts that forms share.
 import editing { Draft }
-import widgets/dialog
+import widgets/dialog { Dialog }
 import ../../share/frames { Span }
 
 // An input and its label. If what's typed is refused, Stet puts the reason after the label, inside
@@ -14,13 +14,13 @@ pub view SpanFields(edit span: Draft<Span>) {
   </fieldset>
 }
 
-pub view FormDialog(title: Str, on.close, children: view()) {
-  <dialog.Dialog aria-label={title} on.close={on.close()}>
+pub view FormDialog(title: Str, on.close, children: view(), ...Dialog) {
+  <Dialog aria-label={title} on.close={on.close()} ...>
     <div class="stack">
       <h2>{title}</h2>
       children()
     </div>
-  </dialog.Dialog>
+  </Dialog>
 }
 
 pub view FormButtons(submit: Str, on.cancel) {

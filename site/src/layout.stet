@@ -38,6 +38,7 @@ pub view Shell(children: view()) in Layout {
       <a class="brand" href="/"><Icon name={icons.clapperboard}/>"Releases Along the Cut"</a>
       if @me.is_editor {
         <nav>
+          <NavLink to="cut"><Icon name={icons.scissors}/>"Cut"</NavLink>
           <NavLink to="takes"><Icon name={icons.film}/>"Takes"</NavLink>
           <NavLink to="cast"><Icon name={icons.users}/>"Cast"</NavLink>
           <NavLink to="release"><Icon name={icons.signature}/>"My release"</NavLink>

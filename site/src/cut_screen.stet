@@ -1,0 +1,138 @@
+// Where an editor builds the cut.
+import calls
+import icons { Icon }
+import extra/sortable { Sortable }
+import widgets/dialog
+import ../../src/cast { CastMember }
+import ../../src/cut { PlacedPiece }
+import ../../src/takes { LoggedTake }
+import ./layout { Shell }
+import ./piece_forms { NewPieceDialog, SplitDialog, TrimDialog }
+
+view CutScreen() at "/cut" in Shell {
+  live pieces = await Server.cut.pieces()
+  live takes = await Server.takes.list()
+  live everyone = await Server.cast.list()
+  live moves = Server.cut.move.pending.map(call => (call.args.id, call.args.before))
+  live order = after_moves(@pieces, @moves)
+  var is_adding = false
+
+  <title>"The cut"</title>
+  <header>
+    <hgroup>
+      <h1>"The cut"</h1><p>"The pieces play from top to bottom. Drag one to move it."</p>
+    </hgroup>
+    if not @takes.is_empty() {
+      <button class="primary" on.click={@is_adding = true}>
+        <Icon name={icons.plus}/>"Add a piece"
+      </button>
+    }
+  </header>
+  if @takes.is_empty() {
+    <div class="empty">
+      <p>"A cut is made from takes, and there are none yet."</p>
+      <a class="button" href="/takes">"Go to the takes"</a>
+    </div>
+  } else if @order.is_empty() {
+    <p class="empty">"The cut is empty. Add its first piece."</p>
+  } else {
+    <Sortable
+      items={@order}
+      id={placed => placed.piece.id}
+      name={placed => piece_name(placed)}
+      label="Pieces"
+      by_handle_only={true}
+      on.move={Server.cut.move(value.id, value.before)}
+    >
+      view row(placed) {
+        <PieceRow placed={placed} takes={@takes} everyone={@everyone}/>
+      }
+    </Sortable>
+  }
+  if @is_adding {
+    <NewPieceDialog takes={@takes} everyone={@everyone} on.close={@is_adding = false}/>
+  }
+}
+
+// Keeps a dragged piece where it was dropped while the move is being saved.
+fn after_moves(pieces: [PlacedPiece], moves: [(Text, Text?)]) -> List<PlacedPiece> {
+  var order: List<PlacedPiece> = pieces
+  for (id, before) in moves {
+    moved = order.remove(order.find_where(it => it.piece.id == id) else continue)
+    order.insert(order.find_where(it => it.piece.id == before) else order.size, moved)
+  }
+
+  order
+}
+
+fn piece_name(placed: PlacedPiece) -> Text { "{placed.take_name} at {placed.place.label()}" }
+
+view PieceRow(placed: PlacedPiece, takes: [LoggedTake], everyone: [CastMember]) {
+  <div class="piece">
+    <div class="source">
+      <a href="/takes/{placed.piece.take_id}">{placed.take_name}</a>
+      <small class="muted">"Take frames {placed.piece.frames.label()}"</small>
+    </div>
+    <div class="place">
+      <span>"Cut frames {placed.place.label()}"</span>
+      <small class="muted">{placed.place.length().with_noun("frame", "frames")}</small>
+    </div>
+    <PieceButtons placed={placed} takes={takes} everyone={everyone}/>
+  </div>
+}
+
+view PieceButtons(placed: PlacedPiece, takes: [LoggedTake], everyone: [CastMember]) {
+  live decision = calls.deciding_on(placed.piece)
+  live name = piece_name(placed)
+  var is_trimming = false
+  var is_splitting = false
+
+  action remove_piece() {
+    skip if running
+
+    detail = "The later pieces move up to close the gap."
+    if await dialog.confirm("Remove {@name}?", detail, accept: "Remove", is_destructive: true) {
+      await Server.cut.remove(@decision.seen)
+    }
+  }
+
+  <div class="buttons">
+    <button class="ghost small" aria-label="Trim {@name}" on.click={@is_trimming = true}>
+      "Trim"
+    </button>
+    <button
+      class="ghost small"
+      aria-label="Split {@name}"
+      disabled={placed.place.length() == 1}
+      on.click={@is_splitting = true}
+    >
+      "Split"
+    </button>
+    <button
+      class="ghost icon small"
+      aria-label="Remove {@name}"
+      data-tip="Remove"
+      on.click={remove_piece()}
+    >
+      <Icon name={icons.trash}/>
+    </button>
+  </div>
+  if @is_trimming and takes.first_where(it => it.id == placed.piece.take_id) is some(logged) {
+    <TrimDialog
+      piece={placed.piece}
+      logged={logged}
+      everyone={everyone}
+      on.close={@is_trimming = false}
+    />
+  }
+  if @is_splitting {
+    <SplitDialog
+      piece={placed.piece}
+      on.split={
+        await Server.cut.split(@decision.seen, value)
+        @is_splitting = false
+      }
+      on.close={@is_splitting = false}
+    />
+  }
+}
