@@ -7,6 +7,10 @@
   --uncleared: light-dark(#cc2f3f, #ff7a85);
 }
 
+.brand > span { display: grid; max-width: 14rem; line-height: 1.2 }
+.brand strong { overflow: hidden; text-overflow: ellipsis; white-space: nowrap }
+.brand small { color: var(--muted-foreground); font-size: 0.6875rem; font-weight: 400 }
+
 .thirds { --column-width: 15rem; --gap: 1rem; align-items: stretch }
 .labeled { --gap: 0.375rem }
 dialog.roomy { width: 44rem }

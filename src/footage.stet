@@ -3,6 +3,13 @@ import calls
 import unicode
 import server/store
 import ../share/frames { possible_frames, Span }
+import ../share/timecode { FrameRate }
+
+pub type VideoTitle = Text
+  where not unicode.trim(it).is_empty() and it.char_count() <= 80,
+    "Enter a title of up to 80 characters."
+
+pub data Video { title: VideoTitle = "Untitled video", frame_rate: FrameRate = 25 }
 
 pub type TakeName = Text
   where not unicode.trim(it).is_empty() and it.char_count() <= 80,

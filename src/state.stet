@@ -6,7 +6,7 @@ import server/saved_state
 import server/store
 import ../share/frames { Span }
 import ./decisions { Decision }
-import ./footage { Appearance, AppearanceIndexes, Piece, PieceIndexes, Take, TakeIndexes }
+import ./footage { Appearance, AppearanceIndexes, Piece, PieceIndexes, Take, TakeIndexes, Video }
 import ./roles { Role }
 
 // A form shows the message that follows each `where`.
@@ -17,6 +17,7 @@ pub type UserName = Text
 pub data Profile { name: UserName, email: Text? }
 
 pub type State {
+  pub video: Video = Video {},
   // By the person's id, which is their account's if they have one. Each row is that person's own.
   pub profiles: store.Table<Text, Private<Profile>> = store.Table(),
   // By the person's id, and how many they had made before. Their latest is the one in force.
@@ -49,7 +50,7 @@ pub State is saved_state.Stored {
   // This runs after every change, whichever mutation, job or sign-up made it. If a rule is broken,
   // nothing is saved. state.tests breaks each one on purpose.
   fn rules(before: State, after: State, edit tx: saved_state.Tx) {
-    State { profiles, decisions, takes, appearances, pieces } = after
+    State { video, profiles, decisions, takes, appearances, pieces } = after
     is_editor = tx.role >= Role.editor.rank()
 
     only_own_name = profiles.all_changes(before.profiles, (id, _, _) => id == tx.user_id)
@@ -66,7 +67,8 @@ pub State is saved_state.Stored {
     kept_history = tx.keeps_rule("an answer is never altered or erased", is_history_fixed)
     proved require kept_history
 
-    is_footage_untouched = takes.all_changes(before.takes, (_, _, _) => false)
+    is_footage_untouched = video == before.video
+      and takes.all_changes(before.takes, (_, _, _) => false)
       and appearances.all_changes(before.appearances, (_, _, _) => false)
       and pieces.all_changes(before.pieces, (_, _, _) => false)
     kept_footage =

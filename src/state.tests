@@ -102,3 +102,8 @@ test "only an editor changes the cut, and each piece stays within its take" {
     frames: span(1, 49),
   }))
 }
+
+test "only an editor changes the video's settings" {
+  expect is_allowed("eve", db => { db.video.frame_rate = 30 })
+  expect not is_allowed("ann", db => { db.video.frame_rate = 30 })
+}

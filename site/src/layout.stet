@@ -7,7 +7,9 @@ import widgets/menus
 import widgets/toasts
 import widgets/tooltips
 import ../../src/account
+import ../../src/video
 import ./sign_in { SignInAgain }
+import ./video_form { VideoDialog }
 
 // Goes around every screen.
 pub view Layout(children: view()) {
@@ -29,13 +31,18 @@ pub view Lobby(children: view()) in Layout {
 // Goes around the screens that need an account.
 pub view Shell(children: view()) in Layout {
   live me = await Server.account.me()
+  live details = await Server.video.details()
+  var is_editing = false
 
   // Shows what other people change while the screen is open.
   task live { await Server.follow_changes() }
 
   <div class="shell">
     <header>
-      <a class="brand" href="/"><Icon name={icons.clapperboard}/>"Releases Along the Cut"</a>
+      <a class="brand" href="/">
+        <Icon name={icons.clapperboard}/>
+        <span><strong>{@details.title}</strong><small>"Releases Along the Cut"</small></span>
+      </a>
       if @me.is_editor {
         <nav>
           <NavLink to="cut"><Icon name={icons.scissors}/>"Cut"</NavLink>
@@ -45,6 +52,16 @@ pub view Shell(children: view()) in Layout {
         </nav>
       }
       <div class="row end">
+        if @me.is_editor {
+          <button
+            class="ghost icon"
+            aria-label="Video settings"
+            data-tip="Title and frame rate"
+            on.click={@is_editing = true}
+          >
+            <Icon name={icons.settings}/>
+          </button>
+        }
         <menus.Menu class="ghost" aria-label="Your account">
           view label() {
             <Avatar name={@me.name}/><span class="wide-only">{@me.name}</span>
@@ -59,6 +76,9 @@ pub view Shell(children: view()) in Layout {
     </header>
     <main class="flow">children()</main>
   </div>
+  if @is_editing {
+    <VideoDialog details={@details} on.close={@is_editing = false}/>
+  }
   <dialog.ConfirmDialog/>
   <toasts.ToastList/>
   <tooltips.Tooltips/>
