@@ -3,6 +3,7 @@
 import calls
 import server/backend { Staff, User }
 import server/private_rows { Private }
+import ../share/clearance { Clip, Sighting }
 import ../share/permission { Permission }
 import ./decisions { Decision, in_force }
 import ./footage { Appearance, Piece, Take }
@@ -73,4 +74,18 @@ pub fn pieces(db: State, _editor: Staff) -> Map<Text, Piece> {
 
 pub fn piece(db: State, _editor: Staff, id: Str) -> Piece {
   db.pieces.get(id) else fail calls.not_found("That piece is no longer in the cut.")
+}
+
+// The cut, with everyone who is logged in each piece's take.
+pub fn clips(db: State, _editor: Staff) -> List<Clip> { clips_with(db, _ => true) }
+
+fn clips_with(db: State, is_shown: fn(Appearance) -> Bool) -> List<Clip> {
+  db.pieces.all_by(it => it.position).values().map(saved => {
+    logged = db.appearances.all_with_key(it => it.take_id, saved.take_id).values()
+    Clip {
+      frames: saved.frames,
+      logged: logged.filter(is_shown)
+        .map(row => Sighting { person_id: row.person_id, frames: row.frames }),
+    }
+  })
 }

@@ -6,6 +6,7 @@ import ./account_mail
 import ./appearances
 import ./cast
 import ./cut
+import ./overview
 import ./people
 import ./release
 import ./reset
@@ -26,6 +27,7 @@ pub fn add(edit router: backend.Router) {
   appearances.add_routes(edit router)
   cast.add_routes(edit router)
   cut.add_routes(edit router)
+  overview.add_routes(edit router)
   people.add_routes(edit router)
   release.add_routes(edit router)
   reset.add_routes(edit router)

@@ -6,6 +6,7 @@ import site
 import ../../src/account
 import ./account_screen
 import ./cast_screen
+import ./clearance_screen
 import ./cut_screen
 import ./layout { Lobby, Shell }
 import ./people_screen
@@ -22,7 +23,7 @@ view Home() at "/" in Shell {
   live me = await Server.account.me()
 
   task open_first_screen {
-    router.replace(if @me.is_editor { "/takes" } else { "/release" })
+    router.replace(if @me.is_editor { "/clearance" } else { "/release" })
   }
 }
 

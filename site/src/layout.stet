@@ -45,6 +45,7 @@ pub view Shell(children: view()) in Layout {
       </a>
       if @me.is_editor {
         <nav>
+          <NavLink to="clearance"><Icon name={icons.shield_check}/>"Clearance"</NavLink>
           <NavLink to="cut"><Icon name={icons.scissors}/>"Cut"</NavLink>
           <NavLink to="takes"><Icon name={icons.film}/>"Takes"</NavLink>
           <NavLink to="cast"><Icon name={icons.users}/>"Cast"</NavLink>

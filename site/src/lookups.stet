@@ -1,6 +1,8 @@
 // Ties together what different queries have sent.
 import ../../share/clearance { Sighting }
+import ../../share/frames { Span }
 import ../../src/cast { CastMember }
+import ../../src/overview { Overview }
 import ../../src/takes { LoggedTake }
 
 // One query's result may be a moment behind another's, so the person may not be listed yet.
@@ -10,4 +12,9 @@ pub fn name_of(everyone: [CastMember], id: Str) -> Text {
 
 pub fn sightings_in(logged: LoggedTake) -> List<Sighting> {
   logged.appearances.map(it => Sighting { person_id: it.person_id, frames: it.frames })
+}
+
+// All the frames of the cut, or none if it's empty.
+pub fn whole_cut(cut: Overview) -> Span? {
+  Span { first: 1, last: try cut.pieces.last()?.place.last }
 }

@@ -1,0 +1,80 @@
+// The main screen, which shows what isn't cleared for each use.
+import ../../share/frames { count_frames }
+import ../../share/timecode { timecode }
+import ../../src/overview { Timeline }
+import ./answers { UseIcon }
+import ./lanes { Lanes }
+import ./layout { Shell }
+import ./lookups { whole_cut }
+import ./timeline { CutLanes, Legend }
+
+view ClearanceScreen() at "/clearance" in Shell {
+  live cut = await Server.overview.get()
+
+  <title>"Clearance"</title>
+  if whole_cut(@cut) is some(whole) {
+    <header>
+      <hgroup>
+        <h1>"Clearance"</h1>
+        <p>
+          "{@cut.pieces.size.with_noun("piece", "pieces")}, {whole.length().with_noun("frame", "frames")}, "
+          "running {timecode(whole.last + 1, @cut.frame_rate)} at {@cut.frame_rate} fps"
+        </p>
+      </hgroup>
+    </header>
+    <div class="columns thirds">
+      for timeline in @cut.timelines { <Verdict timeline={timeline}/> }
+    </div>
+    <div class="card stack">
+      <Lanes shown={whole} aria-label="Timelines"><CutLanes cut={@cut} shown={whole}/></Lanes>
+      <Legend/>
+    </div>
+  } else {
+    <FirstSteps/>
+  }
+}
+
+view Verdict(timeline: Timeline) {
+  live stretches = timeline.stretches
+  live people = Set.of(@stretches.flat_map(it => it.missing.map(track => track.person_id)))
+
+  <div class="card verdict" class.is-cleared={@stretches.is_empty()}>
+    <span class="row"><UseIcon use={timeline.use}/>{timeline.use.title}</span>
+    if @stretches.is_empty() {
+      <strong>"Cleared"</strong>
+      <small class="muted">"Everyone on screen has agreed"</small>
+    } else {
+      frames = count_frames(@stretches.map(it => it.frames))
+      <strong>"{frames.with_noun("frame", "frames")} uncleared"</strong>
+      <small class="muted">
+        "{@stretches.size.with_noun("stretch", "stretches")}, "
+        {@people.size.with_noun("person", "people")}
+      </small>
+    }
+  </div>
+}
+
+view FirstSteps() {
+  <header>
+    <hgroup>
+      <h1>"There's no cut to clear yet"</h1>
+      <p>"Once there is, this shows every frame that lacks someone's permission."</p>
+    </hgroup>
+  </header>
+  <div class="columns thirds">
+    <a class="card step" href="/cast">
+      <strong>"1. Invite the cast"</strong>
+      <span class="muted">
+        "Each dancer and neighbor signs in, and says which uses they allow."
+      </span>
+    </a>
+    <a class="card step" href="/takes">
+      <strong>"2. Log the takes"</strong>
+      <span class="muted">"Name each take, and note who appears in which of its frames."</span>
+    </a>
+    <a class="card step" href="/cut">
+      <strong>"3. Build the cut"</strong>
+      <span class="muted">"List the pieces of those takes, in the order that they play."</span>
+    </a>
+  </div>
+}

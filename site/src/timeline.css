@@ -1,0 +1,22 @@
+.piece-lane { --lane-height: 2rem; --track: none }
+
+.piece-lane .piece-bar {
+  --bar: color-mix(in srgb, var(--primary) 20%, var(--card));
+  color: var(--foreground);
+  box-shadow: inset -1px 0 var(--card), inset 1px 0 var(--card);
+}
+
+.use-lane, .cleared {
+  --lane-height: 2.5rem;
+  --track: color-mix(in srgb, var(--cleared) 22%, var(--card));
+  font-weight: 600;
+}
+
+/* The stripes are for those who can't tell red from green. */
+.uncleared {
+  --bar: repeating-linear-gradient(135deg, transparent 0 6px, #0002 6px 12px) var(--uncleared);
+}
+
+.legend { font-size: 0.8125rem }
+.legend span { display: flex; align-items: center; gap: 0.375rem }
+.legend i { width: 1.25rem; height: 0.75rem; border-radius: 2px; background: var(--bar, var(--track)) }

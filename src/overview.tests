@@ -1,0 +1,86 @@
+import test_tabs { css }
+import server/scenarios { TestClient, becomes_true, kill, start }
+import ./account { joined, signed_in }
+import ./appearances { bar_place, log }
+import ./cut { add_piece, piece_at }
+import ./main { play }
+import ./release { say_yes }
+import ./takes { add_take }
+
+// Makes a cut of 200 frames, and returns the editor, Ann and Bo. Ann allows broadcast and online.
+// Bo allows online, and refuses broadcast. Cy hasn't answered, but is trimmed out by one frame.
+//
+//   Cut frames   Piece           Ann       Bo
+//   1–50         Roof 101–150    21–50
+//   51–150       Stoop 1–100     51–60     61–80, 82
+//   151–200      Roof 141–190    151–170
+pub fn sample_video() -> (TestClient, TestClient, TestClient) {
+  (editor, ann, bo, _) = (signed_in("admin"), joined("ann"), joined("bo"), joined("cy"))
+  (roof, stoop) = (add_take(editor, "Roof", 1, 300), add_take(editor, "Stoop", 1, 100))
+  log(editor, roof, "ann", 121, 160)
+  log(editor, roof, "cy", 191, 300)
+  log(editor, stoop, "ann", 1, 10)
+  log(editor, stoop, "bo", 11, 30)
+  log(editor, stoop, "bo", 32, 32)
+  add_piece(editor, roof, 101, 150)
+  add_piece(editor, stoop, 1, 100)
+  add_piece(editor, roof, 141, 190)
+  say_yes(ann, :broadcast)
+  say_yes(ann, :online)
+  say_yes(bo, :online)
+  bo.send(Server.release.refuse(:broadcast))
+  (editor, ann, bo)
+}
+
+fn marked(editor: TestClient, use: Use) -> List<Text> {
+  editor.send(Server.overview.get()).timelines[Int(use)].stretches.map(it => it.frames.label())
+}
+
+test "stretches join and part as pieces move, and outlast a restart" with scenarios {
+  play(() => {
+    (editor, _, _) = sample_video()
+    expect marked(editor, :advertising) == ["21–80", "82", "151–170"]
+    editor.send(Server.cut.move(piece_at(editor, 1).id, none))
+    kill()
+    start([])
+    expect marked(editor, :advertising) == ["21–70", "101–130", "132"]
+    expect marked(editor, :broadcast) == ["111–130", "132"] and marked(editor, :online).is_empty()
+  })
+}
+
+test "each use's timeline marks its stretches, and who is missing" with scenarios, test_tabs {
+  play(() => {
+    tab = sample_video().0.open_tab("/")
+    expect tab.texts(css(".verdict strong"))
+      == ["21 frames uncleared", "Cleared", "81 frames uncleared"]
+    expect tab.texts(css(".verdict small"))
+      == ["2 stretches, 1 person", "Everyone on screen has agreed", "3 stretches, 2 people"]
+    expect tab.count(css(".use-lane .bar")) == 5
+    expect bar_place(tab, "Stoop 1–100, at 51–150") == "25% 50%"
+    expect bar_place(tab, "Broadcast 61–80: missing bo") == "30% 10%"
+    expect bar_place(tab, "Broadcast 82: missing bo") == "40.5% 0.5%"
+    expect bar_place(tab, "Advertising 21–80: missing ann, bo") == "10% 30%"
+    expect bar_place(tab, "Advertising 151–170: missing ann") == "75% 10%"
+  })
+}
+
+test "narrowing a permission marks each of their pieces on an open screen"
+    with scenarios, test_tabs {
+  play(() => {
+    (editor, ann, _) = sample_video()
+    tab = editor.open_tab("/clearance")
+    ann.open_tab("/").click("Don't allow online")
+    expect becomes_true(15s, () => tab.is_visible("60 frames uncleared"))
+    expect bar_place(tab, "Online 21–60: missing ann") == "10% 20%"
+    expect marked(editor, :online) == ["21–60", "151–170"]
+    expect marked(editor, :broadcast) == ["61–80", "82"]
+  })
+}
+
+test "an empty cut isn't called cleared, and a performer can't look" with scenarios, test_tabs {
+  play(() => {
+    tab = signed_in("admin").open_tab("/")
+    expect tab.is_visible("There's no cut to clear yet") and not tab.is_visible("Cleared")
+    expect joined("ann").send(Server.overview.get()) fails e and e.kind is :forbidden
+  })
+}
