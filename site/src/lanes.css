@@ -33,7 +33,7 @@
 }
 
 .bar span { padding-inline: 0.375rem; overflow: hidden; text-overflow: ellipsis; white-space: nowrap }
-@container (max-width: 2.5rem) { .bar span { display: none } }
+@container (max-width: 3.25rem) { .bar span { display: none } }
 
 .ruler { --track: none; --lane-height: 1.25rem; color: var(--muted-foreground); font-size: 0.75rem }
 .tick { position: absolute; inset-block: 0; padding-left: 0.25rem; border-left: 1px solid var(--input) }

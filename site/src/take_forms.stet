@@ -73,6 +73,7 @@ pub view NewAppearanceForm(logged: LoggedTake, everyone: [CastMember]) {
       <combobox.MultiSelect
         id="who"
         name="people"
+        placeholder="Type a name"
         chosen={@chosen}
         options={@options}
         no_options="Nobody in the cast has that name."

@@ -31,7 +31,7 @@ view TakeScreen(id: Text) at "/takes/{id}" in Shell {
         "Is someone missing from the list? " <a href="/cast">"Add them to the cast."</a>
       </p>
     </section>
-    <section class="wide">
+    <section>
       <h2>"Appearances"</h2>
       <AppearanceTable logged={@logged} everyone={@everyone}/>
     </section>
