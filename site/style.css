@@ -21,7 +21,7 @@ dialog.roomy { width: 44rem }
 .pair { display: grid; grid-template-columns: 1fr 1fr; gap: 0.75rem; align-items: start }
 
 .person { flex-wrap: nowrap }
-.person small { display: block }
+.lines { display: grid; justify-items: start }
 
 .sign-in { width: 100%; max-width: 24rem; margin-inline: auto }
 .signed-out { visibility: hidden }

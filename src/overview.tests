@@ -1,4 +1,4 @@
-import test_tabs { css }
+import test_tabs { css, role }
 import server/scenarios { TestClient, becomes_true, kill, start }
 import ./account { joined, signed_in }
 import ./appearances { bar_place, log }
@@ -82,5 +82,38 @@ test "an empty cut isn't called cleared, and a performer can't look" with scenar
     tab = signed_in("admin").open_tab("/")
     expect tab.is_visible("There's no cut to clear yet") and not tab.is_visible("Cleared")
     expect joined("ann").send(Server.overview.get()) fails e and e.kind is :forbidden
+  })
+}
+
+test "each stretch is listed with its timecodes, its people and its takes"
+    with scenarios, test_tabs {
+  play(() => {
+    tab = sample_video().0.open_tab("/clearance")
+    expect tab.texts(css(".missing span")) == ["bo", "bo"]
+    expect tab.texts(css(".missing-people .badge")) == ["Not allowed"]
+
+    tab.click(role(:tab, "Advertising"))
+    expect tab.texts(css("td strong")) == ["21–80", "82", "151–170"]
+    expect tab.texts(css("td small"))[0] == "00:00:00:20 – 00:00:03:04"
+    expect tab.texts(css("td:nth-child(2)")) == ["60", "1", "20"]
+    expect tab.texts(css(".missing span")) == ["ann (21–60)", "bo (61–80)", "bo", "ann"]
+    expect tab.texts(css(".sources span"))
+      == ["Roof: 121–150", "Stoop: 1–30", "Stoop: 32", "Roof: 141–160"]
+    expect tab.texts(css(".missing-people .lines > *")) == ["ann", "60 frames", "bo", "21 frames"]
+    expect tab.texts(css(".missing-people .badge")) == ["No answer", "No answer"]
+  })
+}
+
+test "the report has every stretch of every use" with scenarios, test_tabs {
+  play(() => {
+    tab = sample_video().0.open_tab("/clearance")
+    tab.click("Download report")
+    expect tab.downloads()[0].text().replace("\"", "").lines()[1..] == [
+      "Broadcast,61,80,00:00:02:10,00:00:03:04,bo (61–80),Stoop: 11–30",
+      "Broadcast,82,82,00:00:03:06,00:00:03:06,bo (82),Stoop: 32",
+      "Advertising,21,80,00:00:00:20,00:00:03:04,ann (21–60); bo (61–80),Roof: 121–150; Stoop: 1–30",
+      "Advertising,82,82,00:00:03:06,00:00:03:06,bo (82),Stoop: 32",
+      "Advertising,151,170,00:00:06:00,00:00:06:19,ann (151–170),Roof: 141–160",
+    ]
   })
 }

@@ -1,5 +1,4 @@
 // The editors' list of everyone who may appear.
-import avatar { Avatar }
 import fields
 import icons { Icon }
 import extra/data_table
@@ -8,26 +7,22 @@ import ../../src/cast { CastMember }
 import ./answers { AnswerBadge }
 import ./cast_forms { InviteDialog, UntracedDialog }
 import ./layout { Shell }
+import ./person { Person }
 
-data CastRow { id: Text, name: Text, email: Text, permission: Permission }
+data CastRow { member: CastMember }
 
 CastRow is fields.Fields
 
-fn CastRow.new(member: CastMember) -> CastRow {
-  CastRow {
-    id: member.id,
-    name: member.name,
-    email: member.email else "Not traced yet",
-    permission: member.permission,
-  }
-}
-
 view CastScreen() at "/cast" in Shell {
   live everyone = await Server.cast.list()
-  live columns = [data_table.column("name", "Name", also_shows: ["email"])]
-    + Use.all.map(use => data_table.column("permission.{use.name}", use.title, filter: true))
-  live table =
-    data_table.table(@everyone.map(it => CastRow(it)), row => row.id, @columns, is_paged: false)
+  live columns = [data_table.column("member.name", "Name", also_shows: ["member.email"])]
+    + Use.all.map(use => data_table.column("member.permission.{use.name}", use.title, filter: true))
+  live table = data_table.table(
+    @everyone.map(it => CastRow { member: it }),
+    row => row.member.id,
+    @columns,
+    is_paged: false,
+  )
   var is_inviting = false
   var is_adding = false
 
@@ -47,12 +42,9 @@ view CastScreen() at "/cast" in Shell {
 }
 
 view CastCell(row: CastRow, field: Text) {
-  if Use.from_name(field.strip_prefix("permission.") else "") is some(use) {
-    <AnswerBadge answer={row.permission.answer(use)}/>
+  if Use.from_name(field.strip_prefix("member.permission.") else "") is some(use) {
+    <AnswerBadge answer={row.member.permission.answer(use)}/>
   } else {
-    <div class="row person">
-      <Avatar name={row.name.cut('(').0}/>
-      <div><span class="name">{row.name}</span><small class="muted">{row.email}</small></div>
-    </div>
+    <Person member={row.member} detail={row.member.email else "Not traced yet"}/>
   }
 }

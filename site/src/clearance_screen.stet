@@ -1,14 +1,19 @@
 // The main screen, which shows what isn't cleared for each use.
+import icons { Icon }
+import widgets/tabs
 import ../../share/frames { count_frames }
+import ../../share/permission { Use }
 import ../../share/timecode { timecode }
-import ../../src/overview { Timeline }
+import ../../src/overview { Overview, Timeline }
 import ./answers { UseIcon }
 import ./lanes { Lanes }
 import ./layout { Shell }
 import ./lookups { whole_cut }
+import ./report { report }
+import ./stretch_list { MissingPeople, StretchTable }
 import ./timeline { CutLanes, Legend }
 
-view ClearanceScreen() at "/clearance" in Shell {
+view ClearanceScreen(edit use: Use = :broadcast) at "/clearance" in Shell {
   live cut = await Server.overview.get()
 
   <title>"Clearance"</title>
@@ -21,6 +26,11 @@ view ClearanceScreen() at "/clearance" in Shell {
           "running {timecode(whole.last + 1, @cut.frame_rate)} at {@cut.frame_rate} fps"
         </p>
       </hgroup>
+      <button
+        on.click={Files.download(Files.from_bytes("clearance.csv", "text/csv", report(@cut)))}
+      >
+        <Icon name={icons.download}/>"Download report"
+      </button>
     </header>
     <div class="columns thirds">
       for timeline in @cut.timelines { <Verdict timeline={timeline}/> }
@@ -29,6 +39,14 @@ view ClearanceScreen() at "/clearance" in Shell {
       <Lanes shown={whole} aria-label="Timelines"><CutLanes cut={@cut} shown={whole}/></Lanes>
       <Legend/>
     </div>
+    <tabs.Tabs id="uses" aria-label="Uses" items={Use.all} selected={@use} on.select={@use = value}>
+      view label(tab) { {tab.title} }
+    </tabs.Tabs>
+    <tabs.Panel id="uses">
+      for timeline in @cut.timelines if timeline.use == @use {
+        <UseDetails cut={@cut} timeline={timeline}/>
+      }
+    </tabs.Panel>
   } else {
     <FirstSteps/>
   }
@@ -52,6 +70,19 @@ view Verdict(timeline: Timeline) {
       </small>
     }
   </div>
+}
+
+view UseDetails(cut: Overview, timeline: Timeline) {
+  if timeline.stretches.is_empty() {
+    <p class="empty">"Everyone who is logged in the cut has allowed {timeline.use.name} use."</p>
+  } else {
+    <div class="details">
+      <div><h2>"Uncleared stretches"</h2><StretchTable cut={cut} timeline={timeline}/></div>
+      <div>
+        <h2>"Whose permission is missing"</h2><MissingPeople cut={cut} timeline={timeline}/>
+      </div>
+    </div>
+  }
 }
 
 view FirstSteps() {

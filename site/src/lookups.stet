@@ -18,3 +18,13 @@ pub fn sightings_in(logged: LoggedTake) -> List<Sighting> {
 pub fn whole_cut(cut: Overview) -> Span? {
   Span { first: 1, last: try cut.pieces.last()?.place.last }
 }
+
+// Says where these frames of the cut come from, with a take's name and frames for each piece.
+pub fn sources(cut: Overview, frames: Span) -> List<Text> {
+  cut.pieces.filter_map(placed => {
+    part = try placed.place.overlap(frames)
+    "{placed.take_name}: {part.shifted(placed.piece.frames.first - placed.place.first).label()}"
+  })
+}
+
+pub fn spans_label(spans: [Span]) -> Text { spans.map(span => span.label()).join(", ") }

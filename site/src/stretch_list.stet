@@ -1,0 +1,91 @@
+// The uncleared stretches of one use, in words, and the people who could clear them.
+import fields
+import extra/data_table
+import ../../share/frames { count_frames }
+import ../../share/permission { Use }
+import ../../share/timecode { timecode }
+import ../../src/overview { Overview, Timeline }
+import ./answers { AnswerBadge }
+import ./lookups { name_of, sources, spans_label }
+import ./person { Person }
+
+data StretchRow {
+  first: Int,
+  label: Text,
+  timecodes: Text,
+  length: Int,
+  missing: List<Text>,
+  sources: List<Text>,
+}
+
+StretchRow is fields.Fields
+
+fn stretch_rows(cut: Overview, timeline: Timeline) -> List<StretchRow> {
+  timeline.stretches.map(stretch => {
+    frames = stretch.frames
+    StretchRow {
+      first: frames.first,
+      label: frames.label(),
+      timecodes: "{timecode(frames.first, cut.frame_rate)} – {timecode(frames.last, cut.frame_rate)}",
+      length: frames.length(),
+      missing: stretch.missing.map(track => {
+        name = name_of(cut.everyone, track.person_id)
+        if track.spans == [frames] { name } else { "{name} ({spans_label(track.spans)})" }
+      }),
+      sources: sources(cut, frames),
+    }
+  })
+}
+
+pub view StretchTable(cut: Overview, timeline: Timeline) {
+  live columns = [
+    data_table.column("first", "Cut frames"),
+    data_table.column("length", "Length"),
+    data_table.column("missing", "Missing", sortable: false, cell_class: "wrap"),
+    data_table.column("sources", "Take frames", sortable: false, cell_class: "wrap"),
+  ]
+  live table =
+    data_table.table(stretch_rows(cut, timeline), row => row.label, @columns, is_paged: false)
+
+  <data_table.Table table={@table} label="Uncleared stretches">
+    view cell(row, field) {
+      match field {
+        "first" => <div class="lines">
+          <strong>{row.label}</strong><small class="muted">{row.timecodes}</small>
+        </div>
+        "missing" => <Lines lines={row.missing} class="missing"/>
+        "sources" => <Lines lines={row.sources} class="sources"/>
+        else => "{@table.cell_text(row, field)}"
+      }
+    }
+  </data_table.Table>
+}
+
+view Lines(lines: [Text], ...div) {
+  <div class="lines" ...>
+    for i, line in lines key i { <span>{line}</span> }
+  </div>
+}
+
+// Those who hold up the most frames come first.
+pub view MissingPeople(cut: Overview, timeline: Timeline) {
+  live tracks = timeline.stretches.flat_map(stretch => stretch.missing)
+  live totals = cut.everyone
+    .map(
+      member => (
+        copy member,
+        count_frames(@tracks.filter(it => it.person_id == member.id).flat_map(it => it.spans)),
+      )
+    )
+    .filter(total => total.1 > 0)
+    .sorted_by(total => -total.1)
+
+  <ul class="list missing-people">
+    for (member, frames) in @totals key member.id {
+      <li>
+        <Person member={member} detail={frames.with_noun("frame", "frames")}/>
+        <AnswerBadge answer={member.permission.answer(timeline.use)}/>
+      </li>
+    }
+  </ul>
+}
