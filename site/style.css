@@ -11,6 +11,9 @@
 .brand strong { overflow: hidden; text-overflow: ellipsis; white-space: nowrap }
 .brand small { color: var(--muted-foreground); font-size: 0.6875rem; font-weight: 400 }
 
+/* A timeline is drawn on a dark panel, as it is in an editing program. */
+.suite { background: var(--card); color: var(--foreground) }
+
 .thirds { --column-width: 15rem; --gap: 1rem; align-items: stretch }
 .labeled { --gap: 0.375rem }
 dialog.roomy { width: 44rem }
@@ -20,7 +23,6 @@ dialog.roomy { width: 44rem }
 /* Two fields side by side, such as a first and a last frame. */
 .pair { display: grid; grid-template-columns: 1fr 1fr; gap: 0.75rem; align-items: start }
 
-.person { flex-wrap: nowrap }
 .lines { display: grid; justify-items: start }
 
 .sign-in { width: 100%; max-width: 24rem; margin-inline: auto }

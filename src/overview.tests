@@ -117,3 +117,37 @@ test "the report has every stretch of every use" with scenarios, test_tabs {
     ]
   })
 }
+
+test "the playhead says who is in each frame, on both sides of an edge" with scenarios, test_tabs {
+  play(() => {
+    tab = sample_video().0.open_tab("/clearance")
+    details = css(".frame-details .lines > *")
+    tab.click("Next edge of a stretch")
+    expect tab.texts(details) == ["00:00:00:20", "Roof: 121", "ann", "Missing advertising"]
+    tab.press("left")
+    expect tab.value("Frame") == "20" and tab.is_visible("Nobody is logged in this frame.")
+
+    tab.click(css(".bar[aria-label^='Broadcast 82']"))
+    expect tab.texts(details)
+      == ["00:00:03:06", "Stoop: 32", "bo", "Missing broadcast, advertising"]
+    tab.click("Previous edge of a stretch")
+    expect tab.value("Frame") == "80"
+    tab.type("Frame", "5000")
+    tab.press("enter")
+    expect tab.value("Frame") == "200" and tab.texts(details) == ["00:00:07:24", "Roof: 190"]
+  })
+}
+
+test "picking a stretch zooms in on it" with scenarios, test_tabs {
+  play(() => {
+    tab = sample_video().0.open_tab("/clearance")
+    tab.click("Show each person")
+    tab.click("82")
+    expect tab.is_visible("Showing 70–94 of 200")
+    expect bar_place(tab, "Broadcast 82: missing bo") == "48% 4%"
+    expect bar_place(tab, "bo: 61–80") == "0% 44%"
+    expect tab.attribute(css(".marker"), "style") == "left: 48%; width: 4%;"
+    tab.click("Show the whole cut")
+    expect bar_place(tab, "ann: 21–60") == "10% 20%"
+  })
+}

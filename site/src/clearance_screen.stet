@@ -1,20 +1,28 @@
 // The main screen, which shows what isn't cleared for each use.
 import icons { Icon }
 import widgets/tabs
-import ../../share/frames { count_frames }
+import ../../share/frames { count_frames, Span }
 import ../../share/permission { Use }
 import ../../share/timecode { timecode }
 import ../../src/overview { Overview, Timeline }
 import ./answers { UseIcon }
-import ./lanes { Lanes }
 import ./layout { Shell }
 import ./lookups { whole_cut }
+import ./playhead { Playhead }
 import ./report { report }
 import ./stretch_list { MissingPeople, StretchTable }
 import ./timeline { CutLanes, Legend }
+import ./viewer { Viewer }
 
 view ClearanceScreen(edit use: Use = :broadcast) at "/clearance" in Shell {
   live cut = await Server.overview.get()
+  var playhead = Playhead()
+
+  fn look_at(frames: Span) {
+    @playhead.focus_on(frames)
+    Window.focus("viewer")
+    Window.scroll_into_view("viewer")
+  }
 
   <title>"Clearance"</title>
   if whole_cut(@cut) is some(whole) {
@@ -35,16 +43,13 @@ view ClearanceScreen(edit use: Use = :broadcast) at "/clearance" in Shell {
     <div class="columns thirds">
       for timeline in @cut.timelines { <Verdict timeline={timeline}/> }
     </div>
-    <div class="card stack">
-      <Lanes shown={whole} aria-label="Timelines"><CutLanes cut={@cut} shown={whole}/></Lanes>
-      <Legend/>
-    </div>
+    <Viewer cut={@cut} whole={whole} playhead={edit @playhead}/>
     <tabs.Tabs id="uses" aria-label="Uses" items={Use.all} selected={@use} on.select={@use = value}>
       view label(tab) { {tab.title} }
     </tabs.Tabs>
     <tabs.Panel id="uses">
       for timeline in @cut.timelines if timeline.use == @use {
-        <UseDetails cut={@cut} timeline={timeline}/>
+        <UseDetails cut={@cut} timeline={timeline} on.pick={look_at(value)}/>
       }
     </tabs.Panel>
   } else {
@@ -72,12 +77,15 @@ view Verdict(timeline: Timeline) {
   </div>
 }
 
-view UseDetails(cut: Overview, timeline: Timeline) {
+view UseDetails(cut: Overview, timeline: Timeline, on.pick: Span) {
   if timeline.stretches.is_empty() {
     <p class="empty">"Everyone who is logged in the cut has allowed {timeline.use.name} use."</p>
   } else {
     <div class="details">
-      <div><h2>"Uncleared stretches"</h2><StretchTable cut={cut} timeline={timeline}/></div>
+      <div>
+        <h2>"Uncleared stretches"</h2>
+        <StretchTable cut={cut} timeline={timeline} on.pick={on.pick(value)}/>
+      </div>
       <div>
         <h2>"Whose permission is missing"</h2><MissingPeople cut={cut} timeline={timeline}/>
       </div>

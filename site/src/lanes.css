@@ -38,6 +38,23 @@
 .ruler { --track: none; --lane-height: 1.25rem; color: var(--muted-foreground); font-size: 0.75rem }
 .tick { position: absolute; inset-block: 0; padding-left: 0.25rem; border-left: 1px solid var(--input) }
 
+.over-tracks { position: absolute; inset: 0 0 -0.25rem var(--name-width); pointer-events: none }
+
+.marker {
+  position: absolute;
+  inset-block: 0;
+  border-left: 2px solid #fbbf24;
+  background: #fbbf2440;
+}
+
+.marker::before {
+  content: "";
+  position: absolute;
+  left: -7px;
+  border: 6px solid transparent;
+  border-top: 8px solid #fbbf24;
+}
+
 @media (max-width: 40rem) {
   .lanes { --name-width: 0rem }
   .lane { grid-template-columns: minmax(0, 1fr) }

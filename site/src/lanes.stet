@@ -40,8 +40,19 @@ pub view Bar(frames: Span, shown: Span, tip: Str, caption: Str = "", ...div) {
   </div>
 }
 
+// Marks one frame across all the lanes.
+pub view Marker(frame: Int, shown: Span) {
+  <div class="over-tracks">
+    <div
+      class="marker"
+      style.left="{percent(frame - shown.first, shown)}%"
+      style.width="{percent(1, shown)}%"
+    ></div>
+  </div>
+}
+
 // How much of a lane's width this many frames take.
-pub fn percent(count: Int, shown: Span) -> F64 { F64(count) * 100.0 / F64(shown.length()) }
+fn percent(count: Int, shown: Span) -> F64 { F64(count) * 100.0 / F64(shown.length()) }
 
 const most_ticks = 10
 

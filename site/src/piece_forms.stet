@@ -8,7 +8,7 @@ import ../../src/takes { LoggedTake }
 import ./forms { Field, FormButtons, FormDialog, SpanFields }
 import ./lanes { Bar, Lane }
 import ./lookups { sightings_in }
-import ./take_screen { TakeLanes }
+import ./timeline { TakeLanes }
 
 pub view NewPieceDialog(takes: [LoggedTake], everyone: [CastMember], on.close) {
   var take_id: Text = takes.first()?.id else ""

@@ -1,7 +1,7 @@
 // The uncleared stretches of one use, in words, and the people who could clear them.
 import fields
 import extra/data_table
-import ../../share/frames { count_frames }
+import ../../share/frames { count_frames, Span }
 import ../../share/permission { Use }
 import ../../share/timecode { timecode }
 import ../../src/overview { Overview, Timeline }
@@ -10,8 +10,7 @@ import ./lookups { name_of, sources, spans_label }
 import ./person { Person }
 
 data StretchRow {
-  first: Int,
-  label: Text,
+  frames: Span,
   timecodes: Text,
   length: Int,
   missing: List<Text>,
@@ -24,8 +23,7 @@ fn stretch_rows(cut: Overview, timeline: Timeline) -> List<StretchRow> {
   timeline.stretches.map(stretch => {
     frames = stretch.frames
     StretchRow {
-      first: frames.first,
-      label: frames.label(),
+      frames,
       timecodes: "{timecode(frames.first, cut.frame_rate)} – {timecode(frames.last, cut.frame_rate)}",
       length: frames.length(),
       missing: stretch.missing.map(track => {
@@ -37,21 +35,28 @@ fn stretch_rows(cut: Overview, timeline: Timeline) -> List<StretchRow> {
   })
 }
 
-pub view StretchTable(cut: Overview, timeline: Timeline) {
+pub view StretchTable(cut: Overview, timeline: Timeline, on.pick: Span) {
   live columns = [
-    data_table.column("first", "Cut frames"),
+    data_table.column("frames.first", "Cut frames"),
     data_table.column("length", "Length"),
     data_table.column("missing", "Missing", sortable: false, cell_class: "wrap"),
     data_table.column("sources", "Take frames", sortable: false, cell_class: "wrap"),
   ]
-  live table =
-    data_table.table(stretch_rows(cut, timeline), row => row.label, @columns, is_paged: false)
+  live table = data_table.table(
+    stretch_rows(cut, timeline),
+    row => row.frames.label(),
+    @columns,
+    is_paged: false,
+  )
 
   <data_table.Table table={@table} label="Uncleared stretches">
     view cell(row, field) {
       match field {
-        "first" => <div class="lines">
-          <strong>{row.label}</strong><small class="muted">{row.timecodes}</small>
+        "frames.first" => <div class="lines">
+          <button class="link" data-tip="Show on the timeline" on.click={on.pick(row.frames)}>
+            <strong>{row.frames.label()}</strong>
+          </button>
+          <small class="muted">{row.timecodes}</small>
         </div>
         "missing" => <Lines lines={row.missing} class="missing"/>
         "sources" => <Lines lines={row.sources} class="sources"/>

@@ -5,14 +5,13 @@ import icons { Icon }
 import router
 import extra/data_table
 import widgets/dialog
-import ../../share/clearance { tracks }
 import ../../src/appearances { LoggedAppearance }
 import ../../src/cast { CastMember }
 import ../../src/takes { LoggedTake }
-import ./lanes { Bar, Lane, Lanes }
 import ./layout { Shell }
 import ./lookups { name_of, sightings_in }
 import ./take_forms { EditAppearanceDialog, EditTakeDialog, NewAppearanceForm }
+import ./timeline { TakeLanes }
 
 view TakeScreen(id: Text) at "/takes/{id}" in Shell {
   live logged = await Server.takes.one(id)
@@ -21,7 +20,7 @@ view TakeScreen(id: Text) at "/takes/{id}" in Shell {
   <title>{@logged.details.name}</title>
   <TakeHeader logged={@logged}/>
   if not @logged.appearances.is_empty() {
-    <div class="card"><TakeLanes logged={@logged} everyone={@everyone}/></div>
+    <div class="card dark suite"><TakeLanes logged={@logged} everyone={@everyone}/></div>
   }
   <div class="columns">
     <section>
@@ -71,26 +70,6 @@ view TakeHeader(logged: LoggedTake) {
   if @is_editing {
     <EditTakeDialog logged={logged} on.close={@is_editing = false}/>
   }
-}
-
-// A lane for each person in a take. `children` is drawn over them.
-pub view TakeLanes(logged: LoggedTake, everyone: [CastMember], children: view()) {
-  <Lanes shown={logged.details.frames} aria-label="Who appears in {logged.details.name}">
-    for track in tracks(sightings_in(logged)) {
-      name = name_of(everyone, track.person_id)
-      <Lane name={name}>
-        for span in track.spans key span.first {
-          <Bar
-            frames={span}
-            shown={logged.details.frames}
-            tip="{name}: {span.label()}"
-            caption={span.label()}
-          />
-        }
-      </Lane>
-    }
-    children()
-  </Lanes>
 }
 
 data AppearanceRow { name: Text, appearance: LoggedAppearance }

@@ -1,11 +1,13 @@
-// The lanes that show the cut and its clearance.
+// The lanes that show a take, or the cut and its clearance.
 import icons { Icon }
+import ../../share/clearance { Track, tracks }
 import ../../share/frames { Span }
 import ../../src/cast { CastMember }
 import ../../src/overview { Overview, Timeline }
+import ../../src/takes { LoggedTake }
 import ./answers { UseIcon }
-import ./lanes { Bar, Lane }
-import ./lookups { name_of }
+import ./lanes { Bar, Lane, Lanes }
+import ./lookups { name_of, sightings_in }
 
 // A lane for the pieces, and then one for each use.
 pub view CutLanes(cut: Overview, shown: Span) {
@@ -36,6 +38,29 @@ view UseLane(timeline: Timeline, everyone: [CastMember], shown: Span) {
       <Bar frames={stretch.frames} shown={shown} tip={tip} caption={names} class="uncleared"/>
     }
   </Lane>
+}
+
+pub view PeopleLanes(people: [Track], everyone: [CastMember], shown: Span) {
+  for track in people {
+    name = name_of(everyone, track.person_id)
+    <Lane name={name}>
+      for span in track.spans key span.first {
+        <Bar frames={span} shown={shown} tip="{name}: {span.label()}" caption={span.label()}/>
+      }
+    </Lane>
+  }
+}
+
+// A lane for each person in a take, and then any lanes in `children`.
+pub view TakeLanes(logged: LoggedTake, everyone: [CastMember], children: view()) {
+  <Lanes shown={logged.details.frames} aria-label="Who appears in {logged.details.name}">
+    <PeopleLanes
+      people={tracks(sightings_in(logged))}
+      everyone={everyone}
+      shown={logged.details.frames}
+    />
+    children()
+  </Lanes>
 }
 
 pub view Legend() {
