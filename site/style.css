@@ -16,8 +16,6 @@
 
 .thirds { --column-width: 15rem; --gap: 1rem; align-items: stretch }
 .labeled { --gap: 0.375rem }
-dialog.roomy { width: 44rem }
-.bar.kept { --bar: var(--foreground) }
 .short-form { max-width: 28rem }
 
 /* Two fields side by side, such as a first and a last frame. */

@@ -129,7 +129,9 @@ test "an editor cuts around someone, and then splits, trims and removes" with sc
     tab = editor.open_tab("/cut")
     tab.click("Add a piece")
     tab.type("From the take", "Stoop")
-    expect tab.is_visible("100 frames, showing Admin.")
+    expect tab.is_visible("100 frames, showing 1 person:")
+    expect tab.texts(css("dialog .lines > *"))
+      == ["Admin", "Missing broadcast, online, advertising"]
     tab.type("Last frame", "201")
     tab.click("Add to the cut")
     expect tab.is_visible("“Stoop” only has frames 101–200.")

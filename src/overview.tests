@@ -151,3 +151,26 @@ test "picking a stretch zooms in on it" with scenarios, test_tabs {
     expect bar_place(tab, "ann: 21–60") == "10% 20%"
   })
 }
+
+test "each piece shows its own share, and trimming someone out clears it"
+    with scenarios, test_tabs {
+  play(() => {
+    tab = sample_video().0.open_tab("/cut")
+    expect tab.texts(css(".piece .badge.danger")) == [
+      "Advertising: 30 uncleared",
+      "Broadcast: 21 uncleared",
+      "Advertising: 31 uncleared",
+      "Advertising: 20 uncleared",
+    ]
+
+    tab.click("Trim Stoop at 51–150")
+    tab.type("First frame", "32")
+    tab.click("Save")
+    expect tab.is_visible("Broadcast: 1 uncleared")
+    tab.click("Trim Stoop at 51–119")
+    tab.type("First frame", "33")
+    tab.click("Save")
+    expect tab.texts(css(".piece .badge.danger"))
+      == ["Advertising: 30 uncleared", "Advertising: 20 uncleared"]
+  })
+}

@@ -3,18 +3,22 @@ import calls
 import icons { Icon }
 import extra/sortable { Sortable }
 import widgets/dialog
+import ../../share/frames { count_frames, Span }
 import ../../src/cast { CastMember }
 import ../../src/cut { PlacedPiece }
+import ../../src/overview { Overview, Timeline }
 import ../../src/takes { LoggedTake }
+import ./lanes { Lanes }
 import ./layout { Shell }
+import ./lookups { whole_cut }
 import ./piece_forms { NewPieceDialog, SplitDialog, TrimDialog }
+import ./timeline { CutLanes }
 
 view CutScreen() at "/cut" in Shell {
-  live pieces = await Server.cut.pieces()
+  live cut = await Server.overview.get()
   live takes = await Server.takes.list()
-  live everyone = await Server.cast.list()
   live moves = Server.cut.move.pending.map(call => (call.args.id, call.args.before))
-  live order = after_moves(@pieces, @moves)
+  live order = after_moves(@cut.pieces, @moves)
   var is_adding = false
 
   <title>"The cut"</title>
@@ -28,6 +32,11 @@ view CutScreen() at "/cut" in Shell {
       </button>
     }
   </header>
+  if whole_cut(@cut) is some(whole) {
+    <div class="card dark suite">
+      <Lanes shown={whole} aria-label="Timelines"><CutLanes cut={@cut} shown={whole}/></Lanes>
+    </div>
+  }
   if @takes.is_empty() {
     <div class="empty">
       <p>"A cut is made from takes, and there are none yet."</p>
@@ -45,12 +54,12 @@ view CutScreen() at "/cut" in Shell {
       on.move={Server.cut.move(value.id, value.before)}
     >
       view row(placed) {
-        <PieceRow placed={placed} takes={@takes} everyone={@everyone}/>
+        <PieceRow placed={placed} takes={@takes} cut={@cut}/>
       }
     </Sortable>
   }
   if @is_adding {
-    <NewPieceDialog takes={@takes} everyone={@everyone} on.close={@is_adding = false}/>
+    <NewPieceDialog takes={@takes} everyone={@cut.everyone} on.close={@is_adding = false}/>
   }
 }
 
@@ -67,7 +76,7 @@ fn after_moves(pieces: [PlacedPiece], moves: [(Text, Text?)]) -> List<PlacedPiec
 
 fn piece_name(placed: PlacedPiece) -> Text { "{placed.take_name} at {placed.place.label()}" }
 
-view PieceRow(placed: PlacedPiece, takes: [LoggedTake], everyone: [CastMember]) {
+view PieceRow(placed: PlacedPiece, takes: [LoggedTake], cut: Overview) {
   <div class="piece">
     <div class="source">
       <a href="/takes/{placed.piece.take_id}">{placed.take_name}</a>
@@ -77,8 +86,21 @@ view PieceRow(placed: PlacedPiece, takes: [LoggedTake], everyone: [CastMember]) 
       <span>"Cut frames {placed.place.label()}"</span>
       <small class="muted">{placed.place.length().with_noun("frame", "frames")}</small>
     </div>
-    <PieceButtons placed={placed} takes={takes} everyone={everyone}/>
+    <div class="row uses">
+      for timeline in cut.timelines { <UseBadge timeline={timeline} place={placed.place}/> }
+    </div>
+    <PieceButtons placed={placed} takes={takes} everyone={cut.everyone}/>
   </div>
+}
+
+view UseBadge(timeline: Timeline, place: Span) {
+  uncleared = count_frames(timeline.stretches.filter_map(stretch => stretch.frames.overlap(place)))
+
+  if uncleared == 0 {
+    <span class="badge success">"{timeline.use.title} cleared"</span>
+  } else {
+    <span class="badge danger">"{timeline.use.title}: {uncleared.with_commas()} uncleared"</span>
+  }
 }
 
 view PieceButtons(placed: PlacedPiece, takes: [LoggedTake], everyone: [CastMember]) {

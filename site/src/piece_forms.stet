@@ -8,6 +8,7 @@ import ../../src/takes { LoggedTake }
 import ./forms { Field, FormButtons, FormDialog, SpanFields }
 import ./lanes { Bar, Lane }
 import ./lookups { sightings_in }
+import ./person { PersonWithPermission }
 import ./timeline { TakeLanes }
 
 pub view NewPieceDialog(takes: [LoggedTake], everyone: [CastMember], on.close) {
@@ -81,25 +82,24 @@ view Preview(logged: LoggedTake, everyone: [CastMember], typed: Span?) {
       }
     </Lane>
   </TakeLanes>
-  <p class="muted" role="status">
-    if @kept is some(kept) {
-      {who_is_kept(logged, everyone, kept)}
-    } else {
-      "Choose frames within {@whole.label()}."
-    }
-  </p>
+  if @kept is some(kept) {
+    <KeptPeople logged={logged} everyone={everyone} kept={kept}/>
+  } else {
+    <p class="muted">"Choose frames within {@whole.label()}."</p>
+  }
 }
 
-fn who_is_kept(logged: LoggedTake, everyone: [CastMember], kept: Span) -> Text {
-  sightings = trim(sightings_in(logged), kept)
-  shown = everyone.filter(member => sightings.any(it => it.person_id == member.id))
-  names: Text = if shown.is_empty() {
-    "nobody"
-  } else {
-    shown.map(member => member.name).join(", ")
-  }
+view KeptPeople(logged: LoggedTake, everyone: [CastMember], kept: Span) {
+  live sightings = trim(sightings_in(logged), kept)
+  live people = everyone.filter(member => @sightings.any(it => it.person_id == member.id))
 
-  "{kept.length().with_noun("frame", "frames")}, showing {names}."
+  <p class="muted" role="status">
+    "{kept.length().with_noun("frame", "frames")}, showing "
+    if @people.is_empty() { "nobody." } else { "{@people.size.with_noun("person", "people")}:" }
+  </p>
+  <div class="people">
+    for member in @people { <PersonWithPermission member={member}/> }
+  </div>
 }
 
 pub view SplitDialog(piece: CutPiece, on.split: Int, on.close) {

@@ -1,0 +1,5 @@
+/* It's held at the top, so that its fields stay still while the preview grows and shrinks. */
+.roomy { width: 46rem; margin-top: 6vh }
+
+.kept { --bar: var(--foreground) }
+.people { display: grid; grid-template-columns: repeat(auto-fill, minmax(16rem, 1fr)); gap: 0.5rem }
