@@ -1,6 +1,6 @@
 // A lifelike shoot, for trying the screens and taking pictures of them:
 //
-//   stet eval src/night_bus.tests 'night_bus().open_tab("/").screenshot("clearance")'
+//   stet eval src/main.stet 'night_bus().open_tab("/").screenshot("clearance")'
 import calls { Edit }
 import test_tabs { css }
 import server/scenarios { TestClient, anonymous, checkpoint }
