@@ -8,7 +8,7 @@
 ## Rules that always hold
 ### Who may see and do what
 - A visitor can only join, sign in or reset a password.
-- A performer is anyone with an account. They see the video's title, their own answers and where they appear. They see nothing about anyone else.
+- A performer is anyone with an account. They see the video's title, their own answers, where they appear, and the cut's length if they're in it. They see nothing about anyone else.
 - An editor also logs takes, builds the cut, invites performers, and sees everyone's answers and the timelines.
 - An admin is an editor who also gives out roles.
 

@@ -4,6 +4,7 @@ import calls
 import server/backend { Staff, User }
 import server/private_rows { Private }
 import ../share/clearance { Clip, Sighting }
+import ../share/frames { Span }
 import ../share/permission { Permission }
 import ./decisions { Decision, in_force }
 import ./footage { Appearance, Piece, Take }
@@ -29,6 +30,13 @@ pub fn own_profile(db: State, user: User) -> Profile {
 pub fn own_history(db: State, user: User) -> List<Decision> {
   db.decisions.all().under(user.id).reversed().values().filter_map(stored => copy own(user, stored))
 }
+
+// The cut as if only one person were logged, and the takes that they're in.
+pub data PersonalFootage { clips: List<Clip>, takes: List<PersonalTake> }
+
+pub data PersonalTake { name: Text, logged: List<Span>, pieces: List<Span> }
+
+pub fn own_footage(db: State, user: User) -> PersonalFootage { personal_footage(db, user.id) }
 
 // ## What an editor sees
 
@@ -78,6 +86,23 @@ pub fn piece(db: State, _editor: Staff, id: Str) -> Piece {
 
 // The cut, with everyone who is logged in each piece's take.
 pub fn clips(db: State, _editor: Staff) -> List<Clip> { clips_with(db, _ => true) }
+
+// ## For both
+
+fn personal_footage(db: State, person_id: Str) -> PersonalFootage {
+  var by_take = Map<Text, List<Span>>()
+  for row in db.appearances.all_with_key(it => it.person_id, person_id).values() {
+    by_take.get_or_insert(row.take_id, []).push(row.frames)
+  }
+
+  takes = by_take.map((take_id, logged) => PersonalTake {
+    name: db.takes.get(take_id)?.name else panic("an appearance's take exists"),
+    logged,
+    pieces: db.pieces.all_with_key(it => it.take_id, take_id).values().map(row => row.frames),
+  })
+
+  PersonalFootage { clips: clips_with(db, row => row.person_id == person_id), takes }
+}
 
 fn clips_with(db: State, is_shown: fn(Appearance) -> Bool) -> List<Clip> {
   db.pieces.all_by(it => it.position).values().map(saved => {

@@ -1,8 +1,10 @@
 import server/access_test { Customer }
 import server/scenarios { anonymous }
 import server/two_worlds
+import ../share/frames { span }
 import ./account { joined, signed_in }
 import ./appearances { log }
+import ./cast { cast_member }
 import ./cut { add_piece, piece_at }
 import ./main { play }
 import ./people { invited }
@@ -17,6 +19,8 @@ test "each route keeps users apart" with scenarios {
     :shared("/_calls/account/join"),
     :shared("/_calls/reset/*"),
     :shared_reply("/_calls/video/details"),
+    // Those who are in the cut share its length. The last test below covers the rest of this reply.
+    :shared_reply("/_calls/screen_time/mine"),
   ])
 }
 
@@ -45,6 +49,22 @@ test "a performer can't tell what another has answered" with scenarios {
       outsiders: [bo, anonymous()],
       () => ann.post_call(yes),
       () => ann.post_call(Server.release.refuse(:broadcast)),
+    )
+  })
+}
+
+test "a performer can't tell where another appears, even in the same piece" with scenarios {
+  set_time_limit(5m)
+  two_worlds.run(play, worlds => {
+    (admin, _, bo) = (signed_in("admin"), joined("ann"), joined("bo"))
+    (roof, ann_id) = (add_take(admin, "Roof", 1, 100), cast_member(admin, "ann").id)
+    log(admin, roof, "bo", 1, 100)
+    add_piece(admin, roof, 1, 50)
+    _ = worlds.secretly_either(
+      owner: admin,
+      outsiders: [bo, anonymous()],
+      () => admin.post_call(Server.appearances.add(roof, span(10, 20), [ann_id])),
+      () => admin.post_call(Server.appearances.add(roof, span(60, 90), [ann_id])),
     )
   })
 }

@@ -10,6 +10,7 @@ import ./overview
 import ./people
 import ./release
 import ./reset
+import ./screen_time
 import ./state { database }
 import ./takes
 import ./video
@@ -31,6 +32,7 @@ pub fn add(edit router: backend.Router) {
   people.add_routes(edit router)
   release.add_routes(edit router)
   reset.add_routes(edit router)
+  screen_time.add_routes(edit router)
   takes.add_routes(edit router)
   video.add_routes(edit router)
   backend.add_sign_out(edit router, database)

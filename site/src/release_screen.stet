@@ -2,11 +2,16 @@
 import calls
 import icons { Icon }
 import ../../src/release { Choice }
+import ../../src/screen_time
+import ../../src/video
 import ./answers { AnswerBadge, History, UseIcon }
 import ./layout { Shell }
+import ./whereabouts { Whereabouts }
 
 view ReleaseScreen() at "/release" in Shell {
   live mine = await Server.release.mine()
+  live time = await Server.screen_time.mine()
+  live details = await Server.video.details()
 
   <title>"Your release"</title>
   <header>
@@ -20,6 +25,10 @@ view ReleaseScreen() at "/release" in Shell {
   <div class="columns thirds">
     for choice in @mine.choices { <ChoiceCard choice={choice}/> }
   </div>
+  <section>
+    <h2>"Where you appear"</h2>
+    <Whereabouts time={@time} rate={@details.frame_rate}/>
+  </section>
   <section>
     <h2>"Your answers so far"</h2>
     <History history={@mine.history}/>

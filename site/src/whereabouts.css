@@ -1,0 +1,1 @@
+.moments { padding: 0 }

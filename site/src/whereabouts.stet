@@ -1,0 +1,63 @@
+// Where one person appears. They and the editors see the same thing.
+import fields
+import extra/data_table
+import ../../share/frames { count_frames, Span }
+import ../../share/timecode { FrameRate, timecode }
+import ../../src/screen_time { ScreenTime, TakePart }
+import ./lanes { Bar, Lane, Lanes }
+import ./lookups { spans_label }
+
+pub view Whereabouts(time: ScreenTime, rate: FrameRate) {
+  if time.whole_cut is some(whole) {
+    <InTheCut spans={time.in_cut} whole={whole} rate={rate}/>
+  } else if time.takes.is_empty() {
+    <p class="empty">"Not logged in any take yet."</p>
+  } else {
+    <p>"Filmed, but not in the cut as it stands."</p>
+  }
+  if not time.takes.is_empty() { <PartTable parts={time.takes}/> }
+}
+
+view InTheCut(spans: [Span], whole: Span, rate: FrameRate) {
+  live count = count_frames(spans)
+  live seconds = (F64(@count) * 100.0 / F64(rate)).round() / 100.0
+
+  <div class="card stack dark suite">
+    <p>
+      "On screen for {@count.with_commas()} of the cut's {whole.length().with_commas()} frames, which is {@seconds} seconds."
+    </p>
+    <Lanes shown={whole} aria-label="The cut">
+      <Lane name="On screen">
+        for span in spans key span.first {
+          <Bar frames={span} shown={whole} tip="Frames {span.label()}"/>
+        }
+      </Lane>
+    </Lanes>
+    <ul class="row moments">
+      for span in spans key span.first {
+        <li class="badge">"{span.label()}, from {timecode(span.first, rate)}"</li>
+      }
+    </ul>
+  </div>
+}
+
+data PartRow { name: Text, logged: Text, kept: Text }
+
+PartRow is fields.Fields
+
+view PartTable(parts: [TakePart]) {
+  live rows = parts.map(part => PartRow {
+    name: part.name,
+    logged: spans_label(part.logged),
+    kept: if part.kept.is_empty() { "None" } else { spans_label(part.kept) },
+  })
+
+  live columns = [
+    data_table.column("name", "Take"),
+    data_table.column("logged", "Frames filmed", sortable: false, cell_class: "wrap"),
+    data_table.column("kept", "Kept in the cut", sortable: false, cell_class: "wrap"),
+  ]
+  live table = data_table.table(@rows, row => row.name, @columns, is_paged: false)
+
+  <data_table.Table table={@table} label="Takes"/>
+}
