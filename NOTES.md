@@ -35,7 +35,7 @@
 - A server holds one video, with one cut.
 - A range of frames includes both ends, so 10–12 is three frames.
 - The cut's first frame is 1. A take may be numbered from any frame, from 0 to 9,999,999.
-- An editor can add someone untraced, such as a passer-by. They have no account, so their frames are never cleared.
+- An editor can add someone untraced, such as a passer-by. They have no account, so their frames aren't cleared. Once they're found, an editor moves their appearances to their account.
 - People who share a name are shown to editors with their email addresses.
 - Deleting a take deletes its appearances. A take can't be shortened past an appearance or a piece.
 - Someone whose invitation is withdrawn stays in their takes, as untraced.

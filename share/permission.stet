@@ -6,7 +6,11 @@ pub table Use | title: Str    | meaning: Str {
   advertising | "Advertising" | "In paid promotion, for the music or for anything else."
 }
 
-pub type Answer = unanswered | allowed | refused
+pub table Answer | label: Str {
+  unanswered     | "No answer"
+  allowed        | "Allowed"
+  refused        | "Not allowed"
+}
 
 pub data Permission {
   broadcast: Answer = :unanswered,

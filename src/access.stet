@@ -55,9 +55,29 @@ pub fn profile(db: State, editor: Staff, id: Str) -> Profile {
   as_editor(editor, stored)
 }
 
+// Someone with an account speaks for themselves, so an editor can't merge or remove them.
+pub fn check_is_untraced(db: State, editor: Staff, id: Str) {
+  if profile(db, editor, id).email is not none {
+    fail calls.forbidden("That person has an account of their own.")
+  }
+}
+
 pub fn permission_of(db: State, editor: Staff, person_id: Str) -> Permission {
   latest = db.decisions.all().under(person_id).reversed().limit(1).values()
   in_force(latest.map(stored => copy as_editor(editor, stored)))
+}
+
+// Their decisions, newest first.
+pub fn history_of(db: State, editor: Staff, person_id: Str) -> List<Decision> {
+  db.decisions.all()
+    .under(person_id)
+    .reversed()
+    .values()
+    .map(stored => copy as_editor(editor, stored))
+}
+
+pub fn footage_of(db: State, _editor: Staff, person_id: Str) -> PersonalFootage {
+  personal_footage(db, person_id)
 }
 
 // In the order that they were logged.

@@ -1,15 +1,21 @@
 // Everyone who can be logged in a take. That's each person with an account, and also those who were
 // caught on film and haven't been traced, whose frames can't be cleared.
-import calls
+import calls { Seen }
 import unicode
 import server/backend { Staff, Tx }
 import server/private_rows { Private }
-import ../share/permission { Permission }
+import ../share/permission { PastAnswer, Permission }
 import ./access
+import ./screen_time { ScreenTime, TakePart }
 import ./state { Profile, State, UserName }
 
 // `name` tells them apart from everyone else. Someone with no `email` has no account.
 pub data CastMember { key id: Text, name: Text, email: Text?, permission: Permission }
+
+pub data CastRecord { member: CastMember, time: ScreenTime, history: List<PastAnswer> }
+
+// Someone with no account, and the footage that an editor recognizes them by.
+pub data Untraced { key id: Text, takes: List<TakePart> }
 
 // Gives everyone, by name.
 export query list(editor: Staff, db: State) -> List<CastMember> {
@@ -34,6 +40,16 @@ export query list(editor: Staff, db: State) -> List<CastMember> {
   everyone.sorted_by(member => unicode.name_key(member.name))
 }
 
+export query record(editor: Staff, db: State, id: Text) -> CastRecord {
+  member = list(editor, db).first_where(it => it.id == id)
+    else fail calls.not_found("That person is no longer in the cast.")
+  CastRecord {
+    member,
+    time: ScreenTime(access.footage_of(db, editor, id)),
+    history: access.history_of(db, editor, id).map(decision => decision.shown()),
+  }
+}
+
 // Adds someone who has no account, and returns their id.
 export mutation add_untraced(editor: Staff, edit db: State, edit tx: Tx, name: UserName) -> Text {
   key = unicode.name_key(name)
@@ -44,4 +60,33 @@ export mutation add_untraced(editor: Staff, edit db: State, edit tx: Tx, name: U
   id = tx.new_id()
   db.profiles.insert(id, Private(id, Profile { name, email: none }))
   id
+}
+
+// Gives an untraced person's appearances to the performer that they turned out to be.
+export mutation identify(editor: Staff, edit db: State, seen: Seen<Untraced>, performer_id: Text) {
+  id = seen.value.id
+  access.check_is_untraced(db, editor, id)
+  seen.check_unchanged(Untraced { id, takes: ScreenTime(access.footage_of(db, editor, id)).takes })
+  if performer_id == id or access.profile(db, editor, performer_id).email is none {
+    fail calls.invalid("Choose someone who has an account.", field: "performer_id")
+  }
+
+  for key in db.appearances.all_with_key(it => it.person_id, id).keys() {
+    _ = db.appearances.update(key, appearance => { appearance.person_id = performer_id })
+  }
+
+  forget(edit db, id)
+}
+
+export mutation remove_untraced(editor: Staff, edit db: State, id: Text) {
+  access.check_is_untraced(db, editor, id)
+  forget(edit db, id)
+}
+
+fn forget(edit db: State, id: Str) {
+  if db.is_logged(id) {
+    fail calls.invalid("They're logged in a take, so they have to stay in the cast.")
+  }
+
+  db.profiles.remove(id)
 }

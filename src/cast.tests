@@ -1,7 +1,12 @@
 import test_tabs { css }
 import server/scenarios { TestClient, checkpoint }
 import ./account { joined, mailed_code, signed_in }
+import ./appearances { log }
+import ./cut { add_piece }
 import ./main { play }
+import ./overview { sample_video }
+import ./release { say_yes }
+import ./takes { add_take }
 
 pub fn cast_member(editor: TestClient, name: Str) -> CastMember {
   editor.send(Server.cast.list()).first_where(it => it.name == name) else panic("not in the cast")
@@ -24,5 +29,58 @@ test "the cast has those who joined, were invited or are untraced" with scenario
     tab.click("Add to the cast")
     expect tab.texts(css("td .name"))
       == ["Admin", "man with a dog", "Sam (sam2@example.com)", "Sam (Sam@example.com)"]
+  })
+}
+
+test "an editor sees each person's frames and answers" with scenarios, test_tabs {
+  play(() => {
+    tab = sample_video().0.open_tab("/cast")
+    expect tab.texts(css("td:last-child")) == ["0", "60", "21", "0"]
+    tab.click("bo")
+    expect tab.texts(css(".thirds .badge")) == ["Not allowed", "Allowed", "No answer"]
+    expect tab.texts(css(".history .status")) == ["Said no to broadcast", "Allowed online"]
+    expect tab.texts(css("td")) == ["Stoop", "11–30, 32", "11–30, 32"]
+  })
+}
+
+test "a passer-by's frames are uncleared until they're found, and agree" with scenarios, test_tabs {
+  play(() => {
+    editor = signed_in("admin")
+    say_yes(joined("ann"), :online)
+    (id, roof) = (editor.send(Server.cast.add_untraced("Jogger")), add_take(editor, "Roof", 1, 99))
+    log(editor, roof, "Jogger", 5, 9)
+    add_piece(editor, roof, 1, 99)
+    looking = Server.overview.get()
+    expect editor.send(looking).timelines.map(it => it.stretches.size) == [1, 1, 1]
+
+    tab = editor.open_tab("/cast/{id}")
+    tab.type("This is", "ann")
+    tab.click("Move the appearances")
+    expect tab.texts(css("td .name")) == ["Admin", "ann"]
+    expect editor.send(looking).timelines.map(it => it.stretches.size) == [1, 0, 1]
+  })
+}
+
+test "only someone untraced is merged or removed, and no appearance is lost"
+    with scenarios, test_tabs {
+  play(() => {
+    (editor, _) = (signed_in("admin"), joined("ann"))
+    (ann, admin) = (cast_member(editor, "ann").id, cast_member(editor, "Admin").id)
+    expect editor.send(Server.cast.remove_untraced(ann)) fails e and e.kind is :forbidden
+    expect editor.send(
+      Server.cast.identify(Seen.of(Untraced { id: ann, takes: [] }), admin)
+    ) fails e and e.kind is :forbidden
+
+    id = editor.send(Server.cast.add_untraced("Jogger"))
+    log(editor, add_take(editor, "Roof", 1, 99), "Jogger", 5, 9)
+    expect editor.send(Server.cast.remove_untraced(id)) fails e
+      and e.message.contains("logged in a take")
+    expect editor.send(Server.cast.identify(Seen.of(Untraced { id, takes: [] }), ann)) fails e
+      and e.code == "changed_elsewhere"
+
+    tab = editor.open_tab("/cast/{editor.send(Server.cast.add_untraced("Mistake"))}")
+    tab.click("Remove from the cast")
+    tab.click("Remove")
+    expect tab.texts(css("td .name")) == ["Admin", "ann", "Jogger"]
   })
 }

@@ -13,9 +13,9 @@ pub view UseIcon(use: Use) {
 
 pub view AnswerBadge(answer: Answer) {
   match answer {
-    :unanswered => <span class="badge warning">"No answer"</span>
-    :allowed => <span class="badge success">"Allowed"</span>
-    :refused => <span class="badge danger">"Not allowed"</span>
+    :unanswered => <span class="badge warning">{answer.label}</span>
+    :allowed => <span class="badge success">{answer.label}</span>
+    :refused => <span class="badge danger">{answer.label}</span>
   }
 }
 

@@ -9,6 +9,7 @@ import ./cast_screen
 import ./clearance_screen
 import ./cut_screen
 import ./layout { Lobby, Shell }
+import ./member_screen
 import ./people_screen
 import ./release_screen
 import ./reset_screens

@@ -8,7 +8,8 @@ pub view Person(member: CastMember, detail: Str, ...div) {
     // What's in brackets after a name isn't part of their initials.
     <Avatar name={member.name.cut('(').0}/>
     <div class="lines">
-      <span class="name">{member.name}</span><small class="muted">{detail}</small>
+      <a class="name" href="/cast/{member.id}">{member.name}</a>
+      <small class="muted">{detail}</small>
     </div>
   </div>
 }
