@@ -16,6 +16,7 @@
 - Only I can change my permission. An editor or an admin can't.
 - A use that I haven't answered isn't allowed.
 - I can always take back a yes, and that counts at once in every piece that I appear in.
+- Nobody can disable my account while a yes of mine stands.
 - A yes from a screen that's out of date never undoes a later no.
 - My answers are kept with their dates, and nobody can alter or erase them.
 

@@ -1,13 +1,15 @@
-// What staff and admins do to other people's accounts. Each can change those of a lower rank, and
+// What editors and admins do to other people's accounts. Each can change those of a lower rank, and
 // admins can also demote or disable each other. Nobody can change their own, so an admin is always
 // left.
 //
 // Nothing here sets a password or an address, since whoever can do that can sign in as anyone, and
 // read what's private to them. People choose their own passwords, by a link that's mailed to them.
+import calls
 import server/backend { After, Staff, Tx }
 import server/members
 import server/password_reset
 import server/private_rows { Private }
+import ../share/permission { Use }
 import ./access
 import ./account { UserName }
 import ./account_mail
@@ -91,14 +93,25 @@ export mutation set_role(staff: Staff, edit _db: State, edit tx: Tx, id: Text, r
 // For someone who has left. They're signed out and can't sign in, and their rows stay.
 export mutation set_disabled(
   staff: Staff,
-  edit _db: State,
+  edit db: State,
   edit tx: Tx,
   id: Text,
   is_disabled: Bool,
 ) {
   if is_disabled {
     members.disable(edit tx, id, members.as_staff(staff), database)
+    check_allows_nothing(db, staff, id)
   } else {
     members.enable(edit tx, id, members.as_staff(staff), database)
+  }
+}
+
+// Locking someone out would otherwise be a way to make their yes permanent.
+fn check_allows_nothing(db: State, staff: Staff, id: Str) {
+  given = access.permission_of(db, staff, id)
+  if Use.all.any(use => given.allows(use)) {
+    fail calls.invalid(
+      "They've allowed a use of their image, so they have to be able to sign in and take that back."
+    )
   }
 }

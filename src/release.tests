@@ -1,7 +1,10 @@
+import tasks
 import test_tabs { css }
 import server/scenarios { TestClient, becomes_true, kill, start, wait }
 import ./account { joined, signed_in }
+import ./cast { cast_member }
 import ./main { play }
+import ./people { invited }
 
 pub fn say_yes(performer: TestClient, use: Use) {
   performer.send(Server.release.allow(seen_choice(performer, use)))
@@ -59,5 +62,49 @@ test "an answer is recorded once, whatever the network does, and outlasts a rest
     start([])
     expect answers(ann) == [:allowed, :unanswered, :unanswered]
     expect ann.send(Server.release.mine()).history.size == 1
+  })
+}
+
+test "nobody is locked out while a yes of theirs stands" with scenarios {
+  play(() => {
+    (admin, (ann, id), use) =
+      (signed_in("admin"), invited("ann"), each(Use.broadcast, :online, :advertising))
+    say_yes(ann, use)
+    expect admin.send(Server.people.set_disabled(id, true)) fails e
+      and e.message.contains("take that back")
+    expect admin.send(Server.people.withdraw(id)) fails _
+    ann.send(Server.release.refuse(use))
+    admin.send(Server.people.set_disabled(id, true))
+  })
+}
+
+test "of a yes and a lockout that are sent at once, just one happens" with scenarios {
+  play(() => {
+    (admin, (ann, id)) = (signed_in("admin"), invited("ann"))
+    (yes, lockout) =
+      (Server.release.allow(seen_choice(ann, :online)), Server.people.set_disabled(id, true))
+    yes_turn = each(0, 1)
+    simulate(only: [], () => {
+      statuses = tasks.map_index(2, i => {
+        if i == yes_turn { ann.post_call(yes).status() } else { admin.post_call(lockout).status() }
+      })
+
+      expect statuses.count(status => status == 200) == 1
+      expect cast_member(admin, "ann").permission.allows(:online) == (statuses[yes_turn] == 200)
+    })
+  })
+}
+
+test "answers that are sent at once are all kept, and a no beats a yes" with scenarios {
+  play(() => {
+    ann = joined("ann")
+    sent = [
+      Server.release.allow(seen_choice(ann, :broadcast)),
+      Server.release.allow(seen_choice(ann, :online)),
+      Server.release.refuse(:online),
+      Server.release.refuse(:advertising),
+    ]
+    simulate(only: [], () => { _ = tasks.map_index(sent.size, i => ann.post_call(sent[i])) })
+    expect answers(ann) == [:allowed, :refused, :refused]
   })
 }
