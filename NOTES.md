@@ -40,3 +40,5 @@
 - People who share a name are shown to editors with their email addresses.
 - Deleting a take deletes its appearances. A take can't be shortened past an appearance or a piece.
 - Someone whose invitation is withdrawn stays in their takes, as untraced.
+- A frame with nobody logged in it is cleared. The clearance screen points out any take in the cut that has nobody logged at all.
+- Timecodes start at 00:00:00:00 on the cut's frame 1, and don't drop frames. A stretch's second timecode is that of its last frame.

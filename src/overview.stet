@@ -18,19 +18,33 @@ pub data Overview {
   everyone: List<CastMember>,
   on_screen: List<Track>,
   timelines: List<Timeline>,
+  // The names of the cut's takes that have nobody logged. They look cleared, but may be unfinished.
+  empty_takes: List<Text>,
 }
 
 export query get(editor: Staff, db: State) -> Overview {
   (clips, everyone) = (access.clips(db, editor), cast.list(editor, db))
   timelines =
     Use.all.map(use => Timeline { use, stretches: uncleared(clips, agreed(everyone, use)) })
+  pieces = cut.pieces(editor, db)
   Overview {
+    empty_takes: empty_takes(db, editor, pieces),
     frame_rate: db.video.frame_rate,
-    pieces: cut.pieces(editor, db),
+    pieces,
     everyone,
     on_screen: tracks(on_screen(clips)),
     timelines,
   }
+}
+
+fn empty_takes(db: State, editor: Staff, pieces: [PlacedPiece]) -> List<Text> {
+  var names = List<Text>()
+  for placed in pieces {
+    is_empty = access.appearances_in(db, editor, placed.piece.take_id).size == 0
+    if is_empty and not names.has(placed.take_name) { names.push(placed.take_name) }
+  }
+
+  names
 }
 
 fn agreed(everyone: [CastMember], use: Use) -> List<Text> {

@@ -174,3 +174,14 @@ test "each piece shows its own share, and trimming someone out clears it"
       == ["Advertising: 30 uncleared", "Advertising: 20 uncleared"]
   })
 }
+
+test "a take in the cut that has nobody logged is pointed out" with scenarios, test_tabs {
+  play(() => {
+    (editor, _, _) = sample_video()
+    (sky, _) = (add_take(editor, "Sky", 1, 50), add_take(editor, "Unused", 1, 50))
+    add_piece(editor, sky, 1, 10)
+    add_piece(editor, sky, 21, 30)
+    expect editor.open_tab("/clearance").texts(css(".alert"))
+      == ["Nobody is logged in “Sky”, so those frames count as cleared."]
+  })
+}
