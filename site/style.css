@@ -23,6 +23,7 @@
 
 .lines { display: grid; justify-items: start }
 
+main:has(> .welcome) { max-width: 62rem }
 .sign-in { width: 100%; max-width: 24rem; margin-inline: auto }
 .signed-out { visibility: hidden }
 .sign-in-again { width: 26rem; border: 0; background: none; box-shadow: none }

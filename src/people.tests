@@ -24,17 +24,19 @@ test "an admin invites an editor, demotes them, and disables them" with scenario
     (office, since) = (signed_in("admin").open_tab("/account"), checkpoint())
     office.click("Your account")
     office.click("Accounts and roles")
+    office.click("Invite an editor")
     office.type("Their name", "ann")
     office.type("Their email", "ann@example.com")
-    office.type("Their role", "editor")
-    office.click("Invite")
+    office.click("Send invitation")
     anonymous().send(Server.reset.set_password(mailed_code("ann", since), "a-password"))
 
     ann = signed_in("ann")
     expect ann.send(Server.people.list()).size == 2
-    office.click("Make ann@example.com performer")
+    office.click("Change ann@example.com")
+    office.click("Make performer")
     expect ann.send(Server.people.list()) fails e and e.kind is :forbidden
-    office.click("Disable ann@example.com")
+    office.click("Change ann@example.com")
+    office.click("Disable")
     expect ann.send(Server.people.list()) fails e and e.kind is :signed_out
   })
 }

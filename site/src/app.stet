@@ -1,5 +1,4 @@
-// The page. Each screen is a view with an address. To add one, write it in a file of its own and
-// import that file here.
+// The page. Each screen is a view with an address, in one of the files that are imported here.
 import calls { CallError }
 import router
 import site
@@ -13,9 +12,9 @@ import ./member_screen
 import ./people_screen
 import ./release_screen
 import ./reset_screens
-import ./sign_in { SignInForm }
 import ./take_screen
 import ./takes_screen
+import ./welcome { Welcome }
 
 // The page's settings, which an ordinary app leaves as they are.
 const config = site.Config {}
@@ -33,7 +32,7 @@ view Home() at "/" in Shell {
 view ErrorPage(error: CallError) at else in Lobby {
   // If a session has just ended, the layout is already offering a sign-in.
   if error.kind is :signed_out and not Server.session_ended {
-    <SignInForm/>
+    <Welcome/>
   } else {
     <h1>{error.message}</h1>
     <a href="/">"Back to the start"</a>

@@ -2,10 +2,11 @@
 import widgets/toasts
 import ../../src/cast
 import ../../src/people
+import ../../src/roles { Role }
 import ./forms { Field, FormButtons, FormDialog }
 
-pub view InviteDialog(on.close) {
-  <FormDialog title="Invite a performer" on.close={on.close()}>
+pub view InviteDialog(title: Str, role: Role, on.close) {
+  <FormDialog title={title} on.close={on.close()}>
     <p class="muted">
       "They get a link to choose a password, and then answer for themselves. You can log them in takes straight away."
     </p>
@@ -18,7 +19,7 @@ pub view InviteDialog(on.close) {
     >
       <Field label="Their name" name="name" required autofocus autocomplete="off"/>
       <Field label="Their email" name="email" type="email" required autocomplete="off"/>
-      <input type="hidden" name="role" value="performer"/>
+      <input type="hidden" name="role" value={role.name}/>
       <FormButtons submit="Send invitation" on.cancel={on.close()}/>
     </form>
   </FormDialog>

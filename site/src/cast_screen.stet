@@ -46,7 +46,9 @@ view CastScreen() at "/cast" in Shell {
     </button>
   </header>
   <data_table.DataTable table={@table} label="Cast" cell={CastCell}/>
-  if @is_inviting { <InviteDialog on.close={@is_inviting = false}/> }
+  if @is_inviting {
+    <InviteDialog title="Invite a performer" role={:performer} on.close={@is_inviting = false}/>
+  }
   if @is_adding { <UntracedDialog on.close={@is_adding = false}/> }
 }
 
