@@ -8,7 +8,7 @@
 }
 
 .brand > span { display: grid; max-width: 14rem; line-height: 1.2 }
-.brand strong { overflow: hidden; text-overflow: ellipsis; white-space: nowrap }
+.brand > span > * { overflow: hidden; text-overflow: ellipsis; white-space: nowrap }
 .brand small { color: var(--muted-foreground); font-size: 0.6875rem; font-weight: 400 }
 
 /* A timeline is drawn on a dark panel, as it is in an editing program. */
@@ -23,7 +23,7 @@
 
 .lines { display: grid; justify-items: start }
 
-main:has(> .welcome) { max-width: 62rem }
+.refusal { max-width: 40rem; margin: 4rem auto; padding-inline: 1rem }
 .sign-in { width: 100%; max-width: 24rem; margin-inline: auto }
 .signed-out { visibility: hidden }
 .sign-in-again { width: 26rem; border: 0; background: none; box-shadow: none }

@@ -132,6 +132,7 @@ test "an editor cuts around someone, and then splits, trims and removes" with sc
     expect tab.is_visible("100 frames, showing 1 person:")
     expect tab.texts(css("dialog .lines > *"))
       == ["Admin", "Missing broadcast, online, advertising"]
+    expect tab.texts(css("dialog .number")) == ["151–160"]
     tab.type("Last frame", "201")
     tab.click("Add to the cut")
     expect tab.is_visible("“Stoop” only has frames 101–200.")

@@ -95,7 +95,7 @@ test "each stretch is listed with its timecodes, its people and its takes"
     tab.click(role(:tab, "Advertising"))
     expect tab.texts(css("td strong")) == ["21–80", "82", "151–170"]
     expect tab.texts(css("td small"))[0] == "00:00:00:20 – 00:00:03:04"
-    expect tab.texts(css("td:nth-child(2)")) == ["60", "1", "20"]
+    expect tab.texts(css("td:last-child")) == ["60", "1", "20"]
     expect tab.texts(css(".missing span")) == ["ann (21–60)", "bo (61–80)", "bo", "ann"]
     expect tab.texts(css(".sources span"))
       == ["Roof: 121–150", "Stoop: 1–30", "Stoop: 32", "Roof: 141–160"]

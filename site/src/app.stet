@@ -7,7 +7,7 @@ import ./account_screen
 import ./cast_screen
 import ./clearance_screen
 import ./cut_screen
-import ./layout { Lobby, Shell }
+import ./layout { Layout, Shell }
 import ./member_screen
 import ./people_screen
 import ./release_screen
@@ -29,12 +29,14 @@ view Home() at "/" in Shell {
 
 // This takes a screen's place if there's no such address, or if a query that the screen awaits is
 // refused.
-view ErrorPage(error: CallError) at else in Lobby {
+view ErrorPage(error: CallError) at else in Layout {
   // If a session has just ended, the layout is already offering a sign-in.
   if error.kind is :signed_out and not Server.session_ended {
     <Welcome/>
   } else {
-    <h1>{error.message}</h1>
-    <a href="/">"Back to the start"</a>
+    <div class="stack refusal">
+      <h1>{error.message}</h1>
+      <a href="/">"Back to the start"</a>
+    </div>
   }
 }

@@ -28,7 +28,9 @@ fn answer_column(use: Use) -> data_table.Column {
 view CastScreen() at "/cast" in Shell {
   live cut = await Server.overview.get()
   live rows = @cut.everyone.map(member => CastRow(member, @cut))
-  live columns = [data_table.column("member.name", "Name", also_shows: ["member.email"])]
+  live columns = [
+    data_table.column("member.name", "Name", width: 300, also_shows: ["member.email"]),
+  ]
     + Use.all.map(answer_column)
     + [data_table.column("frames", "Frames in the cut")]
   live table = data_table.table(@rows, row => row.member.id, @columns, is_paged: false)

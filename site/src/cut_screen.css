@@ -5,3 +5,9 @@
 .source a:hover { text-decoration: underline }
 .place { flex: 0 1 11rem; font-variant-numeric: tabular-nums }
 .buttons { display: flex; margin-inline-start: auto }
+
+@media (max-width: 40rem) {
+  .piece { padding-block: 0.375rem }
+  .source { flex: 1 1 7rem }
+  .place { flex: 0 1 auto }
+}

@@ -56,7 +56,7 @@ view IdentifyForm(untraced: Untraced, everyone: [CastMember]) {
   >
     <h2>"Have you found them?"</h2>
     <p class="muted">
-      "Invite them to the cast, and then pick them here. These appearances become theirs, and follow their answers."
+      "Invite them to the cast, and then pick them here. These appearances become theirs, and follow their answers. That can't be undone."
     </p>
     <label>
       "This is"

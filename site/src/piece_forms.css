@@ -2,4 +2,4 @@
 .roomy { width: 46rem; margin-top: 6vh }
 
 .kept { --bar: var(--foreground) }
-.people { display: grid; grid-template-columns: repeat(auto-fill, minmax(16rem, 1fr)); gap: 0.5rem }
+.people { display: grid; gap: 0.5rem }

@@ -1,13 +1,13 @@
 // The forms that add, trim and split a piece of the cut.
 import editing { Draft }
-import ../../share/clearance { trim }
+import ../../share/clearance { frames_of, trim }
 import ../../share/frames { Span }
 import ../../src/cast { CastMember }
 import ../../src/cut { CutPiece }
 import ../../src/takes { LoggedTake }
 import ./forms { Field, FormButtons, FormDialog, SpanFields }
 import ./lanes { Bar, Lane }
-import ./lookups { sightings_in }
+import ./lookups { sightings_in, spans_label }
 import ./person { PersonWithPermission }
 import ./timeline { TakeLanes }
 
@@ -98,7 +98,12 @@ view KeptPeople(logged: LoggedTake, everyone: [CastMember], kept: Span) {
     if @people.is_empty() { "nobody." } else { "{@people.size.with_noun("person", "people")}:" }
   </p>
   <div class="people">
-    for member in @people { <PersonWithPermission member={member}/> }
+    for member in @people {
+      <div class="row">
+        <PersonWithPermission member={member}/>
+        <span class="end number">{spans_label(frames_of(@sightings, member.id))}</span>
+      </div>
+    }
   </div>
 }
 

@@ -37,10 +37,10 @@ fn stretch_rows(cut: Overview, timeline: Timeline) -> List<StretchRow> {
 
 pub view StretchTable(cut: Overview, timeline: Timeline, on.pick: Span) {
   live columns = [
-    data_table.column("frames.first", "Cut frames"),
-    data_table.column("length", "Length"),
+    data_table.column("timecodes", "Cut frames"),
     data_table.column("missing", "Missing", sortable: false, cell_class: "wrap"),
     data_table.column("sources", "Take frames", sortable: false, cell_class: "wrap"),
+    data_table.column("length", "Length", width: 96),
   ]
   live table = data_table.table(
     stretch_rows(cut, timeline),
@@ -52,7 +52,7 @@ pub view StretchTable(cut: Overview, timeline: Timeline, on.pick: Span) {
   <data_table.Table table={@table} label="Uncleared stretches">
     view cell(row, field) {
       match field {
-        "frames.first" => <div class="lines">
+        "timecodes" => <div class="lines">
           <button class="link" data-tip="Show on the timeline" on.click={on.pick(row.frames)}>
             <strong>{row.frames.label()}</strong>
           </button>

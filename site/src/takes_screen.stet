@@ -23,10 +23,10 @@ view TakesScreen() at "/takes" in Shell {
   live everyone = await Server.cast.list()
   live rows = @logged.map(it => TakeRow(it, @everyone))
   live columns = [
-    data_table.column("name", "Take"),
+    data_table.column("name", "Take", width: 240, cell_class: "wrap"),
     data_table.column("people", "Who appears", sortable: false, cell_class: "wrap"),
-    data_table.column("frames", "Frames", sortable: false),
-    data_table.column("length", "Length"),
+    data_table.column("frames", "Frames", sortable: false, width: 160),
+    data_table.column("length", "Length", width: 96),
   ]
   live table = data_table.table(@rows, row => row.id, @columns, is_paged: false)
   var is_adding = false
@@ -41,7 +41,7 @@ view TakesScreen() at "/takes" in Shell {
   <data_table.DataTable table={@table} label="Takes" empty="No takes have been logged yet.">
     view cell(row, field) {
       match field {
-        "name" => <a class="row-link" href="/takes/{row.id}">{row.name}</a>
+        "name" => <a class="row-link" href="/takes/{row.id}"><strong>{row.name}</strong></a>
         "people" if row.people.is_empty() => <span class="muted">"Nobody is logged"</span>
         else => "{@table.cell_text(row, field)}"
       }

@@ -1,14 +1,14 @@
 .piece-lane { --lane-height: 2rem; --track: none }
 
 .piece-lane .piece-bar {
-  --bar: color-mix(in srgb, var(--primary) 20%, var(--card));
+  --bar: color-mix(in srgb, var(--primary) 45%, var(--card));
   color: var(--foreground);
   box-shadow: inset -1px 0 var(--card), inset 1px 0 var(--card);
 }
 
 .use-lane, .cleared {
   --lane-height: 2.5rem;
-  --track: color-mix(in srgb, var(--cleared) 22%, var(--card));
+  --track: color-mix(in srgb, var(--cleared) 30%, var(--card));
   font-weight: 600;
 }
 

@@ -3,3 +3,4 @@
 .moves { display: flex }
 .position input { width: 14rem }
 .scrubber { cursor: ew-resize; touch-action: pan-y; user-select: none }
+.toolbar { align-items: center }

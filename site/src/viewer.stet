@@ -47,7 +47,7 @@ pub view Viewer(cut: Overview, whole: Span, edit playhead: Playhead) {
     tabindex="-1"
     on.keydown={if @listener.press(event, commands) is some(move) { run(move) }}
   >
-    <div class="row">
+    <div class="row toolbar">
       <label class="row frame-field">
         "Frame" <input inputmode="numeric" value={@frame} on.change={go_to(value)}/>
       </label>

@@ -4,7 +4,10 @@
   gap: 1.5rem;
   align-content: center;
   align-items: center;
-  min-height: 80dvh;
+  max-width: 60rem;
+  min-height: 100dvh;
+  margin-inline: auto;
+  padding: 1rem;
 }
 
 .pitch { padding: clamp(1.25rem, 4vw, 2.5rem); background: linear-gradient(150deg, #34196e, #17141f 70%) }

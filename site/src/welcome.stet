@@ -5,7 +5,7 @@ import ./answers { UseIcon }
 import ./sign_in { SignInForm }
 
 pub view Welcome() {
-  <div class="welcome">
+  <main class="welcome">
     <div class="card stack dark suite pitch">
       <p class="row"><Icon name={icons.clapperboard}/><strong>"Releases Along the Cut"</strong></p>
       <h1>"You're in a music video. You decide where it's shown."</h1>
@@ -22,5 +22,5 @@ pub view Welcome() {
       }
     </div>
     <SignInForm/>
-  </div>
+  </main>
 }

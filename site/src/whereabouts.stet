@@ -53,7 +53,7 @@ view PartTable(parts: [TakePart]) {
   })
 
   live columns = [
-    data_table.column("name", "Take"),
+    data_table.column("name", "Take", sortable: false),
     data_table.column("logged", "Frames filmed", sortable: false, cell_class: "wrap"),
     data_table.column("kept", "Kept in the cut", sortable: false, cell_class: "wrap"),
   ]
