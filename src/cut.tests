@@ -170,3 +170,20 @@ test "a moved piece stays where it was dropped while that's saved" with scenario
     expect listing(editor) == ["50 at 1", "11–20 at 2–11", "1–5 at 12–16"]
   })
 }
+
+test "two editors who trim the same piece don't overwrite each other unasked"
+    with scenarios, test_tabs {
+  play(() => {
+    (editor, (eve, _)) = (signed_in("admin"), invited("eve", :editor))
+    _ = three_pieces(editor)
+    (first, second) = (editor.open_tab("/cut"), eve.open_tab("/cut"))
+    for tab in [first, second] { tab.click("Trim Roof at 1–10") }
+    first.type("Last frame", "15")
+    second.type("Last frame", "30")
+    for tab in [first, second] { tab.click("Save") }
+    expect listing(editor)[0] == "11–15 at 1–5"
+    second.click("Keep mine")
+    second.click("Save")
+    expect listing(editor)[0] == "11–30 at 1–20"
+  })
+}

@@ -1,5 +1,5 @@
 import test_tabs { css, role }
-import server/scenarios { TestClient, becomes_true, kill, start }
+import server/scenarios { TestClient, becomes_true, kill, start, wait }
 import ./account { joined, signed_in }
 import ./appearances { bar_place, log }
 import ./cut { add_piece, piece_at }
@@ -183,5 +183,21 @@ test "a take in the cut that has nobody logged is pointed out" with scenarios, t
     add_piece(editor, sky, 21, 30)
     expect editor.open_tab("/clearance").texts(css(".alert"))
       == ["Nobody is logged in “Sky”, so those frames count as cleared."]
+  })
+}
+
+test "a screen that's behind says so, and gives no report that's out of date"
+    with scenarios, test_tabs {
+  play(() => {
+    (editor, ann, _) = sample_video()
+    tab = editor.open_tab("/clearance")
+    tab.set_network(:offline)
+    ann.send(Server.release.refuse(:online))
+    tab.click("Download report")
+    wait(1m)
+    expect tab.downloads().is_empty() and tab.screen().contains("The server can't be reached")
+    tab.set_network(:ok)
+    tab.click("Download report")
+    expect tab.downloads()[0].text().replace("\"", "").contains("Online,21,60,")
   })
 }

@@ -9,7 +9,7 @@ import ./answers { UseIcon }
 import ./layout { Shell }
 import ./lookups { whole_cut }
 import ./playhead { Playhead }
-import ./report { report }
+import ./report { download_report }
 import ./stretch_list { MissingPeople, StretchTable }
 import ./timeline { CutLanes, Legend }
 import ./viewer { Viewer }
@@ -34,9 +34,7 @@ view ClearanceScreen(edit use: Use = :broadcast) at "/clearance" in Shell {
           "running {timecode(whole.last + 1, @cut.frame_rate)} at {@cut.frame_rate} fps"
         </p>
       </hgroup>
-      <button
-        on.click={Files.download(Files.from_bytes("clearance.csv", "text/csv", report(@cut)))}
-      >
+      <button on.click={await download_report()}>
         <Icon name={icons.download}/>"Download report"
       </button>
     </header>

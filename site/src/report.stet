@@ -4,8 +4,15 @@ import ../../share/timecode { timecode }
 import ../../src/overview { Overview }
 import ./lookups { name_of, sources, spans_label }
 
+// This asks the server afresh, since the screen may not have heard of a no that has just been
+// given.
+pub fn download_report() {
+  cut = await Server.overview.get()
+  Files.download(Files.from_bytes("clearance.csv", "text/csv", report(cut)))
+}
+
 // Gives a row for each uncleared stretch of each use.
-pub fn report(cut: Overview) -> Text {
+fn report(cut: Overview) -> Text {
   var sheet =
     csv.Writer.for_people(',', [:words, :general, :general, :general, :general, :words, :words])
   sheet.write_row(["Use", "First frame", "Last frame", "From", "To", "Missing", "Take frames"])
