@@ -1,15 +1,17 @@
+import calls { Edit, Seen }
 import server/access_test { Customer }
-import server/scenarios { anonymous }
+import server/request_search
+import server/scenarios { TestClient, anonymous }
 import server/two_worlds
 import ../share/frames { span }
 import ./account { joined, signed_in }
 import ./appearances { log }
-import ./cast { cast_member }
+import ./cast { cast_member, Untraced }
 import ./cut { add_piece, piece_at }
 import ./main { play }
 import ./people { invited }
 import ./release { say_yes, seen_choice }
-import ./takes { add_take }
+import ./takes { add_take, resize_take }
 
 // This fails if a performer can see or change what's another's, or use what's only for editors. It
 // finds each export by itself.
@@ -22,6 +24,12 @@ test "each route keeps users apart" with scenarios {
     // Those who are in the cut share its length. The last test below covers the rest of this reply.
     :shared_reply("/_calls/screen_time/mine"),
   ])
+}
+
+// This sends generated calls, and fails if one breaks a rule or panics where it should be refused.
+test "no call gets a server error" (seed: request_search.Seed) with scenarios {
+  set_time_limit(10m)
+  request_search.run(play, seed, set_up_users)
 }
 
 // These play a scene twice, changing only a secret, and fail if any route then sends an outsider
@@ -83,11 +91,8 @@ fn set_up_users(name: Str) -> Customer {
   ((clerk, _), (leaver, leaver_id)) =
     (invited("clerk-{name}", :editor), invited("left-{name}", :editor))
   say_yes(user, :online)
-  solo = add_take(admin, "Solo by {name}", 1, 100)
-  log(admin, solo, name, 1, 50)
-  add_piece(admin, solo, 1, 20)
-  add_piece(admin, solo, 41, 60)
-  admin.send(Server.cut.move(piece_at(admin, 1).id, piece_at(admin, 0).id))
+  film_and_cut(admin, name)
+  correct_a_take(admin, name)
   Customer {
     people: [user],
     staff: [copy admin, copy clerk],  // They may see every user's data.
@@ -98,4 +103,27 @@ fn set_up_users(name: Str) -> Customer {
     refused: [(signed_out, "/_calls/account/me"), (clerk, only_for_admins)],
     leavers: [(leaver, admin.new_call(Server.people.set_disabled(leaver_id, true)))],
   }
+}
+
+fn film_and_cut(editor: TestClient, name: Str) {
+  solo = add_take(editor, "Solo by {name}", 1, 100)
+  log(editor, solo, name, 1, 50)
+  add_piece(editor, solo, 1, 20)
+  add_piece(editor, solo, 41, 60)
+  editor.send(Server.cut.move(piece_at(editor, 1).id, piece_at(editor, 0).id))
+  first = piece_at(editor, 0)
+  editor.send(Server.cut.split(Seen.of(first), first.frames.last))
+  editor.send(Server.cut.remove(Seen.of(piece_at(editor, 1))))
+}
+
+fn correct_a_take(editor: TestClient, name: Str) {
+  (take_id, alias) = (add_take(editor, "Outtake of {name}", 1, 100), "Maybe {name}")
+  id = editor.send(Server.cast.add_untraced(alias))
+  log(editor, take_id, alias, 1, 50)
+  logged = editor.send(Server.takes.one(take_id)).appearances[0]
+  _ = editor.send(Server.appearances.update(logged.id, Edit.of(logged.frames, span(1, 40))))
+  resize_take(editor, take_id, 1, 40)
+  untraced = Untraced { id, takes: editor.send(Server.cast.record(id)).time.takes }
+  editor.send(Server.cast.identify(Seen.of(untraced), cast_member(editor, name).id))
+  editor.send(Server.takes.delete(Seen.of(editor.send(Server.takes.one(take_id)))))
 }
