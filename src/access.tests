@@ -9,6 +9,7 @@ import ./appearances { log }
 import ./cast { cast_member, Untraced }
 import ./cut { add_piece, piece_at }
 import ./main { play }
+import ./overview { sample_video }
 import ./people { invited }
 import ./release { say_yes, seen_choice }
 import ./takes { add_take, resize_take }
@@ -24,6 +25,19 @@ test "each route keeps users apart" with scenarios {
     // Those who are in the cut share its length. The last test below covers the rest of this reply.
     :shared_reply("/_calls/screen_time/mine"),
   ])
+}
+
+// The test above can't replay these, since each works only once.
+test "a performer can't split or remove a piece, or claim to be a passer-by" with scenarios {
+  play(() => {
+    (editor, ann, _) = sample_video()
+    piece = Seen.of(piece_at(editor, 0))
+    expect ann.send(Server.cut.split(piece, 121)) fails e and e.kind is :forbidden
+    expect ann.send(Server.cut.remove(piece)) fails e and e.kind is :forbidden
+    jogger = Seen.of(Untraced { id: editor.send(Server.cast.add_untraced("Jogger")), takes: [] })
+    claiming = Server.cast.identify(jogger, cast_member(editor, "ann").id)
+    expect ann.send(claiming) fails e and e.kind is :forbidden
+  })
 }
 
 // This sends generated calls, and fails if one breaks a rule or panics where it should be refused.

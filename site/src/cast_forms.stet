@@ -12,6 +12,7 @@ pub view InviteDialog(title: Str, role: Role, on.close) {
     </p>
     <form
       on.submit={
+        // allow(unchecked-edit): the role comes from the button that opened this, and isn't saved yet.
         await Server.people.invite(form)
         toasts.show("The invitation is on its way.", kind: :success)
         on.close()
