@@ -147,6 +147,14 @@ test "picking a stretch zooms in on it" with scenarios, test_tabs {
     expect bar_place(tab, "Broadcast 82: missing bo") == "48% 4%"
     expect bar_place(tab, "bo: 61–80") == "0% 44%"
     expect tab.attribute(css(".marker"), "style") == "left: 48%; width: 4%;"
+    expect tab.texts(css(".tick")) == ["70", "75", "80", "85", "90"]
+    expect tab.attribute(css(".tick", text: "80"), "style") == "left: 40%;"
+    tab.click("Zoom in")
+    expect tab.is_visible("Showing 76–87 of 200")
+    tab.click("Zoom out")
+    expect tab.is_visible("Showing 70–93 of 200")
+    tab.type("Position in the cut", "199")
+    expect tab.is_visible("Showing 177–200 of 200")
     tab.click("Show the whole cut")
     expect bar_place(tab, "ann: 21–60") == "10% 20%"
   })

@@ -2,6 +2,7 @@ import test_tabs { css }
 import server/scenarios
 import ./account { joined, signed_in }
 import ./main { play }
+import ./overview { sample_video }
 
 test "an editor names the video, and a performer can't" with scenarios, test_tabs {
   play(() => {
@@ -18,5 +19,18 @@ test "an editor names the video, and a performer can't" with scenarios, test_tab
     seen = VideoDetails { title: "Night Bus", frame_rate: 24 }
     expect ann.send(Server.video.details()) == seen
     expect ann.send(Server.video.update(Edit.of(seen, seen))) fails e and e.kind is :forbidden
+  })
+}
+
+test "the frame rate changes the timecodes, and not the frames" with scenarios, test_tabs {
+  play(() => {
+    (editor, ann, _) = sample_video()
+    tab = editor.open_tab("/clearance")
+    tab.click("Video settings")
+    tab.type("Frames a second", "30")
+    tab.click("Save")
+    expect tab.is_visible("3 pieces, 200 frames, running 00:00:06:20 at 30 fps")
+    expect tab.texts(css("td:first-child"))[0] == "61–80 00:00:02:00 – 00:00:02:19"
+    expect ann.open_tab("/").screen().contains("which is 2 seconds.")
   })
 }
