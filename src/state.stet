@@ -37,7 +37,7 @@ pub const store_options: saved_state.Options = saved_state.Options {
     token_transport: :cookie,
     names: :confirmed_emails,
     // So that an admin who leaves can be removed by another. Any admin can then demote or disable
-    // the rest, so say that in your README.
+    // the rest.
     top_role: Role.admin.rank(),
   },
 }
@@ -80,17 +80,18 @@ pub State is saved_state.Stored {
   fn invariants(before: State, after: State, edit checks: saved_state.Checks) {
     State { profiles, takes, appearances, pieces, .. } = after
 
-    new_rows_fit = appearances.all_new_values(
+    appearances_fit = appearances.all_new_values(
       before.appearances,
       row => (row.take_id, row.frames),
       ((take_id, frames)) => after.was_filmed(take_id, frames),
     )
-      and pieces.all_new_values(
-        before.pieces,
-        row => (row.take_id, row.frames),
-        ((take_id, frames)) => after.was_filmed(take_id, frames),
-      )
-    kept_new_rows = checks.keeps_rule("only frames that were filmed are used", new_rows_fit)
+    pieces_fit = pieces.all_new_values(
+      before.pieces,
+      row => (row.take_id, row.frames),
+      ((take_id, frames)) => after.was_filmed(take_id, frames),
+    )
+    kept_new_rows =
+      checks.keeps_rule("only frames that were filmed are used", appearances_fit and pieces_fit)
     proved require kept_new_rows
 
     old_rows_fit = takes.all_changes(before.takes, (id, old_take, new_take) => {
@@ -101,16 +102,14 @@ pub State is saved_state.Stored {
     kept_old_rows = checks.keeps_rule("a take keeps the frames that are in use", old_rows_fit)
     proved require kept_old_rows
 
-    people_exist = appearances.all_new_values(
-      before.appearances,
-      row => row.person_id,
-      id => profiles.has(id),
-    )
-      and profiles.all_changes(
-        before.profiles,
-        (id, _, _) => profiles.has(id) or not after.is_logged(id),
-      )
-    kept_people = checks.keeps_rule("everyone who is logged is in the cast", people_exist)
+    people_exist =
+      appearances.all_new_values(before.appearances, row => row.person_id, id => profiles.has(id))
+    people_stay = profiles.all_changes(before.profiles, (id, _, _) => {
+      profiles.has(id) or not after.is_logged(id)
+    })
+
+    kept_people =
+      checks.keeps_rule("everyone who is logged is in the cast", people_exist and people_stay)
     proved require kept_people
   }
 }

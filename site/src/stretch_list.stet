@@ -2,7 +2,6 @@
 import fields
 import extra/data_table
 import ../../share/frames { count_frames, Span }
-import ../../share/permission { Use }
 import ../../share/timecode { timecode }
 import ../../src/overview { Overview, Timeline }
 import ./answers { AnswerBadge }
@@ -72,16 +71,15 @@ view Lines(lines: [Text], ...div) {
   </div>
 }
 
+fn frames_held_up(timeline: Timeline, person_id: Str) -> Int {
+  tracks = timeline.stretches.flat_map(stretch => stretch.missing)
+  count_frames(tracks.filter(it => it.person_id == person_id).flat_map(it => it.spans))
+}
+
 // Those who hold up the most frames come first.
 pub view MissingPeople(cut: Overview, timeline: Timeline) {
-  live tracks = timeline.stretches.flat_map(stretch => stretch.missing)
   live totals = cut.everyone
-    .map(
-      member => (
-        copy member,
-        count_frames(@tracks.filter(it => it.person_id == member.id).flat_map(it => it.spans)),
-      )
-    )
+    .map(member => (copy member, frames_held_up(timeline, member.id)))
     .filter(total => total.1 > 0)
     .sorted_by(total => -total.1)
 
