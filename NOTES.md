@@ -22,7 +22,7 @@
 
 ### Takes and the cut
 - Only editors change the takes, who is logged in them, and the cut.
-- No two takes have the same name.
+- No two takes have the same name, whatever its capitals.
 - Every appearance and every piece lies within its take's frames.
 - A take that's in the cut can't be deleted, and nor can a person who is logged in a take.
 
@@ -42,3 +42,6 @@
 - Someone whose invitation is withdrawn stays in their takes, as untraced.
 - A frame with nobody logged in it is cleared. The clearance screen points out any take in the cut that has nobody logged at all.
 - Timecodes start at 00:00:00:00 on the cut's frame 1, and don't drop frames. A stretch's second timecode is that of its last frame.
+- Editors can disable a performer who allows nothing, such as a stranger who joined. Their appearances stay uncleared.
+- A new piece goes at the end of the cut. Removing one closes the gap, and a take's frames may be used more than once.
+- The report has a row for each uncleared stretch, so a use that's cleared has none.
