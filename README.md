@@ -5,11 +5,11 @@ A clearance timeline for a music video, written in Stet. Dancers and neighbors s
 ## Starting it
 
     stet build
-    ADMIN_EMAIL=you@example.com ADMIN_PASSWORD=… tmp/main    # then open http://127.0.0.1:8080
+    SMTP=log ADMIN_EMAIL=you@example.com ADMIN_PASSWORD=… tmp/main    # then open http://127.0.0.1:8080
 
-Sign in with those to be the first editor. Until mail is set up (below), invitations and codes to join are printed in the server's log. Anyone can join as a performer. Admins give out roles, and can demote each other.
+Sign in with those to be the first editor. SMTP=log prints invitations and codes to join in the server's log, in place of mailing them. Without that or real mail (below), nobody can join, be invited or reset a password. Anyone can join as a performer. Admins give out roles, and can demote each other.
 
-To work on it, use `stet run --watch`, `stet prove` and `stet test --scripts`. The tests need Node 22.15 or later, Chromium and Python 3.
+To work on it, use `SMTP=log stet run --watch`, `stet prove` and `stet test --scripts`. The tests need Node 22.15 or later, Chromium and Python 3.
 
 ## What's proved
 About the calculation, for any cut and any log (share/clearance.stet):
@@ -40,7 +40,7 @@ The page uses Stet's look, icons, avatars, data tables, sortable list, dialogs, 
 - extra/panes would take width from the timelines, and no screen has two parts that compete for room.
 
 ## Putting it online
-Stet's pages are experimental. Set up mail before real performers use the app, since whoever reads a link in the log can sign in as that person.
+Stet's pages are experimental. Replace SMTP=log with real mail before performers use the app, since whoever reads a link in the log can sign in as that person.
 
 For a hosting service, run `stet release --verify --target x86_64-linux-gnu` and then `stet deploy docker`, which adds a Dockerfile and out/backup. Ship everything in out/, and give it these settings. `stet doc DEPLOY BACKUPS` has the rest.
 - HOST=0.0.0.0 serves other machines, and PORT is 8080 by default. HOSTS lists the names that people call it by, separated by commas, such as notes.example.com or a router's nas.lan or nas.fritz.box. The server refuses any other, apart from an address or a local name such as localhost.

@@ -1,38 +1,15 @@
 #!/usr/bin/env python3
 """Gives the built server a shoot far larger than a music video's, and compares its timelines with
 those found by playing the cut a frame at a time."""
-import json
-import os
 import random
-import subprocess
-import tempfile
 import time
-import urllib.request
+
+from built_server import ADMIN, Browser, running
 
 PEOPLE, TAKES, APPEARANCES_PER_TAKE, PIECES, TAKE_LENGTH = 100, 100, 8, 600, 2000
-URL = os.environ["URL"]
-LOGIN = {"email": "admin@example.com", "password": "a-password"}
 
-opener = urllib.request.build_opener(
-    urllib.request.ProxyHandler({}), urllib.request.HTTPCookieProcessor()
-)
+call = Browser().call
 chance = random.Random(1)
-
-
-def call(export, **arguments):
-    headers = {"content-type": "application/json", "origin": URL}
-    body = json.dumps(arguments).encode()
-    with opener.open(urllib.request.Request(f"{URL}/_calls/{export}", body, headers), timeout=30) as reply:
-        return json.load(reply)
-
-
-def wait_for_server():
-    for _ in range(300):
-        try:
-            return opener.open(f"{URL}/healthz").close()
-        except OSError:
-            time.sleep(0.1)
-    raise SystemExit("the server didn't start")
 
 
 def some_frames(longest):
@@ -87,7 +64,7 @@ def check(timeline, missing):
 
 
 def shoot():
-    call("account/sign_in", **LOGIN)
+    call("account/sign_in", **ADMIN)
     admin = call("cast/list")[0]["id"]
     call("release/allow", seen={"use": "online", "answer": "unanswered", "revision": 0})
     extras = [call("cast/add_untraced", name=f"Extra {number}") for number in range(PEOPLE - 1)]
@@ -103,14 +80,5 @@ def shoot():
     check(advertising, played)
 
 
-with tempfile.TemporaryDirectory() as data:
-    settings = {"DATA": data, "ADMIN_EMAIL": LOGIN["email"], "ADMIN_PASSWORD": LOGIN["password"]}
-    server = subprocess.Popen(
-        [os.environ["PROGRAM"]], env=os.environ | settings, stderr=subprocess.DEVNULL
-    )
-    try:
-        wait_for_server()
-        shoot()
-    finally:
-        server.terminate()
-        server.wait()
+with running():
+    shoot()
