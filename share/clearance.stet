@@ -1,5 +1,5 @@
 // Works out who is on screen in each frame of the cut, and which stretches aren't cleared.
-import ./frames { covers, join, Span }
+import ./frames { are_joined, covers, join, Span }
 
 // Someone who is on screen for some frames, of a take or of the cut.
 pub data Sighting { person_id: Text, frames: Span }
@@ -31,6 +31,9 @@ pub fn uncleared(cut: [Clip], agreed: [Text]) -> List<Stretch> {
         == (stretch.frames.has(frame) and shows(cut, id, frame) and not agreed.has(id))
     }
   }
+
+  // It lists each of them once, with their frames in order and joined.
+  claim every stretch in result { are_tidy(stretch.missing) }
 
   // Nobody is chased for a permission that they've given.
   claim every stretch in result {
@@ -85,6 +88,8 @@ pub fn tracks(sightings: [Sighting]) -> List<Track> {
     track.spans.first() is some(span) and is_sighted(sightings, track.person_id, span.first)
   }
 
+  claim are_tidy(result)
+
   var found = List<Track>()
   for done, sighting in sightings {
     invariant every track in found {
@@ -110,6 +115,7 @@ pub fn tracks(sightings: [Sighting]) -> List<Track> {
 
 pub fn frames_of(sightings: [Sighting], id: Str) -> List<Span> {
   claim every frame: Int { covers(result, frame) == is_sighted(sightings, id, frame) }
+  claim are_joined(result)
 
   join(sightings.filter(sighting => sighting.person_id == id).map(sighting => sighting.frames))
 }
@@ -140,6 +146,13 @@ spec fn is_sighted(sightings: [Sighting], id: Str, frame: Int) -> Bool {
 spec fn is_tracked(people: [Track], id: Str, frame: Int) -> Bool {
   any track in people {
     track.person_id == id and any span in track.spans { span.first <= frame <= span.last }
+  }
+}
+
+// Whether each person has one track, whose frames are in order and joined.
+spec fn are_tidy(people: [Track]) -> Bool {
+  every i in 0..people.size {
+    are_joined(people[i].spans) and every j in 0..i { people[j].person_id != people[i].person_id }
   }
 }
 

@@ -36,7 +36,7 @@ pub fn covers(spans: [Span], frame: Int) -> Bool { spans.any(span => span.has(fr
 // Puts spans in order, and makes one of any that touch or overlap.
 pub fn join(spans: [Span]) -> List<Span> {
   claim every frame: Int { covers(result, frame) == covers(spans, frame) }
-  claim every i in 1..result.size { result[i - 1].last + 1 < result[i].first }
+  claim are_joined(result)
 
   in_order = spans.sorted_by(span => span.first)
   var joined = List<Span>()
@@ -56,3 +56,8 @@ pub fn join(spans: [Span]) -> List<Span> {
 
 // Counts each frame once, however many of the spans have it.
 pub fn count_frames(spans: [Span]) -> Int { join(spans).sum(span => span.length()) }
+
+// Whether the spans are in order, with at least one frame between each two.
+pub spec fn are_joined(spans: [Span]) -> Bool {
+  every i in 1..spans.size { spans[i - 1].last + 1 < spans[i].first }
+}
