@@ -5,9 +5,10 @@ import server/backend { Staff, User }
 import server/private_rows { Private }
 import ../share/clearance { Clip, Sighting }
 import ../share/frames { Span }
-import ../share/permission { Permission }
-import ./decisions { Decision, in_force }
+import ../share/permission { Permission, Use }
+import ./decisions { Decision }
 import ./footage { Appearance, Piece, Take }
+import ./meaning { standing }
 import ./state { Profile, State }
 
 // ## What a performer sees
@@ -24,6 +25,13 @@ pub fn own<T>(user: User, stored: Private<T>) -> read T? {
 pub fn own_profile(db: State, user: User) -> Profile {
   stored = db.profiles.get(user.id) else panic("every account is given a profile")
   own(user, stored) else panic("a profile is saved under its owner's id")
+}
+
+pub fn own_permission(db: State, user: User) -> Permission {
+  claim every use: Use { result.answer(use) == standing(db, user.id, use) }
+
+  (_, stored) = db.latest_decision(user.id) else return Permission {}
+  own(user, stored)?.permission else panic("a decision is saved under its owner's id")
 }
 
 // Their decisions, newest first.
@@ -62,9 +70,11 @@ pub fn check_is_untraced(db: State, editor: Staff, id: Str) {
   }
 }
 
-pub fn permission_of(db: State, editor: Staff, person_id: Str) -> Permission {
-  latest = db.decisions.all().under(person_id).reversed().limit(1).values()
-  in_force(latest.map(stored => copy as_editor(editor, stored)))
+pub fn permission_of(db: State, editor: Staff, person_id: Text) -> Permission {
+  claim every use: Use { result.answer(use) == standing(db, person_id, use) }
+
+  (_, stored) = db.latest_decision(person_id) else return Permission {}
+  as_editor(editor, stored).permission
 }
 
 // Their decisions, newest first.

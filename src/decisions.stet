@@ -8,8 +8,3 @@ pub data Decision { at: Moment, use: Use, permission: Permission }
 pub fn Decision.shown(self) -> PastAnswer {
   PastAnswer { at: @at, use: @use, is_yes: @permission.allows(@use) }
 }
-
-// `history` is one person's decisions, with the newest first.
-pub fn in_force(history: [Decision]) -> Permission {
-  history.first()?.permission else Permission {}
-}

@@ -4,7 +4,8 @@ import server/backend { Tx, User }
 import server/private_rows { Private }
 import ../share/permission { Answer, PastAnswer, Use }
 import ./access
-import ./decisions { Decision, in_force }
+import ./decisions { Decision }
+import ./meaning { is_latest, standing }
 import ./state { State }
 
 // Where a performer stands on one use. `revision` goes up each time that they answer for it.
@@ -13,37 +14,73 @@ pub data Choice { key use: Use, answer: Answer, revision: Int }
 // `history` has the newest decision first.
 pub data Release { choices: List<Choice>, history: List<PastAnswer> }
 
-fn Choice.new(history: [Decision], use: Use) -> Choice {
+fn Choice.new(db: State, user: User, use: Use) -> Choice {
   Choice {
     use,
-    answer: in_force(history).answer(use),
-    revision: history.count(decision => decision.use == use),
+    answer: access.own_permission(db, user).answer(use),
+    revision: access.own_history(db, user).count(decision => decision.use == use),
   }
 }
 
 export query mine(user: User, db: State) -> Release {
-  history = access.own_history(db, user)
+  // A performer is shown the same answers that the timelines go by.
+  claim succeeds and result.choices.map(choice => choice.use) == Use.all
+  claim succeeds
+    and every choice in result.choices { choice.answer == standing(db, user.id, choice.use) }
+
   Release {
-    choices: Use.all.map(use => Choice(history, use)),
-    history: history.map(it => it.shown()),
+    choices: Use.all.map(use => Choice(db, user, use)),
+    history: access.own_history(db, user).map(it => it.shown()),
   }
 }
 
 // A yes that was held up on the way, or comes from an old screen, mustn't undo a later no.
 export mutation allow(user: User, edit db: State, edit tx: Tx, seen: Seen<Choice>) {
+  claim succeeds == (seen.value == Choice(old db, user, seen.value.use))
+  claim if succeeds {
+    is_only_change(old db, db, user.id, seen.value.use, :allowed)
+  }
+
   use = seen.value.use
-  seen.check_unchanged(Choice(access.own_history(db, user), use))
+  seen.check_unchanged(Choice(db, user, use))
   record(edit db, tx, user, use, :allowed)
 }
 
 // A no is always taken, however old the screen that it comes from.
 export mutation refuse(user: User, edit db: State, edit tx: Tx, use: Use) {
+  claim succeeds and is_only_change(old db, db, user.id, use, :refused)
+
   record(edit db, tx, user, use, :refused)
 }
 
 fn record(edit db: State, tx: Tx, user: User, use: Use, answer: Answer) {
-  history = access.own_history(db, user)
-  decision = Decision { at: tx.now, use, permission: in_force(history).with_answer(use, answer) }
+  claim is_only_change(old db, db, user.id, use, answer)
 
-  db.decisions.insert((user.id, history.size), Private(user.id, decision))
+  permission = access.own_permission(db, user).with_answer(use, answer)
+  number = if db.latest_decision(user.id) is some((latest, _)) { latest + 1 } else { 0 }
+  db.decisions.insert((user.id, number), Private(user.id, Decision { at: tx.now, use, permission }))
+
+  prove is_latest(db, user.id, number)
+  prove every asked: Use { standing(db, user.id, asked) == permission.answer(asked) }
+  prove every id: Text, n: Int {
+    id == user.id or is_latest(db, id, n) == is_latest(old db, id, n)
+  }
+
+  prove every id: Text, asked: Use {
+    id == user.id or standing(db, id, asked) == standing(old db, id, asked)
+  }
+}
+
+// Whether this answer is now in force, and every other one, of theirs or anyone's, is as it was.
+spec fn is_only_change(
+  before: State,
+  after: State,
+  person_id: Text,
+  use: Use,
+  answer: Answer,
+) -> Bool {
+  every id: Text, asked: Use {
+    standing(after, id, asked)
+      == if id == person_id and asked == use { answer } else { standing(before, id, asked) }
+  }
 }

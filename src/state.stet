@@ -7,6 +7,7 @@ import server/store
 import ../share/frames { Span }
 import ./decisions { Decision }
 import ./footage { Appearance, AppearanceIndexes, Piece, PieceIndexes, Take, TakeIndexes, Video }
+import ./meaning { is_latest }
 import ./roles { Role }
 
 // A form shows the message that follows each `where`.
@@ -112,6 +113,19 @@ pub State is saved_state.Stored {
       checks.keeps_rule("everyone who is logged is in the cast", people_exist and people_stay)
     proved require kept_people
   }
+}
+
+// The person's decision that's in force, and its number.
+pub fn State.latest_decision(self, person_id: Text) -> (Int, Private<Decision>)? {
+  claim match result {
+    some((number, stored)) => is_latest(self, person_id, number)
+      and identical(@decisions.row((person_id, number)), some(stored))
+    none => every number: Int { @decisions.row((person_id, number)) is none }
+  }
+
+  latest = @decisions.all().under(person_id).reversed().limit(1).to_list()
+  (key, stored) = try latest.first()
+  (key.1, stored)
 }
 
 fn State.was_filmed(self, take_id: Str, frames: Span) -> Bool {
