@@ -10,6 +10,7 @@ import server/compression
 import server/config
 import server/earlier_pages
 import server/http
+import server/members
 import server/private_rows
 import server/saved_state
 import ./access
@@ -19,6 +20,11 @@ import ./state { database }
 
 // Only its owner or an editor can look inside a private row. This doesn't cover a copy of one.
 claim never uses private_rows.read_as except [access.own, access.as_editor]
+
+// Only the function that looks for a standing yes disables an account, and nothing removes one
+// that has been used.
+claim never uses members.disable except [people.lock_out]
+claim never uses members.remove_account
 
 fn main() {
   system.private_file_modes()  // so that this machine's other users can't read what it saves

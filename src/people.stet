@@ -13,6 +13,7 @@ import ../share/permission { Use }
 import ./access
 import ./account { UserName }
 import ./account_mail
+import ./meaning { standing }
 import ./roles { Role }
 import ./state { database, Profile, State }
 
@@ -98,16 +99,27 @@ export mutation set_disabled(
   id: Text,
   is_disabled: Bool,
 ) {
+  claim if succeeds and is_disabled {
+    every use: Use { standing(db, id, use) != :allowed }
+  }
+
   if is_disabled {
-    members.disable(edit tx, id, members.as_staff(staff), database)
-    check_allows_nothing(db, staff, id)
+    lock_out(staff, db, edit tx, id)
   } else {
     members.enable(edit tx, id, members.as_staff(staff), database)
   }
 }
 
-// Locking someone out would otherwise be a way to make their yes permanent.
-fn check_allows_nothing(db: State, staff: Staff, id: Str) {
+// It disables first, so that someone who may not is told that. A failure undoes the whole change.
+fn lock_out(staff: Staff, db: State, edit tx: Tx, id: Text) {
+  // Locking someone out would otherwise be a way to make their yes permanent.
+  claim if succeeds {
+    every use: Use { standing(db, id, use) != :allowed }
+  }
+
+  claim before members.disable(_, disabled_id, _, _) { disabled_id == id }
+
+  members.disable(edit tx, id, members.as_staff(staff), database)
   given = access.permission_of(db, staff, id)
   if Use.all.any(use => given.allows(use)) {
     fail calls.invalid(
