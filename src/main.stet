@@ -18,8 +18,9 @@ import ./people
 import ./routes
 import ./state { database }
 
-// Only its owner or an editor can look inside a private row. This doesn't cover a copy of one.
-claim never uses private_rows.read_as except [access.own, access.as_editor]
+// Only its owner, an editor or the store's rule on answers can look inside a private row. This
+// doesn't cover a copy of one.
+claim never uses private_rows.read_as except [access.own, access.as_editor, state.answers_one_use]
 
 // Only the function that looks for a standing yes disables an account, and nothing removes one
 // that has been used.

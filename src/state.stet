@@ -5,6 +5,7 @@ import server/private_rows { Private }
 import server/saved_state
 import server/store
 import ../share/frames { Span }
+import ../share/permission { Permission, Use }
 import ./decisions { Decision }
 import ./footage { Appearance, AppearanceIndexes, Piece, PieceIndexes, Take, TakeIndexes, Video }
 import ./meaning { is_latest }
@@ -68,6 +69,19 @@ pub State is saved_state.Stored {
     kept_history = tx.keeps_rule("an answer is never altered or erased", is_history_fixed)
     proved require kept_history
 
+    answers_follow_on = decisions.all_changes(before.decisions, (key, old_row, new_row) => {
+      if old_row is not none { return true }
+      (id, number) = key
+      previous = if number.checked_sub(1) is some(last) { decisions.get((id, last)) } else { none }
+      (number == 0 or previous is not none)
+        and new_row is some(next)
+        and answers_one_use(previous, next)
+    })
+
+    kept_sequence =
+      tx.keeps_rule("an answer follows the last, and is for one use", answers_follow_on)
+    proved require kept_sequence
+
     is_footage_untouched = video == before.video
       and takes.all_changes(before.takes, (_, _, _) => false)
       and appearances.all_changes(before.appearances, (_, _, _) => false)
@@ -126,6 +140,21 @@ pub fn State.latest_decision(self, person_id: Text) -> (Int, Private<Decision>)?
   latest = @decisions.all().under(person_id).reversed().limit(1).to_list()
   (key, stored) = try latest.first()
   (key.1, stored)
+}
+
+// Whether `next` says yes or no to its own use, and leaves the others as they were. If it didn't,
+// a use could be allowed with no yes to show for it in the history.
+fn answers_one_use(previous: Private<Decision>?, next: Private<Decision>) -> Bool {
+  var was = Permission {}
+  if previous is some(stored) {
+    was = stored.read(private_rows.read_as(next.owner))?.permission else return false
+  }
+
+  decision = next.read(private_rows.read_as(next.owner)) else return false
+  Use.all.all(use => {
+    answer = decision.permission.answer(use)
+    if use == decision.use { answer != :unanswered } else { answer == was.answer(use) }
+  })
 }
 
 fn State.was_filmed(self, take_id: Str, frames: Span) -> Bool {

@@ -60,6 +60,23 @@ test "only a performer changes their permission" {
   expect not is_allowed(other, db => db.decisions.put(("ann", 1), said_no(other)))
 }
 
+fn may_answer(number: Int, use: Use, given: Permission, id: Str = "ann") -> Bool {
+  decision = Private(id, Decision { at: Moment.epoch(), use, permission: given })
+  is_allowed(id, db => db.decisions.put((id, number), decision))
+}
+
+test "an answer follows the last, and is for one use" {
+  and_broadcast = Permission { online: :refused, broadcast: :allowed }
+  expect may_answer(1, :broadcast, and_broadcast)
+  expect not may_answer(1, :online, and_broadcast)
+  expect not may_answer(1, :broadcast, Permission { online: :refused })
+
+  only_broadcast = Permission { broadcast: :allowed }
+  expect may_answer(0, :broadcast, only_broadcast, id: "bo")
+  expect not may_answer(0, :broadcast, and_broadcast, id: "bo")
+  expect not may_answer(each(-1, 1, 2), :broadcast, only_broadcast)
+}
+
 test "an answer is never altered or erased" {
   anyone = each("ann", "max")
   expect not is_allowed(anyone, db => db.decisions.remove(("ann", 0)))
