@@ -8,7 +8,7 @@ import ../share/frames { Span }
 import ../share/permission { Permission, Use }
 import ./decisions { Decision }
 import ./footage { Appearance, Piece, Take }
-import ./meaning { standing }
+import ./meaning { fits_in_a_list, only_one_order, playing_order, standing }
 import ./state { Profile, State }
 
 // ## What a performer sees
@@ -106,9 +106,7 @@ pub fn appearance(db: State, _editor: Staff, id: Str) -> Appearance {
 }
 
 // In the order that they play.
-pub fn pieces(db: State, _editor: Staff) -> Map<Text, Piece> {
-  db.pieces.all_by(it => it.position).to_map()
-}
+pub fn pieces(db: State, _editor: Staff) -> List<(Text, Piece)> { whole_cut(db) }
 
 pub fn piece(db: State, _editor: Staff, id: Str) -> Piece {
   db.pieces.get(id) else fail calls.not_found("That piece is no longer in the cut.")
@@ -118,6 +116,14 @@ pub fn piece(db: State, _editor: Staff, id: Str) -> Piece {
 pub fn clips(db: State, _editor: Staff) -> List<Clip> { clips_with(db, _ => true) }
 
 // ## For both
+
+fn whole_cut(db: State) -> List<(Text, Piece)> {
+  claim fits_in_a_list(db) and result == playing_order(db)
+
+  cut = db.pieces.all().to_list().sorted_by(row => (row.1.position, row.0))
+  proof only_one_order(db, cut)
+  cut
+}
 
 fn personal_footage(db: State, person_id: Str) -> PersonalFootage {
   var by_take = Map<Text, List<Span>>()
@@ -135,7 +141,7 @@ fn personal_footage(db: State, person_id: Str) -> PersonalFootage {
 }
 
 fn clips_with(db: State, is_shown: fn(Appearance) -> Bool) -> List<Clip> {
-  db.pieces.all_by(it => it.position).values().map(saved => {
+  whole_cut(db).map(((_, saved)) => {
     logged = db.appearances.all_with_key(it => it.take_id, saved.take_id).values()
     Clip {
       frames: saved.frames,

@@ -47,11 +47,8 @@ pub AppearanceIndexes is store.Indexes<Text, Appearance> {
 // Frames of a take that are in the cut. The cut plays its pieces from the lowest `position` up.
 pub data Piece { take_id: Text, frames: Span, position: Int }
 
-pub data PieceIndexes { take_id: store.Index<Text>, position: store.Index<Int> }
+pub data PieceIndexes { take_id: store.Index<Text> }
 
 pub PieceIndexes is store.Indexes<Text, Piece> {
-  fn add_keys(edit self, _id: Text, row: Piece) {
-    @take_id.add(row.take_id)
-    @position.add(row.position)
-  }
+  fn add_keys(edit self, _id: Text, row: Piece) { @take_id.add(row.take_id) }
 }

@@ -3,6 +3,7 @@
 import server/private_rows
 import ../share/permission { Answer, Use }
 import ./decisions { Decision }
+import ./footage { Piece }
 import ./state { State }
 
 // ## Permission
@@ -26,4 +27,46 @@ pub spec fn is_latest(db: State, person_id: Text, number: Int) -> Bool {
   db.decisions.row((person_id, number)) is not none and every later: Int {
     later <= number or db.decisions.row((person_id, later)) is none
   }
+}
+
+// ## The cut
+
+// Every saved piece with its id, in the order that they play.
+pub spec fn playing_order(db: State) -> List<(Text, Piece)> {
+  opaque
+
+  claim if fits_in_a_list(db) { is_playing_order(db, result) }
+
+  if not fits_in_a_list(db) { return [] }
+  db.pieces.entries().sorted_by(row => (row.1.position, row.0))
+}
+
+// A list has room for 2^48 pieces.
+pub spec fn fits_in_a_list(db: State) -> Bool { db.pieces.contents().size() <= Size.max_items() }
+
+pub spec fn is_playing_order(db: State, cut: [(Text, Piece)]) -> Bool {
+  (every row in cut { db.pieces.row(row.0) == some(row.1) })
+    and (every id: Text {
+      db.pieces.row(id) is none or any row in cut { row.0 == id }
+    })
+    and every i in 0..cut.size {
+      every j in 0..i { plays_before(cut[j], cut[i]) }
+    }
+}
+
+spec fn plays_before(a: (Text, Piece), b: (Text, Piece)) -> Bool {
+  a.1.position < b.1.position or (a.1.position == b.1.position and a.0 < b.0)
+}
+
+pub proof fn only_one_order(db: State, cut: [(Text, Piece)]) {
+  require fits_in_a_list(db) and is_playing_order(db, cut)
+
+  claim cut == playing_order(db)
+
+  same_members_sorted(cut, playing_order(db), plays_before)
+}
+
+// How many frames the cut has before this piece.
+pub spec fn frames_before(db: State, index: Int) -> Int {
+  playing_order(db)[..index].sum(row => row.1.frames.last - row.1.frames.first + 1)
 }
