@@ -123,39 +123,39 @@ pub fn frames_of(sightings: [Sighting], id: Str) -> List<Span> {
 // ## What the claims mean
 
 // Whether this frame of the cut comes from a frame of a take in which this person is logged.
-spec fn shows(cut: [Clip], id: Str, frame: Int) -> Bool {
+pub spec fn shows(cut: [Clip], id: Str, frame: Int) -> Bool {
   any i in 0..cut.size { clip_shows(cut[i], id, frame - 1 - total_length(cut[..i])) }
 }
 
 // The same for the frame that's `offset` frames after a piece's first.
-spec fn clip_shows(clip: Clip, id: Str, offset: Int) -> Bool {
+pub spec fn clip_shows(clip: Clip, id: Str, offset: Int) -> Bool {
   take_frame = clip.frames.first + offset
   offset >= 0 and take_frame <= clip.frames.last and is_sighted(clip.logged, id, take_frame)
 }
 
-spec fn total_length(cut: [Clip]) -> Int {
+pub spec fn total_length(cut: [Clip]) -> Int {
   cut.sum(clip => clip.frames.last - clip.frames.first + 1)
 }
 
-spec fn is_sighted(sightings: [Sighting], id: Str, frame: Int) -> Bool {
+pub spec fn is_sighted(sightings: [Sighting], id: Str, frame: Int) -> Bool {
   any sighting in sightings {
     sighting.person_id == id and sighting.frames.first <= frame <= sighting.frames.last
   }
 }
 
-spec fn is_tracked(people: [Track], id: Str, frame: Int) -> Bool {
+pub spec fn is_tracked(people: [Track], id: Str, frame: Int) -> Bool {
   any track in people {
     track.person_id == id and any span in track.spans { span.first <= frame <= span.last }
   }
 }
 
 // Whether each person has one track, whose frames are in order and joined.
-spec fn are_tidy(people: [Track]) -> Bool {
+pub spec fn are_tidy(people: [Track]) -> Bool {
   every i in 0..people.size {
     are_joined(people[i].spans) and every j in 0..i { people[j].person_id != people[i].person_id }
   }
 }
 
-spec fn is_marked(stretches: [Stretch], frame: Int) -> Bool {
+pub spec fn is_marked(stretches: [Stretch], frame: Int) -> Bool {
   any stretch in stretches { stretch.frames.first <= frame <= stretch.frames.last }
 }

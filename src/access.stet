@@ -3,12 +3,15 @@
 import calls
 import server/backend { Staff, User }
 import server/private_rows { Private }
-import ../share/clearance { Clip, Sighting }
+import ../share/clearance { Clip, clip_shows, is_sighted, shows, Sighting, total_length }
 import ../share/frames { Span }
 import ../share/permission { Permission, Use }
 import ./decisions { Decision }
 import ./footage { Appearance, Piece, Take }
-import ./meaning { fits_in_a_list, only_one_order, playing_order, standing }
+import ./meaning {
+  appears, fits_in_a_list, frames_before, is_logged_at, piece_shows, only_one_order, playing_order,
+  standing,
+}
 import ./state { Profile, State }
 
 // ## What a performer sees
@@ -113,7 +116,30 @@ pub fn piece(db: State, _editor: Staff, id: Str) -> Piece {
 }
 
 // The cut, with everyone who is logged in each piece's take.
-pub fn clips(db: State, _editor: Staff) -> List<Clip> { clips_with(db, _ => true) }
+pub fn clips(db: State, _editor: Staff) -> List<Clip> {
+  claim every id: Text, frame: Int { shows(result, id, frame) == appears(db, id, frame) }
+
+  cut = whole_cut(db)
+    .map(((_, saved)) => Clip { frames: saved.frames, logged: sightings_in(db, saved.take_id) })
+  prove every i in 0..=cut.size { total_length(cut[..i]) == frames_before(db, i) }
+  prove every i in 0..cut.size {
+    every id: Text, frame: Int {
+      clip_shows(cut[i], id, frame - 1 - total_length(cut[..i]))
+        == piece_shows(db, playing_order(db)[i].1, id, frame - 1 - frames_before(db, i))
+    }
+  }
+
+  cut
+}
+
+fn sightings_in(db: State, take_id: Text) -> List<Sighting> {
+  claim every id: Text, frame: Int {
+    is_sighted(result, id, frame) == is_logged_at(db, take_id, id, frame)
+  }
+
+  logged = db.appearances.all_with_key(it => it.take_id, take_id).values()
+  logged.map(row => Sighting { person_id: row.person_id, frames: row.frames })
+}
 
 // ## For both
 

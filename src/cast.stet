@@ -4,8 +4,9 @@ import calls { Seen }
 import unicode
 import server/backend { Staff, Tx }
 import server/private_rows { Private }
-import ../share/permission { PastAnswer, Permission }
+import ../share/permission { PastAnswer, Permission, Use }
 import ./access
+import ./meaning { standing }
 import ./screen_time { ScreenTime, TakePart }
 import ./state { Profile, State, UserName }
 
@@ -17,8 +18,20 @@ pub data CastRecord { member: CastMember, time: ScreenTime, history: List<PastAn
 // Someone with no account, and the footage that an editor recognizes them by.
 pub data Untraced { key id: Text, takes: List<TakePart> }
 
-// Gives everyone, by name.
-export query list(editor: Staff, db: State) -> List<CastMember> {
+export query list(editor: Staff, db: State) -> List<CastMember> { by_name(editor, db) }
+
+pub fn by_name(editor: Staff, db: State) -> List<CastMember> {
+  // Everyone is listed, with the answers that are in force.
+  claim every id: Text {
+    db.profiles.has(id) == any member in result { member.id == id }
+  }
+
+  claim every member in result {
+    every use: Use {
+      member.permission.answer(use) == standing(db, member.id, use)
+    }
+  }
+
   profiles = access.profiles(db, editor)
   var namesakes = Map<Text, Int>()
   for _, profile in profiles {

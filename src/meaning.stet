@@ -70,3 +70,28 @@ pub proof fn only_one_order(db: State, cut: [(Text, Piece)]) {
 pub spec fn frames_before(db: State, index: Int) -> Int {
   playing_order(db)[..index].sum(row => row.1.frames.last - row.1.frames.first + 1)
 }
+
+// Whether an editor has logged the person in this frame of a take.
+pub spec fn is_logged_at(db: State, take_id: Text, person_id: Text, frame: Int) -> Bool {
+  any id: Text {
+    db.appearances.row(id) is some(row)
+      and row.take_id == take_id
+      and row.person_id == person_id
+      and row.frames.first <= frame <= row.frames.last
+  }
+}
+
+// Whether this frame of the cut comes from a frame of a take in which the person is logged.
+pub spec fn appears(db: State, person_id: Text, frame: Int) -> Bool {
+  any i in 0..playing_order(db).size {
+    piece_shows(db, playing_order(db)[i].1, person_id, frame - 1 - frames_before(db, i))
+  }
+}
+
+// The same for the frame that's `offset` frames after a piece's first.
+pub spec fn piece_shows(db: State, piece: Piece, person_id: Text, offset: Int) -> Bool {
+  take_frame = piece.frames.first + offset
+  offset >= 0
+    and take_frame <= piece.frames.last
+    and is_logged_at(db, piece.take_id, person_id, take_frame)
+}

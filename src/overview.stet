@@ -1,12 +1,15 @@
 // The clearance of the whole cut. It's worked out afresh from the saved rows each time, so there's
 // nothing to go stale when a permission narrows or a piece moves.
 import server/backend { Staff }
-import ../share/clearance { on_screen, Stretch, Track, tracks, uncleared }
+import ../share/clearance {
+  are_tidy, is_marked, is_tracked, on_screen, Stretch, Track, tracks, uncleared,
+}
 import ../share/permission { Use }
 import ../share/timecode { FrameRate }
 import ./access
 import ./cast { CastMember }
-import ./cut { PlacedPiece }
+import ./cut { is_laid_out, PlacedPiece }
+import ./meaning { appears, standing }
 import ./state { State }
 
 pub data Timeline { key use: Use, stretches: List<Stretch> }
@@ -23,7 +26,38 @@ pub data Overview {
 }
 
 export query get(editor: Staff, db: State) -> Overview {
-  (clips, everyone) = (access.clips(db, editor), cast.list(editor, db))
+  claim if succeeds { result.timelines.map(timeline => timeline.use) == Use.all }
+
+  // A frame is marked exactly when it shows someone who hasn't allowed that use.
+  claim if succeeds {
+    every timeline in result.timelines {
+      every frame: Int {
+        is_marked(timeline.stretches, frame)
+          == any id: Text { is_missing(db, timeline.use, id, frame) }
+      }
+    }
+  }
+
+  // Each stretch has the exact frames of each person who is missing in it.
+  claim if succeeds {
+    every timeline in result.timelines {
+      every stretch in timeline.stretches { names_the_missing(db, timeline.use, stretch) }
+    }
+  }
+
+  claim if succeeds {
+    every timeline in result.timelines { are_apart(timeline.stretches) }
+  }
+
+  // The pieces and the people are drawn at the same frames that the timelines go by.
+  claim if succeeds { is_laid_out(db, result.pieces) }
+  claim if succeeds {
+    every id: Text, frame: Int {
+      is_tracked(result.on_screen, id, frame) == appears(db, id, frame)
+    }
+  }
+
+  (clips, everyone) = (access.clips(db, editor), cast.by_name(editor, db))
   timelines =
     Use.all.map(use => Timeline { use, stretches: uncleared(clips, agreed(everyone, use)) })
   pieces = cut.pieces(editor, db)
@@ -56,4 +90,25 @@ fn agreed(everyone: [CastMember], use: Use) -> List<Text> {
   }
 
   everyone.filter(member => member.permission.allows(use)).map(member => member.id)
+}
+
+// ## What the claims mean
+
+// Whether this frame of the cut shows the person, and they aren't a cast member whose yes stands.
+spec fn is_missing(db: State, use: Use, person_id: Text, frame: Int) -> Bool {
+  appears(db, person_id, frame)
+    and not (db.profiles.has(person_id) and standing(db, person_id, use) == :allowed)
+}
+
+spec fn names_the_missing(db: State, use: Use, stretch: Stretch) -> Bool {
+  are_tidy(stretch.missing)
+    and (every track in stretch.missing { not track.spans.is_empty() })
+    and every id: Text, frame: Int {
+      is_tracked(stretch.missing, id, frame)
+        == (stretch.frames.first <= frame <= stretch.frames.last and is_missing(db, use, id, frame))
+    }
+}
+
+spec fn are_apart(stretches: [Stretch]) -> Bool {
+  every i in 1..stretches.size { stretches[i - 1].frames.last + 1 < stretches[i].frames.first }
 }
