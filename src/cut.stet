@@ -4,7 +4,7 @@ import server/backend { Staff, Tx }
 import ../share/frames { Span }
 import ./access
 import ./footage { Piece }
-import ./meaning { frames_before, playing_order }
+import ./meaning { frames_before, only_one_order, playing_order }
 import ./state { State }
 
 // `frames` are numbered as in the take.
@@ -37,12 +37,33 @@ export query pieces(editor: Staff, db: State) -> List<PlacedPiece> {
 
 // Adds a piece at the end.
 export mutation add(editor: Staff, edit db: State, edit tx: Tx, take_id: Text, frames: Span) {
+  claim succeeds
+    == ((old db).takes.row(take_id) is some(filmed)
+      and filmed.frames.first <= frames.first
+      and frames.last <= filmed.frames.last)
+  claim if succeeds {
+    any id: Text {
+      db.pieces.differs_only_at((old db).pieces, id)
+        and (old db).pieces.row(id) is none
+        and db.pieces.row(id) is some(added)
+        and added.take_id == take_id
+        and added.frames == frames
+        and every row in playing_order(old db) { row.1.position < added.position }
+    }
+  }
+
   access.filmed(db, editor, take_id).check_has(frames)
   position = (access.pieces(db, editor).last()?.1.position else 0) + 1
   db.pieces.insert(tx.new_id(), Piece { take_id, frames, position })
 }
 
 export mutation trim(editor: Staff, edit db: State, id: Text, change: Edit<Span>) -> Span {
+  claim if succeeds {
+    db.pieces.differs_only_at((old db).pieces, id)
+      and (old db).pieces.row(id) is some(was)
+      and db.pieces.row(id) == Piece { ..was, frames: change.over(was.frames) }
+  }
+
   saved = access.piece(db, editor, id)
   frames = change.over(saved.frames)
   access.filmed(db, editor, saved.take_id).check_has(frames)
@@ -53,18 +74,41 @@ export mutation trim(editor: Staff, edit db: State, id: Text, change: Edit<Span>
 // Puts a piece just before another, or else last. Naming its neighbor, and not a position, keeps
 // the move's meaning if someone else has changed the cut meanwhile.
 export mutation move(editor: Staff, edit db: State, id: Text, before: Text?) {
+  claim succeeds == ((old db).pieces.has(id) and (old db).pieces.has(before else id))
+
+  // No piece is lost, added or trimmed, and the others keep their order.
+  claim has_same_pieces(old db, db)
+  claim if succeeds and before != id {
+    is_move(piece_ids(old db), piece_ids(db), id, before)
+  } else {
+    identical(db, old db)
+  }
+
   _ = access.piece(db, editor, id)
   if before == id { return }
 
-  var order = access.pieces(db, editor).map(row => row.0).filter(other => other != id)
+  arrange(edit db, moved(ids_in_order(db, editor), id, before))
+}
+
+fn moved(ids: [Text], id: Text, before: Text?) -> List<Text> {
+  proved require has_no_repeats(ids) and ids.has(id) and before != id
+  claim succeeds == ids.has(before else id)
+  claim if succeeds {
+    has_no_repeats(result) and every other: Text { result.has(other) == ids.has(other) }
+  }
+
+  claim if succeeds { is_move(ids, result, id, before) }
+
+  var order = ids.filter(other => other != id)
   index = match before {
     some(next) =>
       order.find(next) else fail calls.invalid("The cut has changed. Try that move again.")
     none => order.size
   }
 
+  prove has_no_repeats(order)
   order.insert(index, id)
-  arrange(edit db, order)
+  order
 }
 
 // Makes two pieces of one. The second begins at `frame` of the take.
@@ -85,7 +129,7 @@ export mutation split(
   }
 
   second_id = tx.new_id()
-  var order = access.pieces(db, editor).map(row => row.0)
+  var order = ids_in_order(db, editor)
   order.insert((order.find(id) else never) + 1, second_id)
   db.pieces.put(id, Piece { ..saved, frames: Span { first, last: frame - 1 } })
   db.pieces.insert(second_id, Piece { ..saved, frames: Span { first: frame, last } })
@@ -93,15 +137,47 @@ export mutation split(
 }
 
 export mutation remove(editor: Staff, edit db: State, seen: Seen<CutPiece>) {
+  claim if succeeds {
+    db.pieces.differs_only_at((old db).pieces, seen.value.id) and not db.pieces.has(seen.value.id)
+  }
+
   id = seen.value.id
   seen.check_unchanged(CutPiece(id, access.piece(db, editor, id)))
   db.pieces.remove(id)
 }
 
+fn ids_in_order(db: State, editor: Staff) -> List<Text> {
+  claim result == piece_ids(db) and has_no_repeats(result)
+  claim every id: Text { result.has(id) == db.pieces.has(id) }
+
+  access.pieces(db, editor).map(row => row.0)
+}
+
 fn arrange(edit db: State, order: [Text]) {
+  proved require every id: Text { db.pieces.has(id) == order.has(id) }
+  proved require has_no_repeats(order)
+  claim has_same_pieces(old db, db)
+  claim piece_ids(db) == order
+
   for position, id in order {
+    invariant has_same_pieces(old db, db)
+    invariant every i in 0..position { db.pieces.row(order[i])?.position == i }
+
     _ = db.pieces.update(id, piece => { piece.position = position })
   }
+
+  proof numbered_in_order(db, order)
+}
+
+proof fn numbered_in_order(db: State, order: [Text]) {
+  require order.size <= Size.max_items()
+  require every id: Text { db.pieces.has(id) == order.has(id) }
+  require every i in 0..order.size { db.pieces.row(order[i])?.position == i }
+
+  claim piece_ids(db) == order
+
+  unused = Piece { take_id: "", frames: Span { first: 0, last: 0 }, position: 0 }
+  only_one_order(db, order.map(id => (id, db.pieces.row(id) else unused)))
 }
 
 // ## What the claims mean
@@ -119,4 +195,26 @@ spec fn is_placed(db: State, index: Int, placed: PlacedPiece) -> Bool {
     and db.takes.row(saved.take_id)?.name == placed.take_name
     and placed.place.first == frames_before(db, index) + 1
     and placed.place.last == frames_before(db, index + 1)
+}
+
+spec fn piece_ids(db: State) -> [Text] { playing_order(db).map(row => row.0) }
+
+// Whether both have the same pieces, with the same frames of the same takes, in any order.
+spec fn has_same_pieces(before: State, after: State) -> Bool {
+  every id: Text {
+    after.pieces.row(id)?.take_id == before.pieces.row(id)?.take_id
+      and after.pieces.row(id)?.frames == before.pieces.row(id)?.frames
+  }
+}
+
+// Whether `id` is now just before `next`, or else last, and the others have kept their order.
+spec fn is_move(was: [Text], now: [Text], id: Text, next: Text?) -> Bool {
+  now.filter(other => other != id) == was.filter(other => other != id)
+    and any i in 0..now.size { now[i] == id and now.get(i + 1) == next }
+}
+
+spec fn has_no_repeats(ids: [Text]) -> Bool {
+  every i in 0..ids.size {
+    every j in 0..i { ids[j] != ids[i] }
+  }
 }

@@ -59,10 +59,11 @@ spec fn plays_before(a: (Text, Piece), b: (Text, Piece)) -> Bool {
 }
 
 pub proof fn only_one_order(db: State, cut: [(Text, Piece)]) {
-  require fits_in_a_list(db) and is_playing_order(db, cut)
+  require cut.size <= Size.max_items() and is_playing_order(db, cut)
 
   claim cut == playing_order(db)
 
+  pigeonhole(db.pieces.entries(), row => row.0, cut.map(row => row.0))
   same_members_sorted(cut, playing_order(db), plays_before)
 }
 
