@@ -119,6 +119,14 @@ export mutation split(
   seen: Seen<CutPiece>,
   frame: Int,
 ) {
+  // The cut plays just as it did.
+  claim if succeeds { played(sources(db)) == played(sources(old db)) }
+  claim if succeeds {
+    any i in 0..piece_ids(old db).size {
+      piece_ids(old db)[i] == seen.value.id and is_split(sources(old db), sources(db), i, frame)
+    }
+  }
+
   id = seen.value.id
   saved = access.piece(db, editor, id)
   seen.check_unchanged(CutPiece(id, saved))
@@ -130,10 +138,14 @@ export mutation split(
 
   second_id = tx.new_id()
   var order = ids_in_order(db, editor)
-  order.insert((order.find(id) else never) + 1, second_id)
+  index = order.find(id) else never
+  order.insert(index + 1, second_id)
   db.pieces.put(id, Piece { ..saved, frames: Span { first, last: frame - 1 } })
   db.pieces.insert(second_id, Piece { ..saved, frames: Span { first: frame, last } })
   arrange(edit db, order)
+
+  prove is_split(sources(old db), sources(db), index, frame)
+  proof split_plays_the_same(sources(old db), sources(db), index, frame)
 }
 
 export mutation remove(editor: Staff, edit db: State, seen: Seen<CutPiece>) {
@@ -180,6 +192,16 @@ proof fn numbered_in_order(db: State, order: [Text]) {
   only_one_order(db, order.map(id => (id, db.pieces.row(id) else unused)))
 }
 
+proof fn split_plays_the_same(was: [Source], now: [Source], index: Int, frame: Int) {
+  require is_split(was, now, index, frame)
+
+  claim played(now) == played(was)
+
+  prove was == was[..index] + [was[index]] + was[index + 1..]
+  prove now == was[..index] + [now[index], now[index + 1]] + was[index + 1..]
+  prove each_frame(was[index]) == each_frame(now[index]) + each_frame(now[index + 1])
+}
+
 // ## What the claims mean
 
 pub spec fn is_laid_out(db: State, placed: [PlacedPiece]) -> Bool {
@@ -217,4 +239,35 @@ spec fn has_no_repeats(ids: [Text]) -> Bool {
   every i in 0..ids.size {
     every j in 0..i { ids[j] != ids[i] }
   }
+}
+
+spec data Source { take_id: Text, first: Int, last: Int }
+spec data TakeFrame { take_id: Text, frame: Int }
+
+// The frames that each piece takes, in the order that they play.
+spec fn sources(db: State) -> [Source] {
+  playing_order(db).map(row => Source {
+    take_id: row.1.take_id,
+    first: row.1.frames.first,
+    last: row.1.frames.last,
+  })
+}
+
+// The cut, a frame at a time.
+spec fn played(cut: [Source]) -> [TakeFrame] { cut.flat_map(each_frame) }
+
+spec fn each_frame(source: Source) -> List<TakeFrame> {
+  range_list(source.first, source.last + 1)
+    .map(frame => TakeFrame { take_id: source.take_id, frame })
+}
+
+// Whether the piece at `index` is now two, the second from `frame`, and the rest are as they were.
+spec fn is_split(was: [Source], now: [Source], index: Int, frame: Int) -> Bool {
+  0 <= index < was.size
+    and now.size == was.size + 1
+    and was[index].first < frame <= was[index].last
+    and now[index] == Source { ..was[index], last: frame - 1 }
+    and now[index + 1] == Source { ..was[index], first: frame }
+    and (every i in 0..index { now[i] == was[i] })
+    and every i in index + 1..was.size { now[i + 1] == was[i] }
 }
