@@ -54,6 +54,17 @@ pub fn join(spans: [Span]) -> List<Span> {
   joined
 }
 
+// Returns the frames that both lists have, joined.
+pub fn in_both(spans: [Span], others: [Span]) -> List<Span> {
+  claim every frame: Int {
+    covers(result, frame) == (covers(spans, frame) and covers(others, frame))
+  }
+
+  claim are_joined(result)
+
+  join(spans.flat_map(span => others.filter_map(other => other.overlap(span))))
+}
+
 // Counts each frame once, however many of the spans have it.
 pub fn count_frames(spans: [Span]) -> Int { join(spans).sum(span => span.length()) }
 

@@ -42,10 +42,14 @@ pub fn own_history(db: State, user: User) -> List<Decision> {
   db.decisions.all().under(user.id).reversed().values().filter_map(stored => copy own(user, stored))
 }
 
-// The cut as if only one person were logged, and the takes that they're in.
-pub data PersonalFootage { clips: List<Clip>, takes: List<PersonalTake> }
-
-pub data PersonalTake { name: Text, logged: List<Span>, pieces: List<Span> }
+// The cut's pieces, one person's appearances, and the takes that those are in. The pieces and the
+// takes come with their ids.
+pub data PersonalFootage {
+  person_id: Text,
+  cut: List<(Text, Piece)>,
+  logged: List<Appearance>,
+  takes: List<(Text, Take)>,
+}
 
 pub fn own_footage(db: State, user: User) -> PersonalFootage { personal_footage(db, user.id) }
 
@@ -89,7 +93,7 @@ pub fn history_of(db: State, editor: Staff, person_id: Str) -> List<Decision> {
     .map(stored => copy as_editor(editor, stored))
 }
 
-pub fn footage_of(db: State, _editor: Staff, person_id: Str) -> PersonalFootage {
+pub fn footage_of(db: State, _editor: Staff, person_id: Text) -> PersonalFootage {
   personal_footage(db, person_id)
 }
 
@@ -121,12 +125,10 @@ pub fn clips(db: State, _editor: Staff) -> List<Clip> {
 
   cut = whole_cut(db)
     .map(((_, saved)) => Clip { frames: saved.frames, logged: sightings_in(db, saved.take_id) })
-  prove every i in 0..=cut.size { total_length(cut[..i]) == frames_before(db, i) }
-  prove every i in 0..cut.size {
-    every id: Text, frame: Int {
-      clip_shows(cut[i], id, frame - 1 - total_length(cut[..i]))
-        == piece_shows(db, playing_order(db)[i].1, id, frame - 1 - frames_before(db, i))
-    }
+  prove every id: Text {
+    every frame: Int { shows(cut, id, frame) == appears(db, id, frame) }
+  } by {
+    meaning.clips_show_the_cut(db, cut, id)
   }
 
   cut
@@ -151,28 +153,46 @@ fn whole_cut(db: State) -> List<(Text, Piece)> {
   cut
 }
 
-fn personal_footage(db: State, person_id: Str) -> PersonalFootage {
-  var by_take = Map<Text, List<Span>>()
-  for row in db.appearances.all_with_key(it => it.person_id, person_id).values() {
-    by_take.get_or_insert(row.take_id, []).push(row.frames)
-  }
+fn personal_footage(db: State, person_id: Text) -> PersonalFootage {
+  claim result.person_id == person_id and result.is_from(db)
 
-  takes = by_take.map((take_id, logged) => PersonalTake {
-    name: db.takes.get(take_id)?.name else panic("an appearance's take exists"),
-    logged,
-    pieces: db.pieces.all_with_key(it => it.take_id, take_id).values().map(row => row.frames),
-  })
-
-  PersonalFootage { clips: clips_with(db, row => row.person_id == person_id), takes }
+  logged = db.appearances_of(person_id).map(row => row.1)
+  PersonalFootage { person_id, cut: whole_cut(db), logged, takes: takes_among(db, logged) }
 }
 
-fn clips_with(db: State, is_shown: fn(Appearance) -> Bool) -> List<Clip> {
-  whole_cut(db).map(((_, saved)) => {
-    logged = db.appearances.all_with_key(it => it.take_id, saved.take_id).values()
-    Clip {
-      frames: saved.frames,
-      logged: logged.filter(is_shown)
-        .map(row => Sighting { person_id: row.person_id, frames: row.frames }),
+fn takes_among(db: State, logged: [Appearance]) -> List<(Text, Take)> {
+  claim are_takes_of(db, logged, result)
+
+  var takes = List<(Text, Take)>()
+  for row in logged {
+    if takes.any(entry => entry.0 == row.take_id) { continue }
+    takes.push((row.take_id, db.takes.get(row.take_id) else panic("an appearance's take exists")))
+  }
+
+  takes
+}
+
+// ## What the claims mean
+
+// Whether this has the whole cut, just the person's appearances, and just their takes.
+pub spec fn PersonalFootage.is_from(self, db: State) -> Bool {
+  fits_in_a_list(db)
+    and @cut == playing_order(db)
+    and (every row in @logged {
+      row.person_id == @person_id and any id: Text { db.appearances.row(id) == row }
+    })
+    and (every id: Text {
+      if db.appearances.row(id) is some(row) and row.person_id == @person_id { @logged.has(row) }
+    })
+    and are_takes_of(db, @logged, @takes)
+}
+
+spec fn are_takes_of(db: State, logged: [Appearance], takes: [(Text, Take)]) -> Bool {
+  takes.all_distinct(entry => entry.0)
+    and (every row in logged {
+      any entry in takes { entry.0 == row.take_id }
+    })
+    and every entry in takes {
+      db.takes.row(entry.0) == entry.1 and any row in logged { row.take_id == entry.0 }
     }
-  })
 }

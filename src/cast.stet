@@ -7,7 +7,7 @@ import server/private_rows { Private }
 import ../share/permission { PastAnswer, Permission, Use }
 import ./access
 import ./meaning { standing }
-import ./screen_time { ScreenTime, TakePart }
+import ./screen_time { is_screen_time, ScreenTime, TakePart }
 import ./state { Profile, State, UserName }
 
 // `name` tells them apart from everyone else. Someone with no `email` has no account.
@@ -54,6 +54,8 @@ pub fn by_name(editor: Staff, db: State) -> List<CastMember> {
 }
 
 export query record(editor: Staff, db: State, id: Text) -> CastRecord {
+  claim if succeeds { is_screen_time(db, id, result.time) }
+
   member = list(editor, db).first_where(it => it.id == id)
     else fail calls.not_found("That person is no longer in the cast.")
   CastRecord {

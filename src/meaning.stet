@@ -1,9 +1,10 @@
 // What the saved rows mean, in the words that claims use. None of this is built, and it calls none
 // of the code that it's there to check.
 import server/private_rows
+import ../share/clearance { Clip, clip_shows, is_sighted, shows, total_length }
 import ../share/permission { Answer, Use }
 import ./decisions { Decision }
-import ./footage { Piece }
+import ./footage { Appearance, Piece }
 import ./state { State }
 
 // ## Permission
@@ -72,6 +73,32 @@ pub spec fn frames_before(db: State, index: Int) -> Int {
   playing_order(db)[..index].sum(row => row.1.frames.last - row.1.frames.first + 1)
 }
 
+// Whether some piece of the cut has this frame of a take.
+pub spec fn is_kept(db: State, take_id: Text, frame: Int) -> Bool {
+  any id: Text {
+    db.pieces.row(id) is some(row)
+      and row.take_id == take_id
+      and row.frames.first <= frame <= row.frames.last
+  }
+}
+
+// ## Appearances
+
+// Whether these are all of the person's appearances and nobody else's, in the order of their ids.
+pub spec fn are_appearances_of(db: State, person_id: Text, rows: [(Text, Appearance)]) -> Bool {
+  (every row in rows {
+    db.appearances.row(row.0) == row.1 and row.1.person_id == person_id
+  })
+    and (every id: Text {
+      if db.appearances.row(id)?.person_id == person_id {
+        any row in rows { row.0 == id }
+      }
+    })
+    and every i in 0..rows.size {
+      every j in 0..i { rows[j].0 < rows[i].0 }
+    }
+}
+
 // Whether an editor has logged the person in this frame of a take.
 pub spec fn is_logged_at(db: State, take_id: Text, person_id: Text, frame: Int) -> Bool {
   any id: Text {
@@ -95,4 +122,25 @@ pub spec fn piece_shows(db: State, piece: Piece, person_id: Text, offset: Int) -
   offset >= 0
     and take_frame <= piece.frames.last
     and is_logged_at(db, piece.take_id, person_id, take_frame)
+}
+
+// Ties the calculation's words to the saved rows, given a clip for each piece.
+pub proof fn clips_show_the_cut(db: State, clips: [Clip], id: Text) {
+  require clips.size == playing_order(db).size
+  require every i in 0..clips.size {
+    piece = playing_order(db)[i].1
+    clips[i].frames == piece.frames and every frame: Int {
+      is_sighted(clips[i].logged, id, frame) == is_logged_at(db, piece.take_id, id, frame)
+    }
+  }
+
+  claim every frame: Int { shows(clips, id, frame) == appears(db, id, frame) }
+
+  prove every i in 0..=clips.size { total_length(clips[..i]) == frames_before(db, i) }
+  prove every i in 0..clips.size {
+    every frame: Int {
+      clip_shows(clips[i], id, frame - 1 - total_length(clips[..i]))
+        == piece_shows(db, playing_order(db)[i].1, id, frame - 1 - frames_before(db, i))
+    }
+  }
 }
