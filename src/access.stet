@@ -3,15 +3,11 @@
 import calls
 import server/backend { Staff, User }
 import server/private_rows { Private }
-import ../share/clearance { Clip, clip_shows, is_sighted, shows, Sighting, total_length }
-import ../share/frames { Span }
+import ../share/clearance { Clip, is_sighted, shows, Sighting }
 import ../share/permission { Permission, Use }
 import ./decisions { Decision }
 import ./footage { Appearance, Piece, Take }
-import ./meaning {
-  appears, fits_in_a_list, frames_before, is_logged_at, piece_shows, only_one_order, playing_order,
-  standing,
-}
+import ./meaning { appears, fits_in_a_list, is_logged_at, only_one_order, playing_order, standing }
 import ./state { Profile, State }
 
 // ## What a performer sees
@@ -39,7 +35,7 @@ pub fn own_permission(db: State, user: User) -> Permission {
 
 // Their decisions, newest first.
 pub fn own_history(db: State, user: User) -> List<Decision> {
-  db.decisions.all().under(user.id).reversed().values().filter_map(stored => copy own(user, stored))
+  db.decisions_of(user.id).filter_map(((_, stored)) => copy own(user, stored))
 }
 
 // The cut's pieces, one person's appearances, and the takes that those are in. The pieces and the
@@ -85,12 +81,8 @@ pub fn permission_of(db: State, editor: Staff, person_id: Text) -> Permission {
 }
 
 // Their decisions, newest first.
-pub fn history_of(db: State, editor: Staff, person_id: Str) -> List<Decision> {
-  db.decisions.all()
-    .under(person_id)
-    .reversed()
-    .values()
-    .map(stored => copy as_editor(editor, stored))
+pub fn history_of(db: State, editor: Staff, person_id: Text) -> List<Decision> {
+  db.decisions_of(person_id).map(((_, stored)) => copy as_editor(editor, stored))
 }
 
 pub fn footage_of(db: State, _editor: Staff, person_id: Text) -> PersonalFootage {

@@ -1,6 +1,6 @@
 // What the saved rows mean, in the words that claims use. None of this is built, and it calls none
 // of the code that it's there to check.
-import server/private_rows
+import server/private_rows { Private }
 import ../share/clearance { Clip, clip_shows, is_sighted, shows, total_length }
 import ../share/permission { Answer, Use }
 import ./decisions { Decision }
@@ -28,6 +28,23 @@ pub spec fn is_latest(db: State, person_id: Text, number: Int) -> Bool {
   db.decisions.row((person_id, number)) is not none and every later: Int {
     later <= number or db.decisions.row((person_id, later)) is none
   }
+}
+
+// Whether these are all of the person's decisions and nobody else's, newest first.
+pub spec fn are_decisions_of(
+  db: State,
+  person_id: Text,
+  rows: [((Text, Int), Private<Decision>)],
+) -> Bool {
+  (every row in rows {
+    identical(db.decisions.row(row.0), some(row.1)) and row.0.0 == person_id
+  })
+    and (every number: Int {
+      db.decisions.row((person_id, number)) is none or any row in rows { row.0.1 == number }
+    })
+    and every i in 0..rows.size {
+      every j in 0..i { rows[j].0.1 > rows[i].0.1 }
+    }
 }
 
 // ## The cut

@@ -1,11 +1,9 @@
 // Where one person appears, in the cut and in the takes.
 import server/backend { User }
-import ../share/clearance {
-  Clip, clip_shows, frames_of, is_sighted, on_screen, shows, Sighting, total_length,
-}
-import ../share/frames { are_joined, covers, join, Span }
+import ../share/clearance { Clip, frames_of, is_sighted, on_screen, shows, Sighting }
+import ../share/frames { are_joined, covers, in_both, Span }
 import ./access { PersonalFootage }
-import ./meaning { appears, frames_before, is_kept, is_logged_at, piece_shows, playing_order }
+import ./meaning { appears, frames_before, is_kept, is_logged_at, playing_order }
 import ./state { State }
 
 // `logged` is their frames of a take, and `kept` is those of them that are in the cut.
@@ -78,7 +76,7 @@ fn TakePart.new(own: PersonalFootage, take_id: Text, name: Text) -> TakePart {
     }
   }
 
-  TakePart { name, logged, kept: frames.in_both(logged, used) }
+  TakePart { name, logged, kept: in_both(logged, used) }
 }
 
 fn sightings(own: PersonalFootage, take_id: Text) -> List<Sighting> {

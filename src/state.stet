@@ -8,7 +8,7 @@ import ../share/frames { Span }
 import ../share/permission { Permission, Use }
 import ./decisions { Decision }
 import ./footage { Appearance, AppearanceIndexes, Piece, PieceIndexes, Take, TakeIndexes, Video }
-import ./meaning { are_appearances_of, is_latest }
+import ./meaning { are_appearances_of, are_decisions_of, is_latest }
 import ./roles { Role }
 
 // A form shows the message that follows each `where`.
@@ -155,6 +155,12 @@ fn answers_one_use(previous: Private<Decision>?, next: Private<Decision>) -> Boo
     answer = decision.permission.answer(use)
     if use == decision.use { answer != :unanswered } else { answer == was.answer(use) }
   })
+}
+
+pub fn State.decisions_of(self, person_id: Text) -> List<((Text, Int), Private<Decision>)> {
+  claim are_decisions_of(self, person_id, result)
+
+  @decisions.all().under(person_id).reversed().to_list()
 }
 
 pub fn State.appearances_of(self, person_id: Text) -> List<(Text, Appearance)> {
