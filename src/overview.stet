@@ -1,15 +1,18 @@
 // The clearance of the whole cut. It's worked out afresh from the saved rows each time, so there's
 // nothing to go stale when a permission narrows or a piece moves.
-import server/backend { Staff }
+import server/backend { Staff, Tx, User }
 import ../share/clearance {
   are_tidy, is_marked, is_tracked, on_screen, Stretch, Track, tracks, uncleared,
 }
+import ../share/frames { covers }
 import ../share/permission { Use }
 import ../share/timecode { FrameRate }
 import ./access
 import ./cast { CastMember }
 import ./cut { is_laid_out, PlacedPiece }
-import ./meaning { appears, standing }
+import ./meaning { appears, playing_order, standing }
+import ./release
+import ./screen_time
 import ./state { State }
 
 pub data Timeline { key use: Use, stretches: List<Stretch> }
@@ -90,6 +93,27 @@ fn agreed(everyone: [CastMember], use: Use) -> List<Text> {
   }
 
   everyone.filter(member => member.permission.allows(use)).map(member => member.id)
+}
+
+// The harm that must never happen: someone says no, and an editor is then shown a frame of theirs
+// as cleared. Nothing calls this, and it's proved for any saved rows.
+pub fn a_no_marks_every_frame(
+  editor: Staff,
+  user: User,
+  edit db: State,
+  edit tx: Tx,
+  use: Use,
+  frame: Int,
+) -> Bool {
+  claim if succeeds { result }
+
+  is_theirs = covers(screen_time.mine(user, db).in_cut, frame)
+  release.refuse(user, edit db, edit tx, use)
+  prove playing_order(db) == playing_order(old db)
+  prove appears(db, user.id, frame) == is_theirs
+  prove if is_theirs { is_missing(db, use, user.id, frame) }
+  timeline = get(editor, db).timelines.first_where(it => it.use == use) else return false
+  not is_theirs or timeline.stretches.any(stretch => stretch.frames.has(frame))
 }
 
 // ## What the claims mean
