@@ -79,6 +79,9 @@ def shoot():
     check(online, [people - {admin} for people in played])
     check(advertising, played)
 
+    told = [frame for span in call("screen_time/mine")["in_cut"] for frame in each_frame(span)]
+    assert told and told == [frame for frame, people in enumerate(played, 1) if admin in people]
+
 
 with running():
     shoot()
