@@ -115,15 +115,8 @@ pub fn piece(db: State, _editor: Staff, id: Str) -> Piece {
 pub fn clips(db: State, _editor: Staff) -> List<Clip> {
   claim every id: Text, frame: Int { shows(result, id, frame) == appears(db, id, frame) }
 
-  cut = whole_cut(db)
+  whole_cut(db)
     .map(((_, saved)) => Clip { frames: saved.frames, logged: sightings_in(db, saved.take_id) })
-  prove every id: Text {
-    every frame: Int { shows(cut, id, frame) == appears(db, id, frame) }
-  } by {
-    meaning.clips_show_the_cut(db, cut, id)
-  }
-
-  cut
 }
 
 fn sightings_in(db: State, take_id: Text) -> List<Sighting> {
@@ -140,9 +133,7 @@ fn sightings_in(db: State, take_id: Text) -> List<Sighting> {
 fn whole_cut(db: State) -> List<(Text, Piece)> {
   claim fits_in_a_list(db) and result == playing_order(db)
 
-  cut = db.pieces.all().to_list().sorted_by(row => (row.1.position, row.0))
-  proof only_one_order(db, cut)
-  cut
+  db.pieces.all().to_list().sorted_by(row => (row.1.position, row.0))
 }
 
 fn personal_footage(db: State, person_id: Text) -> PersonalFootage {

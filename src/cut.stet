@@ -144,7 +144,6 @@ export mutation split(
   db.pieces.insert(second_id, Piece { ..saved, frames: Span { first: frame, last } })
   arrange(edit db, order)
 
-  prove is_split(sources(old db), sources(db), index, frame)
   proof split_plays_the_same(sources(old db), sources(db), index, frame)
 }
 
@@ -172,7 +171,7 @@ fn arrange(edit db: State, order: [Text]) {
   claim piece_ids(db) == order
 
   for position, id in order {
-    invariant has_same_pieces(old db, db)
+    // Each piece so far is numbered by its place in `order`.
     invariant every i in 0..position { db.pieces.row(order[i])?.position == i }
 
     _ = db.pieces.update(id, piece => { piece.position = position })
@@ -197,9 +196,7 @@ proof fn split_plays_the_same(was: [Source], now: [Source], index: Int, frame: I
 
   claim played(now) == played(was)
 
-  prove was == was[..index] + [was[index]] + was[index + 1..]
   prove now == was[..index] + [now[index], now[index + 1]] + was[index + 1..]
-  prove each_frame(was[index]) == each_frame(now[index]) + each_frame(now[index + 1])
 }
 
 // ## What the claims mean

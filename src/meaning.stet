@@ -1,7 +1,6 @@
 // What the saved rows mean, in the words that claims use. None of this is built, and it calls none
 // of the code that it's there to check.
 import server/private_rows { Private }
-import ../share/clearance { Clip, clip_shows, is_sighted, shows, total_length }
 import ../share/permission { Answer, Use }
 import ./decisions { Decision }
 import ./footage { Appearance, Piece }
@@ -76,6 +75,7 @@ spec fn plays_before(a: (Text, Piece), b: (Text, Piece)) -> Bool {
   a.1.position < b.1.position or (a.1.position == b.1.position and a.0 < b.0)
 }
 
+// Any list that has just the saved pieces, in order, is the playing order.
 pub proof fn only_one_order(db: State, cut: [(Text, Piece)]) {
   require cut.size <= Size.max_items() and is_playing_order(db, cut)
 
@@ -134,30 +134,9 @@ pub spec fn appears(db: State, person_id: Text, frame: Int) -> Bool {
 }
 
 // The same for the frame that's `offset` frames after a piece's first.
-pub spec fn piece_shows(db: State, piece: Piece, person_id: Text, offset: Int) -> Bool {
+spec fn piece_shows(db: State, piece: Piece, person_id: Text, offset: Int) -> Bool {
   take_frame = piece.frames.first + offset
   offset >= 0
     and take_frame <= piece.frames.last
     and is_logged_at(db, piece.take_id, person_id, take_frame)
-}
-
-// Ties the calculation's words to the saved rows, given a clip for each piece.
-pub proof fn clips_show_the_cut(db: State, clips: [Clip], id: Text) {
-  require clips.size == playing_order(db).size
-  require every i in 0..clips.size {
-    piece = playing_order(db)[i].1
-    clips[i].frames == piece.frames and every frame: Int {
-      is_sighted(clips[i].logged, id, frame) == is_logged_at(db, piece.take_id, id, frame)
-    }
-  }
-
-  claim every frame: Int { shows(clips, id, frame) == appears(db, id, frame) }
-
-  prove every i in 0..=clips.size { total_length(clips[..i]) == frames_before(db, i) }
-  prove every i in 0..clips.size {
-    every frame: Int {
-      clip_shows(clips[i], id, frame - 1 - total_length(clips[..i]))
-        == piece_shows(db, playing_order(db)[i].1, id, frame - 1 - frames_before(db, i))
-    }
-  }
 }

@@ -109,8 +109,6 @@ pub fn a_no_marks_every_frame(
 
   is_theirs = covers(screen_time.mine(user, db).in_cut, frame)
   release.refuse(user, edit db, edit tx, use)
-  prove playing_order(db) == playing_order(old db)
-  prove appears(db, user.id, frame) == is_theirs
   prove if is_theirs { is_missing(db, use, user.id, frame) }
   timeline = get(editor, db).timelines.first_where(it => it.use == use) else return false
   not is_theirs or timeline.stretches.any(stretch => stretch.frames.has(frame))

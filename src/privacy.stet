@@ -63,7 +63,6 @@ pub fn screen_time_hides_others(a: State, b: State, user: User) -> ProofOnly<Boo
 
   (in_a, in_b) = (a.appearances_of(user.id), b.appearances_of(user.id))
   proof same_members_sorted(in_a, in_b, (first, second) => first.0 < second.0)
-  prove playing_order(a) == playing_order(b)
 
   from_a = outcome(() => screen_time.mine(user, a))
   from_b = outcome(() => screen_time.mine(user, b))

@@ -49,8 +49,6 @@ fn frames_in_cut(own: PersonalFootage) -> List<Span> {
         shows(clips, own.person_id, frame) == appears(db, own.person_id, frame)
       }
     }
-  } by {
-    meaning.clips_show_the_cut(db, clips, own.person_id)
   }
 
   frames_of(on_screen(clips), own.person_id)
