@@ -15,6 +15,7 @@
 ### Permission
 - Only I can change my permission. An editor or an admin can't.
 - A use that I haven't answered isn't allowed.
+- An answer is for one use, and leaves my others as they were.
 - I can always take back a yes, and that counts at once in every piece that I appear in.
 - Nobody can disable my account while a yes of mine stands.
 - A yes from a screen that's out of date never undoes a later no.

@@ -12,24 +12,49 @@ Sign in with those to be the first editor. SMTP=log prints invitations and codes
 To work on it, use `SMTP=log stet run --watch`, `stet prove` and `stet test --scripts`. The tests need Node 22.15 or later, Chromium and Python 3.
 
 ## What's proved
-About the calculation, for any cut and any log (share/clearance.stet):
-- A frame is marked exactly when it shows someone who hasn't said yes to that use. So an appearance that's trimmed out never counts.
-- The stretches are in order, and no two touch.
-- Each stretch gives the exact frames of everyone who is missing in it, and names nobody else.
+These hold for any saved rows. src/meaning.stet defines the words that the claims use, such as who appears in a frame and which answer stands.
 
-About every change that the server can save (src/state.stet):
+The timelines that the server sends an editor (src/overview.stet):
+- Each use has one. A frame is marked exactly when it shows someone with no standing yes to that use. So an appearance that's trimmed out never counts.
+- The stretches are in order, and no two touch.
+- Each stretch lists everyone who is missing in it once, with their exact frames in order and joined, and names nobody else.
+- Every saved piece is listed in order, with no gaps, at the same frames that the timelines go by.
+- Straight after a no, every frame that the performer was shown as theirs is marked for that use.
+
+Answers (src/release.stet, src/people.stet):
+- A no is never refused. A yes is taken exactly when what the performer's screen showed for that use is still current.
+- An answer that's taken is then in force, and changes no other use and nobody else's. The performer and the editors are sent the answers that are in force.
+- A call to disable someone fails while a yes of theirs stands. The compiler checks that no other code of ours disables an account.
+
+What a performer is told (src/screen_time.stet, src/privacy.stet):
+- They get exactly their own frames, in order and joined: in the cut, in each take that they're logged in, and which of those the cut keeps. They get the cut's length only if they're in it.
+- The four queries that they can call give the same reply, or the same refusal, whatever anyone else's name, address, answers and appearances are. That says nothing of how long a reply takes, and a new query needs its own proof.
+
+Edits to the cut (src/cut.stet):
+- A move is accepted if its pieces exist. It puts the piece where it was asked to go, keeps every piece's frames, and leaves the others in order.
+- A split makes two pieces of one, at the frame that was asked for, and the cut plays the same frames as before.
+- A new piece is accepted exactly when its frames were filmed, and goes last. Adding, trimming or removing a piece changes no other.
+
+Every change that the server can save (src/state.stet). These are also checked as it's saved:
 - Nobody records an answer for someone else, and no answer is altered or erased.
+- A new answer follows the person's last one, says yes or no to one use, and leaves the other uses as they were.
 - Only editors and admins change the takes, the appearances or the cut.
 - Appearances and pieces stay within their takes, and whoever is logged stays in the cast.
 
-The proofs are about calls that return, and trust Stet's store and its sign-in.
+The proofs are about calls that return, so they don't rule out a panic. They trust Stet's store and its sign-in, and stop at the server's reply.
+
+## What's only checked as it runs
+- That only an editor sets someone else's name, and that no two takes share a name.
 
 ## What's only tested
-- Reading the saved cut and each person's latest answers into the calculation, and so that a no takes effect at once.
-- That an answer is saved as it was given, that a late yes doesn't undo a no, and that nobody is locked out while their yes stands.
-- That a performer learns nothing about another. The compiler also checks that saved names, addresses and answers are only opened by two functions in src/access.stet, one for their owner and one for editors.
-- That edits to the cut do what was asked, with several editors at once, old screens, lost replies and crashes.
-- All that the page shows, including the drawings, totals, timecodes and the report.
+- That a screen is out of date after any later answer for that use, and so that a late yes doesn't undo a no. Also the list of past answers.
+- That someone who is disabled can't say yes, even at the same moment, and that an invitation can't be withdrawn once it's accepted.
+- That performers are refused the editors' calls, and that no mutation tells one performer about another. The compiler also checks that saved names, addresses and answers are only opened in three places: for their owner, for editors, and for the store's rule on answers.
+- That takes and appearances are saved as they were typed, and that identifying a passer-by moves their appearances.
+- That a fair trim, split or removal is accepted, and that an editor isn't refused the timelines.
+- Several editors at once, old screens, lost replies and crashes. The whole server is also compared with a plain model, on generated edits and answers.
+- That performers can be invited and can join, on a server that's started with the settings above.
+- All that the page shows, including the drawings, totals, timecodes, the warning about empty takes and the report.
 
 The app never sees the footage, so a timeline is only as right as the editors' log.
 
