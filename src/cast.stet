@@ -18,19 +18,9 @@ pub data CastRecord { member: CastMember, time: ScreenTime, history: List<PastAn
 // Someone with no account, and the footage that an editor recognizes them by.
 pub data Untraced { key id: Text, takes: List<TakePart> }
 
-export query list(editor: Staff, db: State) -> List<CastMember> { by_name(editor, db) }
-
-pub fn by_name(editor: Staff, db: State) -> List<CastMember> {
-  // Everyone is listed, with the answers that are in force.
-  claim every id: Text {
-    db.profiles.has(id) == any member in result { member.id == id }
-  }
-
-  claim every member in result {
-    every use: Use {
-      member.permission.answer(use) == standing(db, member.id, use)
-    }
-  }
+// Gives everyone, by name.
+export query list(editor: Staff, db: State) -> List<CastMember> {
+  claim succeeds and is_the_cast(db, result)
 
   profiles = access.profiles(db, editor)
   var namesakes = Map<Text, Int>()
@@ -40,6 +30,16 @@ pub fn by_name(editor: Staff, db: State) -> List<CastMember> {
 
   var everyone = List<CastMember>()
   for id, profile in profiles {
+    invariant every done: Text {
+      (profiles.has(done) and not _rest.has(done)) == any member in everyone { member.id == done }
+    }
+
+    invariant every member in everyone {
+      every use: Use {
+        member.permission.answer(use) == standing(db, member.id, use)
+      }
+    }
+
     is_unique = namesakes.get(unicode.name_key(profile.name)) == 1
     suffix = if is_unique { "" } else { " ({profile.email else "no account"})" }
     everyone.push(CastMember {
@@ -55,6 +55,11 @@ pub fn by_name(editor: Staff, db: State) -> List<CastMember> {
 
 export query record(editor: Staff, db: State, id: Text) -> CastRecord {
   claim if succeeds { is_screen_time(db, id, result.time) }
+  claim if succeeds {
+    every use: Use {
+      result.member.permission.answer(use) == standing(db, id, use)
+    }
+  }
 
   member = list(editor, db).first_where(it => it.id == id)
     else fail calls.not_found("That person is no longer in the cast.")
@@ -104,4 +109,16 @@ fn forget(edit db: State, id: Str) {
   }
 
   db.profiles.remove(id)
+}
+
+// Whether this lists everyone, with the answers that are in force.
+pub spec fn is_the_cast(db: State, everyone: [CastMember]) -> Bool {
+  (every id: Text {
+    db.profiles.has(id) == any member in everyone { member.id == id }
+  })
+    and every member in everyone {
+      every use: Use {
+        member.permission.answer(use) == standing(db, member.id, use)
+      }
+    }
 }

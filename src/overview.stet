@@ -8,7 +8,7 @@ import ../share/frames { covers }
 import ../share/permission { Use }
 import ../share/timecode { FrameRate }
 import ./access
-import ./cast { CastMember }
+import ./cast { CastMember, is_the_cast }
 import ./cut { is_laid_out, PlacedPiece }
 import ./meaning { appears, playing_order, standing }
 import ./release
@@ -60,7 +60,9 @@ export query get(editor: Staff, db: State) -> Overview {
     }
   }
 
-  (clips, everyone) = (access.clips(db, editor), cast.by_name(editor, db))
+  claim if succeeds { is_the_cast(db, result.everyone) }
+
+  (clips, everyone) = (access.clips(db, editor), cast.list(editor, db))
   timelines =
     Use.all.map(use => Timeline { use, stretches: uncleared(clips, agreed(everyone, use)) })
   pieces = cut.pieces(editor, db)
