@@ -1,10 +1,13 @@
 import test_tabs { open_tab }
 import server/scenarios { TestClient, anonymous, checkpoint }
 import ./account { mailed_code, signed_in }
+import ./appearances { log }
+import ./cast
 import ./main { play }
 import ./people
 import ./reset
 import ./roles { Role }
+import ./takes { add_take }
 
 // Returns someone whom the admin has invited, and their account's id.
 pub fn invited(name: Str, role: Role = :performer) -> (TestClient, Text) {
@@ -58,5 +61,40 @@ test "an admin can disable another, even the first, but not themselves" with sce
     ann.send(Server.people.set_disabled(id_of(ann, "admin"), true))
     expect first.send(Server.people.list()) fails e and e.kind is :signed_out
     expect ann.send(Server.people.set_disabled(ann_id, true)) fails e and e.kind is :forbidden
+  })
+}
+
+test "inviting a housemate at the same address doesn't give them the first one's frames"
+    with scenarios {
+  play(() => {
+    editor = signed_in("admin")
+    editor.send(Server.people.invite("Ann", "home@example.com", :performer))
+    roof = add_take(editor, "Roof", 1, 100)
+    log(editor, roof, "Ann", 1, 10)
+
+    housemate = Server.people.invite("Bo", each("home@example.com", "Home@Example.com"), :performer)
+    reply = editor.post_call(housemate)
+    logged_id = editor.send(Server.takes.one(roof)).appearances[0].person_id
+    expect editor.send(Server.cast.record(logged_id)).member.name == "Ann"
+    expect reply.status() == 400 and reply.contains("“Ann” has been invited at that address")
+  })
+}
+
+test "a refused invitation leaves the first link working, and a repeated one sends another"
+    with scenarios {
+  play(() => {
+    (editor, at_first) = (signed_in("admin"), checkpoint())
+    editor.send(Server.people.invite("Ann", "ann@example.com", :performer))
+    var code = mailed_code("ann", at_first)
+    since = checkpoint()
+    if each(true, false) {
+      editor.send(Server.people.invite("ann ", "ann@example.com", :performer))
+      code = mailed_code("ann", since)
+    } else {
+      expect editor.send(Server.people.invite("Bo", "ann@example.com", :performer)) fails _
+    }
+
+    anonymous().send(Server.reset.set_password(code, "a-password"))
+    expect signed_in("ann").send(Server.account.me()).name == "Ann"
   })
 }
