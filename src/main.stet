@@ -19,9 +19,9 @@ import ./privacy
 import ./routes
 import ./state { database }
 
-// Only its owner, an editor or the store's rule on answers can look inside a private row. This
-// doesn't cover a copy of one.
-claim never uses private_rows.read_as except [access.own, access.as_editor, state.answers_one_use]
+// Only its owner, an editor or the store's rules can look inside a private row. This doesn't cover
+// a copy of one.
+claim never uses private_rows.read_as except [access.own, access.as_editor, state.answers_one_use, state.has_same_name]
 
 // Only the function that looks for a standing yes disables an account, and nothing removes one
 // that has been used.

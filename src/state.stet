@@ -58,6 +58,14 @@ pub State is saved_state.Stored {
     only_own_name = profiles.all_changes(before.profiles, (id, _, _) => id == tx.user_id)
     tx.guard_rule("only an editor can set someone else's name", only_own_name or is_editor)
 
+    // Appearances and answers go by id, so a new name would hand one person's frames to another.
+    names_stay = profiles.all_changes(before.profiles, (_, old_row, new_row) => {
+      if old_row is some(was) and new_row is some(now) { has_same_name(was, now) } else { true }
+    })
+
+    kept_names = tx.keeps_rule("nobody in the cast is renamed", names_stay)
+    proved require kept_names
+
     only_own_answers = decisions.all_changes(before.decisions, (key, _, decision) => {
       key.0 == tx.user_id and decision?.owner == tx.user_id
     })
@@ -140,6 +148,10 @@ pub fn State.latest_decision(self, person_id: Text) -> (Int, Private<Decision>)?
   latest = @decisions.all().under(person_id).reversed().limit(1).to_list()
   (key, stored) = try latest.first()
   (key.1, stored)
+}
+
+fn has_same_name(was: Private<Profile>, now: Private<Profile>) -> Bool {
+  was.read(private_rows.read_as(was.owner))?.name == now.read(private_rows.read_as(now.owner))?.name
 }
 
 // Whether `next` says yes or no to its own use, and leaves the others as they were. If it didn't,

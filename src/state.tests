@@ -42,8 +42,15 @@ fn is_allowed(user_id: Str, make_edit: fn(edit State)) -> Bool {
 }
 
 test "only an editor can set someone else's name" {
-  expect is_allowed(each("ann", "eve"), db => set_name(edit db, "ann", "Annie"))
-  expect not is_allowed("bo", db => set_name(edit db, "ann", "Annie"))
+  expect is_allowed(each("cy", "eve"), db => set_name(edit db, "cy", "Cy"))
+  expect not is_allowed("bo", db => set_name(edit db, "cy", "Cy"))
+}
+
+test "nobody in the cast is renamed" {
+  expect not is_allowed(each("ann", "bo", "eve", "max"), db => set_name(edit db, "ann", "Annie"))
+  untraced = Private("ann", Profile { name: "Ann", email: none })
+  expect is_allowed("eve", db => db.profiles.put("ann", untraced))
+  expect not is_allowed("bo", db => db.profiles.put("ann", untraced))
 }
 
 test "only an editor changes the takes" {
