@@ -19,6 +19,7 @@
 - I can always take back a yes, and that counts at once in every piece that I appear in.
 - Nobody can disable my account while a yes of mine stands.
 - A yes from a screen that's out of date never undoes a later no.
+- Nobody in the cast is ever renamed, so my appearances and answers stay under my name.
 - My answers are kept with their dates, and nobody can alter or erase them.
 
 ### Takes and the cut
@@ -40,6 +41,7 @@
 - An editor can add someone untraced, such as a passer-by. They have no account, so their frames aren't cleared. Once they're found, an editor moves their appearances to their account.
 - People who share a name are shown to editors with their email addresses.
 - Deleting a take deletes its appearances. A take can't be shortened past an appearance or a piece.
+- Inviting an address again sends a new link, and gives the new invitation's role. It's refused under another name, so to correct a name, withdraw the invitation first.
 - Someone whose invitation is withdrawn stays in their takes, as untraced.
 - A frame with nobody logged in it is cleared. The clearance screen points out any take in the cut that has nobody logged at all.
 - Timecodes start at 00:00:00:00 on the cut's frame 1, and don't drop frames. A stretch's second timecode is that of its last frame.

@@ -40,6 +40,7 @@ Every change that the server can save (src/state.stet). These are also checked a
 - A new answer follows the person's last one, says yes or no to one use, and leaves the other uses as they were.
 - Only editors and admins change the takes, the appearances or the cut.
 - Appearances and pieces stay within their takes, and whoever is logged stays in the cast.
+- Nobody in the cast is renamed.
 
 The proofs are about calls that return, so they don't rule out a panic. They trust Stet's store and its sign-in, and stop at the server's reply.
 
@@ -49,7 +50,7 @@ The proofs are about calls that return, so they don't rule out a panic. They tru
 ## What's only tested
 - That a screen is out of date after any later answer for that use, and so that a late yes doesn't undo a no. Also the list of past answers.
 - That someone who is disabled can't say yes, even at the same moment, and that an invitation can't be withdrawn once it's accepted.
-- That performers are refused the editors' calls, and that no mutation tells one performer about another. The compiler also checks that saved names, addresses and answers are only opened in three places: for their owner, for editors, and for the store's rule on answers.
+- That performers are refused the editors' calls, and that no mutation tells one performer about another. The compiler also checks that saved names, addresses and answers are only opened for their owner, for editors, and for the store's rules on answers and names.
 - That takes and appearances are saved as they were typed, and that identifying a passer-by moves their appearances.
 - That a fair trim, split or removal is accepted, and that an editor isn't refused the timelines.
 - Several editors at once, old screens, lost replies and crashes. The whole server is also compared with a plain model, on generated edits and answers.

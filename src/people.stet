@@ -5,6 +5,7 @@
 // Nothing here sets a password or an address, since whoever can do that can sign in as anyone, and
 // read what's private to them. People choose their own passwords, by a link that's mailed to them.
 import calls
+import unicode
 import server/backend { After, Staff, Tx }
 import server/members
 import server/password_reset
@@ -71,7 +72,21 @@ Invitation is backend.Change {
     if @role is not :performer { roles.check_at_least(staff.role, :admin) }
     member = password_reset.invite(edit tx, @email, members.as_staff(staff), database)
     members.set_role(edit tx, member.id, @role.rank(), members.as_staff(staff), database)
-    db.profiles.put(member.id, Private(member.id, Profile { name: @name, email: member.name }))
+    if db.profiles.has(member.id) {
+      check_is_same_person(access.profile(db, staff, member.id), @name)
+    } else {
+      db.profiles.insert(member.id, Private(member.id, Profile { name: @name, email: member.name }))
+    }
+  }
+}
+
+// Housemates who shared an account would be answering for each other.
+fn check_is_same_person(invited: Profile, name: Str) {
+  if unicode.name_key(name) != unicode.name_key(invited.name) {
+    fail calls.invalid(
+      "“{invited.name}” has been invited at that address, and each person needs their own. If that was a mistake, withdraw the invitation under “Accounts and roles”.",
+      field: "email",
+    )
   }
 }
 
