@@ -1,10 +1,11 @@
-import test_tabs { css }
+import test_tabs { css, role }
 import server/scenarios { TestClient, checkpoint }
-import ./account { joined, mailed_code, signed_in }
+import ./account { joined, mailed_code, signed_in, stranger_called }
 import ./appearances { log }
 import ./cut { add_piece }
 import ./main { play }
 import ./overview { sample_video }
+import ./people
 import ./release { say_yes }
 import ./takes { add_take }
 
@@ -82,5 +83,41 @@ test "only someone untraced is merged or removed, and no appearance is lost"
     tab.click("Remove from the cast")
     tab.click("Remove")
     expect tab.texts(css("td .name")) == ["Admin", "ann", "Jogger"]
+  })
+}
+
+test "a stranger can't take the name that a performer is listed under" with scenarios {
+  play(() => {
+    (editor, _) = (signed_in("admin"), joined("sam"))
+    editor.send(Server.people.invite("sam", "sam2@example.com", :performer))
+    _ = stranger_called("sam (sam@example.com)")
+    expect editor.send(Server.cast.list()).count(it => it.name == "sam (sam@example.com)") == 1
+  })
+}
+
+test "untraced namesakes are told apart" with scenarios {
+  play(() => {
+    editor = signed_in("admin")
+    _ = editor.send(Server.cast.add_untraced("Sam"))
+    editor.send(Server.people.invite("Sam", "typo@example.com", :performer))
+    log(editor, add_take(editor, "Roof", 1, 99), "Sam (typo@example.com)", 5, 9)
+    editor.send(Server.people.withdraw(cast_member(editor, "Sam (typo@example.com)").id))
+    expect editor.send(Server.cast.list()).map(it => it.name)
+      == ["Admin", "Sam (no account)", "Sam (no account, 2)"]
+  })
+}
+
+test "an editor sees the address of anyone whom they give frames to" with scenarios, test_tabs {
+  play(() => {
+    lookalike = "\u{430}nn"  // with a Cyrillic a
+    (editor, _, _) = (signed_in("admin"), joined("ann"), stranger_called(lookalike))
+    (id, roof) = (editor.send(Server.cast.add_untraced("Jogger")), add_take(editor, "Roof", 1, 99))
+    log(editor, roof, "Jogger", 5, 9)
+    both: List<Text> = ["ann (ann@example.com)", "{lookalike} (mal@example.com)"]
+
+    tab = editor.open_tab("/takes/{roof}")
+    tab.type("Who appears", "nn")
+    expect tab.texts(css("[role=option]")) == both
+    expect editor.open_tab("/cast/{id}").texts(css("option"))[2..] == both
   })
 }
