@@ -1,5 +1,6 @@
 import test_tabs { css, role }
 import server/scenarios { TestClient, checkpoint }
+import ../share/frames { span }
 import ./account { joined, mailed_code, signed_in, stranger_called }
 import ./appearances { log }
 import ./cut { add_piece }
@@ -119,5 +120,52 @@ test "an editor sees the address of anyone whom they give frames to" with scenar
     tab.type("Who appears", "nn")
     expect tab.texts(css("[role=option]")) == both
     expect editor.open_tab("/cast/{id}").texts(css("option"))[2..] == both
+  })
+}
+
+// Names that could be mistaken for each other, or for what another is listed under.
+table Spelling  | typed: Str {
+  plain         | "Sam Lee"
+  capitals      | "SAM LEE"
+  spaced        | "Sam \u{a0}Lee\n"
+  hidden_letter | "Sa\u{200b}m Lee"
+  address       | "Sam Lee (0@example.com)"
+  other_address | "Sam Lee (1@example.com)"
+  no_account    | "Sam Lee (no account)"
+  second        | "Sam Lee (no account, 2)"
+}
+
+type Arrival = invited | untraced | withdrawn
+type Arrivals = List<(Spelling, Arrival)> where it.size <= 8
+
+// What a reader can tell from a name on the page.
+fn as_read(name: Str) -> Text {
+  unicode.words(unicode.lower(name.replace("\u{200b}", ""))).join(" ")
+}
+
+test "no two people are listed alike, however they came to the cast" (arrivals: Arrivals)
+    with scenarios {
+  set_time_limit(5m)
+  play(() => {
+    editor = signed_in("admin")
+    roof = add_take(editor, "Roof", 1, 99)
+    for i, (spelling, arrival) in arrivals {
+      if arrival is :untraced {
+        _ = editor.post_call(Server.cast.add_untraced(spelling.typed))  // A namesake is refused.
+        continue
+      }
+
+      email: Text = "{i}@example.com"
+      editor.send(Server.people.invite(spelling.typed, email, :performer))
+      if arrival is :withdrawn {
+        ids = editor.send(Server.cast.list()).filter(it => it.email == email).map(it => it.id)
+        editor.send(Server.appearances.add(roof, span(1, 9), ids))
+        editor.send(Server.people.withdraw(ids[0]))
+      }
+    }
+
+    listed = editor.send(Server.cast.list()).map(it => as_read(it.name))
+    expect Set.of(listed).size == listed.size
+    expect listed[1..].all(name => name.starts_with("sam lee"))
   })
 }
