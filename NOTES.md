@@ -39,7 +39,7 @@
 - A range of frames includes both ends, so 10–12 is three frames.
 - The cut's first frame is 1. A take may be numbered from any frame, from 0 to 9,999,999.
 - An editor can add someone untraced, such as a passer-by. They have no account, so their frames aren't cleared. Once they're found, an editor moves their appearances to their account.
-- People who share a name are shown to editors with their email addresses.
+- People who share a name, not counting what's in brackets after it, are shown to editors with their email addresses, or numbered if they have none. An editor who is choosing whom to log or identify always sees addresses.
 - Deleting a take deletes its appearances. A take can't be shortened past an appearance or a piece.
 - Inviting an address again sends a new link, and gives the new invitation's role. It's refused under another name, so to correct a name, withdraw the invitation first.
 - Someone whose invitation is withdrawn stays in their takes, as untraced.

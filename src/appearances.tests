@@ -27,7 +27,7 @@ test "an editor logs two people at once, corrects one and deletes the other"
     expect tab.is_visible("Choose who appears.")
     for name in ["ann", "bo"] {
       tab.type("Who appears", name)
-      tab.click(role(:option, name))
+      tab.click(role(:option, "{name} ({name}@example.com)"))
     }
 
     tab.press("escape")

@@ -6,6 +6,7 @@ import server/backend { Staff, Tx }
 import server/private_rows { Private }
 import ../share/permission { PastAnswer, Permission, Use }
 import ./access
+import ./listed_names { listed_names }
 import ./meaning { standing }
 import ./screen_time { is_screen_time, ScreenTime, TakePart }
 import ./state { Profile, State, UserName }
@@ -23,11 +24,7 @@ export query list(editor: Staff, db: State) -> List<CastMember> {
   claim succeeds and is_the_cast(db, result)
 
   profiles = access.profiles(db, editor)
-  var namesakes = Map<Text, Int>()
-  for _, profile in profiles {
-    namesakes.get_or_insert(unicode.name_key(profile.name), 0) += 1
-  }
-
+  names = listed_names(profiles)
   var everyone = List<CastMember>()
   for id, profile in profiles {
     invariant every done: Text {
@@ -40,11 +37,9 @@ export query list(editor: Staff, db: State) -> List<CastMember> {
       }
     }
 
-    is_unique = namesakes.get(unicode.name_key(profile.name)) == 1
-    suffix = if is_unique { "" } else { " ({profile.email else "no account"})" }
     everyone.push(CastMember {
       id,
-      name: "{profile.name}{suffix}",
+      name: names.get(id) else panic("everyone is given a name"),
       email: profile.email,
       permission: access.permission_of(db, editor, id),
     })

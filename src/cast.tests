@@ -56,7 +56,7 @@ test "a passer-by's frames are uncleared until they're found, and agree" with sc
     expect editor.send(looking).timelines.map(it => it.stretches.size) == [1, 1, 1]
 
     tab = editor.open_tab("/cast/{id}")
-    tab.type("This is", "ann")
+    tab.type("This is", "ann (ann@example.com)")
     tab.click("Move the appearances")
     expect tab.texts(css("td .name")) == ["Admin", "ann"]
     expect editor.send(looking).timelines.map(it => it.stretches.size) == [1, 0, 1]

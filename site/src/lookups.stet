@@ -10,6 +10,13 @@ pub fn name_of(everyone: [CastMember], id: Str) -> Text {
   everyone.first_where(member => member.id == id)?.name else "Someone"
 }
 
+// For wherever an editor gives frames to someone. A stranger can join under a performer's name, or
+// one that looks like it, but not with their address.
+pub fn name_and_address(member: CastMember) -> Text {
+  address: Text = " ({member.email else return member.name})"
+  "{member.name.strip_suffix(address) else member.name}{address}"
+}
+
 pub fn sightings_in(logged: LoggedTake) -> List<Sighting> {
   logged.appearances.map(it => Sighting { person_id: it.person_id, frames: it.frames })
 }

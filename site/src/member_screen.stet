@@ -7,6 +7,7 @@ import ../../src/cast { CastMember, Untraced }
 import ../../src/video
 import ./answers { AnswerBadge, History, UseIcon }
 import ./layout { Shell }
+import ./lookups { name_and_address }
 import ./whereabouts { Whereabouts }
 
 view MemberScreen(id: Text) at "/cast/{id}" in Shell {
@@ -63,7 +64,7 @@ view IdentifyForm(untraced: Untraced, everyone: [CastMember]) {
       <select name="performer_id" required>
         <option value="">"Choose a performer"</option>
         for member in everyone if member.email is not none {
-          <option value={member.id}>{member.name}</option>
+          <option value={member.id}>{name_and_address(member)}</option>
         }
       </select>
     </label>

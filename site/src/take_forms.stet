@@ -8,6 +8,7 @@ import ../../src/appearances { LoggedAppearance }
 import ../../src/cast { CastMember }
 import ../../src/takes { LoggedTake, TakeDetails }
 import ./forms { Field, FormButtons, FormDialog, SpanFields }
+import ./lookups { name_and_address }
 
 pub view NewTakeDialog(on.close) {
   var draft = Draft<TakeDetails>.blank().preset((edit new) => new.frames.first.set(1))
@@ -56,7 +57,7 @@ pub view NewAppearanceForm(logged: LoggedTake, everyone: [CastMember]) {
   var draft = Draft<Span>.blank()
   live options = everyone
     .filter(member => text_search.contains(member.name, @search))
-    .map(member => combobox.Option { value: member.id, label: member.name })
+    .map(member => combobox.Option { value: member.id, label: name_and_address(member) })
 
   <form
     class="card"
