@@ -169,3 +169,12 @@ test "no two people are listed alike, however they came to the cast" (arrivals: 
     expect listed[1..].all(name => name.starts_with("sam lee"))
   })
 }
+
+test "a performer's name can't reverse the frames that follow it" with scenarios, test_tabs {
+  play(() => {
+    ((editor, _, _), _) = (sample_video(), stranger_called("Zed\u{202e}"))
+    zed = editor.send(Server.cast.list()).last() else panic("the cast is empty")
+    log(editor, editor.send(Server.takes.list())[1].id, zed.name, 12, 20)
+    expect editor.open_tab("/clearance").texts(css(".missing span")) == ["bo", "Zed (62–70)", "bo"]
+  })
+}
