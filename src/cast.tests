@@ -178,3 +178,21 @@ test "a performer's name can't reverse the frames that follow it" with scenarios
     expect editor.open_tab("/clearance").texts(css(".missing span")) == ["bo", "Zed (62–70)", "bo"]
   })
 }
+
+test "no listed name has a character that sets the direction of text" with scenarios {
+  play(() => {
+    editor = signed_in("admin")
+    ranges = unicode.property_ranges("Bidi_Control") else panic("Unicode has that property")
+    for range in ranges.chunks(2) {
+      for code in range[0]..=range[1] {
+        control = Char.of(code) else panic("it's a character")
+        _ = editor.send(Server.cast.add_untraced("{control}Extra {control}{code}{control}"))
+        expect editor.send(Server.cast.list()).any(it => it.name == "Extra {code}")
+      }
+    }
+
+    // Persian needs this invisible character, which only keeps two letters apart.
+    _ = editor.send(Server.cast.add_untraced("علی\u{200c}رضا"))
+    expect editor.send(Server.cast.list()).last()?.name == "علی\u{200c}رضا"
+  })
+}
