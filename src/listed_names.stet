@@ -10,7 +10,7 @@ pub fn listed_names(profiles: Map<Text, Profile>) -> Map<Text, Text> {
 
   var names = Map<Text, Text>(), untraced = Map<Text, Int>()
   for id, profile in profiles {
-    (name, key) = (profile.name, likeness(profile.name))
+    (name, key) = (without(profile.name, sets_direction), likeness(profile.name))
     names[id] = if namesakes.get(key) == 1 {
       name
     } else if profile.email is some(email) {
@@ -27,6 +27,15 @@ pub fn listed_names(profiles: Map<Text, Profile>) -> Map<Text, Text> {
 
 // This leaves out all from the first bracket on, which could imitate what a namesake is given.
 fn likeness(name: Str) -> Text {
-  visible = unicode.split_where(name.cut('(').0, unicode.is_default_ignorable).join("")
+  visible = without(name.cut('(').0, unicode.is_default_ignorable)
   unicode.name_key(unicode.words(visible).join(" "))
+}
+
+// One of these in a name could turn the frames or the names after it backward.
+fn sets_direction(c: Char) -> Bool {
+  Int(c) is 0x61c | 0x200e..=0x200f | 0x202a..=0x202e | 0x2066..=0x2069
+}
+
+fn without(text: Str, is_unwanted: fn(Char) -> Bool) -> Text {
+  unicode.split_where(text, is_unwanted).join("")
 }
