@@ -108,3 +108,21 @@ test "answers that are sent at once are all kept, and a no beats a yes" with sce
     expect answers(ann) == [:allowed, :refused, :refused]
   })
 }
+
+test "one account can't pile up answers for ever, and can still take back each yes" with scenarios {
+  set_time_limit(5m)
+  play(() => {
+    ann = joined("ann")
+    for _ in 0..997 { ann.send(Server.release.refuse(:online)) }
+    for use in Use.all { say_yes(ann, use) }
+    expect answers(ann) == [:allowed, :allowed, :allowed]
+
+    for _ in 0..20 {
+      for use in Use.all { ann.send(Server.release.refuse(use)) }
+    }
+
+    expect ann.send(Server.release.mine()).history.size == 1003
+    expect say_yes(ann, :online) fails e and e.message.contains("answered 1,000 times")
+    expect answers(ann) == [:refused, :refused, :refused]
+  })
+}
