@@ -21,7 +21,7 @@ import ./state { database }
 
 // Only its owner, an editor or the store's rules can look inside a private row. This doesn't cover
 // a copy of one.
-claim never uses private_rows.read_as except [access.own, access.as_editor, state.answers_one_use, state.has_same_name]
+claim never uses private_rows.read_as except [access.own, access.as_editor, state.answers_one_use, state.has_same_name, state.is_new_no]
 
 // Only the function that looks for a standing yes disables an account, and nothing removes one
 // that has been used.

@@ -6,7 +6,7 @@ import server/saved_state
 import server/store
 import ../share/frames { Span }
 import ../share/permission { Permission, Use }
-import ./decisions { Decision }
+import ./decisions { Decision, most_answers }
 import ./footage { Appearance, AppearanceIndexes, Piece, PieceIndexes, Take, TakeIndexes, Video }
 import ./meaning { are_appearances_of, are_decisions_of, is_latest }
 import ./roles { Role }
@@ -90,6 +90,16 @@ pub State is saved_state.Stored {
       tx.keeps_rule("an answer follows the last, and is for one use", answers_follow_on)
     proved require kept_sequence
 
+    answers_end = decisions.all_changes(before.decisions, ((id, number), old_row, new_row) => {
+      if old_row is not none or number < most_answers { return true }
+      decisions.get((id, number - 1)) is some(previous)
+        and new_row is some(next)
+        and is_new_no(previous, next)
+    })
+
+    kept_limit = tx.keeps_rule("past the limit on answers, only a new no is saved", answers_end)
+    proved require kept_limit
+
     is_footage_untouched = video == before.video
       and takes.all_changes(before.takes, (_, _, _) => false)
       and appearances.all_changes(before.appearances, (_, _, _) => false)
@@ -167,6 +177,12 @@ fn answers_one_use(previous: Private<Decision>?, next: Private<Decision>) -> Boo
     answer = decision.permission.answer(use)
     if use == decision.use { answer != :unanswered } else { answer == was.answer(use) }
   })
+}
+
+fn is_new_no(previous: Private<Decision>, next: Private<Decision>) -> Bool {
+  was = previous.read(private_rows.read_as(next.owner)) else return false
+  now = next.read(private_rows.read_as(next.owner)) else return false
+  now.permission.answer(now.use) is :refused and was.permission.answer(now.use) is not :refused
 }
 
 pub fn State.decisions_of(self, person_id: Text) -> List<((Text, Int), Private<Decision>)> {

@@ -10,6 +10,8 @@ fn sample_state() -> State {
   var sample = State {}
   sample.takes.insert("roof", Take { name: "Roof", frames: span(1, 100) })
   sample.decisions.insert(("ann", 0), said_no("ann"))
+  sample.decisions.insert(("flo", 998), said_no("flo"))
+  sample.decisions.insert(("gus", 999), said_no("gus"))
   set_name(edit sample, "ann", "Ann")
   sample.appearances.insert("dance", dance)
   sample.takes.insert("street", Take { name: "Street", frames: span(1, 50) })
@@ -82,6 +84,14 @@ test "an answer follows the last, and is for one use" {
   expect may_answer(0, :broadcast, only_broadcast, id: "bo")
   expect not may_answer(0, :broadcast, and_broadcast, id: "bo")
   expect not may_answer(each(-1, 1, 2), :broadcast, only_broadcast)
+}
+
+test "past the limit on answers, only a new no is saved" {
+  yes_or_same_no = Permission { online: each(:allowed, :refused) }
+  expect may_answer(999, :online, yes_or_same_no, id: "flo")
+  expect not may_answer(1000, :online, yes_or_same_no, id: "gus")
+  new_no = Permission { online: :refused, broadcast: :refused }
+  expect may_answer(1000, :broadcast, new_no, id: "gus")
 }
 
 test "an answer is never altered or erased" {
