@@ -36,6 +36,7 @@
 
 ## Other rules
 - A server holds one video, with one cut.
+- A person can answer 1,000 times. After that a yes is refused and a no is still taken, though repeating a no adds nothing to their history.
 - A range of frames includes both ends, so 10–12 is three frames.
 - The cut's first frame is 1. A take may be numbered from any frame, from 0 to 9,999,999.
 - An editor can add someone untraced, such as a passer-by. They have no account, so their frames aren't cleared. Once they're found, an editor moves their appearances to their account.

@@ -22,7 +22,7 @@ The timelines that the server sends an editor (src/overview.stet):
 - Straight after a no, every frame that the performer was shown as theirs is marked for that use.
 
 Answers (src/release.stet, src/people.stet):
-- A no is never refused. A yes is taken exactly when what the performer's screen showed for that use is still current.
+- A no is never refused. A yes is taken exactly when what the performer's screen showed for that use is still current, and they've answered fewer than 1,000 times.
 - An answer that's taken is then in force, and changes no other use and nobody else's. The performer and the editors are sent the answers that are in force.
 - A call to disable someone fails while a yes of theirs stands. The compiler checks that no other code of ours disables an account.
 
@@ -38,6 +38,7 @@ Edits to the cut (src/cut.stet):
 Every change that the server can save (src/state.stet). These are also checked as it's saved:
 - Nobody records an answer for someone else, and no answer is altered or erased.
 - A new answer follows the person's last one, says yes or no to one use, and leaves the other uses as they were.
+- After a person's 1,000th answer, only a no that changes where they stand is saved.
 - Only editors and admins change the takes, the appearances or the cut.
 - Appearances and pieces stay within their takes, and whoever is logged stays in the cast.
 - Nobody in the cast is renamed.

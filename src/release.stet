@@ -4,7 +4,7 @@ import server/backend { Tx, User }
 import server/private_rows { Private }
 import ../share/permission { Answer, PastAnswer, Use }
 import ./access
-import ./decisions { Decision }
+import ./decisions { Decision, most_answers }
 import ./meaning { is_latest, standing }
 import ./state { State }
 
@@ -36,9 +36,17 @@ export query mine(user: User, db: State) -> Release {
 
 // A yes that was held up on the way, or comes from an old screen, mustn't undo a later no.
 export mutation allow(user: User, edit db: State, edit tx: Tx, seen: Seen<Choice>) {
-  claim succeeds == (seen.value == Choice(old db, user, seen.value.use))
+  claim succeeds
+    == (seen.value == Choice(old db, user, seen.value.use)
+      and not has_answered_a_thousand_times(old db, user.id))
   claim if succeeds {
     is_only_change(old db, db, user.id, seen.value.use, :allowed)
+  }
+
+  if next_number(db, user) >= most_answers {
+    fail calls.invalid(
+      "You've answered {most_answers.with_commas()} times, which is the limit. You can still say no."
+    )
   }
 
   use = seen.value.use
@@ -50,14 +58,22 @@ export mutation allow(user: User, edit db: State, edit tx: Tx, seen: Seen<Choice
 export mutation refuse(user: User, edit db: State, edit tx: Tx, use: Use) {
   claim succeeds and is_only_change(old db, db, user.id, use, :refused)
 
+  // Repeating a no makes any yes that's on its way stale, but past the limit that's refused anyway.
+  is_repeated = access.own_permission(db, user).answer(use) is :refused
+  if is_repeated and next_number(db, user) >= most_answers { return }
+
   record(edit db, tx, user, use, :refused)
+}
+
+fn next_number(db: State, user: User) -> Int {
+  if db.latest_decision(user.id) is some((latest, _)) { latest + 1 } else { 0 }
 }
 
 fn record(edit db: State, tx: Tx, user: User, use: Use, answer: Answer) {
   claim is_only_change(old db, db, user.id, use, answer)
 
   permission = access.own_permission(db, user).with_answer(use, answer)
-  number = if db.latest_decision(user.id) is some((latest, _)) { latest + 1 } else { 0 }
+  number = next_number(db, user)
   db.decisions.insert((user.id, number), Private(user.id, Decision { at: tx.now, use, permission }))
 
   prove is_latest(db, user.id, number)
@@ -68,6 +84,13 @@ fn record(edit db: State, tx: Tx, user: User, use: Use, answer: Answer) {
 
   prove every id: Text, asked: Use {
     id == user.id or standing(db, id, asked) == standing(old db, id, asked)
+  }
+}
+
+// A person's answers are numbered from 0.
+spec fn has_answered_a_thousand_times(db: State, person_id: Text) -> Bool {
+  any number: Int {
+    number >= 999 and db.decisions.row((person_id, number)) is not none
   }
 }
 
