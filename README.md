@@ -24,7 +24,8 @@ The timelines that the server sends an editor (src/overview.stet):
 Answers (src/release.stet, src/people.stet):
 - A no is never refused. A yes is taken exactly when what the performer's screen showed for that use is still current, and they've answered fewer than 1,000 times.
 - An answer that's taken is then in force, and changes no other use and nobody else's. The performer and the editors are sent the answers that are in force.
-- A call to disable someone fails while a yes of theirs stands. The compiler checks that no other code of ours disables an account.
+- If a no overtakes a yes that's on its way, the no stands, even if it repeats an earlier one. Each answer that's taken is saved as a new row, apart from a repeated no past the limit.
+- A call to disable someone fails while a yes of theirs stands. The compiler checks that no other code of ours disables an account, and that none calls the library's functions for setting someone else's password or address.
 
 What a performer is told (src/screen_time.stet, src/privacy.stet):
 - They get exactly their own frames, in order and joined: in the cut, in each take that they're logged in, and which of those the cut keeps. They get the cut's length only if they're in it.
@@ -34,6 +35,11 @@ Edits to the cut (src/cut.stet):
 - A move is accepted if its pieces exist. It puts the piece where it was asked to go, keeps every piece's frames, and leaves the others in order.
 - A split makes two pieces of one, at the frame that was asked for, and the cut plays the same frames as before.
 - A new piece is accepted exactly when its frames were filmed, and goes last. Adding, trimming or removing a piece changes no other.
+
+Edits to the log (src/appearances.stet, src/cast.stet, src/takes.stet):
+- Logging an appearance logs each chosen person in just those frames. Correcting or deleting one changes no other.
+- Identifying a passer-by moves every appearance of theirs, with its frames, and nobody else's.
+- No edit to the cut or to a take's name or frames changes who is logged, and nor does withdrawing an invitation. A take is only deleted if it isn't in the cut, and the other takes keep their appearances.
 
 Every change that the server can save (src/state.stet). These are also checked as it's saved:
 - Nobody records an answer for someone else, and no answer is altered or erased.
@@ -49,12 +55,12 @@ The proofs are about calls that return, so they don't rule out a panic. They tru
 - That only an editor sets someone else's name, and that no two takes share a name.
 
 ## What's only tested
-- That a screen is out of date after any later answer for that use, and so that a late yes doesn't undo a no. Also the list of past answers.
+- That a late yes is still refused when several answers have overtaken it. Also the list of past answers, and their dates.
 - That someone who is disabled can't say yes, even at the same moment, and that an invitation can't be withdrawn once it's accepted.
 - That performers are refused the editors' calls, and that no mutation tells one performer about another. The compiler also checks that saved names, addresses and answers are only opened for their owner, for editors, and for the store's rules on answers and names.
-- That takes and appearances are saved as they were typed, and that identifying a passer-by moves their appearances.
+- That takes are saved as they were typed.
 - The names that editors are shown, and that no two are the same. Letters of different alphabets can still look alike, so go by the address.
-- That a fair trim, split or removal is accepted, and that an editor isn't refused the timelines.
+- That a fair trim, split, removal or edit to the log is accepted, and that an editor isn't refused the timelines.
 - Several editors at once, old screens, lost replies and crashes. The whole server is also compared with a plain model, on generated edits and answers.
 - That performers can be invited and can join, on a server that's started with the settings above.
 - All that the page shows, including the drawings, totals, timecodes, the warning about empty takes and the report.

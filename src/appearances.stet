@@ -4,6 +4,7 @@ import server/backend { Staff, Tx }
 import ../share/frames { Span }
 import ./access
 import ./footage { Appearance }
+import ./meaning { is_logged_at }
 import ./state { State }
 
 pub data LoggedAppearance { key id: Text, person_id: Text, frames: Span }
@@ -21,15 +22,38 @@ export mutation add(
   frames: Span,
   people: List<Text>,
 ) {
+  // Each of them is then logged in those frames, and the log says nothing else that's new.
+  claim if succeeds {
+    every filmed: Text, id: Text, frame: Int {
+      is_logged_at(db, filmed, id, frame)
+        == (is_logged_at(old db, filmed, id, frame)
+          or (filmed == take_id and people.has(id) and frames.first <= frame <= frames.last))
+    }
+  }
+
   if people.is_empty() { fail calls.invalid("Choose who appears.", field: "people") }
   access.filmed(db, editor, take_id).check_has(frames)
-  for person_id in Set.of(people) {
+  chosen = Set.of(people).into_list()
+  for done, person_id in chosen {
+    invariant every filmed: Text, id: Text, frame: Int {
+      is_done = chosen[..done].has(id)
+      is_logged_at(db, filmed, id, frame)
+        == (is_logged_at(old db, filmed, id, frame)
+          or (filmed == take_id and is_done and frames.first <= frame <= frames.last))
+    }
+
     _ = access.profile(db, editor, person_id)
     db.appearances.insert(tx.new_id(), Appearance { take_id, person_id, frames })
   }
 }
 
 export mutation update(editor: Staff, edit db: State, id: Text, change: Edit<Span>) -> Span {
+  claim if succeeds {
+    db.appearances.differs_only_at((old db).appearances, id)
+      and (old db).appearances.row(id) is some(was)
+      and db.appearances.row(id) == Appearance { ..was, frames: change.over(was.frames) }
+  }
+
   saved = access.appearance(db, editor, id)
   frames = change.over(saved.frames)
   access.filmed(db, editor, saved.take_id).check_has(frames)
@@ -38,6 +62,11 @@ export mutation update(editor: Staff, edit db: State, id: Text, change: Edit<Spa
 }
 
 export mutation delete(editor: Staff, edit db: State, seen: Seen<LoggedAppearance>) {
+  claim if succeeds {
+    db.appearances.differs_only_at((old db).appearances, seen.value.id)
+      and not db.appearances.has(seen.value.id)
+  }
+
   id = seen.value.id
   seen.check_unchanged(LoggedAppearance(id, access.appearance(db, editor, id)))
   db.appearances.remove(id)

@@ -6,6 +6,7 @@ import server/backend { Staff, Tx }
 import server/private_rows { Private }
 import ../share/permission { PastAnswer, Permission, Use }
 import ./access
+import ./footage { Appearance }
 import ./listed_names { listed_names }
 import ./meaning { standing }
 import ./screen_time { is_screen_time, ScreenTime, TakePart }
@@ -79,6 +80,17 @@ export mutation add_untraced(editor: Staff, edit db: State, edit tx: Tx, name: U
 
 // Gives an untraced person's appearances to the performer that they turned out to be.
 export mutation identify(editor: Staff, edit db: State, seen: Seen<Untraced>, performer_id: Text) {
+  // Every appearance of theirs moves, with its frames, and nobody else's changes.
+  claim if succeeds {
+    every key: Text {
+      if (old db).appearances.row(key) is some(was) and was.person_id == seen.value.id {
+        db.appearances.row(key) == Appearance { ..was, person_id: performer_id }
+      } else {
+        db.appearances.row(key) == (old db).appearances.row(key)
+      }
+    }
+  }
+
   id = seen.value.id
   access.check_is_untraced(db, editor, id)
   seen.check_unchanged(Untraced { id, takes: ScreenTime(access.footage_of(db, editor, id)).takes })
@@ -86,7 +98,16 @@ export mutation identify(editor: Staff, edit db: State, seen: Seen<Untraced>, pe
     fail calls.invalid("Choose someone who has an account.", field: "performer_id")
   }
 
-  for key in db.appearances.all_with_key(it => it.person_id, id).keys() {
+  theirs = db.appearances.all_with_key(it => it.person_id, id).keys()
+  for done, key in theirs {
+    invariant every other: Text {
+      if (old db).appearances.row(other) is some(was) and theirs[..done].has(other) {
+        db.appearances.row(other) == Appearance { ..was, person_id: performer_id }
+      } else {
+        db.appearances.row(other) == (old db).appearances.row(other)
+      }
+    }
+
     _ = db.appearances.update(key, appearance => { appearance.person_id = performer_id })
   }
 

@@ -4,7 +4,7 @@ import server/backend { Staff, Tx }
 import ../share/frames { Span }
 import ./access
 import ./footage { Piece }
-import ./meaning { frames_before, only_one_order, playing_order }
+import ./meaning { frames_before, keeps_the_log, only_one_order, playing_order }
 import ./state { State }
 
 // `frames` are numbered as in the take.
@@ -37,6 +37,7 @@ export query pieces(editor: Staff, db: State) -> List<PlacedPiece> {
 
 // Adds a piece at the end.
 export mutation add(editor: Staff, edit db: State, edit tx: Tx, take_id: Text, frames: Span) {
+  claim keeps_the_log(old db, db)
   claim succeeds
     == ((old db).takes.row(take_id) is some(filmed)
       and filmed.frames.first <= frames.first
@@ -58,6 +59,7 @@ export mutation add(editor: Staff, edit db: State, edit tx: Tx, take_id: Text, f
 }
 
 export mutation trim(editor: Staff, edit db: State, id: Text, change: Edit<Span>) -> Span {
+  claim keeps_the_log(old db, db)
   claim if succeeds {
     db.pieces.differs_only_at((old db).pieces, id)
       and (old db).pieces.row(id) is some(was)
@@ -74,6 +76,7 @@ export mutation trim(editor: Staff, edit db: State, id: Text, change: Edit<Span>
 // Puts a piece just before another, or else last. Naming its neighbor, and not a position, keeps
 // the move's meaning if someone else has changed the cut meanwhile.
 export mutation move(editor: Staff, edit db: State, id: Text, before: Text?) {
+  claim keeps_the_log(old db, db)
   claim succeeds == ((old db).pieces.has(id) and (old db).pieces.has(before else id))
 
   // No piece is lost, added or trimmed, and the others keep their order.
@@ -119,6 +122,8 @@ export mutation split(
   seen: Seen<CutPiece>,
   frame: Int,
 ) {
+  claim keeps_the_log(old db, db)
+
   // The cut plays just as it did.
   claim if succeeds { played(sources(db)) == played(sources(old db)) }
   claim if succeeds {
@@ -148,6 +153,7 @@ export mutation split(
 }
 
 export mutation remove(editor: Staff, edit db: State, seen: Seen<CutPiece>) {
+  claim keeps_the_log(old db, db)
   claim if succeeds {
     db.pieces.differs_only_at((old db).pieces, seen.value.id) and not db.pieces.has(seen.value.id)
   }

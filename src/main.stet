@@ -11,6 +11,7 @@ import server/config
 import server/earlier_pages
 import server/http
 import server/members
+import server/password_reset
 import server/private_rows
 import server/saved_state
 import ./access
@@ -21,12 +22,24 @@ import ./state { database }
 
 // Only its owner, an editor or the store's rules can look inside a private row. This doesn't cover
 // a copy of one.
-claim never uses private_rows.read_as except [access.own, access.as_editor, state.answers_one_use, state.has_same_name, state.is_new_no]
+claim never uses private_rows.read_as except [
+  access.own,
+  access.as_editor,
+  state.answers_one_use,
+  state.has_same_name,
+  state.is_new_no,
+]
 
 // Only the function that looks for a standing yes disables an account, and nothing removes one
 // that has been used.
 claim never uses members.disable except [people.lock_out]
 claim never uses members.remove_account
+
+// Whoever could set a performer's password or address, or be handed their link, could answer for
+// them.
+claim never uses members.set_password
+claim never uses members.set_name
+claim never uses password_reset.invite_by_hand
 
 fn main() {
   system.private_file_modes()  // so that this machine's other users can't read what it saves

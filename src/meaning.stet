@@ -116,6 +116,11 @@ pub spec fn are_appearances_of(db: State, person_id: Text, rows: [(Text, Appeara
     }
 }
 
+// Losing an appearance would make its frames look cleared.
+pub spec fn keeps_the_log(before: State, after: State) -> Bool {
+  identical(after.appearances, before.appearances)
+}
+
 // Whether an editor has logged the person in this frame of a take.
 pub spec fn is_logged_at(db: State, take_id: Text, person_id: Text, frame: Int) -> Bool {
   any id: Text {

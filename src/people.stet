@@ -14,7 +14,7 @@ import ../share/permission { Use }
 import ./access
 import ./account { UserName }
 import ./account_mail
-import ./meaning { standing }
+import ./meaning { keeps_the_log, standing }
 import ./roles { Role }
 import ./state { database, Profile, State }
 
@@ -93,6 +93,8 @@ fn check_is_same_person(invited: Profile, name: Str) {
 // Removes someone who hasn't accepted, which ends their link and frees their address. If
 // they're logged in a take they stay in the cast, untraced, so their frames still aren't cleared.
 export mutation withdraw(staff: Staff, edit db: State, edit tx: Tx, id: Text) {
+  claim keeps_the_log(old db, db)
+
   members.withdraw_invitation(edit tx, id, members.as_staff(staff), database)
   if db.is_logged(id) {
     db.profiles.put(id, Private(id, Profile { ..access.profile(db, staff, id), email: none }))

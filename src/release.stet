@@ -15,6 +15,9 @@ pub data Choice { key use: Use, answer: Answer, revision: Int }
 pub data Release { choices: List<Choice>, history: List<PastAnswer> }
 
 fn Choice.new(db: State, user: User, use: Use) -> Choice {
+  claim result.use == use and result.answer == standing(db, user.id, use)
+  claim result.revision == times_answered(db.decisions_of(user.id), user.id, use)
+
   Choice {
     use,
     answer: access.own_permission(db, user).answer(use),
@@ -27,6 +30,9 @@ export query mine(user: User, db: State) -> Release {
   claim succeeds and result.choices.map(choice => choice.use) == Use.all
   claim succeeds
     and every choice in result.choices { choice.answer == standing(db, user.id, choice.use) }
+  claim succeeds and every choice in result.choices {
+    choice.revision == times_answered(db.decisions_of(user.id), user.id, choice.use)
+  }
 
   Release {
     choices: Use.all.map(use => Choice(db, user, use)),
@@ -41,6 +47,9 @@ export mutation allow(user: User, edit db: State, edit tx: Tx, seen: Seen<Choice
       and not has_answered_a_thousand_times(old db, user.id))
   claim if succeeds {
     is_only_change(old db, db, user.id, seen.value.use, :allowed)
+      and is_recorded(old db, db, user.id, seen.value.use)
+  } else {
+    identical(db, old db)
   }
 
   if next_number(db, user) >= most_answers {
@@ -57,6 +66,8 @@ export mutation allow(user: User, edit db: State, edit tx: Tx, seen: Seen<Choice
 // A no is always taken, however old the screen that it comes from.
 export mutation refuse(user: User, edit db: State, edit tx: Tx, use: Use) {
   claim succeeds and is_only_change(old db, db, user.id, use, :refused)
+  claim is_recorded(old db, db, user.id, use)
+    or (has_answered_a_thousand_times(old db, user.id) and identical(db, old db))
 
   // Repeating a no makes any yes that's on its way stale, but past the limit that's refused anyway.
   is_repeated = access.own_permission(db, user).answer(use) is :refused
@@ -71,6 +82,7 @@ fn next_number(db: State, user: User) -> Int {
 
 fn record(edit db: State, tx: Tx, user: User, use: Use, answer: Answer) {
   claim is_only_change(old db, db, user.id, use, answer)
+  claim is_recorded(old db, db, user.id, use)
 
   permission = access.own_permission(db, user).with_answer(use, answer)
   number = next_number(db, user)
@@ -85,6 +97,50 @@ fn record(edit db: State, tx: Tx, user: User, use: Use, answer: Answer) {
   prove every id: Text, asked: Use {
     id == user.id or standing(db, id, asked) == standing(old db, id, asked)
   }
+}
+
+// The harm that must never happen: a yes is held up, the performer says no, and the yes then
+// arrives and counts. Nothing calls this, and it's proved for any saved rows.
+pub fn a_no_outlasts_a_late_yes(user: User, edit db: State, edit tx: Tx, use: Use) {
+  claim succeeds and standing(db, user.id, use) == :refused
+
+  on_screen = mine(user, db).choices.first_where(it => it.use == use) else never
+  earlier = db.decisions_of(user.id)
+  is_under_limit = next_number(db, user) < most_answers
+  refuse(user, edit db, edit tx, use)
+  if is_under_limit {
+    // The no is one more answer for that use, so the screen's revision is behind.
+    (number, no) = db.latest_decision(user.id) else never
+    later = db.decisions_of(user.id)
+    prove db.decisions.differs_only_at((old db).decisions, (user.id, number))
+    prove every row in earlier {
+      identical(db.decisions.row(row.0), some(row.1)) and row.0.1 < number
+    }
+
+    proof same_members_sorted(
+      later,
+      [((user.id, number), no)] + earlier,
+      (newer, older) => newer.0.1 > older.0.1,
+    )
+    prove times_answered(later, user.id, use) == on_screen.revision + 1
+  }
+
+  allow(user, edit db, edit tx, Seen.of(on_screen)) catch _ {}
+}
+
+// Whether the person has one more decision, which is their latest and is for this use.
+spec fn is_recorded(before: State, after: State, person_id: Text, use: Use) -> Bool {
+  any number: Int {
+    is_latest(after, person_id, number)
+      and before.decisions.row((person_id, number)) is none
+      and after.decisions.differs_only_at(before.decisions, (person_id, number))
+      and after.decisions.row((person_id, number)) is some(stored)
+      and stored.read(private_rows.read_as(person_id))?.use == use
+  }
+}
+
+spec fn times_answered(rows: [((Text, Int), Private<Decision>)], person_id: Text, use: Use) -> Int {
+  rows.count(row => row.1.read(private_rows.read_as(person_id))?.use == use)
 }
 
 // A person's answers are numbered from 0.

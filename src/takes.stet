@@ -6,6 +6,7 @@ import ../share/frames { possible_frames, Span }
 import ./access
 import ./appearances { LoggedAppearance }
 import ./footage { Take, TakeName }
+import ./meaning { keeps_the_log }
 import ./state { State }
 
 // What an editor types about a take.
@@ -44,6 +45,8 @@ export mutation update(
   id: Text,
   change: Edit<TakeDetails>,
 ) -> TakeDetails {
+  claim keeps_the_log(old db, db)
+
   details = change.over(TakeDetails(access.filmed(db, editor, id)))
   check_name_is_free(db, id, details.name)
   if db.frames_in_use(id).first_where(it => not it.is_within(details.frames)) is some(used) {
@@ -58,6 +61,16 @@ export mutation update(
 
 // Deletes the take's appearances too.
 export mutation delete(editor: Staff, edit db: State, seen: Seen<LoggedTake>) {
+  // Nobody is taken out of a take that the cut uses, or out of any other.
+  claim if succeeds {
+    every key: Text { (old db).pieces.row(key)?.take_id != seen.value.id }
+  }
+
+  claim every key: Text {
+    was = (old db).appearances.row(key)
+    was?.take_id == seen.value.id or db.appearances.row(key) == was
+  }
+
   id = seen.value.id
   seen.check_unchanged(describe(db, editor, id))
   if db.is_in_cut(id) {
