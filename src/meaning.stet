@@ -6,6 +6,11 @@ import ./decisions { Decision }
 import ./footage { Appearance, Piece }
 import ./state { State }
 
+pub spec fn saved_name(db: State, person_id: Text) -> Text? {
+  stored = try db.profiles.row(person_id)
+  stored.read(private_rows.read_as(stored.owner))?.name
+}
+
 // ## Permission
 
 // Where a person stands on a use, going by the latest of their decisions.

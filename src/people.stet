@@ -14,7 +14,7 @@ import ../share/permission { Use }
 import ./access
 import ./account { UserName }
 import ./account_mail
-import ./meaning { keeps_the_log, standing }
+import ./meaning { keeps_the_log, saved_name, standing }
 import ./roles { Role }
 import ./state { database, Profile, State }
 
@@ -94,6 +94,8 @@ fn check_is_same_person(invited: Profile, name: Str) {
 // they're logged in a take they stay in the cast, untraced, so their frames still aren't cleared.
 export mutation withdraw(staff: Staff, edit db: State, edit tx: Tx, id: Text) {
   claim keeps_the_log(old db, db)
+  claim db.profiles.differs_only_at((old db).profiles, id)
+  claim not db.profiles.has(id) or saved_name(db, id) == saved_name(old db, id)
 
   members.withdraw_invitation(edit tx, id, members.as_staff(staff), database)
   if db.is_logged(id) {
