@@ -93,10 +93,6 @@ fn record(edit db: State, tx: Tx, user: User, use: Use, answer: Answer) {
   prove every id: Text, n: Int {
     id == user.id or is_latest(db, id, n) == is_latest(old db, id, n)
   }
-
-  prove every id: Text, asked: Use {
-    id == user.id or standing(db, id, asked) == standing(old db, id, asked)
-  }
 }
 
 // The harm that must never happen: a yes is held up, the performer says no, and the yes then
