@@ -3,7 +3,13 @@
 ## Open questions
 - **Are touching stretches joined when different people are missing?** Here they are. The joined stretch lists each missing person with their own exact frames, so nothing is lost.
 - **Does a yes cover footage that's cut in later?** Here it does. Permission is for a use of this video, however it's cut, and the performer's screen says so.
-- **Who checks the log?** Nobody. An editor can't change a permission, but could clear a frame by logging the wrong person, or nobody. Each performer can see all that's logged of them.
+- **Who checks the log?** Nobody. An editor can't change a permission, but could clear a frame by logging the wrong person, or nobody. That includes deleting the appearance of someone who said no, and identifying a passer-by as themselves. Each performer can see all that's logged of them now, but isn't told when it shrinks. The alternative is a history of the log that they can read.
+- **Should the report warn of takes that have nobody logged?** Here only the clearance screen does. The report for a cut that nobody has logged is empty, just like a cleared one's, and the cut's screen calls its pieces cleared.
+- **May the report have email addresses?** Here it has those of namesakes, to tell them apart, though it's meant for a label or a broadcaster.
+- **Should an account with a standing yes ever be disabled?** Here it can't be, even if it's a stranger's or has been stolen, and an editor who leaves is demoted instead. The alternative is to stop counting a yes while its account is disabled.
+- **May an editor disable a performer who has said no?** Here they may. The no stands, but the performer can't see their frames or change their mind until they're enabled.
+- **Who answers for a child, or for someone with no address of their own?** Here each person needs their own address, or stays untraced and uncleared.
+- **Are 1,000 answers enough for one person?** The spec has no limit, but without one a stranger could fill the server. Nobody can lift it, so someone who reaches it needs a new account to say yes.
 
 ## Rules that always hold
 ### Who may see and do what
