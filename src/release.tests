@@ -50,6 +50,20 @@ test "a yes that's held up doesn't undo a later no, even a repeated one" with sc
   })
 }
 
+test "a late yes is refused even if later answers have come back to what its screen showed"
+    with scenarios {
+  play(() => {
+    ann = joined("ann")
+    ann.send(Server.release.refuse(:online))
+    late_yes = Server.release.allow(seen_choice(ann, :online))
+    say_yes(ann, :online)
+    ann.send(Server.release.refuse(:online))
+    say_yes(ann, :broadcast)
+    expect ann.send(late_yes) fails e and e.code == "changed_elsewhere"
+    expect answers(ann) == [:allowed, :refused, :unanswered]
+  })
+}
+
 test "an answer is recorded once, whatever the network does, and outlasts a restart"
     with scenarios, test_tabs {
   play(() => {
