@@ -1,29 +1,25 @@
 # Notes
 
 ## Open questions
-- **Are touching stretches joined when different people are missing?** Here they are. The joined stretch lists each missing person with their own exact frames, so nothing is lost.
-- **Does a yes cover footage that's cut in later?** Here it does. Permission is for a use of this video, however it's cut, and the performer's screen says so.
-- **Who checks the log?** Nobody. An editor can't change a permission, but could clear a frame by logging the wrong person, or nobody. That includes deleting the appearance of someone who said no, and identifying a passer-by as themselves. Each performer can see all that's logged of them now, but isn't told when it shrinks. The alternative is a history of the log that they can read.
+- **May an editor withdraw the invitation of someone who has a removal?** Here they may, since that's how a mistyped address is put right. Editors still see the removal, but that person never does, even if they're invited again.
 - **Should the report warn of takes that have nobody logged?** Here only the clearance screen does. The report for a cut that nobody has logged is empty, just like a cleared one's, and the cut's screen calls its pieces cleared.
 - **May the report have email addresses?** Here it has those of namesakes, to tell them apart, though it's meant for a label or a broadcaster.
-- **Should an account with a standing yes ever be disabled?** Here it can't be, even if it's a stranger's or has been stolen, and an editor who leaves is demoted instead. The alternative is to stop counting a yes while its account is disabled.
-- **May an editor disable a performer who has said no?** Here they may. The no stands, but the performer can't see their frames or change their mind until they're enabled.
-- **Who answers for a child, or for someone with no address of their own?** Here each person needs their own address, or stays untraced and uncleared.
-- **Are 1,000 answers enough for one person?** The spec has no limit, but without one a stranger could fill the server. Nobody can lift it, so someone who reaches it needs a new account to say yes.
 
 ## Rules that always hold
 ### Who may see and do what
 - A visitor can only join, sign in or reset a password.
-- A performer is anyone with an account. They see the video's title, their own answers, where they appear, and the cut's length if they're in it. They see nothing about anyone else.
-- An editor also logs takes, builds the cut, invites performers, and sees everyone's answers and the timelines.
+- A performer is anyone with an account. They see the video's title, their own answers, where they appear, their own removals, and the cut's length if they're in it. They see nothing about anyone else.
+- An editor also logs takes, builds the cut, invites performers, and sees everyone's answers, the timelines and every removal.
 - An admin is an editor who also gives out roles.
 
 ### Permission
 - Only I can change my permission. An editor or an admin can't.
 - A use that I haven't answered isn't allowed.
 - An answer is for one use, and leaves my others as they were.
+- My yes covers the video however it's later cut.
+- Each person answers from their own address, or stays untraced and uncleared.
 - I can always take back a yes, and that counts at once in every piece that I appear in.
-- Nobody can disable my account while a yes of mine stands.
+- Nobody can disable my account while a yes of mine stands, while I'm logged in a take, or once I have a removal.
 - A yes from a screen that's out of date never undoes a later no.
 - Nobody in the cast is ever renamed, so my appearances and answers stay under my name.
 - My answers are kept with their dates, and nobody can alter or erase them.
@@ -34,9 +30,15 @@
 - Every appearance and every piece lies within its take's frames.
 - A take that's in the cut can't be deleted, and nor can a person who is logged in a take.
 
+### Removals
+- Every frame that leaves a person's log is in a removal, and nobody can alter or erase one.
+- A change saves one removal for each person and take that lost frames, with exactly those frames, in order and joined. A frame that another appearance of theirs still covers isn't lost.
+- A change that loses no frame, or is refused, saves none.
+- A removal changes no timeline, and stays readable after its take or its person has gone.
+
 ### Clearance
 - A frame of the cut is uncleared for a use exactly when it shows someone who hasn't allowed that use.
-- Uncleared stretches that touch or overlap are one stretch, even across pieces.
+- Uncleared stretches that touch or overlap are one stretch, even across pieces, whoever is missing in each.
 - A stretch names everyone whose permission is missing in it, and nobody else.
 - An appearance that's trimmed out of the cut never counts.
 
@@ -52,6 +54,10 @@
 - Someone whose invitation is withdrawn stays in their takes, as untraced.
 - A frame with nobody logged in it is cleared. The clearance screen points out any take in the cut that has nobody logged at all.
 - Timecodes start at 00:00:00:00 on the cut's frame 1, and don't drop frames. A stretch's second timecode is that of its last frame.
-- Editors can disable a performer who allows nothing, such as a stranger who joined. Their appearances stay uncleared.
+- Editors can disable a performer who allows nothing and has never been logged, such as a stranger who joined. A refusal says why. An editor who leaves with a yes standing is demoted instead.
+- An account that's disabled stays so until it's enabled, even if it's logged in a take or has a removal.
+- Deleting or correcting an appearance, deleting a take and identifying someone untraced can each save removals. Logging the frames again doesn't take one back. Data from before there were removals opens with none.
+- A removal has the date and time, the person, the take's name at that time, the frames, the editor, and whom the person was identified as, if anyone.
+- Editors see all removals in one list, newest first. Someone there who has left the cast counts as having no account. A performer sees their own beside where they appear, without the editor.
 - A new piece goes at the end of the cut. Removing one closes the gap, and a take's frames may be used more than once.
 - The report has a row for each uncleared stretch, so a use that's cleared has none.
