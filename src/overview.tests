@@ -4,6 +4,7 @@ import ./account { joined, signed_in }
 import ./appearances { bar_place, log }
 import ./cut { add_piece, piece_at }
 import ./main { play }
+import ./people { invited }
 import ./release { say_yes }
 import ./takes { add_take }
 
@@ -30,6 +31,41 @@ pub fn sample_video() -> (TestClient, TestClient, TestClient) {
   say_yes(bo, :online)
   bo.send(Server.release.refuse(:broadcast))
   (editor, ann, bo)
+}
+
+// Returns Ed, who is an editor, Rosa, and the ids of Street and Sky. Rosa is logged in Street
+// 100–200, and refuses just broadcast. Nobody is logged in Sky.
+//
+//   Cut frames   Piece           Rosa
+//   1–40         Sky 11–50
+//   41–240       Street 51–250   90–190
+//   241–250      Sky 1–10
+pub fn street_and_sky() -> (TestClient, TestClient, Text, Text) {
+  ((ed, _), (rosa, _)) = (invited("Ed", :editor), invited("Rosa"))
+  (street, sky) = (add_take(ed, "Street", 1, 500), add_take(ed, "Sky", 1, 100))
+  log(ed, street, "Rosa", 100, 200)
+  rosa.send(Server.release.refuse(:broadcast))
+  say_yes(rosa, :online)
+  say_yes(rosa, :advertising)
+  add_piece(ed, sky, 11, 50)
+  add_piece(ed, street, 51, 250)
+  add_piece(ed, sky, 1, 10)
+  (ed, rosa, street, sky)
+}
+
+pub const street_and_sky_report: List<Text> = [
+  "Broadcast,90,190,00:00:03:14,00:00:07:14,Rosa (90–190),Street: 100–200",
+  "All,1,40,00:00:00:00,00:00:01:14,Nobody is logged in this take,Sky: 11–50",
+  "All,241,250,00:00:09:15,00:00:09:24,Nobody is logged in this take,Sky: 1–10",
+]
+
+// The rows of the report that an editor downloads, without their quotes.
+pub fn report_rows(editor: TestClient) -> List<Text> {
+  tab = editor.open_tab("/clearance")
+  tab.click("Download report")
+  report = copy tab.downloads().last() else panic("nothing was downloaded")
+  tab.close()
+  report.text().replace("\"", "").lines()[1..].map(row => Text(row))
 }
 
 fn marked(editor: TestClient, use: Use) -> List<Text> {
@@ -191,6 +227,23 @@ test "a take in the cut that has nobody logged is pointed out" with scenarios, t
     add_piece(editor, sky, 21, 30)
     expect editor.open_tab("/clearance").texts(css(".alert"))
       == ["Nobody is logged in “Sky”, so those frames count as cleared."]
+  })
+}
+
+test "a piece with nobody logged is in the report, and isn't called cleared on the cut's screen"
+    with scenarios, test_tabs {
+  play(() => {
+    (ed, _, _, _) = street_and_sky()
+    expect report_rows(ed) == street_and_sky_report
+    expect ed.open_tab("/cut").texts(css(".piece .badge")) == [
+      "Nobody logged",
+      "Broadcast: 101 uncleared",
+      "Online cleared",
+      "Advertising cleared",
+      "Nobody logged",
+    ]
+    expect ed.open_tab("/clearance").texts(css(".verdict strong"))
+      == ["101 frames uncleared", "Cleared", "Cleared"]
   })
 }
 

@@ -11,10 +11,10 @@ import ./takes { add_take }
 
 // Returns someone whom the admin has invited, and their account's id.
 pub fn invited(name: Str, role: Role = :performer) -> (TestClient, Text) {
-  (admin, since) = (signed_in("admin"), checkpoint())
-  admin.send(Server.people.invite(name, "{name}@example.com", role))
+  (admin, login, since) = (signed_in("admin"), name.lower_ascii(), checkpoint())
+  admin.send(Server.people.invite(name, "{login}@example.com", role))
   anonymous().send(Server.reset.set_password(mailed_code(name, since), "a-password"))
-  (signed_in(name), id_of(admin, name))
+  (signed_in(login), id_of(admin, login))
 }
 
 fn id_of(staff: TestClient, name: Str) -> Text {
