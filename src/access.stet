@@ -7,7 +7,9 @@ import ../share/clearance { Clip, is_sighted, shows, Sighting }
 import ../share/permission { Permission, Use }
 import ./decisions { Decision }
 import ./footage { Appearance, Piece, Take }
-import ./meaning { appears, fits_in_a_list, is_logged_at, only_one_order, playing_order, standing }
+import ./meaning {
+  appears, fits_in_a_list, has_anyone, is_logged_at, only_one_order, playing_order, standing,
+}
 import ./state { Profile, State }
 
 // ## What a performer sees
@@ -98,6 +100,12 @@ pub fn filmed(db: State, _editor: Staff, take_id: Str) -> Take {
 
 pub fn appearances_in(db: State, _editor: Staff, take_id: Str) -> Map<Text, Appearance> {
   db.appearances.all_with_key(it => it.take_id, take_id).to_map()
+}
+
+pub fn is_unlogged(db: State, _editor: Staff, take_id: Text) -> Bool {
+  claim result == not has_anyone(db, take_id)
+
+  db.appearances.count_by(it => it.take_id, take_id) == 0
 }
 
 pub fn appearance(db: State, _editor: Staff, id: Str) -> Appearance {

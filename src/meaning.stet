@@ -136,6 +136,11 @@ pub spec fn is_logged_at(db: State, take_id: Text, person_id: Text, frame: Int) 
   }
 }
 
+// Whether anyone is logged anywhere in a take.
+pub spec fn has_anyone(db: State, take_id: Text) -> Bool {
+  any id: Text { db.appearances.row(id)?.take_id == take_id }
+}
+
 // Whether this frame of the cut comes from a frame of a take in which the person is logged.
 pub spec fn appears(db: State, person_id: Text, frame: Int) -> Bool {
   any i in 0..playing_order(db).size {

@@ -10,7 +10,7 @@ import ../share/timecode { FrameRate }
 import ./access
 import ./cast { CastMember, is_the_cast }
 import ./cut { is_laid_out, PlacedPiece }
-import ./meaning { appears, playing_order, standing }
+import ./meaning { appears, has_anyone, playing_order, standing }
 import ./release
 import ./screen_time
 import ./state { State }
@@ -24,8 +24,8 @@ pub data Overview {
   everyone: List<CastMember>,
   on_screen: List<Track>,
   timelines: List<Timeline>,
-  // The names of the cut's takes that have nobody logged. They look cleared, but may be unfinished.
-  empty_takes: List<Text>,
+  // The pieces whose take has nobody logged. No timeline marks them, but they may be unfinished.
+  unlogged: List<PlacedPiece>,
 }
 
 export query get(editor: Staff, db: State) -> Overview {
@@ -62,28 +62,22 @@ export query get(editor: Staff, db: State) -> Overview {
 
   claim if succeeds { is_the_cast(db, result.everyone) }
 
+  claim if succeeds {
+    result.unlogged == result.pieces.filter(placed => not has_anyone(db, placed.piece.take_id))
+  }
+
   (clips, everyone) = (access.clips(db, editor), cast.list(editor, db))
   timelines =
     Use.all.map(use => Timeline { use, stretches: uncleared(clips, agreed(everyone, use)) })
   pieces = cut.pieces(editor, db)
   Overview {
-    empty_takes: empty_takes(db, editor, pieces),
+    unlogged: pieces.filter(placed => access.is_unlogged(db, editor, placed.piece.take_id)),
     frame_rate: db.video.frame_rate,
     pieces,
     everyone,
     on_screen: tracks(on_screen(clips)),
     timelines,
   }
-}
-
-fn empty_takes(db: State, editor: Staff, pieces: [PlacedPiece]) -> List<Text> {
-  var names = List<Text>()
-  for placed in pieces {
-    is_empty = access.appearances_in(db, editor, placed.piece.take_id).size == 0
-    if is_empty and not names.has(placed.take_name) { names.push(placed.take_name) }
-  }
-
-  names
 }
 
 fn agreed(everyone: [CastMember], use: Use) -> List<Text> {

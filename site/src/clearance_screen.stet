@@ -42,9 +42,10 @@ view ClearanceScreen(edit use: Use = :broadcast) at "/clearance" in Shell {
       for timeline in @cut.timelines { <Verdict timeline={timeline}/> }
     </div>
     <Viewer cut={@cut} whole={whole} playhead={edit @playhead}/>
-    if not @cut.empty_takes.is_empty() {
+    if not @cut.unlogged.is_empty() {
+      names = Set.of(@cut.unlogged.map(placed => "“{placed.take_name}”")).into_list()
       <p class="alert warning">
-        "Nobody is logged in {@cut.empty_takes.map(name => "“{name}”").join(" or ")}, so those frames count as cleared."
+        "Nobody is logged in {names.join(" or ")}, so those frames count as cleared."
       </p>
     }
     <tabs.Tabs id="uses" aria-label="Uses" items={Use.all} selected={@use} on.select={@use = value}>

@@ -1,5 +1,7 @@
 // The clearance report, as a spreadsheet to hand to a label or a broadcaster.
 import csv
+import ../../share/clearance { Stretch }
+import ../../share/frames { Span }
 import ../../share/timecode { timecode }
 import ../../src/overview { Overview }
 import ./lookups { name_of, sources, spans_label }
@@ -11,29 +13,44 @@ pub fn download_report() {
   Files.download(Files.from_bytes("clearance.csv", "text/csv", report(cut)))
 }
 
-// Gives a row for each uncleared stretch of each use.
 fn report(cut: Overview) -> Text {
   var sheet =
     csv.Writer.for_people(',', [:words, :general, :general, :general, :general, :words, :words])
   sheet.write_row(["Use", "First frame", "Last frame", "From", "To", "Missing", "Take frames"])
-  for timeline in cut.timelines {
-    for stretch in timeline.stretches {
-      frames = stretch.frames
-      missing = stretch.missing.map(
-        track => "{name_of(cut.everyone, track.person_id)} ({spans_label(track.spans)})"
-      )
-      sheet.write_row([
-        timeline.use.title,
-        "{frames.first}",
-        "{frames.last}",
-        timecode(frames.first, cut.frame_rate),
-        timecode(frames.last, cut.frame_rate),
-        missing.join("; "),
-        sources(cut, frames).join("; "),
-      ])
-    }
+  for Finding { use, frames, missing } in findings(cut) {
+    sheet.write_row([
+      use,
+      "{frames.first}",
+      "{frames.last}",
+      timecode(frames.first, cut.frame_rate),
+      timecode(frames.last, cut.frame_rate),
+      missing,
+      sources(cut, frames).join("; "),
+    ])
   }
 
   // Without this mark, Excel wouldn't read the text as UTF-8.
   "\u{feff}{sheet.take_text()}"
+}
+
+// One row of the report.
+data Finding { use: Text, frames: Span, missing: Text }
+
+fn findings(cut: Overview) -> List<Finding> {
+  // A broadcaster takes a report with no rows for a cleared cut.
+  claim result.is_empty()
+    == (cut.unlogged.is_empty()
+      and every timeline in cut.timelines { timeline.stretches.is_empty() })
+
+  cut.timelines.flat_map(timeline => timeline.stretches.map(stretch => Finding {
+    use: timeline.use.title,
+    frames: stretch.frames,
+    missing: who_is_missing(cut, stretch),
+  }))
+}
+
+fn who_is_missing(cut: Overview, stretch: Stretch) -> Text {
+  stretch.missing
+    .map(track => "{name_of(cut.everyone, track.person_id)} ({spans_label(track.spans)})")
+    .join("; ")
 }
