@@ -2,7 +2,6 @@
 
 ## Open questions
 - **May an editor withdraw the invitation of someone who has a removal?** Here they may, since that's how a mistyped address is put right. Editors still see the removal, but that person never does, even if they're invited again.
-- **Should the report warn of takes that have nobody logged?** Here only the clearance screen does. The report for a cut that nobody has logged is empty, just like a cleared one's, and the cut's screen calls its pieces cleared.
 - **May the report have email addresses?** Here it has those of namesakes, to tell them apart, though it's meant for a label or a broadcaster.
 
 ## Rules that always hold
@@ -41,6 +40,7 @@
 - Uncleared stretches that touch or overlap are one stretch, even across pieces, whoever is missing in each.
 - A stretch names everyone whose permission is missing in it, and nobody else.
 - An appearance that's trimmed out of the cut never counts.
+- A report with no rows means that every use is cleared and every take in the cut has someone logged.
 
 ## Other rules
 - A server holds one video, with one cut.
@@ -52,7 +52,7 @@
 - Deleting a take deletes its appearances. A take can't be shortened past an appearance or a piece.
 - Inviting an address again sends a new link, and gives the new invitation's role. It's refused under another name, so to correct a name, withdraw the invitation first.
 - Someone whose invitation is withdrawn stays in their takes, as untraced.
-- A frame with nobody logged in it is cleared. The clearance screen points out any take in the cut that has nobody logged at all.
+- A frame with nobody logged in it is cleared. The clearance screen points out any take in the cut that has nobody logged at all, and on the cut's screen its pieces say "Nobody logged" in place of their badges.
 - Timecodes start at 00:00:00:00 on the cut's frame 1, and don't drop frames. A stretch's second timecode is that of its last frame.
 - Editors can disable a performer who allows nothing and has never been logged, such as a stranger who joined. A refusal says why. An editor who leaves with a yes standing is demoted instead.
 - An account that's disabled stays so until it's enabled, even if it's logged in a take or has a removal.
@@ -60,4 +60,4 @@
 - A removal has the date and time, the person, the take's name at that time, the frames, the editor, and whom the person was identified as, if anyone.
 - Editors see all removals in one list, newest first. Someone there who has left the cast counts as having no account. A performer sees their own beside where they appear, without the editor.
 - A new piece goes at the end of the cut. Removing one closes the gap, and a take's frames may be used more than once.
-- The report has a row for each uncleared stretch, so a use that's cleared has none.
+- The report has a row for each uncleared stretch, so a use that's cleared has none. After those it has a row for each piece whose take has nobody logged, in the cut's order, with the use "All".

@@ -19,7 +19,11 @@ The timelines that the server sends an editor (src/overview.stet):
 - The stretches are in order, and no two touch.
 - Each stretch lists everyone who is missing in it once, with their exact frames in order and joined, and names nobody else.
 - Every saved piece is listed in order, with no gaps, at the same frames that the timelines go by.
+- A piece is listed as unlogged exactly when its take has no appearance.
 - Straight after a no, every frame that the performer was shown as theirs is marked for that use.
+
+The report that the page makes from those (site/src/report.stet):
+- It finds no row to write exactly when no use has a stretch and no piece is unlogged. What a row says, and writing it to the file, are only tested.
 
 Answers (src/release.stet, src/people.stet):
 - A no is never refused. A yes is taken exactly when what the performer's screen showed for that use is still current, and they've answered fewer than 1,000 times.
@@ -49,7 +53,7 @@ Every change that the server can save (src/state.stet). These are also checked a
 - Appearances and pieces stay within their takes, and whoever is logged stays in the cast.
 - Nobody in the cast is renamed.
 
-The proofs are about calls that return, so they don't rule out a panic. They trust Stet's store and its sign-in, and stop at the server's reply.
+The proofs are about calls that return, so they don't rule out a panic. They trust Stet's store and its sign-in. Apart from the one on the report, they stop at the server's reply.
 
 ## What's only checked as it runs
 - That only an editor sets someone else's name, and that no two takes share a name.
@@ -63,7 +67,7 @@ The proofs are about calls that return, so they don't rule out a panic. They tru
 - That a fair trim, split, removal or edit to the log is accepted, and that an editor isn't refused the timelines.
 - Several editors at once, old screens, lost replies and crashes. The whole server is also compared with a plain model, on generated edits and answers.
 - That performers can be invited and can join, on a server that's started with the settings above.
-- All that the page shows, including the drawings, totals, timecodes, the warning about empty takes and the report.
+- All that the page shows, including the drawings, totals, timecodes, the warnings about unlogged takes and the report's text.
 
 The app never sees the footage, so a timeline is only as right as the editors' log.
 

@@ -247,6 +247,17 @@ test "a piece with nobody logged is in the report, and isn't called cleared on t
   })
 }
 
+test "a report loses its last row only once every take in the cut has someone logged"
+    with scenarios, test_tabs {
+  play(() => {
+    (ed, rosa, _, sky) = street_and_sky()
+    say_yes(rosa, :broadcast)
+    expect report_rows(ed) == street_and_sky_report[1..]
+    log(ed, sky, "Ed", 99, 100)  // No piece keeps these frames.
+    expect report_rows(ed).is_empty()
+  })
+}
+
 test "a screen that's behind says so, and gives no report that's out of date"
     with scenarios, test_tabs {
   play(() => {

@@ -87,7 +87,11 @@ view PieceRow(placed: PlacedPiece, takes: [LoggedTake], cut: Overview) {
       <small class="muted">{placed.place.length().with_noun("frame", "frames")}</small>
     </div>
     <div class="row uses">
-      for timeline in cut.timelines { <UseBadge timeline={timeline} place={placed.place}/> }
+      if cut.unlogged.any(it => it.piece.id == placed.piece.id) {
+        <span class="badge warning">"Nobody logged"</span>
+      } else {
+        for timeline in cut.timelines { <UseBadge timeline={timeline} place={placed.place}/> }
+      }
     </div>
     <PieceButtons placed={placed} takes={takes} everyone={cut.everyone}/>
   </div>

@@ -42,11 +42,19 @@ fn findings(cut: Overview) -> List<Finding> {
     == (cut.unlogged.is_empty()
       and every timeline in cut.timelines { timeline.stretches.is_empty() })
 
-  cut.timelines.flat_map(timeline => timeline.stretches.map(stretch => Finding {
+  uncleared = cut.timelines.flat_map(timeline => timeline.stretches.map(stretch => Finding {
     use: timeline.use.title,
     frames: stretch.frames,
     missing: who_is_missing(cut, stretch),
   }))
+
+  unlogged = cut.unlogged.map(placed => Finding {
+    use: "All",
+    frames: placed.place,
+    missing: "Nobody is logged in this take",
+  })
+
+  uncleared + unlogged
 }
 
 fn who_is_missing(cut: Overview, stretch: Stretch) -> Text {
