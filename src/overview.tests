@@ -1,6 +1,6 @@
 import test_tabs { css, role }
 import server/scenarios { TestClient, becomes_true, kill, start, wait }
-import ./account { joined, signed_in }
+import ./account { joined, signed_in, stranger_called }
 import ./appearances { bar_place, log }
 import ./cut { add_piece, piece_at }
 import ./main { play }
@@ -255,6 +255,17 @@ test "a report loses its last row only once every take in the cut has someone lo
     expect report_rows(ed) == street_and_sky_report[1..]
     log(ed, sky, "Ed", 99, 100)  // No piece keeps these frames.
     expect report_rows(ed).is_empty()
+  })
+}
+
+test "the report doesn't give a namesake's address, though the editors' screens do"
+    with scenarios, test_tabs {
+  play(() => {
+    ((ed, _, _, _), _) = (street_and_sky(), stranger_called("Rosa"))
+    expect report_rows(ed) == street_and_sky_report
+    expect ed.open_tab("/clearance").texts(css(".missing span")) == ["Rosa (rosa@example.com)"]
+    expect ed.open_tab("/cast").texts(css("td .name"))
+      == ["Admin", "Ed", "Rosa (mal@example.com)", "Rosa (rosa@example.com)"]
   })
 }
 
