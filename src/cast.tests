@@ -5,7 +5,7 @@ import ./account { joined, mailed_code, signed_in, stranger_called }
 import ./appearances { log }
 import ./cut { add_piece }
 import ./main { play }
-import ./overview { sample_video }
+import ./overview { report_rows, sample_video }
 import ./people
 import ./release { say_yes }
 import ./takes { add_take }
@@ -167,6 +167,36 @@ test "no two people are listed alike, however they came to the cast" (arrivals: 
     listed = editor.send(Server.cast.list()).map(it => as_read(it.name))
     expect Set.of(listed).size == listed.size
     expect listed[1..].all(name => name.starts_with("sam lee"))
+  })
+}
+
+test "the report has each person's own name and no address, however they came to the cast"
+    with scenarios, test_tabs {
+  play(() => {
+    editor = signed_in("admin")
+    roof = add_take(editor, "Roof", 1, 99)
+    add_piece(editor, roof, 1, 99)
+    var entries = List<Text>()
+    for name in ["Sam", "SAM", "Sa\u{200b}m", "Sam (drums)", "\u{202e}Sam", "Maya"] {
+      for arrival in [Arrival.untraced, :invited, :invited, :withdrawn] {
+        frame = entries.size + 1
+        email: Text = "{frame}@example.com"
+        id = if arrival is :untraced {
+          editor.send(Server.cast.add_untraced(name)) catch _ { continue }  // It's a namesake.
+        } else {
+          editor.send(Server.people.invite(name, email, :performer))
+          editor.send(Server.cast.list()).filter(it => it.email == email)[0].id
+        }
+
+        editor.send(Server.appearances.add(roof, span(frame, frame), [id]))
+        if arrival is :withdrawn { editor.send(Server.people.withdraw(id)) }
+        entries.push("{name.replace("\u{202e}", "")} ({frame})")
+      }
+    }
+
+    expect report_rows(editor) == Use.all.map(
+      use => "{use.title},1,23,00:00:00:00,00:00:00:22,{entries.join("; ")},Roof: 1–23"
+    )
   })
 }
 
