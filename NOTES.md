@@ -2,7 +2,6 @@
 
 ## Open questions
 - **May an editor withdraw the invitation of someone who has a removal?** Here they may, since that's how a mistyped address is put right. Editors still see the removal, but that person never does, even if they're invited again.
-- **May the report have email addresses?** Here it has those of namesakes, to tell them apart, though it's meant for a label or a broadcaster.
 
 ## Rules that always hold
 ### Who may see and do what
@@ -49,6 +48,7 @@
 - The cut's first frame is 1. A take may be numbered from any frame, from 0 to 9,999,999.
 - An editor can add someone untraced, such as a passer-by. They have no account, so their frames aren't cleared. Once they're found, an editor moves their appearances to their account.
 - People who share a name, not counting what's in brackets after it, are shown to editors with their email addresses, or numbered if they have none. An editor who is choosing whom to log or identify always sees addresses.
+- The report goes to outsiders, so it gives each person's name as it was typed, with no address or number added. Namesakes get an entry each.
 - Deleting a take deletes its appearances. A take can't be shortened past an appearance or a piece.
 - Inviting an address again sends a new link, and gives the new invitation's role. It's refused under another name, so to correct a name, withdraw the invitation first.
 - Someone whose invitation is withdrawn stays in their takes, as untraced.

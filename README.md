@@ -64,6 +64,7 @@ The proofs are about calls that return, so they don't rule out a panic. They tru
 - That performers are refused the editors' calls, and that no mutation tells one performer about another. The compiler also checks that saved names, addresses and answers are only opened for their owner, for editors, and for the store's rules on answers and names.
 - That takes are saved as they were typed.
 - The names that editors are shown, and that no two are the same. Letters of different alphabets can still look alike, so go by the address.
+- That the report adds no email address to a name.
 - That a fair trim, split, removal or edit to the log is accepted, and that an editor isn't refused the timelines.
 - Several editors at once, old screens, lost replies and crashes. The whole server is also compared with a plain model, on generated edits and answers.
 - That performers can be invited and can join, on a server that's started with the settings above.

@@ -7,13 +7,21 @@ import server/private_rows { Private }
 import ../share/permission { PastAnswer, Permission, Use }
 import ./access
 import ./footage { Appearance }
-import ./listed_names { listed_names }
+import ./listed_names { listed_names, plain_name }
 import ./meaning { standing }
 import ./screen_time { is_screen_time, ScreenTime, TakePart }
 import ./state { Profile, State, UserName }
 
-// `name` tells them apart from everyone else. Someone with no `email` has no account.
-pub data CastMember { key id: Text, name: Text, email: Text?, permission: Permission }
+pub data CastMember {
+  key id: Text,
+  // This tells them apart from everyone else. It may have their address, so it's only for editors.
+  name: Text,
+  // This is for whatever goes to outsiders.
+  plain_name: Text,
+  // Someone with none has no account.
+  email: Text?,
+  permission: Permission,
+}
 
 pub data CastRecord { member: CastMember, time: ScreenTime, history: List<PastAnswer> }
 
@@ -41,6 +49,7 @@ export query list(editor: Staff, db: State) -> List<CastMember> {
     everyone.push(CastMember {
       id,
       name: names.get(id) else panic("everyone is given a name"),
+      plain_name: plain_name(profile),
       email: profile.email,
       permission: access.permission_of(db, editor, id),
     })

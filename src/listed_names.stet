@@ -10,7 +10,7 @@ pub fn listed_names(profiles: Map<Text, Profile>) -> Map<Text, Text> {
 
   var names = Map<Text, Text>(), untraced = Map<Text, Int>()
   for id, profile in profiles {
-    (name, key) = (without(profile.name, sets_direction), likeness(profile.name))
+    (name, key) = (plain_name(profile), likeness(profile.name))
     names[id] = if namesakes.get(key) == 1 {
       name
     } else if profile.email is some(email) {
@@ -24,6 +24,9 @@ pub fn listed_names(profiles: Map<Text, Profile>) -> Map<Text, Text> {
 
   names
 }
+
+// The name alone, which a namesake may share.
+pub fn plain_name(profile: Profile) -> Text { without(profile.name, sets_direction) }
 
 // This leaves out all from the first bracket on, which could imitate what a namesake is given.
 fn likeness(name: Str) -> Text {

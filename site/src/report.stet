@@ -4,7 +4,7 @@ import ../../share/clearance { Stretch }
 import ../../share/frames { Span }
 import ../../share/timecode { timecode }
 import ../../src/overview { Overview }
-import ./lookups { name_of, sources, spans_label }
+import ./lookups { sources, spans_label }
 
 // This asks the server afresh, since the screen may not have heard of a no that has just been
 // given.
@@ -58,7 +58,11 @@ fn findings(cut: Overview) -> List<Finding> {
 }
 
 fn who_is_missing(cut: Overview, stretch: Stretch) -> Text {
-  stretch.missing
-    .map(track => "{name_of(cut.everyone, track.person_id)} ({spans_label(track.spans)})")
-    .join("; ")
+  entries = stretch.missing.map(track => {
+    name = cut.everyone.first_where(member => member.id == track.person_id)?.plain_name
+      else panic("whoever is logged is in the cast")
+    "{name} ({spans_label(track.spans)})"
+  })
+
+  entries.join("; ")
 }
