@@ -1,9 +1,11 @@
 import test_tabs { css }
 import server/scenarios { TestClient, anonymous }
 import ../share/frames { span }
-import ./account { joined, signed_in }
+import ./account { joined, signed_in, stranger_called }
 import ./appearances { log }
+import ./cast { cast_member }
 import ./main { play }
+import ./overview { report_rows, street_and_sky, street_and_sky_report }
 
 // Logs a take, and returns its id.
 pub fn add_take(editor: TestClient, name: TakeName, first: Int, last: Int) -> Text {
@@ -16,6 +18,11 @@ pub fn resize_take(editor: TestClient, id: Str, first: Int, last: Int) {
     ..seen,
     frames: span(first, last),
   })))
+}
+
+pub fn rename_take(editor: TestClient, id: Str, name: TakeName) {
+  seen = editor.send(Server.takes.one(id)).details
+  _ = editor.send(Server.takes.update(id, Edit.of(seen, TakeDetails { ..seen, name })))
 }
 
 test "an editor logs a take, and is told of each mistake" with scenarios, test_tabs {
@@ -87,5 +94,27 @@ test "an editor renames a take, and deletes it" with scenarios, test_tabs {
     tab.click("Delete take")
     tab.click("Delete")
     expect tab.address() == "/takes" and tab.is_visible("No takes have been logged yet.")
+  })
+}
+
+test "a take's name can't reverse the frames that follow it" with scenarios, test_tabs {
+  set_time_limit(2m)
+  play(() => {
+    ((ed, rosa, street, _), _) = (street_and_sky(), stranger_called("Rosa"))
+    rename_take(ed, street, "Street\u{202e}")
+    expect report_rows(ed) == street_and_sky_report
+
+    for (person, address) in [
+      (ed, "/clearance"),
+      (ed, "/cut"),
+      (ed, "/takes"),
+      (ed, "/takes/{street}"),
+      (ed, "/cast/{cast_member(ed, "Rosa (rosa@example.com)").id}"),
+      (rosa, "/release"),
+    ] {
+      tab = person.open_tab(address)
+      expect tab.screen().contains("Street") and not tab.screen().contains("\u{202e}")
+      tab.close()
+    }
   })
 }
