@@ -25,7 +25,7 @@ export query pieces(editor: Staff, db: State) -> List<PlacedPiece> {
   for (id, saved) in access.pieces(db, editor) {
     placed.push(PlacedPiece {
       piece: CutPiece(id, saved),
-      take_name: access.filmed(db, editor, saved.take_id).name,
+      take_name: access.filmed(db, editor, saved.take_id).shown_name(),
       place: saved.frames.shifted(start - saved.frames.first),
     })
 
@@ -217,7 +217,7 @@ spec fn is_placed(db: State, index: Int, placed: PlacedPiece) -> Bool {
   placed.piece.id == id
     and placed.piece.take_id == saved.take_id
     and placed.piece.frames == saved.frames
-    and db.takes.row(saved.take_id)?.name == placed.take_name
+    and db.takes.row(saved.take_id)?.shown_name() == placed.take_name
     and placed.place.first == frames_before(db, index) + 1
     and placed.place.last == frames_before(db, index + 1)
 }

@@ -4,6 +4,7 @@ import unicode
 import server/store
 import ../share/frames { possible_frames, Span }
 import ../share/timecode { FrameRate }
+import ./direction { has_direction }
 
 pub type VideoTitle = Text
   where not unicode.trim(it).is_empty() and it.char_count() <= 80,
@@ -15,14 +16,25 @@ pub type TakeName = Text
   where not unicode.trim(it).is_empty() and it.char_count() <= 80,
     "Name the take, in up to 80 characters."
 
-pub data Take { name: TakeName, frames: Span } where frames.is_within(possible_frames)
+// `name` is as it was typed. It's private so that other code can only get it by `shown_name`.
+pub type Take { name: TakeName, pub frames: Span } where frames.is_within(possible_frames)
+
+pub Take is store.Row
+
+pub fn Take.new(name: TakeName, frames: Span) -> Take { Take { name, frames } }
+
+pub fn Take.shown_name(self) -> TakeName {
+  claim not has_direction(result)
+
+  @name
+}
 
 pub fn Take.check_has(self, frames: Span) {
   // Just the frames that lie outside the take are refused.
   claim succeeds == (@frames.first <= frames.first and frames.last <= @frames.last)
 
   if not frames.is_within(@frames) {
-    fail calls.invalid("“{@name}” only has frames {@frames.label()}.")
+    fail calls.invalid("“{@shown_name()}” only has frames {@frames.label()}.")
   }
 }
 

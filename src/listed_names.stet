@@ -1,6 +1,7 @@
 // The names that editors know the cast by. Anyone can join under any name, and one who is mistaken
 // for a performer ends up answering for their frames.
 import unicode
+import ./direction { without_direction }
 import ./state { Profile }
 
 // Gives each id a name that no other has. Namesakes get their address, or a number.
@@ -26,19 +27,10 @@ pub fn listed_names(profiles: Map<Text, Profile>) -> Map<Text, Text> {
 }
 
 // The name alone, which a namesake may share.
-pub fn plain_name(profile: Profile) -> Text { without(profile.name, sets_direction) }
+pub fn plain_name(profile: Profile) -> Text { without_direction(profile.name) }
 
 // This leaves out all from the first bracket on, which could imitate what a namesake is given.
 fn likeness(name: Str) -> Text {
-  visible = without(name.cut('(').0, unicode.is_default_ignorable)
+  visible = unicode.split_where(name.cut('(').0, unicode.is_default_ignorable).join("")
   unicode.name_key(unicode.words(visible).join(" "))
-}
-
-// One of these in a name could turn the frames or the names after it backward.
-fn sets_direction(c: Char) -> Bool {
-  Int(c) is 0x61c | 0x200e..=0x200f | 0x202a..=0x202e | 0x2066..=0x2069
-}
-
-fn without(text: Str, is_unwanted: fn(Char) -> Bool) -> Text {
-  unicode.split_where(text, is_unwanted).join("")
 }

@@ -26,7 +26,7 @@ pub fn ScreenTime.new(own: PersonalFootage) -> ScreenTime {
   in_cut = frames_in_cut(own)
   length = own.cut.sum(row => row.1.frames.length())
   whole_cut: Span? = if in_cut.is_empty() { none } else { Span { first: 1, last: length } }
-  takes = own.takes.map(((id, filmed)) => TakePart(own, id, filmed.name))
+  takes = own.takes.map(((id, filmed)) => TakePart(own, id, filmed.shown_name()))
   ScreenTime { whole_cut, in_cut, takes }
 }
 
@@ -112,7 +112,7 @@ pub spec fn is_screen_time(db: State, person_id: Text, time: ScreenTime) -> Bool
 }
 
 spec fn is_part(db: State, person_id: Text, take_id: Text, part: TakePart) -> Bool {
-  db.takes.row(take_id)?.name == part.name
+  db.takes.row(take_id)?.shown_name() == part.name
     and not part.logged.is_empty()
     and has_frames(db, person_id, take_id, part)
 }

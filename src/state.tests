@@ -8,13 +8,13 @@ const opening = Piece { take_id: "street", frames: span(1, 50), position: 1 }
 
 fn sample_state() -> State {
   var sample = State {}
-  sample.takes.insert("roof", Take { name: "Roof", frames: span(1, 100) })
+  sample.takes.insert("roof", Take("Roof", span(1, 100)))
   sample.decisions.insert(("ann", 0), said_no("ann"))
   sample.decisions.insert(("flo", 998), said_no("flo"))
   sample.decisions.insert(("gus", 999), said_no("gus"))
   set_name(edit sample, "ann", "Ann")
   sample.appearances.insert("dance", dance)
-  sample.takes.insert("street", Take { name: "Street", frames: span(1, 50) })
+  sample.takes.insert("street", Take("Street", span(1, 50)))
   sample.pieces.insert("opening", opening)
   sample
 }
@@ -56,7 +56,7 @@ test "nobody in the cast is renamed" {
 }
 
 test "only an editor changes the takes" {
-  stoop = Take { name: "Stoop", frames: span(1, 100) }
+  stoop = Take("Stoop", span(1, 100))
   id = each("roof", "stoop")
   expect is_allowed("eve", db => db.takes.put(id, stoop))
   expect not is_allowed("ann", db => db.takes.put(id, stoop))
@@ -119,10 +119,7 @@ test "only an editor logs someone, who has to be in the cast and within the take
 test "an appearance doesn't lose its person, its take or its frames" {
   expect not is_allowed("eve", db => db.profiles.remove("ann"))
   expect not is_allowed("eve", db => db.takes.remove("roof"))
-  expect not is_allowed("eve", db => db.takes.put("roof", Take {
-    name: "Roof",
-    frames: span(11, 100),
-  }))
+  expect not is_allowed("eve", db => db.takes.put("roof", Take("Roof", span(11, 100))))
 }
 
 test "only an editor changes the cut, and each piece stays within its take" {
@@ -131,10 +128,7 @@ test "only an editor changes the cut, and each piece stays within its take" {
   expect not is_allowed("ann", db => db.pieces.remove("opening"))
   expect not is_allowed("eve", db => db.pieces.put("new", Piece { ..opening, frames: span(1, 51) }))
   expect not is_allowed("eve", db => db.takes.remove("street"))
-  expect not is_allowed("eve", db => db.takes.put("street", Take {
-    name: "Street",
-    frames: span(1, 49),
-  }))
+  expect not is_allowed("eve", db => db.takes.put("street", Take("Street", span(1, 49))))
 }
 
 test "only an editor changes the video's settings" {

@@ -16,7 +16,7 @@ pub data TakeDetails { name: TakeName, frames: Span }
 pub data LoggedTake { key id: Text, details: TakeDetails, appearances: List<LoggedAppearance> }
 
 fn TakeDetails.new(saved: Take) -> TakeDetails {
-  TakeDetails { name: saved.name, frames: saved.frames }
+  TakeDetails { name: saved.shown_name(), frames: saved.frames }
 }
 
 fn describe(db: State, editor: Staff, id: Str) -> LoggedTake {
@@ -35,7 +35,7 @@ export query one(editor: Staff, db: State, id: Text) -> LoggedTake { describe(db
 export mutation add(_editor: Staff, edit db: State, edit tx: Tx, details: TakeDetails) -> Text {
   id = tx.new_id()
   check_name_is_free(db, id, details.name)
-  db.takes.insert(id, Take { name: details.name, frames: details.frames })
+  db.takes.insert(id, Take(details.name, details.frames))
   id
 }
 
@@ -55,7 +55,7 @@ export mutation update(
     )
   }
 
-  db.takes.put(id, Take { name: details.name, frames: details.frames })
+  db.takes.put(id, Take(details.name, details.frames))
   details
 }
 
@@ -85,6 +85,6 @@ export mutation delete(editor: Staff, edit db: State, seen: Seen<LoggedTake>) {
 fn check_name_is_free(db: State, id: Str, name: Str) {
   (other_id, other) = db.takes.find(it => it.name, unicode.name_key(name)) else return
   if other_id != id {
-    fail calls.invalid("There's already a take called “{other.name}”.", field: "name")
+    fail calls.invalid("There's already a take called “{other.shown_name()}”.", field: "name")
   }
 }
