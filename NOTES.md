@@ -49,6 +49,7 @@
 - An editor can add someone untraced, such as a passer-by. They have no account, so their frames aren't cleared. Once they're found, an editor moves their appearances to their account.
 - People who share a name, not counting what's in brackets after it, are shown to editors with their email addresses, or numbered if they have none. An editor who is choosing whom to log or identify always sees addresses.
 - The report goes to outsiders, so it gives each person's name as it was typed, with no address or number added. Namesakes get an entry each.
+- The characters that set text's direction are left out of a take's name wherever it's shown. A name that would then be blank, or the same as another take's, is refused. In older data, a blank one is shown as "Unnamed take", and two that are shown alike stay separate takes, neither of which can be edited without giving it a new name.
 - Deleting a take deletes its appearances. A take can't be shortened past an appearance or a piece.
 - Inviting an address again sends a new link, and gives the new invitation's role. It's refused under another name, so to correct a name, withdraw the invitation first.
 - Someone whose invitation is withdrawn stays in their takes, as untraced.

@@ -35,6 +35,9 @@ What a performer is told (src/screen_time.stet, src/privacy.stet):
 - They get exactly their own frames, in order and joined: in the cut, in each take that they're logged in, and which of those the cut keeps. They get the cut's length only if they're in it.
 - The four queries that they can call give the same reply, or the same refusal, whatever anyone else's name, address, answers and appearances are. That says nothing of how long a reply takes, and a new query needs its own proof.
 
+A take's name (src/footage.stet):
+- As it's shown, it has none of the characters that set text's direction. The compiler checks that code outside that file can't read the name as it was typed.
+
 Edits to the cut (src/cut.stet):
 - A move is accepted if its pieces exist. It puts the piece where it was asked to go, keeps every piece's frames, and leaves the others in order.
 - A split makes two pieces of one, at the frame that was asked for, and the cut plays the same frames as before.
@@ -62,7 +65,8 @@ The proofs are about calls that return, so they don't rule out a panic. They tru
 - That a late yes is still refused when several answers have overtaken it. Also the list of past answers, and their dates.
 - That someone who is disabled can't say yes, even at the same moment, and that an invitation can't be withdrawn once it's accepted.
 - That performers are refused the editors' calls, and that no mutation tells one performer about another. The compiler also checks that saved names, addresses and answers are only opened for their owner, for editors, and for the store's rules on answers and names.
-- That takes are saved as they were typed.
+- That takes are saved as they were typed, and that a name which would be shown as another take's is refused.
+- That the list of characters which set text's direction is Unicode's.
 - The names that editors are shown, and that no two are the same. Letters of different alphabets can still look alike, so go by the address.
 - That the report adds no email address to a name.
 - That a fair trim, split, removal or edit to the log is accepted, and that an editor isn't refused the timelines.

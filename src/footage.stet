@@ -4,7 +4,7 @@ import unicode
 import server/store
 import ../share/frames { possible_frames, Span }
 import ../share/timecode { FrameRate }
-import ./direction { has_direction }
+import ./direction { has_direction, without_direction }
 
 pub type VideoTitle = Text
   where not unicode.trim(it).is_empty() and it.char_count() <= 80,
@@ -26,7 +26,8 @@ pub fn Take.new(name: TakeName, frames: Span) -> Take { Take { name, frames } }
 pub fn Take.shown_name(self) -> TakeName {
   claim not has_direction(result)
 
-  @name
+  // Older data may have a name with nothing else in it.
+  TakeName.of(without_direction(@name)) else "Unnamed take"
 }
 
 pub fn Take.check_has(self, frames: Span) {
@@ -38,10 +39,14 @@ pub fn Take.check_has(self, frames: Span) {
   }
 }
 
-pub data TakeIndexes { name: store.Index<Text> }
+// `shown_name` isn't unique, since older data may have names that differ only in what isn't shown.
+pub data TakeIndexes { name: store.Index<Text>, shown_name: store.Index<Text> }
 
 pub TakeIndexes is store.Indexes<Text, Take> {
-  fn add_keys(edit self, _id: Text, row: Take) { @name.add_unique(unicode.name_key(row.name)) }
+  fn add_keys(edit self, _id: Text, row: Take) {
+    @name.add_unique(unicode.name_key(row.name))
+    @shown_name.add(unicode.name_key(row.shown_name()))
+  }
 }
 
 // Someone who is on screen in these frames of a take.

@@ -7,7 +7,7 @@ import ./meaning { appears, frames_before, is_kept, is_logged_at, playing_order 
 import ./state { State }
 
 // `logged` is their frames of a take, and `kept` is those of them that are in the cut.
-pub data TakePart { key name: Text, logged: List<Span>, kept: List<Span> }
+pub data TakePart { name: Text, logged: List<Span>, kept: List<Span> }
 
 // `in_cut` is in the cut's frame numbers. Someone who isn't in the cut isn't told its length.
 pub data ScreenTime { whole_cut: Span?, in_cut: List<Span>, takes: List<TakePart> }

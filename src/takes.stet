@@ -5,6 +5,7 @@ import server/backend { Staff, Tx }
 import ../share/frames { possible_frames, Span }
 import ./access
 import ./appearances { LoggedAppearance }
+import ./direction { without_direction }
 import ./footage { Take, TakeName }
 import ./meaning { keeps_the_log }
 import ./state { State }
@@ -34,7 +35,7 @@ export query one(editor: Staff, db: State, id: Text) -> LoggedTake { describe(db
 // Returns the new take's id.
 export mutation add(_editor: Staff, edit db: State, edit tx: Tx, details: TakeDetails) -> Text {
   id = tx.new_id()
-  check_name_is_free(db, id, details.name)
+  check_name(db, id, details.name)
   db.takes.insert(id, Take(details.name, details.frames))
   id
 }
@@ -48,15 +49,16 @@ export mutation update(
   claim keeps_the_log(old db, db)
 
   details = change.over(TakeDetails(access.filmed(db, editor, id)))
-  check_name_is_free(db, id, details.name)
+  check_name(db, id, details.name)
   if db.frames_in_use(id).first_where(it => not it.is_within(details.frames)) is some(used) {
     fail calls.invalid(
       "The take has to keep frames {used.label()}, which are logged or in the cut."
     )
   }
 
-  db.takes.put(id, Take(details.name, details.frames))
-  details
+  saved = Take(details.name, details.frames)
+  db.takes.put(id, saved)
+  TakeDetails(saved)
 }
 
 // Deletes the take's appearances too.
@@ -82,9 +84,13 @@ export mutation delete(editor: Staff, edit db: State, seen: Seen<LoggedTake>) {
   db.takes.remove(id)
 }
 
-fn check_name_is_free(db: State, id: Str, name: Str) {
-  (other_id, other) = db.takes.find(it => it.name, unicode.name_key(name)) else return
-  if other_id != id {
-    fail calls.invalid("There's already a take called “{other.shown_name()}”.", field: "name")
+// This goes by the name as it will be shown.
+fn check_name(db: State, id: Str, typed: Str) {
+  key = unicode.name_key(without_direction(typed))
+  if key.is_empty() { fail calls.invalid("Name the take.", field: "name") }
+  for (other_id, other) in db.takes.all_with_key(it => it.shown_name, key).to_list() {
+    if other_id != id {
+      fail calls.invalid("There's already a take called “{other.shown_name()}”.", field: "name")
+    }
   }
 }

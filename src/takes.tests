@@ -118,3 +118,21 @@ test "a take's name can't reverse the frames that follow it" with scenarios, tes
     }
   })
 }
+
+test "a take's name is refused if it would be shown blank, or as another's" with scenarios {
+  play(() => {
+    editor = signed_in("admin")
+    (roof, stoop) = (add_take(editor, "Ro\u{2067}of", 1, 9), add_take(editor, "Stoop", 1, 9))
+    expect add_take(editor, each("roof", "Roof \u{202e}"), 1, 9) fails e
+      and e.message == "There's already a take called “Roof”."
+    expect rename_take(editor, stoop, "\u{200f}Roof") fails e and e.kind is :invalid
+    expect add_take(editor, "\u{202e} ", 1, 9) fails e and e.message == "Name the take."
+    expect log(editor, roof, "Admin", 1, 10) fails e and e.message == "“Roof” only has frames 1–9."
+    resize_take(editor, roof, 1, 10)
+    expect editor.send(Server.takes.list()).map(it => it.details.name) == ["Roof", "Stoop"]
+  })
+}
+
+test "a take that was saved with only those characters for a name can still be listed" {
+  expect TakeDetails(Take("\u{202e}", span(1, 9))).name == "Unnamed take"
+}

@@ -41,15 +41,20 @@ view InTheCut(spans: [Span], whole: Span, rate: FrameRate) {
   </div>
 }
 
-data PartRow { name: Text, logged: Text, kept: Text }
+// Two takes from older data can be shown under one name, so rows go by their place.
+data PartRow { place: Int, name: Text, logged: Text, kept: Text }
 
 PartRow is fields.Fields
 
 view PartTable(parts: [TakePart]) {
-  live rows = parts.map(part => PartRow {
-    name: part.name,
-    logged: spans_label(part.logged),
-    kept: if part.kept.is_empty() { "None" } else { spans_label(part.kept) },
+  live rows = List.filled_by(parts.size, place => {
+    TakePart { name, logged, kept } = parts[place]
+    PartRow {
+      place,
+      name,
+      logged: spans_label(logged),
+      kept: if kept.is_empty() { "None" } else { spans_label(kept) },
+    }
   })
 
   live columns = [
@@ -57,7 +62,7 @@ view PartTable(parts: [TakePart]) {
     data_table.column("logged", "Frames filmed", sortable: false, cell_class: "wrap"),
     data_table.column("kept", "Kept in the cut", sortable: false, cell_class: "wrap"),
   ]
-  live table = data_table.table(@rows, row => row.name, @columns, is_paged: false)
+  live table = data_table.table(@rows, row => "{row.place}", @columns, is_paged: false)
 
   <data_table.Table table={@table} label="Takes"/>
 }
