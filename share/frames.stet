@@ -65,6 +65,50 @@ pub fn in_both(spans: [Span], others: [Span]) -> List<Span> {
   join(spans.flat_map(span => others.filter_map(other => other.overlap(span))))
 }
 
+// Returns the frames that are in `spans` but not in `others`, joined.
+pub fn without(spans: [Span], others: [Span]) -> List<Span> {
+  claim every frame: Int {
+    covers(result, frame) == (covers(spans, frame) and not covers(others, frame))
+  }
+
+  claim are_joined(result)
+
+  in_order = others.sorted_by(other => other.first)
+  join(spans.flat_map(span => gaps(span, in_order)))
+}
+
+// Returns the parts of `whole` that none of the spans has.
+fn gaps(whole: Span, in_order: [Span]) -> List<Span> {
+  proved require every i in 0..in_order.size {
+    every j in 0..i { in_order[j].first <= in_order[i].first }
+  }
+
+  claim every frame: Int {
+    covers(result, frame) == (whole.has(frame) and not covers(in_order, frame))
+  }
+
+  var found = List<Span>(), next = whole.first
+  for done, span in in_order {
+    invariant every frame: Int {
+      (covers(found, frame) or next <= frame <= whole.last)
+        == (whole.has(frame) and not covers(in_order[..done], frame))
+    }
+
+    invariant every gap in found {
+      every later in in_order[done..] { gap.last < later.first }
+    }
+
+    if next <= whole.last and next < span.first {
+      found.push(Span { first: next, last: min(span.first - 1, whole.last) })
+    }
+
+    next = max(next, span.last + 1)
+  }
+
+  if next <= whole.last { found.push(Span { first: next, last: whole.last }) }
+  found
+}
+
 // Counts each frame once, however many of the spans have it.
 pub fn count_frames(spans: [Span]) -> Int { join(spans).sum(span => span.length()) }
 

@@ -13,6 +13,13 @@ test "spans are joined if they touch, and not if a frame lies between them" {
   expect join([span(1, 30), span(1, 2), span(5, 6), span(31, 31)]) == [span(1, 31)]
 }
 
+test "taking frames away leaves the rest, in order and joined" {
+  expect without([span(100, 200)], [span(120, 180)]) == [span(100, 119), span(181, 200)]
+  expect without([span(100, 200)], [span(300, 400), span(150, 260)]) == [span(100, 149)]
+  expect without([span(71, 80), span(60, 70)], []) == [span(60, 80)]
+  expect without([span(5, 9)], [span(7, 9), span(1, 6), span(2, 3)]).is_empty()
+}
+
 test "a frame is counted once" (ends: List<(u8, u8)>) {
   spans = ends.map(((a, b)) => span(min(a, b), max(a, b)))
   var count = 0
