@@ -61,6 +61,20 @@ pub AppearanceIndexes is store.Indexes<Text, Appearance> {
   }
 }
 
+// Frames of a take in which someone was logged until an editor's change. It has its own copy of
+// each name, since it outlasts the take and the people.
+pub data Removal {
+  at: Moment,
+  person: Named,
+  take_id: Text,
+  take_name: Text,
+  frames: List<Span>,
+  editor: Named,
+  identified_as: Named?,
+}
+
+pub data Named { id: Text, name: Text }
+
 // Frames of a take that are in the cut. The cut plays its pieces from the lowest `position` up.
 pub data Piece { take_id: Text, frames: Span, position: Int }
 

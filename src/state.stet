@@ -7,7 +7,9 @@ import server/store
 import ../share/frames { Span }
 import ../share/permission { Permission, Use }
 import ./decisions { Decision, most_answers }
-import ./footage { Appearance, AppearanceIndexes, Piece, PieceIndexes, Take, TakeIndexes, Video }
+import ./footage {
+  Appearance, AppearanceIndexes, Piece, PieceIndexes, Removal, Take, TakeIndexes, Video,
+}
 import ./meaning { are_appearances_of, are_decisions_of, is_latest }
 import ./roles { Role }
 
@@ -27,6 +29,8 @@ pub type State {
   pub takes: store.Table<Text, Take, store.InMemory, TakeIndexes> = store.Table(),
   pub appearances: store.Table<Text, Appearance, store.InMemory, AppearanceIndexes> = store.Table(),
   pub pieces: store.Table<Text, Piece, store.InMemory, PieceIndexes> = store.Table(),
+  // By the person's id, and how many removals of anyone's had been saved before.
+  pub removals: store.Table<(Text, Int), Private<Removal>> = store.Table(),
 }
 
 pub State is store.Tables
@@ -52,7 +56,7 @@ pub State is saved_state.Stored {
   // This runs after every change, whichever mutation, job or sign-up made it. If a rule is broken,
   // nothing is saved. state.tests breaks each one on purpose.
   fn rules(before: State, after: State, edit tx: saved_state.Tx) {
-    State { video, profiles, decisions, takes, appearances, pieces } = after
+    State { video, profiles, decisions, takes, appearances, pieces, removals } = after
     is_editor = tx.role >= Role.editor.rank()
 
     only_own_name = profiles.all_changes(before.profiles, (id, _, _) => id == tx.user_id)
@@ -104,9 +108,14 @@ pub State is saved_state.Stored {
       and takes.all_changes(before.takes, (_, _, _) => false)
       and appearances.all_changes(before.appearances, (_, _, _) => false)
       and pieces.all_changes(before.pieces, (_, _, _) => false)
+      and removals.all_changes(before.removals, (_, _, _) => false)
     kept_footage =
       tx.keeps_rule("only an editor changes the footage", is_editor or is_footage_untouched)
     proved require kept_footage
+
+    are_removals_fixed = removals.all_old_rows(before.removals, _ => false)
+    kept_removals = tx.keeps_rule("a removal is never altered or erased", are_removals_fixed)
+    proved require kept_removals
   }
 
   // These are true of all the rows, at all times.

@@ -2,6 +2,7 @@
 // rule were weakened or removed.
 import ../share/frames { span }
 import ../share/permission { Permission }
+import ./footage { Named }
 
 const dance = Appearance { take_id: "roof", person_id: "ann", frames: span(10, 20) }
 const opening = Piece { take_id: "street", frames: span(1, 50), position: 1 }
@@ -16,7 +17,20 @@ fn sample_state() -> State {
   sample.appearances.insert("dance", dance)
   sample.takes.insert("street", Take("Street", span(1, 50)))
   sample.pieces.insert("opening", opening)
+  sample.removals.insert(("ann", 0), lost(span(21, 30)))
   sample
+}
+
+fn lost(frames: Span) -> Private<Removal> {
+  Private("ann", Removal {
+    at: Moment.epoch(),
+    person: Named { id: "ann", name: "Ann" },
+    take_id: "roof",
+    take_name: "Roof",
+    frames: [frames],
+    editor: Named { id: "eve", name: "Eve" },
+    identified_as: none,
+  })
 }
 
 fn said_no(owner: Str, at: Moment = Moment.epoch()) -> Private<Decision> {
@@ -134,4 +148,12 @@ test "only an editor changes the cut, and each piece stays within its take" {
 test "only an editor changes the video's settings" {
   expect is_allowed("eve", db => { db.video.frame_rate = 30 })
   expect not is_allowed("ann", db => { db.video.frame_rate = 30 })
+}
+
+test "only an editor saves a removal, and nobody alters or erases one" {
+  expect is_allowed("eve", db => db.removals.put(("ann", 1), lost(span(5, 9))))
+  expect not is_allowed("ann", db => db.removals.put(("ann", 1), lost(span(5, 9))))
+  anyone = each("ann", "eve", "max")
+  expect not is_allowed(anyone, db => db.removals.remove(("ann", 0)))
+  expect not is_allowed(anyone, db => db.removals.put(("ann", 0), lost(span(21, 29))))
 }
