@@ -6,7 +6,7 @@ import server/private_rows { Private }
 import ../share/clearance { Clip, is_sighted, shows, Sighting }
 import ../share/permission { Permission, Use }
 import ./decisions { Decision }
-import ./footage { Appearance, Piece, Take }
+import ./footage { Appearance, Piece, Removal, Take }
 import ./meaning {
   appears, fits_in_a_list, has_anyone, is_logged_at, only_one_order, playing_order, standing,
 }
@@ -120,20 +120,26 @@ pub fn piece(db: State, _editor: Staff, id: Str) -> Piece {
 }
 
 // The cut, with everyone who is logged in each piece's take.
-pub fn clips(db: State, _editor: Staff) -> List<Clip> {
+pub fn clips(db: State, editor: Staff) -> List<Clip> {
   claim every id: Text, frame: Int { shows(result, id, frame) == appears(db, id, frame) }
 
   whole_cut(db)
-    .map(((_, saved)) => Clip { frames: saved.frames, logged: sightings_in(db, saved.take_id) })
+    .map(((_, saved)) => Clip { frames: saved.frames, logged: sightings_in(db, editor, saved.take_id) })
 }
 
-fn sightings_in(db: State, take_id: Text) -> List<Sighting> {
+pub fn sightings_in(db: State, _editor: Staff, take_id: Text) -> List<Sighting> {
   claim every id: Text, frame: Int {
     is_sighted(result, id, frame) == is_logged_at(db, take_id, id, frame)
   }
 
   logged = db.appearances.all_with_key(it => it.take_id, take_id).values()
   logged.map(row => Sighting { person_id: row.person_id, frames: row.frames })
+}
+
+// Everyone's, newest first, with their numbers.
+pub fn removals(db: State, editor: Staff) -> List<(Int, Removal)> {
+  all = db.removals.all().to_list().map(((key, stored)) => (key.1, copy as_editor(editor, stored)))
+  all.sorted_by(row => -row.0)
 }
 
 // ## For both

@@ -5,6 +5,7 @@ import ../share/frames { Span }
 import ./access
 import ./footage { Appearance }
 import ./meaning { is_logged_at }
+import ./removals
 import ./state { State }
 
 pub data LoggedAppearance { key id: Text, person_id: Text, frames: Span }
@@ -47,7 +48,7 @@ export mutation add(
   }
 }
 
-export mutation update(editor: Staff, edit db: State, id: Text, change: Edit<Span>) -> Span {
+export mutation update(editor: Staff, edit db: State, edit tx: Tx, id: Text, change: Edit<Span>) -> Span {
   claim if succeeds {
     db.appearances.differs_only_at((old db).appearances, id)
       and (old db).appearances.row(id) is some(was)
@@ -58,16 +59,19 @@ export mutation update(editor: Staff, edit db: State, id: Text, change: Edit<Spa
   frames = change.over(saved.frames)
   access.filmed(db, editor, saved.take_id).check_has(frames)
   db.appearances.put(id, Appearance { ..saved, frames })
+  removals.record(edit db, editor, tx, [saved])
   frames
 }
 
-export mutation delete(editor: Staff, edit db: State, seen: Seen<LoggedAppearance>) {
+export mutation delete(editor: Staff, edit db: State, edit tx: Tx, seen: Seen<LoggedAppearance>) {
   claim if succeeds {
     db.appearances.differs_only_at((old db).appearances, seen.value.id)
       and not db.appearances.has(seen.value.id)
   }
 
   id = seen.value.id
-  seen.check_unchanged(LoggedAppearance(id, access.appearance(db, editor, id)))
+  saved = access.appearance(db, editor, id)
+  seen.check_unchanged(LoggedAppearance(id, saved))
   db.appearances.remove(id)
+  removals.record(edit db, editor, tx, [saved])
 }

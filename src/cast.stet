@@ -9,6 +9,7 @@ import ./access
 import ./footage { Appearance }
 import ./listed_names { listed_names, plain_name }
 import ./meaning { standing }
+import ./removals
 import ./screen_time { is_screen_time, ScreenTime, TakePart }
 import ./state { Profile, State, UserName }
 
@@ -88,7 +89,7 @@ export mutation add_untraced(editor: Staff, edit db: State, edit tx: Tx, name: U
 }
 
 // Gives an untraced person's appearances to the performer that they turned out to be.
-export mutation identify(editor: Staff, edit db: State, seen: Seen<Untraced>, performer_id: Text) {
+export mutation identify(editor: Staff, edit db: State, edit tx: Tx, seen: Seen<Untraced>, performer_id: Text) {
   // Every appearance of theirs moves, with its frames, and nobody else's changes.
   claim if succeeds {
     every key: Text {
@@ -107,6 +108,7 @@ export mutation identify(editor: Staff, edit db: State, seen: Seen<Untraced>, pe
     fail calls.invalid("Choose someone who has an account.", field: "performer_id")
   }
 
+  moved = db.appearances.all_with_key(it => it.person_id, id).values()
   theirs = db.appearances.all_with_key(it => it.person_id, id).keys()
   for done, key in theirs {
     invariant every other: Text {
@@ -120,6 +122,7 @@ export mutation identify(editor: Staff, edit db: State, seen: Seen<Untraced>, pe
     _ = db.appearances.update(key, appearance => { appearance.person_id = performer_id })
   }
 
+  removals.record(edit db, editor, tx, moved, identified_as: performer_id)
   forget(edit db, id)
 }
 

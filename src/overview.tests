@@ -68,7 +68,7 @@ pub fn report_rows(editor: TestClient) -> List<Text> {
   report.text().replace("\"", "").lines()[1..].map(row => Text(row))
 }
 
-fn marked(editor: TestClient, use: Use) -> List<Text> {
+pub fn marked(editor: TestClient, use: Use) -> List<Text> {
   editor.send(Server.overview.get()).timelines[Int(use)].stretches.map(it => it.frames.label())
 }
 

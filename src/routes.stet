@@ -9,6 +9,7 @@ import ./cut
 import ./overview
 import ./people
 import ./release
+import ./removals
 import ./reset
 import ./screen_time
 import ./state { database }
@@ -31,6 +32,7 @@ pub fn add(edit router: backend.Router) {
   overview.add_routes(edit router)
   people.add_routes(edit router)
   release.add_routes(edit router)
+  removals.add_routes(edit router)
   reset.add_routes(edit router)
   screen_time.add_routes(edit router)
   takes.add_routes(edit router)

@@ -8,6 +8,7 @@ import ./appearances { LoggedAppearance }
 import ./direction { without_direction }
 import ./footage { Take, TakeName }
 import ./meaning { keeps_the_log }
+import ./removals
 import ./state { State }
 
 // What an editor types about a take.
@@ -62,7 +63,7 @@ export mutation update(
 }
 
 // Deletes the take's appearances too.
-export mutation delete(editor: Staff, edit db: State, seen: Seen<LoggedTake>) {
+export mutation delete(editor: Staff, edit db: State, edit tx: Tx, seen: Seen<LoggedTake>) {
   // Nobody is taken out of a take that the cut uses, or out of any other.
   claim if succeeds {
     every key: Text { (old db).pieces.row(key)?.take_id != seen.value.id }
@@ -79,7 +80,9 @@ export mutation delete(editor: Staff, edit db: State, seen: Seen<LoggedTake>) {
     fail calls.invalid("This take is in the cut. Remove its pieces first.")
   }
 
+  was = db.appearances.all_with_key(it => it.take_id, id).values()
   for key in db.appearances.all_with_key(it => it.take_id, id).keys() { db.appearances.remove(key) }
+  removals.record(edit db, editor, tx, was)
   if db.is_in_use(id) { panic("nothing refers to the take by now") }
   db.takes.remove(id)
 }

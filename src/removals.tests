@@ -1,0 +1,130 @@
+import calls { Edit, Seen }
+import server/scenarios { TestClient, kill, start, wait }
+import ../share/frames { span }
+import ../share/permission { Use }
+import ./appearances { log, LoggedAppearance }
+import ./cast { cast_member, Untraced }
+import ./cut { piece_at }
+import ./main { play }
+import ./overview { marked, street_and_sky }
+import ./people
+import ./release { say_yes }
+import ./takes { rename_take }
+
+// The editors' list, as "Rosa, Street, 100–200, by Ed".
+fn listed(editor: TestClient) -> List<Text> {
+  editor.send(Server.removals.list()).map(it => {
+    frames = it.lost.frames.map(run => run.label()).join(" and ")
+    found: Text = if it.identified_as is some(name) { ", as {name}" } else { "" }
+    "{it.person}, {it.lost.take_name}, {frames}, by {it.editor}{found}"
+  })
+}
+
+pub fn first_appearance(editor: TestClient, take_id: Str) -> LoggedAppearance {
+  editor.send(Server.takes.one(take_id)).appearances[0]
+}
+
+fn correct(editor: TestClient, take_id: Str, first: Int, last: Int) {
+  seen = first_appearance(editor, take_id)
+  _ = editor.send(Server.appearances.update(seen.id, Edit.of(seen.frames, span(first, last))))
+}
+
+pub fn delete_appearance(editor: TestClient, take_id: Str) {
+  editor.send(Server.appearances.delete(Seen.of(first_appearance(editor, take_id))))
+}
+
+pub fn delete_take(editor: TestClient, id: Str) {
+  editor.send(Server.takes.delete(Seen.of(editor.send(Server.takes.one(id)))))
+}
+
+pub fn identify(editor: TestClient, id: Str, performer_id: Str) {
+  untraced = Untraced { id, takes: editor.send(Server.cast.record(id)).time.takes }
+  editor.send(Server.cast.identify(Seen.of(untraced), performer_id))
+}
+
+test "a correction saves the frames that it loses, and undoing it leaves them saved"
+    with scenarios {
+  play(() => {
+    (ed, _, street, _) = street_and_sky()
+    expect listed(ed).is_empty()
+    correct(ed, street, 120, 180)
+    expect listed(ed) == ["Rosa, Street, 100–119 and 181–200, by Ed"]
+    expect marked(ed, :broadcast) == ["110–170"]
+
+    saved = ed.send(Server.removals.list())
+    correct(ed, street, 100, 200)
+    kill()
+    start([])
+    expect ed.send(Server.removals.list()) == saved and marked(ed, :broadcast) == ["90–190"]
+  })
+}
+
+test "frames that another appearance of theirs still covers aren't lost" with scenarios {
+  play(() => {
+    (ed, _, street, sky) = street_and_sky()
+    log(ed, street, "Rosa", 150, 260)
+    delete_appearance(ed, street)
+    expect listed(ed) == ["Rosa, Street, 100–149, by Ed"] and marked(ed, :broadcast) == ["140–240"]
+
+    log(ed, street, "Rosa", 151, 300)
+    correct(ed, street, 150, 150)
+    expect listed(ed).size == 1
+
+    // It doesn't count that someone else is in that frame, or that she's in another take's.
+    log(ed, street, "Ed", 150, 151)
+    log(ed, street, "Rosa", 1, 1)
+    log(ed, sky, "Rosa", 1, 1)
+    delete_appearance(ed, street)
+    delete_appearance(ed, street)
+    expect listed(ed)[..2] == ["Rosa, Street, 150, by Ed", "Rosa, Street, 1, by Ed"]
+  })
+}
+
+test "identifying a passer-by saves a removal for each take, which outlasts them" with scenarios {
+  play(() => {
+    (ed, _, street, sky) = street_and_sky()
+    for use in Use.all { say_yes(ed, use) }
+    man = ed.send(Server.cast.add_untraced("Man with a dog"))
+    log(ed, street, "Man with a dog", 60, 70)
+    log(ed, street, "Man with a dog", 71, 80)
+    log(ed, sky, "Man with a dog", 5, 9)
+    identify(ed, man, cast_member(ed, "Ed").id)
+    expect listed(ed)
+      == ["Man with a dog, Street, 60–80, by Ed, as Ed", "Man with a dog, Sky, 5–9, by Ed, as Ed"]
+    expect ed.send(Server.cast.list()).all(member => member.id != man)
+  })
+}
+
+test "deleting a take saves a removal under its last name, unless that's refused" with scenarios {
+  play(() => {
+    (ed, _, street, _) = street_and_sky()
+    expect delete_take(ed, street) fails e and e.message.contains("in the cut")
+    expect correct(ed, street, 150, 501) fails e and e.message.contains("only has frames")
+    ed.send(Server.cut.remove(Seen.of(piece_at(ed, 1))))
+    expect listed(ed).is_empty()
+    rename_take(ed, street, each("Lane", "Lane\u{202e}"))
+    delete_take(ed, street)
+    expect listed(ed) == ["Rosa, Lane, 100–200, by Ed"]
+  })
+}
+
+test "a removal keeps its take's name, and tells namesakes apart after they've gone"
+    with scenarios {
+  play(() => {
+    (ed, _, street, sky) = street_and_sky()
+    delete_appearance(ed, street)
+    rename_take(ed, street, "Lane")
+    ed.send(Server.people.invite("Rosa\u{202e}", "typo@example.com", :performer))
+    (other, jogger) =
+      (cast_member(ed, "Rosa (typo@example.com)").id, ed.send(Server.cast.add_untraced("Jogger")))
+    log(ed, sky, "Jogger", 5, 9)
+    identify(ed, jogger, other)
+    delete_appearance(ed, sky)
+    ed.send(Server.people.withdraw(other))
+    expect listed(ed) == [
+      "Rosa (no account), Sky, 5–9, by Ed",
+      "Jogger, Sky, 5–9, by Ed, as Rosa (no account)",
+      "Rosa (rosa@example.com), Street, 100–200, by Ed",
+    ]
+  })
+}
