@@ -7,11 +7,12 @@ import server/scenarios { TestClient, anonymous, checkpoint }
 import ../share/permission { Use }
 import ./account { mailed_code, signed_in }
 import ./appearances { log }
-import ./cast
+import ./cast { cast_member }
 import ./cut { add_piece }
 import ./main { play }
 import ./people
 import ./release { say_yes }
+import ./removals { correct, identify }
 import ./reset
 import ./takes { add_take }
 import ./video { VideoDetails }
@@ -42,16 +43,19 @@ fn perform(editor: TestClient, name: Str, yes: [Use] = [], no: [Use] = []) {
 
 fn film_and_cut(editor: TestClient) {
   street = add_take(editor, "Street wide 3", 1, 1440)
+  log(editor, street, "Rosa Delgado", 380, 700)
+  correct(editor, street, 410, 655)
   log(editor, street, "Luis Ferreira", 1, 1440)
   log(editor, street, "Jun Watanabe", 200, 1300)
-  log(editor, street, "Rosa Delgado", 410, 655)
   log(editor, street, "Man with a dog", 700, 820)
   roof = add_take(editor, "Rooftop solo 2", 1001, 2200)
   log(editor, roof, "Maya Okafor", 1040, 1380)
   log(editor, roof, "Maya Okafor", 1900, 2150)
   laundry = add_take(editor, "Laundromat dolly 1", 1, 960)
   log(editor, laundry, "Jun Watanabe", 1, 960)
-  log(editor, laundry, "Walter Pruitt", 300, 540)
+  neighbor = editor.send(Server.cast.add_untraced("Neighbor in a hat"))
+  log(editor, laundry, "Neighbor in a hat", 300, 540)
+  identify(editor, neighbor, cast_member(editor, "Walter Pruitt").id)
   log(editor, laundry, "Rosa Delgado", 702, 704)
   sky = add_take(editor, "Skyline at dusk", 1, 480)
 
@@ -69,7 +73,7 @@ test "every screen fits a phone" with scenarios, test_tabs {
     tab = editor.open_tab("/takes/{editor.send(Server.takes.list())[0].id}")
     tab.resize(360, 740)
     expect not tab.overflows_horizontally(css("html"))
-    for address in ["/clearance", "/cut", "/takes", "/cast", "/release", "/people"] {
+    for address in ["/clearance", "/cut", "/takes", "/cast", "/removals", "/release", "/people"] {
       tab.visit(address)
       expect not tab.overflows_horizontally(css("html"))
     }

@@ -1,7 +1,9 @@
 import calls { Edit, Seen }
+import test_tabs { css }
 import server/scenarios { TestClient, kill, start, wait }
 import ../share/frames { span }
 import ../share/permission { Use }
+import ./account { signed_in }
 import ./appearances { log, LoggedAppearance }
 import ./cast { cast_member, Untraced }
 import ./cut { piece_at }
@@ -24,7 +26,7 @@ pub fn first_appearance(editor: TestClient, take_id: Str) -> LoggedAppearance {
   editor.send(Server.takes.one(take_id)).appearances[0]
 }
 
-fn correct(editor: TestClient, take_id: Str, first: Int, last: Int) {
+pub fn correct(editor: TestClient, take_id: Str, first: Int, last: Int) {
   seen = first_appearance(editor, take_id)
   _ = editor.send(Server.appearances.update(seen.id, Edit.of(seen.frames, span(first, last))))
 }
@@ -125,6 +127,26 @@ test "a removal keeps its take's name, and tells namesakes apart after they've g
       "Rosa (no account), Sky, 5–9, by Ed",
       "Jogger, Sky, 5–9, by Ed, as Rosa (no account)",
       "Rosa (rosa@example.com), Street, 100–200, by Ed",
+    ]
+  })
+}
+
+test "editors see every removal on one screen, newest first" with scenarios, test_tabs {
+  play(() => {
+    (ed, _, street, sky) = street_and_sky()
+    tab = ed.open_tab("/cast")
+    tab.click("Removals")
+    expect tab.is_visible("No frames have left anyone's log.")
+
+    correct(ed, street, 120, 180)
+    wait(2m)
+    man = ed.send(Server.cast.add_untraced("Man with a dog"))
+    log(ed, sky, "Man with a dog", 5, 9)
+    identify(signed_in("admin"), man, cast_member(ed, "Ed").id)
+    tab.reload()
+    expect tab.texts(css("td")).chunks(5).map(row => row.join(" | ")) == [
+      "Man with a dog Identified as Ed | Sky | 5–9 | Admin | Mar 1, 2027, 9:02 AM",
+      "Rosa | Street | 100–119, 181–200 | Ed | Mar 1, 2027, 9:00 AM",
     ]
   })
 }

@@ -11,6 +11,7 @@ import ./layout { Layout, Shell }
 import ./member_screen
 import ./people_screen
 import ./release_screen
+import ./removals_screen
 import ./reset_screens
 import ./take_screen
 import ./takes_screen

@@ -49,6 +49,7 @@ pub view Shell(children: view()) in Layout {
           <NavLink to="cut"><Icon name={icons.scissors}/>"Cut"</NavLink>
           <NavLink to="takes"><Icon name={icons.film}/>"Takes"</NavLink>
           <NavLink to="cast"><Icon name={icons.users}/>"Cast"</NavLink>
+          <NavLink to="removals"><Icon name={icons.eraser}/>"Removals"</NavLink>
           <NavLink to="release"><Icon name={icons.signature}/>"My release"</NavLink>
         </nav>
       }
