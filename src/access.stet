@@ -40,6 +40,11 @@ pub fn own_history(db: State, user: User) -> List<Decision> {
   db.decisions_of(user.id).filter_map(((_, stored)) => copy own(user, stored))
 }
 
+// Newest first. These name the editor, whom the performer mustn't be told.
+pub fn own_removals(db: State, user: User) -> List<Removal> {
+  db.removals_of(user.id).filter_map(((_, stored)) => copy own(user, stored))
+}
+
 // The cut's pieces, one person's appearances, and the takes that those are in. The pieces and the
 // takes come with their ids.
 pub data PersonalFootage {

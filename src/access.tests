@@ -12,6 +12,7 @@ import ./main { play }
 import ./overview { sample_video }
 import ./people { invited }
 import ./release { say_yes, seen_choice }
+import ./removals { first_appearance }
 import ./takes { add_take, resize_take }
 
 // This fails if a performer can see or change what's another's, or use what's only for editors. It
@@ -87,6 +88,23 @@ test "a performer can't tell where another appears, even in the same piece" with
       outsiders: [bo, anonymous()],
       () => admin.post_call(Server.appearances.add(roof, span(10, 20), [ann_id])),
       () => admin.post_call(Server.appearances.add(roof, span(60, 90), [ann_id])),
+    )
+  })
+}
+
+test "a performer can't tell which frames have left another's log" with scenarios {
+  set_time_limit(5m)
+  two_worlds.run(play, worlds => {
+    (admin, _, bo) = (signed_in("admin"), joined("ann"), joined("bo"))
+    roof = add_take(admin, "Roof", 1, 100)
+    log(admin, roof, "ann", 1, 50)
+    log(admin, roof, "bo", 2, 100)
+    seen = first_appearance(admin, roof)
+    _ = worlds.secretly_either(
+      owner: admin,
+      outsiders: [bo, anonymous()],
+      () => admin.post_call(Server.appearances.update(seen.id, Edit.of(seen.frames, span(1, 9)))),
+      () => admin.post_call(Server.appearances.update(seen.id, Edit.of(seen.frames, span(1, 60)))),
     )
   })
 }

@@ -1,6 +1,6 @@
 // The trace that's left when someone is no longer logged in frames of a take. Those frames no
 // longer need their permission, so an edit to the log could otherwise get round a no unseen.
-import server/backend { Staff, Tx }
+import server/backend { Staff, Tx, User }
 import server/private_rows { Private }
 import ../share/clearance { frames_of }
 import ../share/frames { Span, without }
@@ -23,6 +23,11 @@ pub data ListedRemoval {
 
 fn LostFrames.new(saved: Removal) -> LostFrames {
   LostFrames { at: saved.at, take_name: saved.take_name, frames: saved.frames }
+}
+
+// Gives the performer's own, newest first.
+export query mine(user: User, db: State) -> List<LostFrames> {
+  access.own_removals(db, user).map(saved => LostFrames(saved))
 }
 
 // Gives everyone's, newest first.

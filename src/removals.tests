@@ -3,7 +3,7 @@ import test_tabs { css }
 import server/scenarios { TestClient, kill, start, wait }
 import ../share/frames { span }
 import ../share/permission { Use }
-import ./account { signed_in }
+import ./account { joined, signed_in }
 import ./appearances { log, LoggedAppearance }
 import ./cast { cast_member, Untraced }
 import ./cut { piece_at }
@@ -84,7 +84,7 @@ test "frames that another appearance of theirs still covers aren't lost" with sc
 
 test "identifying a passer-by saves a removal for each take, which outlasts them" with scenarios {
   play(() => {
-    (ed, _, street, sky) = street_and_sky()
+    (ed, rosa, street, sky) = street_and_sky()
     for use in Use.all { say_yes(ed, use) }
     man = ed.send(Server.cast.add_untraced("Man with a dog"))
     log(ed, street, "Man with a dog", 60, 70)
@@ -94,12 +94,14 @@ test "identifying a passer-by saves a removal for each take, which outlasts them
     expect listed(ed)
       == ["Man with a dog, Street, 60–80, by Ed, as Ed", "Man with a dog, Sky, 5–9, by Ed, as Ed"]
     expect ed.send(Server.cast.list()).all(member => member.id != man)
+    expect rosa.send(Server.removals.mine()).is_empty()
+      and ed.send(Server.removals.mine()).is_empty()
   })
 }
 
 test "deleting a take saves a removal under its last name, unless that's refused" with scenarios {
   play(() => {
-    (ed, _, street, _) = street_and_sky()
+    (ed, rosa, street, _) = street_and_sky()
     expect delete_take(ed, street) fails e and e.message.contains("in the cut")
     expect correct(ed, street, 150, 501) fails e and e.message.contains("only has frames")
     ed.send(Server.cut.remove(Seen.of(piece_at(ed, 1))))
@@ -107,6 +109,7 @@ test "deleting a take saves a removal under its last name, unless that's refused
     rename_take(ed, street, each("Lane", "Lane\u{202e}"))
     delete_take(ed, street)
     expect listed(ed) == ["Rosa, Lane, 100–200, by Ed"]
+    expect rosa.send(Server.removals.mine()) == [ed.send(Server.removals.list())[0].lost]
   })
 }
 
@@ -148,5 +151,27 @@ test "editors see every removal on one screen, newest first" with scenarios, tes
       "Man with a dog Identified as Ed | Sky | 5–9 | Admin | Mar 1, 2027, 9:02 AM",
       "Rosa | Street | 100–119, 181–200 | Ed | Mar 1, 2027, 9:00 AM",
     ]
+  })
+}
+
+test "a performer sees their own removals without the editor, even once they're in no take"
+    with scenarios, test_tabs {
+  play(() => {
+    ((ed, rosa, street, _), bo) = (street_and_sky(), joined("bo"))
+    correct(ed, street, 120, 180)
+    wait(2m)
+    ed.send(Server.cut.remove(Seen.of(piece_at(ed, 1))))
+    rename_take(ed, street, "Lane")
+    delete_take(ed, street)
+
+    tab = rosa.open_tab("/")
+    expect tab.texts(css("td")).chunks(3).map(row => row.join(" | ")) == [
+      "Lane | 120–180 | Mar 1, 2027, 9:02 AM",
+      "Street | 100–119, 181–200 | Mar 1, 2027, 9:00 AM",
+    ]
+    expect tab.is_visible("No longer logged in any take.") and not tab.screen().contains("Ed")
+    expect rosa.send(Server.removals.list()) fails e and e.kind is :forbidden
+    expect bo.send(Server.removals.mine()).is_empty()
+    expect not bo.open_tab("/").is_visible("Removed from your log")
   })
 }

@@ -206,6 +206,10 @@ pub fn State.appearances_of(self, person_id: Text) -> List<(Text, Appearance)> {
   @appearances.all_with_key(it => it.person_id, person_id).to_list()
 }
 
+pub fn State.removals_of(self, person_id: Text) -> List<((Text, Int), Private<Removal>)> {
+  @removals.all().under(person_id).reversed().to_list()
+}
+
 fn State.was_filmed(self, take_id: Str, frames: Span) -> Bool {
   @takes.get(take_id) is some(filmed) and frames.is_within(filmed.frames)
 }

@@ -2,15 +2,18 @@
 import calls
 import icons { Icon }
 import ../../src/release { Choice }
+import ../../src/removals
 import ../../src/screen_time
 import ../../src/video
 import ./answers { AnswerBadge, History, UseIcon }
 import ./layout { Shell }
+import ./own_removals { OwnRemovals }
 import ./whereabouts { Whereabouts }
 
 view ReleaseScreen() at "/release" in Shell {
   live mine = await Server.release.mine()
   live time = await Server.screen_time.mine()
+  live removed = await Server.removals.mine()
   live details = await Server.video.details()
 
   <title>"Your release"</title>
@@ -27,8 +30,9 @@ view ReleaseScreen() at "/release" in Shell {
   </div>
   <section>
     <h2>"Where you appear"</h2>
-    <Whereabouts time={@time} rate={@details.frame_rate}/>
+    <Whereabouts time={@time} rate={@details.frame_rate} was_logged={not @removed.is_empty()}/>
   </section>
+  if not @removed.is_empty() { <OwnRemovals removals={@removed}/> }
   <section>
     <h2>"Your answers so far"</h2>
     <History history={@mine.history}/>

@@ -7,11 +7,13 @@ import ../../src/screen_time { ScreenTime, TakePart }
 import ./lanes { Bar, Lane, Lanes }
 import ./lookups { spans_label }
 
-pub view Whereabouts(time: ScreenTime, rate: FrameRate) {
+pub view Whereabouts(time: ScreenTime, rate: FrameRate, was_logged: Bool = false) {
   if time.whole_cut is some(whole) {
     <InTheCut spans={time.in_cut} whole={whole} rate={rate}/>
   } else if time.takes.is_empty() {
-    <p class="empty">"Not logged in any take yet."</p>
+    <p class="empty">
+      if was_logged { "No longer logged in any take." } else { "Not logged in any take yet." }
+    </p>
   } else {
     <p>"Filmed, but not in the cut as it stands."</p>
   }
