@@ -145,4 +145,16 @@ fn lock_out(staff: Staff, db: State, edit tx: Tx, id: Text) {
       "They've allowed a use of their image, so they have to be able to sign in and take that back."
     )
   }
+
+  if db.is_logged(id) {
+    fail calls.invalid(
+      "They're logged in a take, so they have to be able to sign in and see where."
+    )
+  }
+
+  if not db.removals_of(id).is_empty() {
+    fail calls.invalid(
+      "Frames have been removed from their log, so they have to be able to sign in and see that."
+    )
+  }
 }

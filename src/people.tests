@@ -1,13 +1,17 @@
 import test_tabs { open_tab }
 import server/scenarios { TestClient, anonymous, checkpoint }
-import ./account { mailed_code, signed_in }
+import ../share/permission { Use }
+import ./account { joined, mailed_code, signed_in }
 import ./appearances { log }
 import ./cast
 import ./main { play }
+import ./overview { street_and_sky }
 import ./people
+import ./removals { delete_appearance }
 import ./reset
 import ./roles { Role }
 import ./takes { add_take }
+import ./release
 
 // Returns someone whom the admin has invited, and their account's id.
 pub fn invited(name: Str, role: Role = :performer) -> (TestClient, Text) {
@@ -61,6 +65,39 @@ test "an admin can disable another, even the first, but not themselves" with sce
     ann.send(Server.people.set_disabled(id_of(ann, "admin"), true))
     expect first.send(Server.people.list()) fails e and e.kind is :signed_out
     expect ann.send(Server.people.set_disabled(ann_id, true)) fails e and e.kind is :forbidden
+  })
+}
+
+test "nobody is locked out who is logged in a take or has a removal, and the editor is told why"
+    with scenarios, test_tabs {
+  play(() => {
+    ((ed, rosa, street, _), stranger) = (street_and_sky(), joined("mal"))
+    for use in Use.all { rosa.send(Server.release.refuse(use)) }
+    disabling = Server.people.set_disabled(id_of(ed, "rosa"), true)
+    expect ed.send(disabling) fails e and e.message.contains("logged in a take")
+
+    delete_appearance(ed, street)
+    tab = ed.open_tab("/people")
+    tab.click("Change rosa@example.com")
+    tab.click("Disable")
+    expect tab.screen().contains("Frames have been removed from their log")
+    expect rosa.send(Server.removals.mine()).size == 1
+
+    ed.send(Server.people.set_disabled(id_of(ed, "mal"), true))
+    expect stranger.send(Server.account.me()) fails e and e.kind is :signed_out
+  })
+}
+
+test "an account that's already disabled stays so until it's enabled" with scenarios {
+  play(() => {
+    (admin, (_, id)) = (signed_in("admin"), invited("ann"))
+    admin.send(Server.people.set_disabled(id, true))
+    roof = add_take(admin, "Roof", 1, 100)
+    log(admin, roof, "ann", 1, 10)
+    delete_appearance(admin, roof)
+    expect admin.send(Server.people.list()).any(it => it.id == id and it.is_disabled)
+    admin.send(Server.people.set_disabled(id, false))
+    expect signed_in("ann").send(Server.removals.mine()).size == 1
   })
 }
 
