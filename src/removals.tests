@@ -1,4 +1,5 @@
 import calls { Edit, Seen }
+import tasks
 import test_tabs { css }
 import server/scenarios { TestClient, kill, start, wait }
 import ../share/frames { span }
@@ -173,5 +174,34 @@ test "a performer sees their own removals without the editor, even once they're 
     expect rosa.send(Server.removals.list()) fails e and e.kind is :forbidden
     expect bo.send(Server.removals.mine()).is_empty()
     expect not bo.open_tab("/").is_visible("Removed from your log")
+  })
+}
+
+test "overlapping appearances that are deleted at once lose each frame just once" with scenarios {
+  play(() => {
+    ((ed, _, street, _), admin) = (street_and_sky(), signed_in("admin"))
+    log(ed, street, "Rosa", 150, 260)
+    both = ed.send(Server.takes.one(street)).appearances
+    simulate(only: [], () => {
+      _ = tasks.map_index(2, i => {
+        (if i == 0 { ed } else { admin }).post_call(Server.appearances.delete(Seen.of(both[i])))
+      })
+
+      saved = listed(ed)
+      expect saved == ["Rosa, Street, 150–260, by Admin", "Rosa, Street, 100–149, by Ed"]
+        or saved == ["Rosa, Street, 100–200, by Ed", "Rosa, Street, 201–260, by Admin"]
+    })
+  })
+}
+
+test "a removal is saved once, whatever the network does" with scenarios, test_tabs {
+  play(() => {
+    (ed, _, street, _) = street_and_sky()
+    tab = ed.open_tab("/takes/{street}")
+    tab.click("Delete Rosa in 100–200")
+    tab.set_network(each(:lost_reply(1), :repeat(5s)))
+    tab.click("Delete")
+    wait(45s)
+    expect listed(ed) == ["Rosa, Street, 100–200, by Ed"]
   })
 }
