@@ -1,6 +1,6 @@
 # Releases Along the Cut
 
-A clearance timeline for a music video, written in Stet. Dancers and neighbors sign in, see where they appear, and allow or refuse broadcast, online and advertising use of their image. Editors log who appears in which frames of each take, and build the cut from pieces of those takes. The app draws a timeline for each use, with every uncleared stretch exact to the frame and the names of those who are missing, and offers the same as a spreadsheet. NOTES.md has the rules.
+A clearance timeline for a music video, written in Stet. Dancers and neighbors sign in, see where they appear, and allow or refuse broadcast, online and advertising use of their image. Editors log who appears in which frames of each take, and build the cut from pieces of those takes. The app draws a timeline for each use, with every uncleared stretch exact to the frame and the names of those who are missing, and offers the same as a spreadsheet. Frames that leave someone's log are kept as a removal, which that person and the editors can see. NOTES.md has the rules.
 
 ## Starting it
 
@@ -29,11 +29,12 @@ Answers (src/release.stet, src/people.stet):
 - A no is never refused. A yes is taken exactly when what the performer's screen showed for that use is still current, and they've answered fewer than 1,000 times.
 - An answer that's taken is then in force, and changes no other use and nobody else's. The performer and the editors are sent the answers that are in force.
 - If a no overtakes a yes that's on its way, the no stands, even if it repeats an earlier one. Each answer that's taken is saved as a new row, apart from a repeated no past the limit.
-- A call to disable someone fails while a yes of theirs stands. The compiler checks that no other code of ours disables an account, and that none calls the library's functions for setting someone else's password or address.
+- A call to disable someone fails while a yes of theirs stands, while they're logged in a take, or if they have a removal. The compiler checks that no other code of ours disables an account, and that none calls the library's functions for setting someone else's password or address.
 
-What a performer is told (src/screen_time.stet, src/privacy.stet):
+What a performer is told (src/screen_time.stet, src/removals.stet, src/privacy.stet):
 - They get exactly their own frames, in order and joined: in the cut, in each take that they're logged in, and which of those the cut keeps. They get the cut's length only if they're in it.
-- The four queries that they can call give the same reply, or the same refusal, whatever anyone else's name, address, answers and appearances are. That says nothing of how long a reply takes, and a new query needs its own proof.
+- They get the time, the take's name and the frames of each of their own removals, and of no others.
+- The five queries that they can call give the same reply, or the same refusal, whatever anyone else's name, address, answers, appearances and removals are, and whichever editor made their own removals. That says nothing of how long a reply takes, and a new query needs its own proof.
 
 A take's name (src/footage.stet):
 - As it's shown, it has none of the characters that set text's direction. The compiler checks that code outside that file can't read the name as it was typed.
@@ -48,11 +49,17 @@ Edits to the log (src/appearances.stet, src/cast.stet, src/takes.stet):
 - Identifying a passer-by moves every appearance of theirs, with its frames, and nobody else's.
 - No edit to the cut or to a take's name or frames changes who is logged, and nor does withdrawing an invitation. A take is only deleted if it isn't in the cut, and the other takes keep their appearances.
 
+Removals (src/state.stet, src/removals.stet and the edits to the log):
+- Any change that the server can save, even by code that's added later, saves removals of exactly the frames in which it leaves someone no longer logged.
+- Correcting or deleting an appearance, deleting a take and identifying a passer-by each save at most one removal for each person and take. It has at least one frame, with its frames in order and joined, and has the change's time, the person, the take's name as it was then shown, the editor, and whom the person was identified as.
+- Editors are sent every removal's time, take's name and frames, with the highest number first.
+
 Every change that the server can save (src/state.stet). These are also checked as it's saved:
 - Nobody records an answer for someone else, and no answer is altered or erased.
 - A new answer follows the person's last one, says yes or no to one use, and leaves the other uses as they were.
 - After a person's 1,000th answer, only a no that changes where they stand is saved.
-- Only editors and admins change the takes, the appearances or the cut.
+- Only editors and admins change the takes, the appearances or the cut, or save a removal.
+- No removal is altered or erased.
 - Appearances and pieces stay within their takes, and whoever is logged stays in the cast.
 - Nobody in the cast is renamed.
 
@@ -64,17 +71,22 @@ The proofs are about calls that return, so they don't rule out a panic. They tru
 ## What's only tested
 - That a late yes is still refused when several answers have overtaken it. Also the list of past answers, and their dates.
 - That someone who is disabled can't say yes, even at the same moment, and that an invitation can't be withdrawn once it's accepted.
-- That performers are refused the editors' calls, and that no mutation tells one performer about another. The compiler also checks that saved names, addresses and answers are only opened for their owner, for editors, and for the store's rules on answers and names.
+- That performers are refused the editors' calls, and that no mutation tells one performer about another. The compiler also checks that saved names, addresses, answers and removals are only opened for their owner, for editors, and for the store's rules on answers and names.
 - That takes are saved as they were typed, and that a name which would be shown as another take's is refused.
 - That the list of characters which set text's direction is Unicode's.
 - The names that editors are shown, and that no two are the same. Letters of different alphabets can still look alike, so go by the address.
 - That the report adds no email address to a name.
+- That removals are numbered as they're saved, and so are listed newest first, and the names that editors are shown in them.
+- That someone who allows nothing and was never logged can be disabled.
 - That a fair trim, split, removal or edit to the log is accepted, and that an editor isn't refused the timelines.
 - Several editors at once, old screens, lost replies and crashes. The whole server is also compared with a plain model, on generated edits and answers.
 - That performers can be invited and can join, on a server that's started with the settings above.
 - All that the page shows, including the drawings, totals, timecodes, the warnings about unlogged takes and the report's text.
 
-The app never sees the footage, so a timeline is only as right as the editors' log.
+The app never sees the footage, so a timeline is only as right as the editors' log. A removal shows that the log has shrunk, but not that someone was never logged.
+
+## How large a shoot can be
+The timelines take time and memory for each piece, times the appearances in its take. 1,000 pieces of one take that has 6,000 appearances are refused their timelines, since the request runs out of memory.
 
 ## Ready-made parts
 The page uses Stet's look, icons, avatars, data tables, sortable list, dialogs, toasts, tabs, menus, tooltips, shortcuts and MultiSelect. It leaves out these:
@@ -88,6 +100,6 @@ Stet's pages are experimental. Replace SMTP=log with real mail before performers
 For a hosting service, run `stet release --verify --target x86_64-linux-gnu` and then `stet deploy docker`, which adds a Dockerfile and out/backup. Ship everything in out/, and give it these settings. `stet doc DEPLOY BACKUPS` has the rest.
 - HOST=0.0.0.0 serves other machines, and PORT is 8080 by default. HOSTS lists the names that people call it by, separated by commas, such as notes.example.com or a router's nas.lan or nas.fritz.box. The server refuses any other, apart from an address or a local name such as localhost.
 - STET_BEHIND_PROXY=https says that a proxy in front of it handles TLS. With no proxy, as on a local network, set it to `none`. Passwords and cookies then travel unencrypted.
-- DATA is the folder that it saves in, which has to be on a disk that lasts. After the first start, set DATA_THERE=1, so that it won't start empty if that disk is missing. Back it up with `out/backup --from FOLDER --to NEW_FOLDER`, and never with cp. Restoring a backup loses any no that was given since, so ask the performers to check their answers afterward.
+- DATA is the folder that it saves in, which has to be on a disk that lasts. After the first start, set DATA_THERE=1, so that it won't start empty if that disk is missing. Back it up with `out/backup --from FOLDER --to NEW_FOLDER`, and never with cp. Restoring a backup loses any no that was given since, so ask the performers to check their answers afterward. It loses any later removal too, and undoes the edit that made it. Once a removal has been saved, a release from before there were removals won't start on the data.
 - ADMIN_EMAIL and ADMIN_PASSWORD add an admin. Use an address that's yours, since its mail can reset the password. If no admin can sign in, a new address adds another.
 - SMTP is the mail relay's HOST:PORT, and SMTP_LOGIN is user:password@HOST if it needs a login. MAIL_FROM is the sender's address, and SITE_URL is where a mail's links lead.

@@ -42,7 +42,9 @@ pub fn own_history(db: State, user: User) -> List<Decision> {
 
 // Newest first. These name the editor, whom the performer mustn't be told.
 pub fn own_removals(db: State, user: User) -> List<Removal> {
-  db.removals_of(user.id).filter_map(((_, stored)) => copy own(user, stored))
+  db.removals_of(user.id).map(((_, stored)) => {
+    copy own(user, stored) else panic("a removal is saved under its owner's id")
+  })
 }
 
 // The cut's pieces, one person's appearances, and the takes that those are in. The pieces and the
@@ -128,8 +130,10 @@ pub fn piece(db: State, _editor: Staff, id: Str) -> Piece {
 pub fn clips(db: State, editor: Staff) -> List<Clip> {
   claim every id: Text, frame: Int { shows(result, id, frame) == appears(db, id, frame) }
 
-  whole_cut(db)
-    .map(((_, saved)) => Clip { frames: saved.frames, logged: sightings_in(db, editor, saved.take_id) })
+  whole_cut(db).map(((_, saved)) => Clip {
+    frames: saved.frames,
+    logged: sightings_in(db, editor, saved.take_id),
+  })
 }
 
 pub fn sightings_in(db: State, _editor: Staff, take_id: Text) -> List<Sighting> {

@@ -4,7 +4,7 @@ import server/backend { Staff, Tx }
 import ../share/frames { Span }
 import ./access
 import ./footage { Appearance }
-import ./meaning { is_logged_at }
+import ./meaning { is_logged_at, are_separate_removals, are_true_removals, traces_every_loss }
 import ./removals
 import ./state { State }
 
@@ -48,11 +48,23 @@ export mutation add(
   }
 }
 
-export mutation update(editor: Staff, edit db: State, edit tx: Tx, id: Text, change: Edit<Span>) -> Span {
+export mutation update(
+  editor: Staff,
+  edit db: State,
+  edit tx: Tx,
+  id: Text,
+  change: Edit<Span>,
+) -> Span {
   claim if succeeds {
     db.appearances.differs_only_at((old db).appearances, id)
       and (old db).appearances.row(id) is some(was)
       and db.appearances.row(id) == Appearance { ..was, frames: change.over(was.frames) }
+  }
+
+  claim if succeeds {
+    traces_every_loss(old db, db)
+      and are_true_removals(old db, db, tx.now, tx.user_id, none)
+      and are_separate_removals(old db, db)
   }
 
   saved = access.appearance(db, editor, id)
@@ -67,6 +79,12 @@ export mutation delete(editor: Staff, edit db: State, edit tx: Tx, seen: Seen<Lo
   claim if succeeds {
     db.appearances.differs_only_at((old db).appearances, seen.value.id)
       and not db.appearances.has(seen.value.id)
+  }
+
+  claim if succeeds {
+    traces_every_loss(old db, db)
+      and are_true_removals(old db, db, tx.now, tx.user_id, none)
+      and are_separate_removals(old db, db)
   }
 
   id = seen.value.id

@@ -8,7 +8,9 @@ import ../share/permission { PastAnswer, Permission, Use }
 import ./access
 import ./footage { Appearance }
 import ./listed_names { listed_names, plain_name }
-import ./meaning { standing }
+import ./meaning {
+  is_logged_at, standing, are_separate_removals, are_true_removals, traces_every_loss,
+}
 import ./removals
 import ./screen_time { is_screen_time, ScreenTime, TakePart }
 import ./state { Profile, State, UserName }
@@ -89,7 +91,13 @@ export mutation add_untraced(editor: Staff, edit db: State, edit tx: Tx, name: U
 }
 
 // Gives an untraced person's appearances to the performer that they turned out to be.
-export mutation identify(editor: Staff, edit db: State, edit tx: Tx, seen: Seen<Untraced>, performer_id: Text) {
+export mutation identify(
+  editor: Staff,
+  edit db: State,
+  edit tx: Tx,
+  seen: Seen<Untraced>,
+  performer_id: Text,
+) {
   // Every appearance of theirs moves, with its frames, and nobody else's changes.
   claim if succeeds {
     every key: Text {
@@ -99,6 +107,12 @@ export mutation identify(editor: Staff, edit db: State, edit tx: Tx, seen: Seen<
         db.appearances.row(key) == (old db).appearances.row(key)
       }
     }
+  }
+
+  claim if succeeds {
+    traces_every_loss(old db, db)
+      and are_true_removals(old db, db, tx.now, tx.user_id, performer_id)
+      and are_separate_removals(old db, db)
   }
 
   id = seen.value.id
@@ -120,6 +134,12 @@ export mutation identify(editor: Staff, edit db: State, edit tx: Tx, seen: Seen<
     }
 
     _ = db.appearances.update(key, appearance => { appearance.person_id = performer_id })
+  }
+
+  prove every take_id: Text, person_id: Text, frame: Int {
+    removals.is_lost(db, moved, take_id, person_id, frame)
+      == (is_logged_at(old db, take_id, person_id, frame)
+        and not is_logged_at(db, take_id, person_id, frame))
   }
 
   removals.record(edit db, editor, tx, moved, identified_as: performer_id)

@@ -1,9 +1,10 @@
 // What the saved rows mean, in the words that claims use. None of this is built, and it calls none
 // of the code that it's there to check.
 import server/private_rows { Private }
+import ../share/frames { are_joined, covers }
 import ../share/permission { Answer, Use }
 import ./decisions { Decision }
-import ./footage { Appearance, Piece }
+import ./footage { Appearance, Named, Piece, Removal }
 import ./state { State }
 
 pub spec fn saved_name(db: State, person_id: Text) -> Text? {
@@ -154,4 +155,102 @@ spec fn piece_shows(db: State, piece: Piece, person_id: Text, offset: Int) -> Bo
   offset >= 0
     and take_frame <= piece.frames.last
     and is_logged_at(db, piece.take_id, person_id, take_frame)
+}
+
+// ## Removals
+
+// One of the person's removals, as it's read for them.
+pub spec fn saved_removal(db: State, person_id: Text, number: Int) -> Removal? {
+  stored = try db.removals.row((person_id, number))
+  stored.read(private_rows.read_as(person_id))
+}
+
+pub spec fn is_new_removal(before: State, after: State, person_id: Text, number: Int) -> Bool {
+  before.removals.row((person_id, number)) is none
+    and after.removals.row((person_id, number)) is not none
+}
+
+// Whether a change saved a removal of the person's that has this frame of a take.
+pub spec fn is_newly_removed(
+  before: State,
+  after: State,
+  take_id: Text,
+  person_id: Text,
+  frame: Int,
+) -> Bool {
+  any number: Int {
+    is_new_removal(before, after, person_id, number)
+      and saved_removal(after, person_id, number) is some(removal)
+      and removal.take_id == take_id
+      and covers(removal.frames, frame)
+  }
+}
+
+// Whether a change's new removals have all the frames that it took out of anyone's log, and no
+// others.
+pub spec fn traces_every_loss(before: State, after: State) -> Bool {
+  every take_id: Text, person_id: Text, frame: Int {
+    is_newly_removed(before, after, take_id, person_id, frame)
+      == (is_logged_at(before, take_id, person_id, frame)
+        and not is_logged_at(after, take_id, person_id, frame))
+  }
+}
+
+// Whether each removal that a change saved says truly who made it and when, and whom and what it's
+// about.
+pub spec fn are_true_removals(
+  before: State,
+  after: State,
+  at: Moment,
+  editor_id: Text,
+  identified_as: Text?,
+) -> Bool {
+  every person_id: Text, number: Int {
+    if is_new_removal(before, after, person_id, number) {
+      saved_removal(after, person_id, number) is some(removal)
+        and removal.at == at
+        and names(before, removal.person, person_id)
+        and names(before, removal.editor, editor_id)
+        and names(before, removal.identified_as, identified_as)
+        and before.takes.row(removal.take_id)?.shown_name() == removal.take_name
+        and are_joined(removal.frames)
+        and not removal.frames.is_empty()
+    }
+  }
+}
+
+spec fn names(db: State, named: Named?, id: Text?) -> Bool {
+  named?.id == id and if named is some(person) { saved_name(db, person.id) == person.name }
+}
+
+// Whether a change saved at most one removal for each person and take.
+pub spec fn are_separate_removals(before: State, after: State) -> Bool {
+  every id: Text, a: Int, b: Int {
+    if a != b and is_new_removal(before, after, id, a) and is_new_removal(before, after, id, b) {
+      saved_removal(after, id, a)?.take_id != saved_removal(after, id, b)?.take_id
+    }
+  }
+}
+
+// Whether these are all of the person's removals and nobody else's, newest first.
+pub spec fn are_removals_of(
+  db: State,
+  person_id: Text,
+  rows: [((Text, Int), Private<Removal>)],
+) -> Bool {
+  (every row in rows {
+    identical(db.removals.row(row.0), some(row.1)) and row.0.0 == person_id
+  })
+    and (every number: Int {
+      db.removals.row((person_id, number)) is none or any row in rows { row.0.1 == number }
+    })
+    and every i in 0..rows.size {
+      every j in 0..i { rows[j].0.1 > rows[i].0.1 }
+    }
+}
+
+// Whether the person is in no take, and has no removal to look at.
+pub spec fn has_no_log(db: State, person_id: Text) -> Bool {
+  (every id: Text { db.appearances.row(id)?.person_id != person_id })
+    and every number: Int { db.removals.row((person_id, number)) is none }
 }

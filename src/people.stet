@@ -14,7 +14,7 @@ import ../share/permission { Use }
 import ./access
 import ./account { UserName }
 import ./account_mail
-import ./meaning { keeps_the_log, saved_name, standing }
+import ./meaning { has_no_log, keeps_the_log, saved_name, standing }
 import ./roles { Role }
 import ./state { database, Profile, State }
 
@@ -122,6 +122,8 @@ export mutation set_disabled(
     every use: Use { standing(db, id, use) != :allowed }
   }
 
+  claim if succeeds and is_disabled { has_no_log(db, id) }
+
   if is_disabled {
     lock_out(staff, db, edit tx, id)
   } else {
@@ -135,6 +137,9 @@ fn lock_out(staff: Staff, db: State, edit tx: Tx, id: Text) {
   claim if succeeds {
     every use: Use { standing(db, id, use) != :allowed }
   }
+
+  // Or to keep them from seeing what has left their log.
+  claim if succeeds { has_no_log(db, id) }
 
   claim before members.disable(_, disabled_id, _, _) { disabled_id == id }
 

@@ -3,10 +3,14 @@
 import server/backend { Staff, Tx, User }
 import server/private_rows { Private }
 import ../share/clearance { frames_of }
-import ../share/frames { Span, without }
+import ../share/frames { are_joined, covers, Span, without }
 import ./access
 import ./footage { Appearance, Named, Removal }
 import ./listed_names { listed_names }
+import ./meaning {
+  are_separate_removals, are_true_removals, is_logged_at, is_new_removal, is_newly_removed,
+  saved_name, saved_removal,
+}
 import ./state { Profile, State }
 
 // A removal, without any of the people in it.
@@ -27,11 +31,31 @@ fn LostFrames.new(saved: Removal) -> LostFrames {
 
 // Gives the performer's own, newest first.
 export query mine(user: User, db: State) -> List<LostFrames> {
+  claim succeeds and every number: Int {
+    if saved_removal(db, user.id, number) is some(saved) {
+      any lost in result { lost.is_of(saved) }
+    }
+  }
+
+  claim succeeds and every lost in result {
+    any number: Int {
+      saved_removal(db, user.id, number) is some(saved) and lost.is_of(saved)
+    }
+  }
+
   access.own_removals(db, user).map(saved => LostFrames(saved))
 }
 
 // Gives everyone's, newest first.
 export query list(editor: Staff, db: State) -> List<ListedRemoval> {
+  claim succeeds and every person_id: Text, number: Int {
+    if saved_removal(db, person_id, number) is some(saved) {
+      any listed in result { listed.number == number and listed.lost.is_of(saved) }
+    }
+  }
+
+  claim succeeds and every i in 1..result.size { result[i - 1].number >= result[i].number }
+
   all = access.removals(db, editor)
   names = listed_names(with_those_gone(access.profiles(db, editor), all))
   all.map(((number, saved)) => ListedRemoval {
@@ -67,11 +91,51 @@ pub fn record(
   was: [Appearance],
   identified_as: Text? = none,
 ) {
+  claim identical(db, State { ..old db, removals: db.removals })
+  claim every key: (Text, Int) {
+    (old db).removals.row(key) is none
+      or identical(db.removals.row(key), (old db).removals.row(key))
+  }
+
+  claim if succeeds {
+    every take_id: Text, person_id: Text, frame: Int {
+      is_newly_removed(old db, db, take_id, person_id, frame)
+        == is_lost(old db, was, take_id, person_id, frame)
+    }
+  }
+
+  claim if succeeds {
+    are_true_removals(old db, db, tx.now, tx.user_id, identified_as)
+  }
+
+  claim if succeeds { are_separate_removals(old db, db) }
+
   // They're read newest first, so this leaves one change's removals in the order of the log.
   pairs = Set.of(was.map(row => (row.person_id, row.take_id))).into_list().reversed()
-  for (person_id, take_id) in pairs {
+  prove every row in was { pairs.has((row.person_id, row.take_id)) }
+  for done, (person_id, take_id) in pairs {
+    invariant every filmed: Text, id: Text, frame: Int {
+      is_newly_removed(old db, db, filmed, id, frame)
+        == (pairs[..done].has((id, filmed)) and is_lost(old db, was, filmed, id, frame))
+    }
+
+    invariant every id: Text, number: Int {
+      if is_new_removal(old db, db, id, number) {
+        saved_removal(db, id, number) is some(saved) and pairs[..done].has((id, saved.take_id))
+      }
+    }
+
+    invariant are_true_removals(old db, db, tx.now, tx.user_id, identified_as)
+    invariant are_separate_removals(old db, db)
+
     frames = frames_lost(db, editor, was, person_id, take_id)
+    prove every frame: Int {
+      covers(frames, frame) == is_lost(old db, was, take_id, person_id, frame)
+    }
+
+    prove not pairs[..done].has((person_id, take_id))
     if frames.is_empty() { continue }
+    spec lost = frames
 
     removal = Removal {
       at: tx.now,
@@ -83,7 +147,12 @@ pub fn record(
       identified_as: if identified_as is some(id) { named(db, editor, id) } else { none },
     }
 
-    db.removals.insert((person_id, db.removals.size()), Private(person_id, removal))
+    number = db.removals.size()
+    db.removals.insert((person_id, number), Private(person_id, removal))
+    prove is_new_removal(old db, db, person_id, number)
+      and saved_removal(db, person_id, number) is some(added)
+      and added.take_id == take_id
+      and added.frames == lost
   }
 }
 
@@ -94,11 +163,41 @@ fn frames_lost(
   person_id: Text,
   take_id: Text,
 ) -> List<Span> {
+  claim every frame: Int {
+    covers(result, frame) == is_lost(db, was, take_id, person_id, frame)
+  }
+
+  claim are_joined(result)
+
   theirs = was.filter(row => row.person_id == person_id and row.take_id == take_id)
   still_logged = frames_of(access.sightings_in(db, editor, take_id), person_id)
   without(theirs.map(row => row.frames), still_logged)
 }
 
 fn named(db: State, editor: Staff, id: Text) -> Named {
+  claim if succeeds { result.id == id and saved_name(db, id) == result.name }
+
   Named { id, name: access.profile(db, editor, id).name }
+}
+
+// ## What the claims mean
+
+spec fn LostFrames.is_of(self, saved: Removal) -> Bool {
+  @at == saved.at and @take_name == saved.take_name and @frames == saved.frames
+}
+
+// Whether one of the appearances in `was` had this frame, and the log no longer has the person
+// there.
+pub spec fn is_lost(
+  db: State,
+  was: [Appearance],
+  take_id: Text,
+  person_id: Text,
+  frame: Int,
+) -> Bool {
+  not is_logged_at(db, take_id, person_id, frame) and any row in was {
+    row.take_id == take_id
+      and row.person_id == person_id
+      and row.frames.first <= frame <= row.frames.last
+  }
 }

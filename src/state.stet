@@ -10,7 +10,9 @@ import ./decisions { Decision, most_answers }
 import ./footage {
   Appearance, AppearanceIndexes, Piece, PieceIndexes, Removal, Take, TakeIndexes, Video,
 }
-import ./meaning { are_appearances_of, are_decisions_of, is_latest }
+import ./meaning {
+  are_appearances_of, are_decisions_of, are_removals_of, is_latest, traces_every_loss,
+}
 import ./roles { Role }
 
 // A form shows the message that follows each `where`.
@@ -116,6 +118,11 @@ pub State is saved_state.Stored {
     are_removals_fixed = removals.all_old_rows(before.removals, _ => false)
     kept_removals = tx.keeps_rule("a removal is never altered or erased", are_removals_fixed)
     proved require kept_removals
+
+    // This one is only proved, and never runs. Only a test can skip the proof.
+    if not tx.skips_proof {
+      proved require traces_every_loss(before, after)
+    }
   }
 
   // These are true of all the rows, at all times.
@@ -207,6 +214,8 @@ pub fn State.appearances_of(self, person_id: Text) -> List<(Text, Appearance)> {
 }
 
 pub fn State.removals_of(self, person_id: Text) -> List<((Text, Int), Private<Removal>)> {
+  claim are_removals_of(self, person_id, result)
+
   @removals.all().under(person_id).reversed().to_list()
 }
 

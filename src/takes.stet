@@ -7,7 +7,9 @@ import ./access
 import ./appearances { LoggedAppearance }
 import ./direction { without_direction }
 import ./footage { Take, TakeName }
-import ./meaning { keeps_the_log }
+import ./meaning {
+  is_logged_at, keeps_the_log, are_separate_removals, are_true_removals, traces_every_loss,
+}
 import ./removals
 import ./state { State }
 
@@ -74,6 +76,12 @@ export mutation delete(editor: Staff, edit db: State, edit tx: Tx, seen: Seen<Lo
     was?.take_id == seen.value.id or db.appearances.row(key) == was
   }
 
+  claim if succeeds {
+    traces_every_loss(old db, db)
+      and are_true_removals(old db, db, tx.now, tx.user_id, none)
+      and are_separate_removals(old db, db)
+  }
+
   id = seen.value.id
   seen.check_unchanged(describe(db, editor, id))
   if db.is_in_cut(id) {
@@ -82,6 +90,12 @@ export mutation delete(editor: Staff, edit db: State, edit tx: Tx, seen: Seen<Lo
 
   was = db.appearances.all_with_key(it => it.take_id, id).values()
   for key in db.appearances.all_with_key(it => it.take_id, id).keys() { db.appearances.remove(key) }
+  prove every take_id: Text, person_id: Text, frame: Int {
+    removals.is_lost(db, was, take_id, person_id, frame)
+      == (is_logged_at(old db, take_id, person_id, frame)
+        and not is_logged_at(db, take_id, person_id, frame))
+  }
+
   removals.record(edit db, editor, tx, was)
   if db.is_in_use(id) { panic("nothing refers to the take by now") }
   db.takes.remove(id)

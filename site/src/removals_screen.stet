@@ -34,7 +34,9 @@ view RemovalsScreen() at "/removals" in Shell {
   live all = await Server.removals.list()
   live rows = @all.map(removal => RemovalRow(removal))
   live columns = [
-    data_table.column("person", "Who", sortable: false, cell_class: "wrap", also_shows: ["identified_as"]),
+    data_table.column("person", "Who", sortable: false, cell_class: "wrap", also_shows: [
+      "identified_as",
+    ]),
     data_table.column("take_name", "Take", sortable: false, cell_class: "wrap"),
     data_table.column("frames", "Frames lost", sortable: false, cell_class: "wrap"),
     data_table.column("editor", "Editor", sortable: false, cell_class: "wrap"),
@@ -52,7 +54,9 @@ view RemovalsScreen() at "/removals" in Shell {
   <data_table.DataTable table={@table} label="Removals" empty="No frames have left anyone's log.">
     view cell(row, field) {
       if field == "person" and row.identified_as is some(name) {
-        <div class="lines"><span>{row.person}</span><small class="muted">"Identified as {name}"</small></div>
+        <div class="lines">
+          <span>{row.person}</span><small class="muted">"Identified as {name}"</small>
+        </div>
       } else {
         "{@table.cell_text(row, field)}"
       }
