@@ -1,6 +1,7 @@
 #!/usr/bin/env python3
 """Gives the built server a shoot far larger than a music video's, and compares its timelines with
-those found by playing the cut a frame at a time."""
+those found by playing the cut a frame at a time. Then deletes it all, and looks for every frame in
+the removals."""
 import random
 import time
 
@@ -63,12 +64,30 @@ def check(timeline, missing):
     assert named == missing
 
 
+def delete_everything(log, names):
+    """`names` has each person's name, by id."""
+    for placed in call("cut/pieces"):
+        call("cut/remove", seen=placed["piece"])
+    expected = {}
+    for take in call("takes/list"):
+        call("takes/delete", seen=take)
+        for group, frames in log[take["id"]]:
+            for who in group:
+                expected.setdefault((names[who], take["details"]["name"]), set()).update(frames)
+
+    for removal in call("removals/list"):
+        lost = [frame for span in removal["lost"]["frames"] for frame in each_frame(span)]
+        assert lost == sorted(expected.pop((removal["person"], removal["lost"]["take_name"])))
+    assert not expected
+
+
 def shoot():
     call("account/sign_in", **ADMIN)
     admin = call("cast/list")[0]["id"]
     call("release/allow", seen={"use": "online", "answer": "unanswered", "revision": 0})
     extras = [call("cast/add_untraced", name=f"Extra {number}") for number in range(PEOPLE - 1)]
-    played = build_cut(film([admin] + extras))
+    log = film([admin] + extras)
+    played = build_cut(log)
 
     started = time.monotonic()
     broadcast, online, advertising = call("overview/get")["timelines"]
@@ -81,6 +100,8 @@ def shoot():
 
     told = [frame for span in call("screen_time/mine")["in_cut"] for frame in each_frame(span)]
     assert told and told == [frame for frame, people in enumerate(played, 1) if admin in people]
+
+    delete_everything(log, {member["id"]: member["name"] for member in call("cast/list")})
 
 
 with running():
