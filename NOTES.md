@@ -2,6 +2,7 @@
 
 ## Open questions
 - **May an editor withdraw the invitation of someone who has a removal?** Here they may, since that's how a mistyped address is put right. Editors still see the removal, but that person never does, even if they're invited again.
+- **Should someone who is disabled be logged at all?** Here they can be, and stay disabled. So an editor who disables a performer before first logging them still keeps them from looking, though their frames are uncleared and editors see their removals.
 
 ## Rules that always hold
 ### Who may see and do what

@@ -73,7 +73,7 @@ The proofs are about calls that return, so they don't rule out a panic. They tru
 - That someone who is disabled can't say yes, even at the same moment, and that an invitation can't be withdrawn once it's accepted.
 - That performers are refused the editors' calls, and that no mutation tells one performer about another. The compiler also checks that saved names, addresses, answers and removals are only opened for their owner, for editors, and for the store's rules on answers and names.
 - That takes are saved as they were typed, and that a name which would be shown as another take's is refused.
-- That the list of characters which set text's direction is Unicode's.
+- That the list of characters which set text's direction is Unicode's, and that the rest of a name is shown.
 - The names that editors are shown, and that no two are the same. Letters of different alphabets can still look alike, so go by the address.
 - That the report adds no email address to a name.
 - That removals are numbered as they're saved, and so are listed newest first, and the names that editors are shown in them.
