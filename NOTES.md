@@ -1,14 +1,13 @@
 # Notes
 
 ## Open questions
-- **May an editor withdraw the invitation of someone who has a removal?** Here they may, since that's how a mistyped address is put right. Editors still see the removal, but that person never does, even if they're invited again.
-- **Should someone who is disabled be logged at all?** Here they can be, and stay disabled. So an editor who disables a performer before first logging them still keeps them from looking, though their frames are uncleared and editors see their removals.
+- **In a dissolve, should the report's row for an unlogged take also list the other take?** Here it lists only its own take's frames, since the row says "Nobody is logged in this take". A stretch's row lists both.
 
 ## Rules that always hold
 ### Who may see and do what
 - A visitor can only join, sign in or reset a password.
 - A performer is anyone with an account. They see the video's title, their own answers, where they appear, their own removals, and the cut's length if they're in it. They see nothing about anyone else.
-- An editor also logs takes, builds the cut, invites performers, and sees everyone's answers, the timelines and every removal.
+- An editor also logs takes, builds or imports the cut, invites performers, and sees everyone's answers, the timelines and every removal.
 - An admin is an editor who also gives out roles.
 
 ### Permission
@@ -28,6 +27,16 @@
 - No two takes have the same name, whatever its capitals.
 - Every appearance and every piece lies within its take's frames.
 - A take that's in the cut can't be deleted, and nor can a person who is logged in a take.
+- The frames that play on in a dissolve are in the cut for every rule. They lie over the start of the incoming piece, and never outlast it.
+- A black piece shows nobody, and never counts as unlogged.
+- A black piece, or one that begins with a dissolve, can be moved or removed whole, but not trimmed or split.
+
+### Importing an edit list
+- After an import, each frame of the cut shows exactly the take frames that the list puts there.
+- An import replaces the whole cut or nothing, and changes nothing else. A preview changes nothing.
+- Confirming is refused if the cut has changed since the preview, or the list would now give different pieces.
+- A list with a fault is refused, with every faulty line's number and why. So is one that gives no pieces.
+- Changing a take's start timecode moves no piece.
 
 ### Removals
 - Every frame that leaves a person's log is in a removal, and nobody can alter or erase one.
@@ -36,7 +45,7 @@
 - A removal changes no timeline, and stays readable after its take or its person has gone.
 
 ### Clearance
-- A frame of the cut is uncleared for a use exactly when it shows someone who hasn't allowed that use.
+- A frame of the cut is uncleared for a use exactly when it shows someone who hasn't allowed that use, on either side of a dissolve.
 - Uncleared stretches that touch or overlap are one stretch, even across pieces, whoever is missing in each.
 - A stretch names everyone whose permission is missing in it, and nobody else.
 - An appearance that's trimmed out of the cut never counts.
@@ -54,12 +63,19 @@
 - Deleting a take deletes its appearances. A take can't be shortened past an appearance or a piece.
 - Inviting an address again sends a new link, and gives the new invitation's role. It's refused under another name, so to correct a name, withdraw the invitation first.
 - Someone whose invitation is withdrawn stays in their takes, as untraced.
-- A frame with nobody logged in it is cleared. The clearance screen points out any take in the cut that has nobody logged at all, and on the cut's screen its pieces say "Nobody logged" in place of their badges.
+- An editor can withdraw the invitation of someone who has a removal. Editors still see the removal, but that person never does, even if they're invited again.
+- A frame with nobody logged in it is cleared. The clearance screen points out any take in the cut that has nobody logged at all, and on the cut's screen its pieces say "Nobody logged" in place of their "cleared" badges. A piece that begins with a dissolve says in which take, and still shows what's uncleared.
 - Timecodes start at 00:00:00:00 on the cut's frame 1, and don't drop frames. A stretch's second timecode is that of its last frame.
 - Editors can disable a performer who allows nothing and has never been logged, such as a stranger who joined. A refusal says why. An editor who leaves with a yes standing is demoted instead.
-- An account that's disabled stays so until it's enabled, even if it's logged in a take or has a removal.
+- Someone who is disabled can be logged, and stays disabled until they're enabled, even if they have a removal. They can't look meanwhile, though their frames are uncleared and editors see their removals.
 - Deleting or correcting an appearance, deleting a take and identifying someone untraced can each save removals. Logging the frames again doesn't take one back. Data from before there were removals opens with none.
 - A removal has the date and time, the person, the take's name at that time, the frames, the editor, and whom the person was identified as, if anyone.
 - Editors see all removals in one list, newest first. Someone there who has left the cast counts as having no account. A performer sees their own beside where they appear, without the editor.
 - A new piece goes at the end of the cut. Removing one closes the gap, and a take's frames may be used more than once.
-- The report has a row for each uncleared stretch, so a use that's cleared has none. After those it has a row for each piece whose take has nobody logged, in the cut's order, with the use "All".
+- The report has a row for each uncleared stretch, so a use that's cleared has none. After those it has a row for each piece whose take has nobody logged, in the cut's order, with the use "All". It treats the frames that play on in a dissolve as a piece just before the incoming one, and never lists black.
+- A take's start timecode is that of its first frame, and is 00:00:00:00 if it's left blank. A new one has to be possible at the frame rate. It stays as it was typed when the rate changes.
+- In an edit list, capitals and the spaces around a line never matter. Reel `BL` is black whatever name is under it, and a name that two older takes share is refused.
+- A line that begins with a digit is only passed over if it's plainly not picture. One whose track can't be made out, as when its reel has a space in it, is refused as unreadable.
+- A refusal gives one reason for each faulty line. If a take runs out during a dissolve, the `D` line is the faulty one.
+- A dissolve of no frames is a plain cut.
+- A preview can still be confirmed after changes to answers or to the log, or after a change to the cut that was undone.
