@@ -3,7 +3,7 @@ import calls
 import unicode
 import server/store
 import ../share/frames { possible_frames, Span }
-import ../share/timecode { FrameRate }
+import ../share/timecode { FrameRate, Timecode }
 import ./direction { has_direction, without_direction }
 
 pub type VideoTitle = Text
@@ -17,11 +17,15 @@ pub type TakeName = Text
     "Name the take, in up to 80 characters."
 
 // `name` is as it was typed. It's private so that other code can only get it by `shown_name`.
-pub type Take { name: TakeName, pub frames: Span } where frames.is_within(possible_frames)
+// `start` is the timecode of its first frame.
+pub type Take { name: TakeName, pub frames: Span, pub start: Timecode = Timecode {} }
+  where frames.is_within(possible_frames)
 
 pub Take is store.Row
 
-pub fn Take.new(name: TakeName, frames: Span) -> Take { Take { name, frames } }
+pub fn Take.new(name: TakeName, frames: Span, start: Timecode = Timecode {}) -> Take {
+  Take { name, frames, start }
+}
 
 pub fn Take.shown_name(self) -> TakeName {
   claim not has_direction(result)

@@ -3,6 +3,7 @@ import calls { Edit, Seen }
 import unicode
 import server/backend { Staff, Tx }
 import ../share/frames { possible_frames, Span }
+import ../share/timecode { Timecode }
 import ./access
 import ./appearances { LoggedAppearance }
 import ./direction { without_direction }
@@ -14,13 +15,13 @@ import ./removals
 import ./state { State }
 
 // What an editor types about a take.
-pub data TakeDetails { name: TakeName, frames: Span }
+pub data TakeDetails { name: TakeName, frames: Span, start: Text = "00:00:00:00" }
   where frames.is_within(possible_frames), "Frame numbers go from 0 to 9,999,999."
 
 pub data LoggedTake { key id: Text, details: TakeDetails, appearances: List<LoggedAppearance> }
 
 fn TakeDetails.new(saved: Take) -> TakeDetails {
-  TakeDetails { name: saved.shown_name(), frames: saved.frames }
+  TakeDetails { name: saved.shown_name(), frames: saved.frames, start: saved.start.label() }
 }
 
 fn describe(db: State, editor: Staff, id: Str) -> LoggedTake {
@@ -39,7 +40,7 @@ export query one(editor: Staff, db: State, id: Text) -> LoggedTake { describe(db
 export mutation add(_editor: Staff, edit db: State, edit tx: Tx, details: TakeDetails) -> Text {
   id = tx.new_id()
   check_name(db, id, details.name)
-  db.takes.insert(id, Take(details.name, details.frames))
+  db.takes.insert(id, Take(details.name, details.frames, start: read_start(db, details.start)))
   id
 }
 
@@ -51,7 +52,8 @@ export mutation update(
 ) -> TakeDetails {
   claim keeps_the_log(old db, db)
 
-  details = change.over(TakeDetails(access.filmed(db, editor, id)))
+  was = access.filmed(db, editor, id)
+  details = change.over(TakeDetails(was))
   check_name(db, id, details.name)
   if db.frames_in_use(id).first_where(it => not it.is_within(details.frames)) is some(used) {
     fail calls.invalid(
@@ -59,7 +61,9 @@ export mutation update(
     )
   }
 
-  saved = Take(details.name, details.frames)
+  // A change of frame rate may have made the old start impossible, which mustn't stop other edits.
+  start = if details.start == was.start.label() { was.start } else { read_start(db, details.start) }
+  saved = Take(details.name, details.frames, start: start)
   db.takes.put(id, saved)
   TakeDetails(saved)
 }
@@ -99,6 +103,19 @@ export mutation delete(editor: Staff, edit db: State, edit tx: Tx, seen: Seen<Lo
   removals.record(edit db, editor, tx, was)
   if db.is_in_use(id) { panic("nothing refers to the take by now") }
   db.takes.remove(id)
+}
+
+fn read_start(db: State, typed: Str) -> Timecode {
+  if typed.is_blank() { return Timecode {} }
+
+  start = Timecode.read(typed.trim())
+    else fail calls.invalid("Enter a timecode such as 10:00:00:00.", field: "start")
+  rate = db.video.frame_rate
+  if start.elapsed(rate) is none {
+    fail calls.invalid("{start.label()} is impossible at {rate} fps.", field: "start")
+  }
+
+  start
 }
 
 // This goes by the name as it will be shown.

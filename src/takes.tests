@@ -6,6 +6,7 @@ import ./appearances { log }
 import ./cast { cast_member }
 import ./main { play }
 import ./overview { report_rows, street_and_sky, street_and_sky_report }
+import ./video { set_frame_rate }
 
 // Logs a take, and returns its id.
 pub fn add_take(editor: TestClient, name: TakeName, first: Int, last: Int) -> Text {
@@ -23,6 +24,11 @@ pub fn resize_take(editor: TestClient, id: Str, first: Int, last: Int) {
 pub fn rename_take(editor: TestClient, id: Str, name: TakeName) {
   seen = editor.send(Server.takes.one(id)).details
   _ = editor.send(Server.takes.update(id, Edit.of(seen, TakeDetails { ..seen, name })))
+}
+
+pub fn set_start(editor: TestClient, id: Str, start: Str) {
+  seen = editor.send(Server.takes.one(id)).details
+  _ = editor.send(Server.takes.update(id, Edit.of(seen, TakeDetails { ..seen, start })))
 }
 
 test "an editor logs a take, and is told of each mistake" with scenarios, test_tabs {
@@ -135,4 +141,41 @@ test "a take's name is refused if it would be shown blank, or as another's" with
 
 test "a take that was saved with only those characters for a name can still be listed" {
   expect TakeDetails(Take("\u{202e}", span(1, 9))).name == "Unnamed take"
+}
+
+test "an editor gives a take a start timecode, which moves no piece" with scenarios, test_tabs {
+  play(() => {
+    (ed, _, street, _) = street_and_sky()
+    before = ed.send(Server.overview.get())
+    tab = ed.open_tab("/takes/{street}")
+    tab.click("Edit take")
+    expect tab.value("Start timecode") == "00:00:00:00"
+    tab.type("Start timecode", "ten")
+    tab.click("Save")
+    expect tab.is_visible("Enter a timecode such as 10:00:00:00.")
+    tab.type("Start timecode", "10:00:00:25")
+    tab.click("Save")
+    expect tab.is_visible("10:00:00:25 is impossible at 25 fps.")
+    tab.type("Start timecode", " 10:00:00:24")
+    tab.click("Save")
+    expect tab.is_visible("500 frames, numbered 1–500, starting at 10:00:00:24")
+    expect ed.send(Server.overview.get()) == before
+
+    tab.click("Edit take")
+    tab.type("Start timecode", "")
+    tab.click("Save")
+    expect tab.is_visible("500 frames, numbered 1–500")
+  })
+}
+
+test "a take keeps its start through other edits, even once the rate rules it out" with scenarios {
+  play(() => {
+    editor = signed_in("admin")
+    details = TakeDetails { name: "Roof", frames: span(1, 9), start: "01:02:03:24" }
+    roof = editor.send(Server.takes.add(details))
+    set_frame_rate(editor, 24)
+    rename_take(editor, roof, "Attic")
+    expect editor.send(Server.takes.one(roof)).details == TakeDetails { ..details, name: "Attic" }
+    expect editor.send(Server.takes.add(details)) fails e and e.field == "start"
+  })
 }

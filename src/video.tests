@@ -1,8 +1,13 @@
 import test_tabs { css }
-import server/scenarios
+import server/scenarios { TestClient }
 import ./account { joined, signed_in }
 import ./main { play }
 import ./overview { sample_video }
+
+pub fn set_frame_rate(editor: TestClient, frame_rate: FrameRate) {
+  seen = editor.send(Server.video.details())
+  _ = editor.send(Server.video.update(Edit.of(seen, VideoDetails { ..seen, frame_rate })))
+}
 
 test "an editor names the video, and a performer can't" with scenarios, test_tabs {
   play(() => {

@@ -49,6 +49,8 @@ pub view EditTakeDialog(logged: LoggedTake, on.close) {
 view TakeFields(edit details: Draft<TakeDetails>) {
   <Field label="Name" value={edit @details.name} required autofocus autocomplete="off"/>
   <SpanFields span={edit @details.frames}/>
+  <Field label="Start timecode" value={edit @details.start} autocomplete="off"/>
+  <p class="muted">"That's the timecode of its first frame, which an edit list counts from."</p>
 }
 
 pub view NewAppearanceForm(logged: LoggedTake, everyone: [CastMember]) {

@@ -5,6 +5,7 @@ import icons { Icon }
 import router
 import extra/data_table
 import widgets/dialog
+import ../../share/timecode { Timecode }
 import ../../src/appearances { LoggedAppearance }
 import ../../src/cast { CastMember }
 import ../../src/takes { LoggedTake }
@@ -60,7 +61,10 @@ view TakeHeader(logged: LoggedTake) {
   <header>
     <hgroup>
       <h1>{logged.details.name}</h1>
-      <p>"{@frames.length().with_noun("frame", "frames")}, numbered {@frames.label()}"</p>
+      <p>
+        "{@frames.length().with_noun("frame", "frames")}, numbered {@frames.label()}"
+        if logged.details.start != Timecode {}.label() { ", starting at {logged.details.start}" }
+      </p>
     </hgroup>
     <button class="ghost" on.click={@is_editing = true}>
       <Icon name={icons.pencil}/>"Edit take"

@@ -12,7 +12,7 @@ data TakeRow { id: Text, name: Text, frames: Text, length: Int, people: Text }
 TakeRow is fields.Fields
 
 fn TakeRow.new(logged: LoggedTake, everyone: [CastMember]) -> TakeRow {
-  TakeDetails { name, frames } = logged.details
+  TakeDetails { name, frames, start: _ } = logged.details
   appearing = everyone.filter(member => logged.appearances.any(it => it.person_id == member.id))
   people = appearing.map(member => member.name).join(", ")
   TakeRow { id: logged.id, name, frames: frames.label(), length: frames.length(), people }
