@@ -4,9 +4,13 @@ import ./frames { are_joined, covers, join, Span }
 // Someone who is on screen for some frames, of a take or of the cut.
 pub data Sighting { person_id: Text, frames: Span }
 
-// A piece of the cut. `frames` are those that it keeps of its take, and `logged` has everyone who
-// appears anywhere in that take.
-pub data Clip { frames: Span, logged: List<Sighting> }
+// `frames` are those that a piece keeps of a take, and `logged` has everyone who appears anywhere
+// in that take.
+pub data Layer { frames: Span, logged: List<Sighting> }
+
+// A piece of the cut. Its layers all begin at its first frame. Black has none, and a dissolve adds
+// one.
+pub data Clip { length: Int, layers: List<Layer> }
 
 // One person's frames, in order and joined.
 pub data Track { key person_id: Text, spans: List<Span> }
@@ -53,11 +57,19 @@ pub fn on_screen(cut: [Clip]) -> List<Sighting> {
 
   var sightings = List<Sighting>(), start = 1
   for clip in cut {
-    sightings.append(shift(trim(clip.logged, clip.frames), start - clip.frames.first))
-    start += clip.frames.length()
+    sightings.append(clip.sightings_from(start))
+    start += clip.length
   }
 
   sightings
+}
+
+fn Clip.sightings_from(self, start: Int) -> List<Sighting> {
+  claim every id: Text, frame: Int {
+    is_sighted(result, id, frame) == clip_shows(self, id, frame - start)
+  }
+
+  @layers.flat_map(layer => shift(trim(layer.logged, layer.frames), start - layer.frames.first))
 }
 
 // Keeps only what lies within `kept`.
@@ -129,13 +141,13 @@ pub spec fn shows(cut: [Clip], id: Str, frame: Int) -> Bool {
 
 // The same for the frame that's `offset` frames after a piece's first.
 pub spec fn clip_shows(clip: Clip, id: Str, offset: Int) -> Bool {
-  take_frame = clip.frames.first + offset
-  offset >= 0 and take_frame <= clip.frames.last and is_sighted(clip.logged, id, take_frame)
+  any layer in clip.layers {
+    take_frame = layer.frames.first + offset
+    offset >= 0 and take_frame <= layer.frames.last and is_sighted(layer.logged, id, take_frame)
+  }
 }
 
-pub spec fn total_length(cut: [Clip]) -> Int {
-  cut.sum(clip => clip.frames.last - clip.frames.first + 1)
-}
+pub spec fn total_length(cut: [Clip]) -> Int { cut.sum(clip => clip.length) }
 
 pub spec fn is_sighted(sightings: [Sighting], id: Str, frame: Int) -> Bool {
   any sighting in sightings {

@@ -5,8 +5,12 @@ fn seen(id: Str, first: Int, last: Int) -> Sighting {
 }
 
 fn piece(first: Int, last: Int, logged: [Sighting]) -> Clip {
-  Clip { frames: span(first, last), logged }
+  Clip { length: last - first + 1, layers: [Layer { frames: span(first, last), logged }] }
 }
+
+fn black(length: Int) -> Clip { Clip { length, layers: [] } }
+
+fn dissolve(from: Clip, into: Clip) -> Clip { Clip { ..into, layers: from.layers + into.layers } }
 
 // Writes each stretch as in "1–9: ann 1–4 8–9, bo 5–7".
 fn report(cut: [Clip], agreed: [Text] = []) -> List<Text> {
@@ -44,20 +48,42 @@ test "frames that are used twice are marked twice, and frames that are logged tw
     == ["3–6: ann 3–6", "13–16: ann 13–16"]
 }
 
+test "black shows nobody, and a dissolve shows both of its sides" {
+  (ann, bo) = (piece(96, 105, [seen("ann", 100, 200)]), piece(1, 50, [seen("bo", 9, 12)]))
+  expect report([black(5), dissolve(ann, bo)]) == ["10–17: ann 10–15, bo 14–17"]
+  expect report([dissolve(ann, bo)], agreed: ["ann"]) == ["9–12: bo 9–12"]
+  expect report([dissolve(ann, black(20)), black(1), ann]) == ["5–10: ann 5–10", "26–31: ann 26–31"]
+}
+
 type SmallFrame = Int where 0 <= it <= 12
 type Someone = ann | bo | cy
-data DrawnPiece { ends: (SmallFrame, SmallFrame), logged: List<(Someone, SmallFrame, SmallFrame)> }
+data DrawnLayer { ends: (SmallFrame, SmallFrame), logged: List<(Someone, SmallFrame, SmallFrame)> }
+data DrawnPiece { own: DrawnLayer, is_black: Bool, outgoing: DrawnLayer? }
+
+fn DrawnLayer.clip(self) -> Clip {
+  logged = @logged.map(((who, a, b)) => seen(who.name, min(a, b), max(a, b)))
+  piece(min(@ends.0, @ends.1), max(@ends.0, @ends.1), logged)
+}
+
+fn DrawnPiece.clip(self) -> Clip {
+  own = if @is_black { black(@own.clip().length) } else { @own.clip() }
+  outgoing = @outgoing?.clip() else return own
+  if outgoing.length <= own.length { dissolve(outgoing, own) } else { dissolve(own, outgoing) }
+}
 
 // Plays the cut a frame at a time, and notes who is missing in each.
 fn play_through(cut: [Clip], agreed: [Text]) -> List<List<Text>> {
   var played = List<List<Text>>()
   for clip in cut {
-    for frame in clip.frames.first..=clip.frames.last {
+    for offset in 0..clip.length {
       played.push(Someone.all.map(it => Text(it.name)).filter(id => {
-        not agreed.has(id)
-          and clip.logged.any(
-            it => it.person_id == id and it.frames.first <= frame <= it.frames.last
-          )
+        not agreed.has(id) and clip.layers.any(layer => {
+          frame = layer.frames.first + offset
+          frame <= layer.frames.last
+            and layer.logged.any(
+              it => it.person_id == id and it.frames.first <= frame <= it.frames.last
+            )
+        })
       }))
     }
   }
@@ -67,11 +93,7 @@ fn play_through(cut: [Clip], agreed: [Text]) -> List<List<Text>> {
 
 test "the stretches agree with playing the cut" (pieces: List<DrawnPiece>, willing: Someone?) {
   agreed: List<Text> = if willing is some(person) { [person.name] } else { [] }
-  cut = pieces.map(drawn => {
-    logged = drawn.logged.map(((who, a, b)) => seen(who.name, min(a, b), max(a, b)))
-    piece(min(drawn.ends.0, drawn.ends.1), max(drawn.ends.0, drawn.ends.1), logged)
-  })
-
+  cut = pieces.map(drawn => drawn.clip())
   expected = play_through(cut, agreed)
   var marked = List.filled(expected.size, List<Text>())
   for stretch in uncleared(cut, agreed) {

@@ -3,7 +3,7 @@
 import calls
 import server/backend { Staff, User }
 import server/private_rows { Private }
-import ../share/clearance { Clip, is_sighted, shows, Sighting }
+import ../share/clearance { Clip, is_sighted, Layer, shows, Sighting }
 import ../share/permission { Permission, Use }
 import ./decisions { Decision }
 import ./footage { Appearance, Piece, Removal, Take }
@@ -126,13 +126,14 @@ pub fn piece(db: State, _editor: Staff, id: Str) -> Piece {
   db.pieces.get(id) else fail calls.not_found("That piece is no longer in the cut.")
 }
 
-// The cut, with everyone who is logged in each piece's take.
+// The cut, with everyone who is logged in each piece's takes.
 pub fn clips(db: State, editor: Staff) -> List<Clip> {
   claim every id: Text, frame: Int { shows(result, id, frame) == appears(db, id, frame) }
 
   whole_cut(db).map(((_, saved)) => Clip {
-    frames: saved.frames,
-    logged: sightings_in(db, editor, saved.take_id),
+    length: saved.frames.length(),
+    layers: saved.shots()
+      .map(shot => Layer { frames: shot.frames, logged: sightings_in(db, editor, shot.take_id) }),
   })
 }
 

@@ -2,19 +2,14 @@
 import calls { Edit, Seen }
 import server/backend { Staff, Tx }
 import ../share/frames { Span }
+import ../share/pieces { CutPiece, PlacedPiece, PlacedShot, Shot }
 import ./access
 import ./footage { Piece }
 import ./meaning { frames_before, keeps_the_log, only_one_order, playing_order }
 import ./state { State }
 
-// `frames` are numbered as in the take.
-pub data CutPiece { key id: Text, take_id: Text, frames: Span }
-
-// `place` is the frames of the cut that the piece fills.
-pub data PlacedPiece { piece: CutPiece, take_name: Text, place: Span }
-
-fn CutPiece.new(id: Str, saved: Piece) -> CutPiece {
-  CutPiece { id, take_id: saved.take_id, frames: saved.frames }
+fn cut_piece(id: Str, saved: Piece) -> CutPiece {
+  CutPiece { id, take_id: saved.take_id, frames: saved.frames, outgoing: saved.outgoing }
 }
 
 export query pieces(editor: Staff, db: State) -> List<PlacedPiece> {
@@ -24,15 +19,30 @@ export query pieces(editor: Staff, db: State) -> List<PlacedPiece> {
   var placed = List<PlacedPiece>(), start = 1
   for (id, saved) in access.pieces(db, editor) {
     placed.push(PlacedPiece {
-      piece: CutPiece(id, saved),
-      take_name: access.filmed(db, editor, saved.take_id).shown_name(),
+      piece: cut_piece(id, saved),
       place: saved.frames.shifted(start - saved.frames.first),
+      outgoing: place_shot(db, editor, saved.outgoing, start),
+      own: place_shot(
+        db,
+        editor,
+        saved.take_id.map(take_id => Shot { take_id, frames: saved.frames }),
+        start,
+      ),
     })
 
     start += saved.frames.length()
   }
 
   placed
+}
+
+fn place_shot(db: State, editor: Staff, shown: Shot?, start: Int) -> PlacedShot? {
+  shot = try shown
+  PlacedShot {
+    shot,
+    take_name: access.filmed(db, editor, shot.take_id).shown_name(),
+    place: shot.frames.shifted(start - shot.frames.first),
+  }
 }
 
 // Adds a piece at the end.
@@ -49,6 +59,7 @@ export mutation add(editor: Staff, edit db: State, edit tx: Tx, take_id: Text, f
         and db.pieces.row(id) is some(added)
         and added.take_id == take_id
         and added.frames == frames
+        and added.outgoing is none
         and every row in playing_order(old db) { row.1.position < added.position }
     }
   }
@@ -63,14 +74,27 @@ export mutation trim(editor: Staff, edit db: State, id: Text, change: Edit<Span>
   claim if succeeds {
     db.pieces.differs_only_at((old db).pieces, id)
       and (old db).pieces.row(id) is some(was)
+      and is_ordinary(was)
       and db.pieces.row(id) == Piece { ..was, frames: change.over(was.frames) }
   }
 
   saved = access.piece(db, editor, id)
+  take_id = take_to_cut(cut_piece(id, saved))
   frames = change.over(saved.frames)
-  access.filmed(db, editor, saved.take_id).check_has(frames)
+  access.filmed(db, editor, take_id).check_has(frames)
   db.pieces.put(id, Piece { ..saved, frames })
   frames
+}
+
+// Returns the take of a piece that's about to be trimmed or split.
+fn take_to_cut(piece: CutPiece) -> Text {
+  if piece.must_stay_whole() {
+    fail calls.invalid(
+      "A black piece, or one that begins with a dissolve, can't be trimmed or split."
+    )
+  }
+
+  piece.take_id else never
 }
 
 // Puts a piece just before another, or else last. Naming its neighbor, and not a position, keeps
@@ -124,6 +148,10 @@ export mutation split(
 ) {
   claim keeps_the_log(old db, db)
 
+  claim if succeeds {
+    (old db).pieces.row(seen.value.id) is some(was) and is_ordinary(was)
+  }
+
   // The cut plays just as it did.
   claim if succeeds { played(sources(db)) == played(sources(old db)) }
   claim if succeeds {
@@ -134,8 +162,8 @@ export mutation split(
 
   id = seen.value.id
   saved = access.piece(db, editor, id)
-  seen.check_unchanged(CutPiece(id, saved))
-  access.filmed(db, editor, saved.take_id).check_has(saved.frames)
+  seen.check_unchanged(cut_piece(id, saved))
+  access.filmed(db, editor, take_to_cut(cut_piece(id, saved))).check_has(saved.frames)
   Span { first, last } = saved.frames
   if frame <= first or frame > last {
     fail calls.invalid("Choose a frame after {first}, up to {last}.", field: "frame")
@@ -159,7 +187,7 @@ export mutation remove(editor: Staff, edit db: State, seen: Seen<CutPiece>) {
   }
 
   id = seen.value.id
-  seen.check_unchanged(CutPiece(id, access.piece(db, editor, id)))
+  seen.check_unchanged(cut_piece(id, access.piece(db, editor, id)))
   db.pieces.remove(id)
 }
 
@@ -217,10 +245,25 @@ spec fn is_placed(db: State, index: Int, placed: PlacedPiece) -> Bool {
   placed.piece.id == id
     and placed.piece.take_id == saved.take_id
     and placed.piece.frames == saved.frames
-    and db.takes.row(saved.take_id)?.shown_name() == placed.take_name
+    and placed.piece.outgoing == saved.outgoing
     and placed.place.first == frames_before(db, index) + 1
     and placed.place.last == frames_before(db, index + 1)
+    and placed.own?.shot.take_id == saved.take_id
+    and placed.outgoing?.shot == saved.outgoing
+    and (if placed.own is some(own) {
+      own.shot.frames == saved.frames and is_shown_from(db, own, placed.place.first)
+    })
+    and if placed.outgoing is some(outgoing) { is_shown_from(db, outgoing, placed.place.first) }
 }
+
+spec fn is_shown_from(db: State, placed: PlacedShot, start: Int) -> Bool {
+  db.takes.row(placed.shot.take_id)?.shown_name() == placed.take_name
+    and placed.place.first == start
+    and placed.place.last == start + placed.shot.frames.last - placed.shot.frames.first
+}
+
+// Neither black, nor beginning with a dissolve.
+spec fn is_ordinary(piece: Piece) -> Bool { piece.take_id is not none and piece.outgoing is none }
 
 spec fn piece_ids(db: State) -> [Text] { playing_order(db).map(row => row.0) }
 
@@ -229,6 +272,7 @@ spec fn has_same_pieces(before: State, after: State) -> Bool {
   every id: Text {
     after.pieces.row(id)?.take_id == before.pieces.row(id)?.take_id
       and after.pieces.row(id)?.frames == before.pieces.row(id)?.frames
+      and after.pieces.row(id)?.outgoing == before.pieces.row(id)?.outgoing
   }
 }
 
@@ -244,8 +288,10 @@ spec fn has_no_repeats(ids: [Text]) -> Bool {
   }
 }
 
-spec data Source { take_id: Text, first: Int, last: Int }
-spec data TakeFrame { take_id: Text, frame: Int }
+spec data Source { take_id: Text?, first: Int, last: Int, outgoing: Shot? }
+
+// `outgoing` is the take and the frame that play on over this one, if any do.
+spec data TakeFrame { take_id: Text?, frame: Int, outgoing: (Text, Int)? }
 
 // The frames that each piece takes, in the order that they play.
 spec fn sources(db: State) -> [Source] {
@@ -253,6 +299,7 @@ spec fn sources(db: State) -> [Source] {
     take_id: row.1.take_id,
     first: row.1.frames.first,
     last: row.1.frames.last,
+    outgoing: row.1.outgoing,
   })
 }
 
@@ -260,14 +307,24 @@ spec fn sources(db: State) -> [Source] {
 spec fn played(cut: [Source]) -> [TakeFrame] { cut.flat_map(each_frame) }
 
 spec fn each_frame(source: Source) -> List<TakeFrame> {
-  range_list(source.first, source.last + 1)
-    .map(frame => TakeFrame { take_id: source.take_id, frame })
+  range_list(source.first, source.last + 1).map(frame => TakeFrame {
+    take_id: source.take_id,
+    frame,
+    outgoing: playing_on(source.outgoing, frame - source.first),
+  })
+}
+
+spec fn playing_on(outgoing: Shot?, offset: Int) -> (Text, Int)? {
+  shot = try outgoing
+  frame = shot.frames.first + offset
+  if frame <= shot.frames.last { (shot.take_id, frame) } else { none }
 }
 
 // Whether the piece at `index` is now two, the second from `frame`, and the rest are as they were.
 spec fn is_split(was: [Source], now: [Source], index: Int, frame: Int) -> Bool {
   0 <= index < was.size
     and now.size == was.size + 1
+    and was[index].outgoing is none
     and was[index].first < frame <= was[index].last
     and now[index] == Source { ..was[index], last: frame - 1 }
     and now[index + 1] == Source { ..was[index], first: frame }

@@ -3,6 +3,7 @@ import calls
 import unicode
 import server/store
 import ../share/frames { possible_frames, Span }
+import ../share/pieces { Shot }
 import ../share/timecode { FrameRate, Timecode }
 import ./direction { has_direction, without_direction }
 
@@ -80,10 +81,28 @@ pub data Removal {
 pub data Named { id: Text, name: Text }
 
 // Frames of a take that are in the cut. The cut plays its pieces from the lowest `position` up.
-pub data Piece { take_id: Text, frames: Span, position: Int }
+// A piece with no take is black, and its frames only give its length. If it begins with a dissolve,
+// `outgoing` is the frames that play on over its start.
+pub data Piece { take_id: Text?, frames: Span, position: Int, outgoing: Shot? = none }
+  where if outgoing is some(shot) { shot.frames.length() <= frames.length() } else { true }
+
+// All that the piece shows. Each begins at the piece's first frame.
+pub fn Piece.shots(self) -> List<Shot> {
+  var shots = List<Shot>()
+  if @outgoing is some(shot) { shots.push(shot) }
+  if @take_id is some(take_id) { shots.push(Shot { take_id, frames: @frames }) }
+  shots
+}
+
+pub fn Piece.frames_from(self, take_id: Str) -> List<Span> {
+  @shots().filter(shot => shot.take_id == take_id).map(shot => shot.frames)
+}
 
 pub data PieceIndexes { take_id: store.Index<Text> }
 
 pub PieceIndexes is store.Indexes<Text, Piece> {
-  fn add_keys(edit self, _id: Text, row: Piece) { @take_id.add(row.take_id) }
+  fn add_keys(edit self, _id: Text, row: Piece) {
+    if row.take_id is some(take_id) { @take_id.add(take_id) }
+    if row.outgoing is some(shot) { @take_id.add(shot.take_id) }
+  }
 }

@@ -1,7 +1,7 @@
 // What the saved rows mean, in the words that claims use. None of this is built, and it calls none
 // of the code that it's there to check.
 import server/private_rows { Private }
-import ../share/frames { are_joined, covers }
+import ../share/frames { are_joined, covers, Span }
 import ../share/permission { Answer, Use }
 import ./decisions { Decision }
 import ./footage { Appearance, Named, Piece, Removal }
@@ -96,12 +96,14 @@ pub spec fn frames_before(db: State, index: Int) -> Int {
   playing_order(db)[..index].sum(row => row.1.frames.last - row.1.frames.first + 1)
 }
 
-// Whether some piece of the cut has this frame of a take.
+// Whether some piece of the cut has this frame of a take, on either side of a dissolve.
 pub spec fn is_kept(db: State, take_id: Text, frame: Int) -> Bool {
   any id: Text {
     db.pieces.row(id) is some(row)
-      and row.take_id == take_id
-      and row.frames.first <= frame <= row.frames.last
+      and ((row.take_id == take_id and row.frames.first <= frame <= row.frames.last)
+        or (row.outgoing is some(shot)
+          and shot.take_id == take_id
+          and shot.frames.first <= frame <= shot.frames.last))
   }
 }
 
@@ -149,12 +151,17 @@ pub spec fn appears(db: State, person_id: Text, frame: Int) -> Bool {
   }
 }
 
-// The same for the frame that's `offset` frames after a piece's first.
+// The same for the frame that's `offset` frames after a piece's first, on either side of a
+// dissolve.
 spec fn piece_shows(db: State, piece: Piece, person_id: Text, offset: Int) -> Bool {
-  take_frame = piece.frames.first + offset
-  offset >= 0
-    and take_frame <= piece.frames.last
-    and is_logged_at(db, piece.take_id, person_id, take_frame)
+  (piece.take_id is some(take_id) and shot_shows(db, take_id, piece.frames, person_id, offset))
+    or (piece.outgoing is some(shot)
+      and shot_shows(db, shot.take_id, shot.frames, person_id, offset))
+}
+
+spec fn shot_shows(db: State, take_id: Text, frames: Span, person_id: Text, offset: Int) -> Bool {
+  take_frame = frames.first + offset
+  offset >= 0 and take_frame <= frames.last and is_logged_at(db, take_id, person_id, take_frame)
 }
 
 // ## Removals

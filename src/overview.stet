@@ -6,10 +6,11 @@ import ../share/clearance {
 }
 import ../share/frames { covers }
 import ../share/permission { Use }
+import ../share/pieces { PlacedPiece, PlacedShot }
 import ../share/timecode { FrameRate }
 import ./access
 import ./cast { CastMember, is_the_cast }
-import ./cut { is_laid_out, PlacedPiece }
+import ./cut { is_laid_out }
 import ./meaning { appears, has_anyone, playing_order, standing }
 import ./release
 import ./screen_time
@@ -24,8 +25,8 @@ pub data Overview {
   everyone: List<CastMember>,
   on_screen: List<Track>,
   timelines: List<Timeline>,
-  // The pieces whose take has nobody logged. No timeline marks them, but they may be unfinished.
-  unlogged: List<PlacedPiece>,
+  // The shots whose take has nobody logged. No timeline marks them, but they may be unfinished.
+  unlogged: List<PlacedShot>,
 }
 
 export query get(editor: Staff, db: State) -> Overview {
@@ -63,15 +64,18 @@ export query get(editor: Staff, db: State) -> Overview {
   claim if succeeds { is_the_cast(db, result.everyone) }
 
   claim if succeeds {
-    result.unlogged == result.pieces.filter(placed => not has_anyone(db, placed.piece.take_id))
+    result.unlogged == result.pieces
+      .flat_map(placed => placed.shots())
+      .filter(it => not has_anyone(db, it.shot.take_id))
   }
 
   (clips, everyone) = (access.clips(db, editor), cast.list(editor, db))
   timelines =
     Use.all.map(use => Timeline { use, stretches: uncleared(clips, agreed(everyone, use)) })
   pieces = cut.pieces(editor, db)
+  shots = pieces.flat_map(placed => placed.shots())
   Overview {
-    unlogged: pieces.filter(placed => access.is_unlogged(db, editor, placed.piece.take_id)),
+    unlogged: shots.filter(it => access.is_unlogged(db, editor, it.shot.take_id)),
     frame_rate: db.video.frame_rate,
     pieces,
     everyone,

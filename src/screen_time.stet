@@ -1,6 +1,6 @@
 // Where one person appears, in the cut and in the takes.
 import server/backend { User }
-import ../share/clearance { Clip, frames_of, is_sighted, on_screen, shows, Sighting }
+import ../share/clearance { Clip, frames_of, is_sighted, Layer, on_screen, shows, Sighting }
 import ../share/frames { are_joined, covers, in_both, Span }
 import ./access { PersonalFootage }
 import ./meaning { appears, frames_before, is_kept, is_logged_at, playing_order }
@@ -39,8 +39,9 @@ fn frames_in_cut(own: PersonalFootage) -> List<Span> {
   }
 
   clips = own.cut.map(((_, piece)) => Clip {
-    frames: piece.frames,
-    logged: sightings(own, piece.take_id),
+    length: piece.frames.length(),
+    layers: piece.shots()
+      .map(shot => Layer { frames: shot.frames, logged: sightings(own, shot.take_id) }),
   })
 
   prove every db: State {
@@ -67,7 +68,7 @@ fn TakePart.new(own: PersonalFootage, take_id: Text, name: Text) -> TakePart {
   }
 
   logged = frames_of(sightings(own, take_id), own.person_id)
-  used = own.cut.filter(row => row.1.take_id == take_id).map(row => row.1.frames)
+  used = own.cut.flat_map(row => row.1.frames_from(take_id))
   prove every db: State {
     if own.is_from(db) {
       every frame: Int { covers(used, frame) == is_kept(db, take_id, frame) }

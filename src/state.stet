@@ -137,10 +137,20 @@ pub State is saved_state.Stored {
     pieces_fit = pieces.all_new_values(
       before.pieces,
       row => (row.take_id, row.frames),
-      ((take_id, frames)) => after.was_filmed(take_id, frames),
+      ((take_id, frames)) => after.was_filmed(take_id else return true, frames),
     )
-    kept_new_rows =
-      checks.keeps_rule("only frames that were filmed are used", appearances_fit and pieces_fit)
+    dissolves_fit = pieces.all_new_values(
+      before.pieces,
+      row => row.outgoing,
+      outgoing => {
+        if outgoing is some(shot) { after.was_filmed(shot.take_id, shot.frames) } else { true }
+      },
+    )
+
+    kept_new_rows = checks.keeps_rule(
+      "only frames that were filmed are used",
+      appearances_fit and pieces_fit and dissolves_fit,
+    )
     proved require kept_new_rows
 
     old_rows_fit = takes.all_changes(before.takes, (id, old_take, new_take) => {
@@ -226,7 +236,10 @@ fn State.was_filmed(self, take_id: Str, frames: Span) -> Bool {
 // The parts of a take that other rows refer to.
 pub fn State.frames_in_use(self, take_id: Str) -> List<Span> {
   @appearances.all_with_key(it => it.take_id, take_id).values().map(row => row.frames)
-    + @pieces.all_with_key(it => it.take_id, take_id).values().map(row => row.frames)
+    + @pieces
+      .all_with_key(it => it.take_id, take_id)
+      .values()
+      .flat_map(row => row.frames_from(take_id))
 }
 
 pub fn State.is_in_use(self, take_id: Str) -> Bool {

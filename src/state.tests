@@ -2,6 +2,7 @@
 // rule were weakened or removed.
 import ../share/frames { span }
 import ../share/permission { Permission }
+import ../share/pieces { Shot }
 import ./footage { Named }
 
 const dance = Appearance { take_id: "roof", person_id: "ann", frames: span(10, 20) }
@@ -17,8 +18,14 @@ fn sample_state() -> State {
   sample.appearances.insert("dance", dance)
   sample.takes.insert("street", Take("Street", span(1, 50)))
   sample.pieces.insert("opening", opening)
+  sample.takes.insert("sky", Take("Sky", span(1, 50)))
+  sample.pieces.insert("ending", fade_out("sky", span(41, 50)))
   sample.removals.insert(("ann", 0), lost(span(21, 30)))
   sample
+}
+
+fn fade_out(take_id: Str, frames: Span) -> Piece {
+  Piece { take_id: none, frames: span(1, 900), position: 2, outgoing: Shot { take_id, frames } }
 }
 
 fn lost(frames: Span) -> Private<Removal> {
@@ -143,6 +150,15 @@ test "only an editor changes the cut, and each piece stays within its take" {
   expect not is_allowed("eve", db => db.pieces.put("new", Piece { ..opening, frames: span(1, 51) }))
   expect not is_allowed("eve", db => db.takes.remove("street"))
   expect not is_allowed("eve", db => db.takes.put("street", Take("Street", span(1, 49))))
+}
+
+test "the frames that play on in a dissolve stay within their take" {
+  expect is_allowed("eve", db => db.pieces.put("new", fade_out("street", span(41, 50))))
+  wrong = each(fade_out("street", span(41, 51)), fade_out("stoop", span(41, 50)))
+  expect not is_allowed("eve", db => db.pieces.put(each("new", "ending"), wrong))
+  expect not is_allowed("eve", db => db.takes.remove("sky"))
+  expect not is_allowed("eve", db => db.takes.put("sky", Take("Sky", span(42, 50))))
+  expect is_allowed("eve", db => db.takes.put("sky", Take("Sky", span(41, 50))))
 }
 
 test "only an editor changes the video's settings" {

@@ -72,7 +72,10 @@ export mutation update(
 export mutation delete(editor: Staff, edit db: State, edit tx: Tx, seen: Seen<LoggedTake>) {
   // Nobody is taken out of a take that the cut uses, or out of any other.
   claim if succeeds {
-    every key: Text { (old db).pieces.row(key)?.take_id != seen.value.id }
+    every key: Text {
+      piece = (old db).pieces.row(key)
+      piece?.take_id != seen.value.id and piece?.outgoing?.take_id != seen.value.id
+    }
   }
 
   claim every key: Text {

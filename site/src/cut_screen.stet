@@ -4,15 +4,16 @@ import icons { Icon }
 import extra/sortable { Sortable }
 import widgets/dialog
 import ../../share/frames { count_frames, Span }
+import ../../share/pieces { PlacedPiece }
 import ../../src/cast { CastMember }
-import ../../src/cut { PlacedPiece }
 import ../../src/overview { Overview, Timeline }
 import ../../src/takes { LoggedTake }
 import ./lanes { Lanes }
 import ./layout { Shell }
-import ./lookups { whole_cut }
+import ./lookups { piece_title, whole_cut }
 import ./piece_forms { NewPieceDialog, SplitDialog, TrimDialog }
 import ./timeline { CutLanes }
+import ../../src/cut
 
 view CutScreen() at "/cut" in Shell {
   live cut = await Server.overview.get()
@@ -74,20 +75,22 @@ fn after_moves(pieces: [PlacedPiece], moves: [(Text, Text?)]) -> List<PlacedPiec
   order
 }
 
-fn piece_name(placed: PlacedPiece) -> Text { "{placed.take_name} at {placed.place.label()}" }
+fn piece_name(placed: PlacedPiece) -> Text { "{piece_title(placed)} at {placed.place.label()}" }
 
 view PieceRow(placed: PlacedPiece, takes: [LoggedTake], cut: Overview) {
   <div class="piece">
     <div class="source">
-      <a href="/takes/{placed.piece.take_id}">{placed.take_name}</a>
-      <small class="muted">"Take frames {placed.piece.frames.label()}"</small>
+      if placed.own is some(own) {
+        <a href="/takes/{own.shot.take_id}">{own.take_name}</a>
+        <small class="muted">"Take frames {own.shot.frames.label()}"</small>
+      }
     </div>
     <div class="place">
       <span>"Cut frames {placed.place.label()}"</span>
       <small class="muted">{placed.place.length().with_noun("frame", "frames")}</small>
     </div>
     <div class="row uses">
-      if cut.unlogged.any(it => it.piece.id == placed.piece.id) {
+      if cut.unlogged.any(it => it.place.first == placed.place.first) {
         <span class="badge warning">"Nobody logged"</span>
       } else {
         for timeline in cut.timelines { <UseBadge timeline={timeline} place={placed.place}/> }

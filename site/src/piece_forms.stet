@@ -2,14 +2,15 @@
 import editing { Draft }
 import ../../share/clearance { frames_of, trim }
 import ../../share/frames { Span }
+import ../../share/pieces { CutPiece }
 import ../../src/cast { CastMember }
-import ../../src/cut { CutPiece }
 import ../../src/takes { LoggedTake }
 import ./forms { Field, FormButtons, FormDialog, SpanFields }
 import ./lanes { Bar, Lane }
 import ./lookups { sightings_in, spans_label }
 import ./person { PersonWithPermission }
 import ./timeline { TakeLanes }
+import ../../src/cut
 
 pub view NewPieceDialog(takes: [LoggedTake], everyone: [CastMember], on.close) {
   var take_id: Text = takes.first()?.id else ""

@@ -7,19 +7,19 @@ import ../../src/overview { Overview, Timeline }
 import ../../src/takes { LoggedTake }
 import ./answers { UseIcon }
 import ./lanes { Bar, Lane, Lanes }
-import ./lookups { name_of, sightings_in }
+import ./lookups { name_of, piece_title, sightings_in }
 
 // A lane for the pieces, and then one for each use.
 pub view CutLanes(cut: Overview, shown: Span) {
   <Lane name="Pieces" class="piece-lane">
     view icon() { <Icon name={icons.film}/> }
     for placed in cut.pieces key placed.piece.id {
-      tip = "{placed.take_name} {placed.piece.frames.label()}, at {placed.place.label()}"
+      tip = "{piece_title(placed)} {placed.piece.frames.label()}, at {placed.place.label()}"
       <Bar
         frames={placed.place}
         shown={shown}
         tip={tip}
-        caption={placed.take_name}
+        caption={piece_title(placed)}
         class="piece-bar"
       />
     }
