@@ -1,0 +1,106 @@
+const times = "00:00:01:00 00:00:02:00 01:00:00:00 01:00:01:00"
+
+fn names(lines: [Text]) -> List<Text> {
+  list = EditList.read(lines.join("\n"))
+  expect list.faults.is_empty()
+  list.events.map(event => event.take_name else "(black)")
+}
+
+fn faults(lines: [Text]) -> List<Text> {
+  EditList.read(lines.join("\n")).faults.map(fault => "{fault.line}: {fault.reason}")
+}
+
+test "an event is read whatever the line endings and spacing" {
+  end = each("\n", "\r\n", "\r", " \t\n  ")
+  list = EditList.read("\u{feff}TITLE: 1{end}{end}012  Roof\tV   D 010 {times}{end}")
+  expect list.faults.is_empty()
+    and list.events == [
+      Event {
+        line: 3,
+        number: 12,
+        take_name: "Roof",
+        transition: :dissolve(10),
+        source_in: Timecode { seconds: 1 },
+        source_out: Timecode { seconds: 2 },
+        record_in: Timecode { hours: 1 },
+        record_out: Timecode { hours: 1, seconds: 1 },
+      },
+    ]
+}
+
+test "only an event whose track is B or has a V counts" {
+  expect names(["001 ROOF {each("V", "B", "A/V", "AA/V", "V2", "v")} C {times}"]) == ["ROOF"]
+  expect names(["001 ROOF {each("A", "AA", "A2", "NONE", "BB", "X")} C {times}"]).is_empty()
+  expect names(["001 ROOF AA W001 010 {times}", "002 SONG A C 00:00:00;99"]).is_empty()
+}
+
+test "a name belongs to the event just above it, even if that's sound" {
+  expect names([
+    "* FROM CLIP NAME: Nothing",
+    "001 ROOF V C {times}",
+    "* TO CLIP NAME: Nothing",
+    "002 AX AA C {times}",
+    "* FROM CLIP NAME: Song.wav",
+    "003 AX V C {times}",
+    "* COMMENT: FROM CLIP NAME: Nothing",
+    "*From clip name:  Café  wide: 2.mov ",
+    "004 SKY V C {times}",
+    "* FROM CLIP NAME:",
+    "005 BL V C {times}",
+    "* FROM CLIP NAME: Black Video",
+  ]) == ["ROOF", "Café  wide: 2.mov", "SKY", "(black)"]
+}
+
+test "a dissolve's names go to its two sides, and a side with none goes by its reel" {
+  (first, second) = ("002 ONE V C {times}", "002 TWO V D 010 {times}")
+  (from_name, to_name) = ("* FROM CLIP NAME: Street", "* TO CLIP NAME: Roof")
+  expect names([first, second, from_name, to_name]) == ["Street", "Roof"]
+  expect names([first, from_name, second, to_name]) == ["Street", "Roof"]
+  expect names([first, from_name, to_name, second]) == ["Street", "Roof"]
+  expect names([first, second, from_name]) == ["Street", "TWO"]
+  expect names([first, second, to_name]) == ["ONE", "Roof"]
+  expect names([first, "002 TWO V C {times}", from_name]) == ["ONE", "Street"]
+}
+
+test "a line that may be picture is never passed over" {
+  line = each(
+    "7",
+    "001 is not an event",
+    "001 ROOF C {times}",
+    "001 CAM A V C {times}",
+    "001 ROOF TOP V C {times}",
+    "001 ROOF V {times}",
+    "001 ROOF V C 010 {times}",
+    "001 ROOF V D {times}",
+    "001 ROOF V D -5 {times}",
+    "001 ROOF V D 99999999999999999999 {times}",
+    "001x ROOF V C {times}",
+    "001 ROOF V C {times} more",
+    "001 ROOF V C 00:00:01:00 00:00:02:00 01:00:00:00 01:00:01;00",
+  )
+  expect faults(["TITLE: Night Bus", line]) == ["2: This event can't be read."]
+}
+
+test "wipes and keys are read as other transitions" {
+  list = EditList.read("001 ROOF V {each("W001 010", "K", "K B", "K O 030")} {times}")
+  expect list.events.map(event => event.transition) == [:other]
+}
+
+test "speed changes, split edits and dropped frames are faults" {
+  expect faults([
+    "FCM: NON-DROP FRAME",
+    "FCM: DROP FRAME",
+    "M2   SKY    012.5      00:00:00:00",
+    "SPLIT:    AUDIO DELAY=  00:00:01:00",
+    "* M2 is only a comment here",
+  ])
+    == [
+      "2: Drop-frame timecodes can't be imported.",
+      "3: A speed change can't be imported.",
+      "4: A split edit can't be imported.",
+    ]
+}
+
+test "no text makes reading panic" (text: Text) {
+  _ = EditList.read("{text}\n1{text}\n* FROM {text}")
+}
