@@ -17,6 +17,8 @@ pub data Event {
 
 pub data Fault { line: Int, reason: Text }
 
+pub fn Event.fault(self, reason: Str) -> Fault { Fault { line: @line, reason } }
+
 pub data EditList { events: List<Event>, faults: List<Fault> }
 
 // A line that begins with a digit, and the names in the lines under it.

@@ -1,0 +1,157 @@
+import ../share/frames { span }
+import ./footage { TakeName }
+
+// The lists from the ticket that asked for importing.
+
+pub const night_bus_list = """
+  TITLE: Night Bus
+  FCM: NON-DROP FRAME
+
+  001  AX     V   C      10:00:02:00 10:00:06:00 01:00:00:00 01:00:04:00
+  * FROM CLIP NAME: street.mov
+  002  AX     AA  C      00:00:00:00 00:00:10:00 01:00:00:00 01:00:10:00
+  * FROM CLIP NAME: Song.wav
+  003  ROOF   V   C      00:00:00:00 00:00:02:00 01:00:05:00 01:00:07:00
+  """
+
+pub const street_into_roof = """
+  001  STREET V   C      10:00:00:00 10:00:03:20 01:00:00:00 01:00:03:20
+  002  AX     V   C      10:00:03:20 10:00:03:20 01:00:03:20 01:00:03:20
+  002  AX     V   D 010  00:00:04:00 00:00:06:00 01:00:03:20 01:00:05:20
+  EFFECTS NAME IS CROSS DISSOLVE
+  * FROM CLIP NAME: Street
+  * TO CLIP NAME: Roof
+  """
+
+pub const fade_in_and_out = """
+  001  BL     V   C      00:00:00:00 00:00:00:00 01:00:00:00 01:00:00:00
+  001  SKY    V   D 005  00:00:00:00 00:00:01:00 01:00:00:00 01:00:01:00
+  002  SKY    V   C      00:00:01:00 00:00:01:00 01:00:01:00 01:00:01:00
+  002  BL     V   D 010  00:00:00:00 00:00:00:20 01:00:01:00 01:00:01:20
+  """
+
+pub const seven_faults = """
+  001  ALLEY  V   C      00:00:00:00 00:00:01:00 01:00:00:00 01:00:01:00
+  002  SKY    V   C      00:00:03:00 00:00:04:01 01:00:01:00 01:00:02:01
+  003  SKY    V   C      00:00:00:00 00:00:01:00 01:00:02:01 01:00:04:01
+  M2   SKY    012.5      00:00:00:00
+  004  ROOF   V   C      00:00:00:00 00:00:01:00 01:00:04:00 01:00:05:00
+  005  ROOF   V   C      00:00:01:00 00:00:01:00 01:00:05:00 01:00:05:00
+  005  SKY    V   W001 010 00:00:00:00 00:00:01:00 01:00:05:00 01:00:06:00
+  006  ROOF   V   C      00:00:00:00 00:00:00:25 01:00:06:00 01:00:07:00
+  """
+
+pub const sky_into_street = """
+  001  SKY    V   C      00:00:02:20 00:00:03:20 01:00:00:00 01:00:01:00
+  001  STREET B   D 005  10:00:04:00 10:00:05:00 01:00:01:00 01:00:02:00
+  """
+
+// Each take's id is its name.
+fn shoot() -> State {
+  var db = State {}
+  db.takes.insert("Street", Take("Street", span(1, 500), start: Timecode { hours: 10 }))
+  db.takes.insert("Roof", Take("Roof", span(1001, 1400)))
+  db.takes.insert("Sky", Take("Sky", span(1, 100)))
+  db
+}
+
+// Gives the pieces, as in "Sky 96–100 over Street 101–125", or else the faults.
+fn outcome(text: Str, db: State = shoot()) -> List<Text> {
+  pieces = conform(db, EditList.read(text)) catch refusal {
+    return refusal.faults.map(fault => "{fault.line}: {fault.reason}")
+  }
+
+  pieces.map(piece => {
+    own: Text = "{piece.take_id else "black"} {piece.frames.label()}"
+    if piece.outgoing is some(it) { "{it.take_id} {it.frames.label()} over {own}" } else { own }
+  })
+}
+
+expect outcome(night_bus_list) == ["Street 51–150", "black 1–25", "Roof 1001–1050"]
+expect outcome(street_into_roof) == ["Street 1–95", "Street 96–105 over Roof 1101–1150"]
+expect outcome(fade_in_and_out) == ["Sky 1–25", "Sky 26–35 over black 1–20"]
+expect outcome(sky_into_street) == ["Sky 71–95", "Sky 96–100 over Street 101–125"]
+expect outcome(sky_into_street.replace("D 005", "D 006")) == ["2: “Sky” has no frame 101."]
+expect outcome(sky_into_street.replace("D 005", "D 000")) == ["Sky 71–95", "Street 101–125"]
+
+test "every faulty line is given, and no other" {
+  expect outcome(seven_faults) == [
+    "1: There's no take called “ALLEY”.",
+    "2: “Sky” has no frame 101.",
+    "3: The source and record lengths differ: 25 and 50 frames.",
+    "4: A speed change can't be imported.",
+    "5: This overlaps the event before.",
+    "7: Only cuts and dissolves can be imported, and not a wipe or a key.",
+    "8: 00:00:00:25 is impossible at 25 fps.",
+  ]
+}
+
+test "an event can't run backward, or begin before its take" {
+  backward = each(
+    "00:00:01:00 00:00:00:00 01:00:01:00 01:00:00:00",
+    "00:00:00:00 00:00:01:00 01:00:01:00 01:00:00:00",
+    "00:00:01:00 00:00:00:00 01:00:00:00 01:00:01:00",
+  )
+  expect outcome("1 BL V C {backward}") == ["1: An out comes before its in."]
+  expect outcome("1 STREET V C 09:59:59:24 10:00:00:01 01:00:00:00 01:00:00:02")
+    == ["1: “Street” only starts at 10:00:00:00."]
+}
+
+test "a dissolve needs its C, and has to fit its incoming piece" {
+  no_cut = "A dissolve has to follow a C with the same number, which ends where it starts."
+  (first, second) = (sky_into_street.lines()[0], sky_into_street.lines()[1])
+  expect outcome(second) == ["1: {no_cut}"]
+  expect outcome(sky_into_street.replace("001  SKY", "000  SKY")) == ["2: {no_cut}"]
+  expect outcome("{first}\n{second.replace(" 01:00:0", " 01:00:1")}") == ["2: {no_cut}"]
+  expect outcome("{sky_into_street}\n1 BL V D 1 00:00:00:00 00:00:01:00 01:00:02:00 01:00:03:00")
+    == ["3: {no_cut}"]
+
+  expect outcome(fade_in_and_out.replace("D 010", "D 020"))[1] == "Sky 26–45 over black 1–20"
+  expect outcome(fade_in_and_out.replace("D 005", "D 026").replace("D 010", "D 021")) == [
+    "2: The dissolve is longer than its incoming piece.",
+    "4: The dissolve is longer than its incoming piece.",
+  ]
+}
+
+test "a dissolve isn't blamed for a fault in its C, nor let off by one" {
+  expect outcome(sky_into_street.replace("SKY", "SEA")) == ["1: There's no take called “SEA”."]
+  expect outcome(sky_into_street.replace("00:00:03:20", "00:00:03:30"))
+    == ["1: 00:00:03:30 is impossible at 25 fps."]
+  expect outcome(sky_into_street.replace("02:20", "02:21").replace("D 005", "D 006"))
+    == ["1: The source and record lengths differ: 24 and 25 frames.", "2: “Sky” has no frame 101."]
+}
+
+test "timecodes are counted at the video's rate, a take's included" {
+  var db = shoot()
+  db.takes.put("Sky", Take("Sky", span(0, 99), start: Timecode { seconds: 1, frames: 27 }))
+  list = "1 SKY V C 00:00:02:00 00:00:03:00 01:00:00:00 01:00:01:00"
+  expect outcome(list, db: db) == ["1: “Sky” starts at 00:00:01:27, which is impossible at 25 fps."]
+  db.video.frame_rate = 30
+  expect outcome(list, db: db) == ["Sky 3–32"]
+}
+
+test "a name is tried whole, and then without its last dot and what follows" {
+  var db = shoot()
+  for name in ["Sky.mov", "Café 1.2", "Twin", "Twin\u{202e}"] {
+    db.takes.insert(name, Take(TakeName.of(name) else panic("it's a name"), span(1, 9)))
+  }
+
+  (name, expected) = each(
+    ("SKY.MOV", "Sky.mov 1"),
+    ("sky.mp4", "Sky 1"),
+    ("CAFÉ 1.2.mov", "Café 1.2 1"),
+    ("Roof.a\u{202e}.mov", "1: There's no take called “Roof.a.mov”."),
+    ("twin.mov", "1: Two takes are called “Twin”. Rename one."),
+  )
+  event = "1 ROOF V C 00:00:00:00 00:00:00:01 01:00:00:00 01:00:00:01"
+  expect outcome("{event}\n* FROM CLIP NAME: {name}", db: db) == [expected]
+}
+
+test "an event with no frames gives no piece, but a gap beside it is still black" {
+  expect outcome("""
+    1 SKY V C 00:00:00:00 00:00:00:00 01:00:00:00 01:00:00:00
+    2 BL  V C 00:00:00:00 00:00:00:03 01:00:00:02 01:00:00:05
+    3 SKY V C 00:00:09:00 00:00:09:00 01:00:00:09 01:00:00:09
+    """)
+    == ["black 1–2", "black 1–3", "black 1–4"]
+}
