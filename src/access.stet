@@ -130,9 +130,14 @@ pub fn piece(db: State, _editor: Staff, id: Str) -> Piece {
 pub fn clips(db: State, editor: Staff) -> List<Clip> {
   claim every id: Text, frame: Int { shows(result, id, frame) == appears(db, id, frame) }
 
-  whole_cut(db).map(((_, saved)) => Clip {
-    length: saved.frames.length(),
-    layers: saved.shots()
+  clips_of(db, editor, whole_cut(db).map(row => row.1))
+}
+
+// The same for pieces that may not be saved.
+pub fn clips_of(db: State, editor: Staff, cut: [Piece]) -> List<Clip> {
+  cut.map(piece => Clip {
+    length: piece.frames.length(),
+    layers: piece.shots()
       .map(shot => Layer { frames: shot.frames, logged: sightings_in(db, editor, shot.take_id) }),
   })
 }

@@ -8,6 +8,7 @@ import ./account { joined, signed_in }
 import ./appearances { log }
 import ./cast { cast_member, Untraced }
 import ./cut { add_piece, piece_at }
+import ./importing { import_list }
 import ./main { play }
 import ./overview { sample_video }
 import ./people { invited }
@@ -44,7 +45,7 @@ test "a performer can't split or remove a piece, or claim to be a passer-by" wit
 // This sends generated calls, and fails if one breaks a rule or panics where it should be refused.
 test "no call gets a server error" (seed: request_search.Seed) with scenarios {
   set_time_limit(10m)
-  request_search.run(play, seed, set_up_users)
+  request_search.run(play, seed, set_up_with_a_dissolve)
 }
 
 // These play a scene twice, changing only a secret, and fail if any route then sends an outsider
@@ -129,12 +130,26 @@ fn set_up_users(name: Str) -> Customer {
     people: [user],
     staff: [copy admin, copy clerk],  // They may see every user's data.
     staff_only: [
-      "/_calls/appearances/*", "/_calls/cast/*", "/_calls/cut/*", "/_calls/overview/*",
-      "/_calls/people/*", "/_calls/removals/list", "/_calls/takes/*", "/_calls/video/update",
+      "/_calls/appearances/*", "/_calls/cast/*", "/_calls/cut/*", "/_calls/importing/*",
+      "/_calls/overview/*", "/_calls/people/*", "/_calls/removals/list", "/_calls/takes/*",
+      "/_calls/video/update",
     ],
     refused: [(signed_out, "/_calls/account/me"), (clerk, only_for_admins)],
     leavers: [(leaver, admin.new_call(Server.people.set_disabled(leaver_id, true)))],
   }
+}
+
+// An import replaces the other user's pieces too, so the test that keeps users apart has none.
+fn set_up_with_a_dissolve(name: Str) -> Customer {
+  customer = set_up_users(name)
+  import_list(customer.staff[0], """
+    1 AX V C   00:00:02:00 00:00:03:00 01:00:00:00 01:00:01:00
+    * FROM CLIP NAME: Solo by {name}
+    2 AX V C   00:00:00:00 00:00:01:00 01:00:01:00 01:00:02:00
+    2 BL V D 5 00:00:00:00 00:00:01:00 01:00:02:00 01:00:03:00
+    * FROM CLIP NAME: Solo by {name}
+    """)
+  customer
 }
 
 fn film_and_cut(editor: TestClient, name: Str) {

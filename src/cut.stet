@@ -8,7 +8,7 @@ import ./footage { Piece }
 import ./meaning { frames_before, keeps_the_log, only_one_order, playing_order }
 import ./state { State }
 
-fn cut_piece(id: Str, saved: Piece) -> CutPiece {
+pub fn cut_piece(id: Str, saved: Piece) -> CutPiece {
   CutPiece { id, take_id: saved.take_id, frames: saved.frames, outgoing: saved.outgoing }
 }
 

@@ -84,7 +84,7 @@ export query get(editor: Staff, db: State) -> Overview {
   }
 }
 
-fn agreed(everyone: [CastMember], use: Use) -> List<Text> {
+pub fn agreed(everyone: [CastMember], use: Use) -> List<Text> {
   // Only a yes to this very use counts, and every such yes does.
   claim every id: Text {
     result.has(id) == any member in everyone {

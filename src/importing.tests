@@ -1,0 +1,218 @@
+import calls { Edit, Seen }
+import tasks
+import server/scenarios { TestClient, kill, start }
+import ../share/frames { span }
+import ./appearances { log }
+import ./conform {
+  fade_in_and_out, night_bus_list, seven_faults, sky_into_street, street_into_roof,
+}
+import ./cut { add_piece, piece_at }
+import ./main { play }
+import ./overview { marked }
+import ./people { invited }
+import ./release { say_yes }
+import ./removals { delete_take }
+import ./screen_time { ScreenTime, TakePart }
+import ./takes { add_take, rename_take, resize_take, set_start }
+
+// Ed is an editor, and the cut is Sky 1–100.
+//
+//   Take     Frames      Starts at     Logged           Who allows
+//   Street   1–500       10:00:00:00   Rosa 100–200     online and advertising
+//   Roof     1001–1400                 Maya 1001–1060   broadcast and online
+//   Sky      1–100
+pub data Shoot { ed: TestClient, rosa: TestClient, maya: TestClient, street: Text, sky: Text }
+
+pub fn three_takes() -> Shoot {
+  ((ed, _), (rosa, _), (maya, _)) = (invited("Ed", :editor), invited("Rosa"), invited("Maya"))
+  (street, sky) = (add_take(ed, "Street", 1, 500), add_take(ed, "Sky", 1, 100))
+  set_start(ed, street, "10:00:00:00")
+  log(ed, street, "Rosa", 100, 200)
+  log(ed, add_take(ed, "Roof", 1001, 1400), "Maya", 1001, 1060)
+  rosa.send(Server.release.refuse(:broadcast))
+  for use in [Use.online, :advertising] { say_yes(rosa, use) }
+  for use in [Use.broadcast, :online] { say_yes(maya, use) }
+  add_piece(ed, sky, 1, 100)
+  Shoot { ed, rosa, maya, street, sky }
+}
+
+pub fn previewed(editor: TestClient, list: ListText) -> Comparison {
+  :ready(comparison) = editor.send(Server.importing.preview(list)) else panic("it has faults")
+  comparison
+}
+
+pub fn import_list(editor: TestClient, list: ListText) {
+  editor.send(Server.importing.confirm(list, previewed(editor, list).plan))
+}
+
+// Writes each piece as in "Sky 96–100 over Street 101–125", or "25 black".
+pub fn cut_in_words(editor: TestClient) -> List<Text> {
+  editor.send(Server.cut.pieces()).map(placed => {
+    var parts = placed.shots().map(it => "{it.take_name} {it.shot.frames.label()}")
+    if placed.own is none { parts.push("{placed.place.length()} black") }
+    parts.join(" over ")
+  })
+}
+
+// The pieces, the length, and each use's uncleared frames.
+fn Totals.figures(self) -> List<Int> { [@pieces, @length] + @uncleared.map(it => it.frames) }
+
+test "a preview changes nothing, and confirming replaces just the cut" with scenarios {
+  play(() => {
+    ed = three_takes().ed
+    (before, takes) = (ed.send(Server.overview.get()), ed.send(Server.takes.list()))
+    Comparison { now, after, plan } = previewed(ed, night_bus_list)
+    expect now.figures() == [1, 100, 0, 0, 0] and after.figures() == [3, 175, 51, 0, 50]
+    expect ed.send(Server.overview.get()) == before
+
+    ed.send(Server.importing.confirm(night_bus_list, plan))
+    expect cut_in_words(ed) == ["Street 51–150", "25 black", "Roof 1001–1050"]
+    expect marked(ed, :broadcast) == ["50–100"] and marked(ed, :advertising) == ["126–175"]
+    expect previewed(ed, street_into_roof).now == after
+    expect ed.send(Server.takes.list()) == takes and ed.send(Server.cast.list()) == before.everyone
+  })
+}
+
+test "someone who is only in a dissolve is uncleared, and is told so" with scenarios {
+  play(() => {
+    Shoot { ed, rosa, .. } = three_takes()
+    import_list(ed, street_into_roof)
+    kill()
+    start([])
+    expect cut_in_words(ed) == ["Street 1–95", "Street 96–105 over Roof 1101–1150"]
+    expect marked(ed, :broadcast) == ["100–105"]
+    expect rosa.send(Server.screen_time.mine()) == ScreenTime {
+      whole_cut: span(1, 145),
+      in_cut: [span(100, 105)],
+      takes: [TakePart { name: "Street", logged: [span(100, 200)], kept: [span(100, 105)] }],
+    }
+
+    import_list(ed, sky_into_street)
+    expect cut_in_words(ed) == ["Sky 71–95", "Sky 96–100 over Street 101–125"]
+    expect marked(ed, :broadcast) == ["26–50"]
+  })
+}
+
+fn stays_whole(editor: TestClient, index: Int) -> Bool {
+  piece = piece_at(editor, index)
+  shorter = span(piece.frames.first, piece.frames.last - 1)
+  replies = [
+    editor.post_call(Server.cut.trim(piece.id, Edit.of(piece.frames, shorter))),
+    editor.post_call(Server.cut.split(Seen.of(piece), piece.frames.last)),
+  ]
+  replies.all(reply => reply.status() == 400 and reply.contains("can't be trimmed or split"))
+}
+
+test "the frames that play on stay in the cut when the piece before has gone" with scenarios {
+  play(() => {
+    Shoot { ed, street, .. } = three_takes()
+    import_list(ed, street_into_roof)
+    ed.send(Server.cut.remove(Seen.of(piece_at(ed, 0))))
+    expect ed.send(Server.cut.pieces()).map(it => it.place) == [span(1, 50)]
+    expect marked(ed, :broadcast) == ["5–10"] and stays_whole(ed, 0)
+    expect delete_take(ed, street) fails e and e.message.contains("in the cut")
+    expect resize_take(ed, street, 97, 500) fails e and e.message.contains("keep frames 96–105")
+    resize_take(ed, street, 96, 500)
+    expect marked(ed, :broadcast) == ["5–10"]
+
+    ed.send(Server.cut.remove(Seen.of(piece_at(ed, 0))))
+    delete_take(ed, street)
+  })
+}
+
+test "black and dissolves move whole, and a fade from black is an ordinary piece" with scenarios {
+  play(() => {
+    ed = three_takes().ed
+    import_list(ed, night_bus_list)
+    expect stays_whole(ed, 1) and ed.send(Server.overview.get()).unlogged.is_empty()
+
+    import_list(ed, fade_in_and_out)
+    expect cut_in_words(ed) == ["Sky 1–25", "Sky 26–35 over 20 black"] and stays_whole(ed, 1)
+    first = piece_at(ed, 0)
+    _ = ed.send(Server.cut.trim(first.id, Edit.of(first.frames, span(2, 9))))
+    ed.send(Server.cut.move(piece_at(ed, 1).id, first.id))
+    expect cut_in_words(ed) == ["Sky 26–35 over 20 black", "Sky 2–9"]
+  })
+}
+
+test "a list with faults or with no pieces is refused, whatever is sent with it" with scenarios {
+  play(() => {
+    ed = three_takes().ed
+    expect ed.send(Server.importing.preview(seven_faults)) is :faulty(faults)
+      and faults.map(it => it.line) == [1, 2, 3, 4, 5, 7, 8]
+    only_sound: ListText = night_bus_list.lines()[5]
+    plan = previewed(ed, night_bus_list).plan
+    for list in [seven_faults, "", only_sound] {
+      for sent in [plan, Plan { ..plan, pieces: [] }] {
+        expect ed.send(Server.importing.confirm(list, sent)) fails e and e.kind is :invalid
+      }
+    }
+
+    for list in ["", only_sound] {
+      expect ed.send(Server.importing.preview(list)) fails e
+        and e.message == "This list gives no pieces."
+    }
+
+    expect cut_in_words(ed) == ["Sky 1–100"]
+  })
+}
+
+test "a preview goes out of date with the cut or the pieces, but not with an answer"
+    with scenarios {
+  play(() => {
+    (Shoot { ed, rosa, maya, street, sky }, (eve, _)) = (three_takes(), invited("Eve", :editor))
+    first = Server.importing.confirm(night_bus_list, previewed(ed, night_bus_list).plan)
+    add_piece(eve, sky, 1, 10)
+    expect ed.send(first) fails e and e.message == "The cut has changed since the preview."
+
+    second = Server.importing.confirm(night_bus_list, previewed(ed, night_bus_list).plan)
+    set_start(eve, street, "10:00:01:00")
+    expect ed.send(second) fails e and e.message == "The list would now give different pieces."
+
+    third = Server.importing.confirm(night_bus_list, previewed(ed, night_bus_list).plan)
+    rename_take(eve, street, "Alley")
+    expect ed.send(third) fails e and e.message == "The list no longer fits the takes."
+    rename_take(eve, street, "Street")
+    say_yes(maya, :advertising)
+    expect rosa.send(Server.importing.preview(night_bus_list)) fails e and e.kind is :forbidden
+    expect rosa.send(third) fails e and e.kind is :forbidden
+    expect cut_in_words(ed) == ["Sky 1–100", "Sky 1–10"]
+
+    ed.send(third)
+    expect cut_in_words(ed) == ["Street 26–125", "25 black", "Roof 1001–1050"]
+    expect marked(ed, :advertising).is_empty() and ed.send(Server.removals.list()).is_empty()
+  })
+}
+
+test "of two imports and an edit at once, none is lost unseen or mixed with another"
+    with scenarios {
+  play(() => {
+    (Shoot { ed, sky, .. }, (eve, _)) = (three_takes(), invited("Eve", :editor))
+    (eds, eves) = (previewed(ed, night_bus_list).plan, previewed(eve, fade_in_and_out).plan)
+    statuses = simulate(only: [], () => tasks.map_index(3, i => match i {
+      0 => ed.post_call(Server.importing.confirm(night_bus_list, eds)).status()
+      1 => eve.post_call(Server.importing.confirm(fade_in_and_out, eves)).status()
+      else => eve.post_call(Server.cut.add(sky, span(7, 8))).status()
+    }))
+
+    expect cut_in_words(ed).join(", ") == match statuses {
+      [200, 400, 200] => "Street 51–150, 25 black, Roof 1001–1050, Sky 7–8"
+      [400, 200, 200] => "Sky 1–25, Sky 26–35 over 20 black, Sky 7–8"
+      [400, 400, 200] => "Sky 1–100, Sky 7–8"
+      else => panic("at most one import is accepted, and so is the edit")
+    }
+  })
+}
+
+test "an import is all or nothing, even if the server crashes or its disk fails" with scenarios {
+  play(() => {
+    ed = three_takes().ed
+    importing = Server.importing.confirm(night_bus_list, previewed(ed, night_bus_list).plan)
+    imported: List<Text> = ["Street 51–150", "25 black", "Roof 1001–1050"]
+    same_call = ed.with_header("idempotency-key", "first-import")
+    _ = simulate(() => same_call.post_call(importing))
+    expect cut_in_words(ed) == imported or cut_in_words(ed) == ["Sky 1–100"]
+    same_call.send(importing)
+    expect cut_in_words(ed) == imported
+  })
+}
