@@ -1,14 +1,15 @@
 import calls { Edit, Seen }
 import tasks
+import test_tabs { css }
 import server/scenarios { TestClient, kill, start }
 import ../share/frames { span }
-import ./appearances { log }
+import ./appearances { bar_place, log }
 import ./conform {
   fade_in_and_out, night_bus_list, seven_faults, sky_into_street, street_into_roof,
 }
 import ./cut { add_piece, piece_at }
 import ./main { play }
-import ./overview { marked }
+import ./overview { marked, report_rows }
 import ./people { invited }
 import ./release { say_yes }
 import ./removals { delete_take }
@@ -214,5 +215,106 @@ test "an import is all or nothing, even if the server crashes or its disk fails"
     expect cut_in_words(ed) == imported or cut_in_words(ed) == ["Sky 1–100"]
     same_call.send(importing)
     expect cut_in_words(ed) == imported
+  })
+}
+
+// ## Through the page
+
+test "the report lists a dissolve's frames before the incoming piece, and never lists black"
+    with scenarios, test_tabs {
+  play(() => {
+    ed = three_takes().ed
+    import_list(ed, night_bus_list)
+    expect report_rows(ed) == [
+      "Broadcast,50,100,00:00:01:24,00:00:03:24,Rosa (50–100),Street: 100–150",
+      "Advertising,126,175,00:00:05:00,00:00:06:24,Maya (126–175),Roof: 1001–1050",
+    ]
+
+    import_list(ed, street_into_roof)
+    rows: List<Text> = [
+      "Broadcast,100,105,00:00:03:24,00:00:04:04,Rosa (100–105),Street: 100–105; Roof: 1105–1110",
+    ]
+    expect report_rows(ed) == rows
+    kill()
+    start([])
+    expect report_rows(ed) == rows
+
+    import_list(ed, fade_in_and_out)
+    expect report_rows(ed) == [
+      "All,1,25,00:00:00:00,00:00:00:24,Nobody is logged in this take,Sky: 1–25",
+      "All,26,35,00:00:01:00,00:00:01:09,Nobody is logged in this take,Sky: 26–35",
+    ]
+  })
+}
+
+test "one side of a dissolve is shown as unlogged, and the other as uncleared"
+    with scenarios, test_tabs {
+  play(() => {
+    ed = three_takes().ed
+    import_list(ed, sky_into_street)
+    expect report_rows(ed) == [
+      "Broadcast,26,50,00:00:01:00,00:00:01:24,Rosa (26–50),Sky: 96–100; Street: 101–125",
+      "All,1,25,00:00:00:00,00:00:00:24,Nobody is logged in this take,Sky: 71–95",
+      "All,26,30,00:00:01:00,00:00:01:04,Nobody is logged in this take,Sky: 96–100",
+    ]
+    expect ed.open_tab("/cut").texts(css(".piece .badge"))
+      == ["Nobody logged", "Nobody logged in Sky", "Broadcast: 25 uncleared"]
+  })
+}
+
+test "a dissolve is shown on its incoming piece, and a performer sees only their side"
+    with scenarios, test_tabs {
+  play(() => {
+    Shoot { ed, rosa, .. } = three_takes()
+    import_list(ed, street_into_roof)
+    tab = ed.open_tab("/cut")
+    expect tab.texts(css(".source > *")) == [
+      "Street",
+      "Take frames 1–95",
+      "Roof",
+      "Take frames 1101–1150",
+      "Dissolves from Street 96–105, over cut frames 96–105",
+    ]
+    expect tab.texts(css(".piece .badge.danger")) == ["Broadcast: 6 uncleared"]
+    expect tab.is_disabled("Trim Roof at 96–145") and tab.is_disabled("Split Roof at 96–145")
+    expect not tab.is_disabled("Trim Street at 1–95")
+
+    tab.visit("/clearance")
+    tab.click("Next edge of a stretch")
+    expect tab.texts(css(".frame-details .lines > *"))
+      == ["00:00:03:24", "Street: 100; Roof: 1105", "Rosa", "Missing broadcast"]
+
+    own = rosa.open_tab("/")
+    expect own.texts(css(".moments li")) == ["100–105, from 00:00:03:24"]
+    expect own.texts(css("td")) == ["Street", "100–200", "100–105"]
+    expect not own.screen().contains("Roof")
+  })
+}
+
+test "black is shown as black, even once there are no takes left" with scenarios, test_tabs {
+  play(() => {
+    ed = three_takes().ed
+    import_list(
+      ed,
+      fade_in_and_out.replace(
+        "00:00:00:20 01:00:01:00 01:00:01:20",
+        "00:00:01:00 01:00:01:00 01:00:02:00",
+      ),
+    )
+    tab = ed.open_tab("/clearance")
+    expect bar_place(tab, "Black, at 26–50") == "50% 50%"
+    expect bar_place(tab, "Dissolve from Sky 26–35, at 26–35") == "50% 20%"
+    tab.type("Frame", "36")
+    tab.press("enter")
+    expect tab.texts(css(".frame-details .lines > *")) == ["00:00:01:10", "Black"]
+
+    import_list(ed, "1 BL V C 00:00:00:00 00:00:01:00 01:00:00:00 01:00:01:00")
+    for logged in ed.send(Server.takes.list()) { delete_take(ed, logged.id) }
+    tab.visit("/cut")
+    expect tab.texts(css(".source > *")) == ["Black"] and tab.count(css(".badge.success")) == 3
+    expect tab.is_disabled("Trim Black at 1–25") and tab.is_disabled("Split Black at 1–25")
+    tab.click("Remove Black at 1–25")
+    tab.click("Remove")
+    expect cut_in_words(ed).is_empty()
   })
 }

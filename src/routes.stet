@@ -30,7 +30,9 @@ pub fn add(edit router: backend.Router) {
   appearances.add_routes(edit router)
   cast.add_routes(edit router)
   cut.add_routes(edit router)
-  // Confirming sends the list, and every piece of two cuts that may each come from the largest list.
+
+  // Confirming sends the list, and every piece of two cuts that may each come from the largest
+  // list.
   router.with(http.Options { max_body: 10_000_000 }, group => importing.add_routes(edit group))
   overview.add_routes(edit router)
   people.add_routes(edit router)

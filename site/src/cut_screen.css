@@ -1,7 +1,7 @@
 .piece { display: flex; flex: 1; flex-wrap: wrap; align-items: center; gap: 0.375rem 1rem; min-width: 0 }
 .piece small { display: block }
 .source { flex: 0 1 12rem; overflow-wrap: anywhere }
-.source a { color: inherit; font-weight: 600; text-decoration: none }
+.source a, .source strong { color: inherit; font-weight: 600; text-decoration: none }
 .source a:hover { text-decoration: underline }
 .place { flex: 0 1 11rem; font-variant-numeric: tabular-nums }
 .buttons { display: flex; margin-inline-start: auto }

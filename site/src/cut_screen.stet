@@ -10,7 +10,7 @@ import ../../src/overview { Overview, Timeline }
 import ../../src/takes { LoggedTake }
 import ./lanes { Lanes }
 import ./layout { Shell }
-import ./lookups { piece_title, whole_cut }
+import ./lookups { whole_cut }
 import ./piece_forms { NewPieceDialog, SplitDialog, TrimDialog }
 import ./timeline { CutLanes }
 import ../../src/cut
@@ -38,7 +38,7 @@ view CutScreen() at "/cut" in Shell {
       <Lanes shown={whole} aria-label="Timelines"><CutLanes cut={@cut} shown={whole}/></Lanes>
     </div>
   }
-  if @takes.is_empty() {
+  if @takes.is_empty() and @order.is_empty() {
     <div class="empty">
       <p>"A cut is made from takes, and there are none yet."</p>
       <a class="button" href="/takes">"Go to the takes"</a>
@@ -75,7 +75,9 @@ fn after_moves(pieces: [PlacedPiece], moves: [(Text, Text?)]) -> List<PlacedPiec
   order
 }
 
-fn piece_name(placed: PlacedPiece) -> Text { "{piece_title(placed)} at {placed.place.label()}" }
+fn piece_name(placed: PlacedPiece) -> Text {
+  "{placed.own?.take_name else "Black"} at {placed.place.label()}"
+}
 
 view PieceRow(placed: PlacedPiece, takes: [LoggedTake], cut: Overview) {
   <div class="piece">
@@ -83,30 +85,50 @@ view PieceRow(placed: PlacedPiece, takes: [LoggedTake], cut: Overview) {
       if placed.own is some(own) {
         <a href="/takes/{own.shot.take_id}">{own.take_name}</a>
         <small class="muted">"Take frames {own.shot.frames.label()}"</small>
+      } else {
+        <strong>"Black"</strong>
+      }
+      if placed.outgoing is some(outgoing) {
+        <small class="dissolve">
+          "Dissolves from " <a href="/takes/{outgoing.shot.take_id}">{outgoing.take_name}</a>
+          " {outgoing.shot.frames.label()}, over cut frames {outgoing.place.label()}"
+        </small>
       }
     </div>
     <div class="place">
       <span>"Cut frames {placed.place.label()}"</span>
       <small class="muted">{placed.place.length().with_noun("frame", "frames")}</small>
     </div>
-    <div class="row uses">
-      if cut.unlogged.any(it => it.place.first == placed.place.first) {
-        <span class="badge warning">"Nobody logged"</span>
-      } else {
-        for timeline in cut.timelines { <UseBadge timeline={timeline} place={placed.place}/> }
-      }
-    </div>
+    <PieceBadges placed={placed} cut={cut}/>
     <PieceButtons placed={placed} takes={takes} everyone={cut.everyone}/>
   </div>
 }
 
-view UseBadge(timeline: Timeline, place: Span) {
+// One side of a dissolve may be unlogged while the other is uncleared, and neither hides the other.
+view PieceBadges(placed: PlacedPiece, cut: Overview) {
+  live unlogged = cut.unlogged.filter(it => it.place.first == placed.place.first)
+  live names = Set.of(@unlogged.map(it => it.take_name)).into_list()
+
+  <div class="row uses">
+    if not @unlogged.is_empty() {
+      <span class="badge warning">
+        "Nobody logged"
+        if placed.outgoing is not none { " in {@names.join(" or ")}" }
+      </span>
+    }
+    for timeline in cut.timelines {
+      <UseBadge timeline={timeline} place={placed.place} is_logged={@unlogged.is_empty()}/>
+    }
+  </div>
+}
+
+view UseBadge(timeline: Timeline, place: Span, is_logged: Bool) {
   uncleared = count_frames(timeline.stretches.filter_map(stretch => stretch.frames.overlap(place)))
 
-  if uncleared == 0 {
-    <span class="badge success">"{timeline.use.title} cleared"</span>
-  } else {
+  if uncleared > 0 {
     <span class="badge danger">"{timeline.use.title}: {uncleared.with_commas()} uncleared"</span>
+  } else if is_logged {
+    <span class="badge success">"{timeline.use.title} cleared"</span>
   }
 }
 
@@ -126,13 +148,18 @@ view PieceButtons(placed: PlacedPiece, takes: [LoggedTake], everyone: [CastMembe
   }
 
   <div class="buttons">
-    <button class="ghost small" aria-label="Trim {@name}" on.click={@is_trimming = true}>
+    <button
+      class="ghost small"
+      aria-label="Trim {@name}"
+      disabled={placed.piece.must_stay_whole()}
+      on.click={@is_trimming = true}
+    >
       "Trim"
     </button>
     <button
       class="ghost small"
       aria-label="Split {@name}"
-      disabled={placed.place.length() == 1}
+      disabled={placed.piece.must_stay_whole() or placed.place.length() == 1}
       on.click={@is_splitting = true}
     >
       "Split"

@@ -1,7 +1,6 @@
 // Ties together what different queries have sent.
 import ../../share/clearance { Sighting }
 import ../../share/frames { Span }
-import ../../share/pieces { PlacedPiece, PlacedShot }
 import ../../src/cast { CastMember }
 import ../../src/overview { Overview }
 import ../../src/takes { LoggedTake }
@@ -31,14 +30,10 @@ pub fn whole_cut(cut: Overview) -> Span? {
 // comes from nowhere.
 pub fn sources(cut: Overview, frames: Span) -> List<Text> {
   pieces = cut.pieces.filter(placed => placed.place.overlap(frames) is not none)
-  pieces.flat_map(placed => placed.shots()).filter_map(placed => source(placed, frames))
+  pieces.flat_map(placed => placed.shots()).filter_map(placed => {
+    part = try placed.place.overlap(frames)
+    "{placed.take_name}: {part.shifted(placed.shot.frames.first - placed.place.first).label()}"
+  })
 }
-
-pub fn source(placed: PlacedShot, frames: Span) -> Text? {
-  part = try placed.place.overlap(frames)
-  "{placed.take_name}: {part.shifted(placed.shot.frames.first - placed.place.first).label()}"
-}
-
-pub fn piece_title(placed: PlacedPiece) -> Text { placed.own?.take_name else "Black" }
 
 pub fn spans_label(spans: [Span]) -> Text { spans.map(span => span.label()).join(", ") }

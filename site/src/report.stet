@@ -17,7 +17,7 @@ fn report(cut: Overview) -> Text {
   var sheet =
     csv.Writer.for_people(',', [:words, :general, :general, :general, :general, :words, :words])
   sheet.write_row(["Use", "First frame", "Last frame", "From", "To", "Missing", "Take frames"])
-  for Finding { use, frames, missing } in findings(cut) {
+  for Finding { use, frames, missing, take_frames } in findings(cut) {
     sheet.write_row([
       use,
       "{frames.first}",
@@ -25,7 +25,7 @@ fn report(cut: Overview) -> Text {
       timecode(frames.first, cut.frame_rate),
       timecode(frames.last, cut.frame_rate),
       missing,
-      sources(cut, frames).join("; "),
+      take_frames,
     ])
   }
 
@@ -34,7 +34,7 @@ fn report(cut: Overview) -> Text {
 }
 
 // One row of the report.
-data Finding { use: Text, frames: Span, missing: Text }
+data Finding { use: Text, frames: Span, missing: Text, take_frames: Text }
 
 fn findings(cut: Overview) -> List<Finding> {
   // A broadcaster takes a report with no rows for a cleared cut.
@@ -46,12 +46,15 @@ fn findings(cut: Overview) -> List<Finding> {
     use: timeline.use.title,
     frames: stretch.frames,
     missing: who_is_missing(cut, stretch),
+    take_frames: sources(cut, stretch.frames).join("; "),
   }))
 
   unlogged = cut.unlogged.map(placed => Finding {
     use: "All",
     frames: placed.place,
     missing: "Nobody is logged in this take",
+    // The other side of a dissolve is left out, since someone may be logged in that.
+    take_frames: "{placed.take_name}: {placed.shot.frames.label()}",
   })
 
   uncleared + unlogged

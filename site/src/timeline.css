@@ -6,6 +6,11 @@
   box-shadow: inset -1px 0 var(--card), inset 1px 0 var(--card);
 }
 
+.piece-lane .black { --bar: #000 }
+
+/* A wedge, for the take that's fading out. */
+.dissolve-bar { --bar: linear-gradient(to top right, #fff6 50%, transparent 50%) }
+
 .use-lane, .cleared {
   --lane-height: 2.5rem;
   --track: color-mix(in srgb, var(--cleared) 30%, var(--card));

@@ -2,31 +2,54 @@
 import icons { Icon }
 import ../../share/clearance { Track, tracks }
 import ../../share/frames { Span }
+import ../../share/pieces { PlacedPiece, PlacedShot }
 import ../../src/cast { CastMember }
 import ../../src/overview { Overview, Timeline }
 import ../../src/takes { LoggedTake }
 import ./answers { UseIcon }
 import ./lanes { Bar, Lane, Lanes }
-import ./lookups { name_of, piece_title, sightings_in }
+import ./lookups { name_of, sightings_in }
 
 // A lane for the pieces, and then one for each use.
 pub view CutLanes(cut: Overview, shown: Span) {
   <Lane name="Pieces" class="piece-lane">
     view icon() { <Icon name={icons.film}/> }
-    for placed in cut.pieces key placed.piece.id {
-      tip = "{piece_title(placed)} {placed.piece.frames.label()}, at {placed.place.label()}"
-      <Bar
-        frames={placed.place}
-        shown={shown}
-        tip={tip}
-        caption={piece_title(placed)}
-        class="piece-bar"
-      />
-    }
+    for placed in cut.pieces key placed.piece.id { <PieceBars placed={placed} shown={shown}/> }
   </Lane>
   for timeline in cut.timelines {
     <UseLane timeline={timeline} everyone={cut.everyone} shown={shown}/>
   }
+}
+
+view PieceBars(placed: PlacedPiece, shown: Span) {
+  if placed.own is some(own) {
+    <Bar
+      frames={own.place}
+      shown={shown}
+      tip={shot_tip(own)}
+      caption={own.take_name}
+      class="piece-bar"
+    />
+  } else {
+    <Bar
+      frames={placed.place}
+      shown={shown}
+      tip="Black, at {placed.place.label()}"
+      class="piece-bar black"
+    />
+  }
+  if placed.outgoing is some(outgoing) {
+    <Bar
+      frames={outgoing.place}
+      shown={shown}
+      tip="Dissolve from {shot_tip(outgoing)}"
+      class="dissolve-bar"
+    />
+  }
+}
+
+fn shot_tip(placed: PlacedShot) -> Text {
+  "{placed.take_name} {placed.shot.frames.label()}, at {placed.place.label()}"
 }
 
 view UseLane(timeline: Timeline, everyone: [CastMember], shown: Span) {
