@@ -1,13 +1,15 @@
 import calls { Edit, Seen }
 import tasks
-import test_tabs { css }
-import server/scenarios { TestClient, kill, start }
+import test_tabs { BrowserTab, css }
+import server/scenarios { TestClient, becomes_true, kill, start }
 import ../share/frames { span }
+import ../share/list_limit { most_list_bytes }
 import ./appearances { bar_place, log }
 import ./conform {
   fade_in_and_out, night_bus_list, seven_faults, sky_into_street, street_into_roof,
 }
 import ./cut { add_piece, piece_at }
+import ./footage { TakeName }
 import ./main { play }
 import ./overview { marked, report_rows }
 import ./people { invited }
@@ -316,5 +318,99 @@ test "black is shown as black, even once there are no takes left" with scenarios
     tab.click("Remove Black at 1–25")
     tab.click("Remove")
     expect cut_in_words(ed).is_empty()
+  })
+}
+
+pub fn choose_list(tab: BrowserTab, contents: [u8], name: Str = "cut.edl") {
+  tab.add_file(name, "application/octet-stream", contents)
+  tab.type(css("input[type=file]"), name)
+}
+
+test "an editor previews a list, cancels, and then imports it" with scenarios, test_tabs {
+  play(() => {
+    ed = three_takes().ed
+    tab = ed.open_tab("/cut")
+    tab.click("Import an edit list")
+    choose_list(tab, night_bus_list)
+    expect tab.texts(css("dialog tbody tr")) == [
+      "Pieces 1 3",
+      "Length in frames 100 175",
+      "Frames uncleared for broadcast 0 51",
+      "Frames uncleared for online 0 0",
+      "Frames uncleared for advertising 0 50",
+    ]
+    tab.click("Cancel")
+    expect cut_in_words(ed) == ["Sky 1–100"]
+
+    // This has a title in Latin-1, and its reply is lost.
+    tab.click("Import an edit list")
+    tab.add_file("old.edl", "", concat(["TITLE: Caf", [0xe9], "\n", night_bus_list]))
+    tab.drop_files(css(".drop-zone"), ["old.edl"])
+    expect becomes_true(5s, () => tab.is_visible("Replace the cut"))
+    tab.set_network(:lost_reply(1))
+    tab.click("Replace the cut")
+    expect becomes_true(20s, () => tab.is_visible("The cut has been replaced."))
+    expect tab.texts(css(".source > :first-child")) == ["Street", "Black", "Roof"]
+    expect tab.texts(css(".place span"))
+      == ["Cut frames 1–100", "Cut frames 101–125", "Cut frames 126–175"]
+  })
+}
+
+test "an editor is told why a file is refused, and has nothing to confirm"
+    with scenarios, test_tabs {
+  play(() => {
+    tab = three_takes().ed.open_tab("/cut")
+    tab.click("Import an edit list")
+    choose_list(tab, night_bus_list)
+    choose_list(tab, seven_faults, name: "faults.edl")
+    expect tab.is_visible("This list can't be imported. It has 7 faulty lines.")
+    expect tab.texts(css("dialog td:first-child")) == ["1", "2", "3", "4", "5", "7", "8"]
+    expect tab.texts(css("dialog td:last-child"))[1] == "“Sky” has no frame 101."
+    expect not tab.is_visible("Replace the cut")
+
+    choose_list(tab, "", name: "empty.edl")
+    expect tab.is_visible("This list gives no pieces.")
+    choose_list(tab, night_bus_list.pad_end(most_list_bytes + 1), name: "large.edl")
+    expect tab.is_visible("An edit list can be up to 500 kB.")
+      and not tab.is_visible("Replace the cut")
+    choose_list(tab, night_bus_list.pad_end(most_list_bytes), name: "largest.edl")
+    expect tab.is_visible("Replace the cut")
+  })
+}
+
+test "a preview doesn't quietly follow another editor's change" with scenarios, test_tabs {
+  play(() => {
+    (Shoot { ed, sky, .. }, (eve, _)) = (three_takes(), invited("Eve", :editor))
+    tab = ed.open_tab("/cut")
+    tab.click("Import an edit list")
+    choose_list(tab, night_bus_list)
+    add_piece(eve, sky, 1, 10)
+    expect becomes_true(15s, () => tab.count(css(".piece")) == 2)
+    tab.click("Replace the cut")
+    expect tab.is_visible("The cut has changed since the preview.")
+    expect cut_in_words(ed) == ["Sky 1–100", "Sky 1–10"]
+
+    tab.click("Preview again")
+    expect tab.texts(css("dialog tbody tr"))[..2] == ["Pieces 2 3", "Length in frames 110 175"]
+    tab.click("Replace the cut")
+    expect cut_in_words(ed) == ["Street 51–150", "25 black", "Roof 1001–1050"]
+  })
+}
+
+test "a preview and a dissolve fit a phone, even with a long name" with scenarios, test_tabs {
+  play(() => {
+    Shoot { ed, sky, .. } = three_takes()
+    name: TakeName = "Sky".repeat(26)
+    rename_take(ed, sky, name)
+    tab = ed.open_tab("/cut")
+    tab.resize(360, 740)
+    tab.click("Import an edit list")
+    for list in [seven_faults, sky_into_street] {
+      choose_list(tab, list.replace("SKY", name), name: "{name}{list.size}.edl")
+      expect not tab.overflows_horizontally(css("dialog"))
+    }
+
+    tab.click("Replace the cut")
+    expect tab.is_visible("Nobody logged in {name}") and not tab.overflows_horizontally(css("html"))
   })
 }

@@ -8,6 +8,7 @@ import ../../share/pieces { PlacedPiece }
 import ../../src/cast { CastMember }
 import ../../src/overview { Overview, Timeline }
 import ../../src/takes { LoggedTake }
+import ./import_dialog { ImportDialog }
 import ./lanes { Lanes }
 import ./layout { Shell }
 import ./lookups { whole_cut }
@@ -21,12 +22,16 @@ view CutScreen() at "/cut" in Shell {
   live moves = Server.cut.move.pending.map(call => (call.args.id, call.args.before))
   live order = after_moves(@cut.pieces, @moves)
   var is_adding = false
+  var is_importing = false
 
   <title>"The cut"</title>
   <header>
     <hgroup>
       <h1>"The cut"</h1><p>"The pieces play from top to bottom. Drag one to move it."</p>
     </hgroup>
+    <button on.click={@is_importing = true}>
+      <Icon name={icons.upload}/>"Import an edit list"
+    </button>
     if not @takes.is_empty() {
       <button class="primary" on.click={@is_adding = true}>
         <Icon name={icons.plus}/>"Add a piece"
@@ -44,7 +49,7 @@ view CutScreen() at "/cut" in Shell {
       <a class="button" href="/takes">"Go to the takes"</a>
     </div>
   } else if @order.is_empty() {
-    <p class="empty">"The cut is empty. Add its first piece."</p>
+    <p class="empty">"The cut is empty. Add its first piece, or import an edit list."</p>
   } else {
     <Sortable
       items={@order}
@@ -59,6 +64,7 @@ view CutScreen() at "/cut" in Shell {
       }
     </Sortable>
   }
+  if @is_importing { <ImportDialog on.close={@is_importing = false}/> }
   if @is_adding {
     <NewPieceDialog takes={@takes} everyone={@cut.everyone} on.close={@is_adding = false}/>
   }
@@ -89,7 +95,7 @@ view PieceRow(placed: PlacedPiece, takes: [LoggedTake], cut: Overview) {
         <strong>"Black"</strong>
       }
       if placed.outgoing is some(outgoing) {
-        <small class="dissolve">
+        <small>
           "Dissolves from " <a href="/takes/{outgoing.shot.take_id}">{outgoing.take_name}</a>
           " {outgoing.shot.frames.label()}, over cut frames {outgoing.place.label()}"
         </small>
