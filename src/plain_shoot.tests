@@ -5,10 +5,13 @@ import calls { Edit, Seen }
 import server/scenarios { TestClient, kill, start }
 import ../share/frames { span, Span }
 import ../share/permission { Use }
+import ../share/pieces { PlacedPiece }
+import ../share/timecode { timecode }
 import ./account { joined, signed_in }
 import ./appearances { log }
 import ./cast { cast_member }
 import ./cut { add_piece, piece_at }
+import ./importing { import_list }
 import ./main { play }
 import ./overview { Overview }
 import ./release { say_yes }
@@ -29,11 +32,15 @@ type Step =
   | answer(Performer, Use, Bool)
   | add(Scene, Small, Small)
   | change(Small, PieceChange)
+  | recut(Cue, Cue?, Cue?)
   | restart
 
 type LogChange = correct(Small, Small) | delete
 type PieceChange = trim(Small, Small) | move_before(Small) | split_after(Small) | remove
 type Steps = List<Step> where it.size <= 16
+
+// One piece of an edit list, after `gap` frames of nothing. It's black if it has no scene.
+data Cue { gap: Small?, scene: Scene?, ends: (Small, Small), dissolve: Small?, is_by_reel: Bool }
 
 data Crew { editor: TestClient, performers: List<TestClient> }
 
@@ -48,9 +55,24 @@ fn Performer.person(self) -> Person {
 // A removal's person, take and frames, and whom they were identified as.
 type Loss = (Text, Text, List<Span>, Text?)
 
+// The frames of takes that one frame of the cut shows, with any that's playing on first.
+type Picture = List<(Scene, Int)>
+
+// Its frames, one by one.
+data ModelPiece { pictures: List<Picture>, stays_whole: Bool = false }
+
+fn plain_piece(scene: Scene, a: Int, b: Int) -> ModelPiece {
+  ModelPiece { pictures: between(scene, a, b).map(frame => [frame]) }
+}
+
+fn black_piece(length: Int) -> ModelPiece {
+  ModelPiece { pictures: List.filled(length, Picture()), stays_whole: true }
+}
+
+fn ModelPiece.scenes(self) -> List<Scene> { @pictures[0].map(frame => frame.0) }
+
 data Model {
-  // Each piece's frames, one by one.
-  pieces: List<List<(Scene, Int)>> = [],
+  pieces: List<ModelPiece> = [],
   // A frame is here once for each appearance that has it.
   logged: List<(Person, Scene, Int)> = [],
   // Newest first, with those of one step together.
@@ -77,7 +99,7 @@ fn take_step(crew: Crew, edit model: Model, step: Step) {
         if entry.0 is :jogger { entry.0 = who.person() }
       }
     }
-    :reshoot(scene) => if model.pieces.any(piece => piece[0].0 == scene) {
+    :reshoot(scene) => if model.pieces.any(piece => piece.scenes().has(scene)) {
       expect delete_take(crew.editor, crew.take_id(scene)) fails e and e.kind is :invalid
     } else {
       delete_take(crew.editor, crew.take_id(scene))
@@ -94,17 +116,81 @@ fn take_step(crew: Crew, edit model: Model, step: Step) {
     }
     :add(scene, a, b) => {
       add_piece(crew.editor, crew.take_id(scene), min(a, b), max(a, b))
-      model.pieces.push(between(scene, a, b))
+      model.pieces.push(plain_piece(scene, a, b))
     }
     :change(choice, change) => if not model.pieces.is_empty() {
       index = choice % model.pieces.size
       change_piece(crew.editor, edit model, index, change)
     }
+    :recut(first, second, third) =>
+      recut(crew.editor, edit model, [some(first), second, third].filter_map(cue => cue))
     :restart => {
       kill()
       start([])
     }
   }
+}
+
+// Writes the cues as an edit list, and plays them by hand.
+fn recut(editor: TestClient, edit model: Model, cues: [Cue]) {
+  var list = "", pieces = List<ModelPiece>(), record = 90_020, has_fault = false
+  for i, cue in cues {
+    if i > 0 and cue.gap is some(gap) and gap > 0 {
+      pieces.push(black_piece(gap))
+      record += gap
+    }
+
+    (first, out) = (min(cue.ends.0, cue.ends.1), max(cue.ends.0, cue.ends.1) + 1)
+    var piece = if cue.scene is some(scene) {
+      plain_piece(scene, first, out - 1)
+    } else {
+      black_piece(out - first)
+    }
+
+    if i > 0 and cue.dissolve is some(length) {
+      last = cues[i - 1]
+      next = max(last.ends.0, last.ends.1) + 1
+      list += event_line(i, last, "C", next, next, record)
+        + event_line(i, cue, "D {length}", first, out, record)
+      list += name_line("FROM", last) + name_line("TO", cue)
+      for offset in 0..length {
+        if offset >= piece.pictures.size {
+          has_fault = true
+        } else if last.scene is some(scene) {
+          has_fault = has_fault or next + offset > 7
+          piece.pictures[offset].insert(0, (scene, next + offset))
+          piece.stays_whole = true
+        }
+      }
+    } else {
+      list += event_line(i, cue, "C", first, out, record) + name_line("FROM", cue)
+    }
+
+    pieces.push(piece)
+    record += out - first
+  }
+
+  if has_fault {
+    expect editor.send(Server.importing.preview(list)) is :faulty(_)
+  } else {
+    import_list(editor, list)
+    model.pieces = pieces
+  }
+}
+
+fn event_line(number: Int, cue: Cue, transition: Str, first: Int, out: Int, record: Int) -> Text {
+  reel: Text = match cue.scene {
+    some(scene) => if cue.is_by_reel { scene.name.upper_ascii() } else { "AX" }
+    none => "BL"
+  }
+
+  times = [first, out, record, record + out - first].map(elapsed => timecode(elapsed + 1, 25))
+  "{number} {reel} V {transition} {times.join(" ")}\n"
+}
+
+fn name_line(side: Str, cue: Cue) -> Text {
+  scene = cue.scene else return ""
+  if cue.is_by_reel { "" } else { "* {side} CLIP NAME: {scene.name}.mov\n" }
 }
 
 fn amend(crew: Crew, edit model: Model, scene: Scene, choice: Int, change: LogChange) {
@@ -160,9 +246,14 @@ fn change_piece(editor: TestClient, edit model: Model, index: Int, change: Piece
   piece = model.pieces.remove(index)
   match change {
     :trim(a, b) => {
-      kept = span(min(a, b), max(a, b))
-      _ = editor.send(Server.cut.trim(saved.id, Edit.of(saved.frames, kept)))
-      model.pieces.insert(index, between(piece[0].0, a, b))
+      trimming = Server.cut.trim(saved.id, Edit.of(saved.frames, span(min(a, b), max(a, b))))
+      if piece.stays_whole {
+        expect editor.send(trimming) fails e and e.kind is :invalid
+        model.pieces.insert(index, piece)
+      } else {
+        _ = editor.send(trimming)
+        model.pieces.insert(index, plain_piece(piece.scenes()[0], a, b))
+      }
     }
     :move_before(choice) => {
       others = editor.send(Server.cut.pieces()).filter(it => it.piece.id != saved.id)
@@ -171,11 +262,11 @@ fn change_piece(editor: TestClient, edit model: Model, index: Int, change: Piece
       model.pieces.insert(place, piece)
     }
     :split_after(count) => {
-      splitting = Server.cut.split(Seen.of(saved), piece[0].1 + count)
-      if 0 < count < piece.size {
+      splitting = Server.cut.split(Seen.of(saved), (piece.pictures[0].last()?.1 else 1) + count)
+      if not piece.stays_whole and 0 < count < piece.pictures.size {
         editor.send(splitting)
-        model.pieces.insert(index, piece[count..])
-        model.pieces.insert(index, piece[..count])
+        model.pieces.insert(index, ModelPiece { pictures: piece.pictures[count..] })
+        model.pieces.insert(index, ModelPiece { pictures: piece.pictures[..count] })
       } else {
         expect editor.send(splitting) fails e and e.kind is :invalid
         model.pieces.insert(index, piece)
@@ -189,23 +280,34 @@ fn change_piece(editor: TestClient, edit model: Model, index: Int, change: Piece
 fn Model.runs_showing(self, people: [Person]) -> List<Span> {
   var runs = List<Span>(), frame = 0
   for piece in @pieces {
-    for (scene, take_frame) in piece {
+    for picture in piece.pictures {
       frame += 1
-      if people.any(who => @logged.has((who, scene, take_frame))) { add_to_runs(edit runs, frame) }
+      if people.any(who => picture.any(it => @logged.has((who, it.0, it.1)))) {
+        add_to_runs(edit runs, frame)
+      }
     }
   }
 
   runs
 }
 
+fn pictures_of(placed: PlacedPiece) -> List<Picture> {
+  List.filled_by(placed.place.length(), offset => {
+    placed.shots().filter(it => it.place.has(placed.place.first + offset)).map(it => {
+      (Scene.from_name(it.take_name) else panic("it's a scene"), it.shot.frames.first + offset)
+    })
+  })
+}
+
 fn compare(crew: Crew, model: Model) {
-  Overview { timelines, unlogged, .. } = crew.editor.send(Server.overview.get())
+  Overview { pieces, timelines, unlogged, .. } = crew.editor.send(Server.overview.get())
+  expect pieces.map(pictures_of) == model.pieces.map(piece => piece.pictures)
   for use in Use.all {
     unwilling = Person.all.filter(who => not model.allowed.has((who, use)))
     expect timelines[Int(use)].stretches.map(it => it.frames) == model.runs_showing(unwilling)
   }
 
-  scenes = model.pieces.map(piece => piece[0].0)
+  scenes = model.pieces.flat_map(piece => piece.scenes())
   expect unlogged.map(it => it.take_name)
     == scenes
       .filter(scene => not model.logged.any(entry => entry.1 == scene))
@@ -241,6 +343,11 @@ const opening: List<Step> = [
   :appear(:bo, :stoop, 0, 2),
   :appear(:jogger, :outtake, 1, 4),
   :appear(:ann, :outtake, 3, 6),
+  :recut(
+    Cue { gap: none, scene: :stoop, ends: (0, 0), dissolve: none, is_by_reel: true },
+    Cue { gap: none, scene: :stoop, ends: (1, 3), dissolve: 3, is_by_reel: false },
+    none,
+  ),
   :add(:roof, 0, 5),
   :add(:stoop, 1, 6),
   :add(:roof, 4, 7),
