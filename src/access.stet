@@ -3,12 +3,13 @@
 import calls
 import server/backend { Staff, User }
 import server/private_rows { Private }
-import ../share/clearance { Clip, is_sighted, Layer, shows, Sighting }
+import ../share/clearance { Clip, clip_shows, is_sighted, Layer, shows, Sighting }
 import ../share/permission { Permission, Use }
 import ./decisions { Decision }
 import ./footage { Appearance, Piece, Removal, Take }
 import ./meaning {
-  appears, fits_in_a_list, has_anyone, is_logged_at, only_one_order, playing_order, standing,
+  appears, fits_in_a_list, has_anyone, is_logged_at, only_one_order, piece_shows, playing_order,
+  standing,
 }
 import ./state { Profile, State }
 
@@ -130,16 +131,21 @@ pub fn piece(db: State, _editor: Staff, id: Str) -> Piece {
 pub fn clips(db: State, editor: Staff) -> List<Clip> {
   claim every id: Text, frame: Int { shows(result, id, frame) == appears(db, id, frame) }
 
-  clips_of(db, editor, whole_cut(db).map(row => row.1))
+  whole_cut(db).map(row => clip(db, editor, row.1))
 }
 
-// The same for pieces that may not be saved.
-pub fn clips_of(db: State, editor: Staff, cut: [Piece]) -> List<Clip> {
-  cut.map(piece => Clip {
+// The same for one piece, which may not be saved.
+pub fn clip(db: State, editor: Staff, piece: Piece) -> Clip {
+  claim result.length == piece.frames.last - piece.frames.first + 1
+  claim every id: Text, offset: Int {
+    clip_shows(result, id, offset) == piece_shows(db, piece, id, offset)
+  }
+
+  Clip {
     length: piece.frames.length(),
     layers: piece.shots()
       .map(shot => Layer { frames: shot.frames, logged: sightings_in(db, editor, shot.take_id) }),
-  })
+  }
 }
 
 pub fn sightings_in(db: State, _editor: Staff, take_id: Text) -> List<Sighting> {

@@ -37,6 +37,10 @@ export query pieces(editor: Staff, db: State) -> List<PlacedPiece> {
 }
 
 fn place_shot(db: State, editor: Staff, shown: Shot?, start: Int) -> PlacedShot? {
+  claim if succeeds {
+    result?.shot == shown and if result is some(placed) { is_shown_from(db, placed, start) }
+  }
+
   shot = try shown
   PlacedShot {
     shot,

@@ -1,7 +1,8 @@
 // Reads the text of a CMX 3600 edit list. Whether it suits the takes is left to conform.stet.
 import ../share/timecode { Timecode }
 
-pub type Transition = cut | dissolve(length: Int) | other
+pub type Length = Int where it >= 0
+pub type Transition = cut | dissolve(Length) | other
 
 // One event of the picture. It has no `take_name` if it's black.
 pub data Event {

@@ -2,10 +2,11 @@
 import calls
 import unicode
 import server/store
-import ../share/frames { possible_frames, Span }
+import ../share/frames { covers, possible_frames, Span }
 import ../share/pieces { Shot }
 import ../share/timecode { FrameRate, Timecode }
 import ./direction { has_direction, without_direction }
+import ./meaning { keeps }
 
 pub type VideoTitle = Text
   where not unicode.trim(it).is_empty() and it.char_count() <= 80,
@@ -95,6 +96,8 @@ pub fn Piece.shots(self) -> List<Shot> {
 }
 
 pub fn Piece.frames_from(self, take_id: Str) -> List<Span> {
+  claim every frame: Int { covers(result, frame) == keeps(self, take_id, frame) }
+
   @shots().filter(shot => shot.take_id == take_id).map(shot => shot.frames)
 }
 

@@ -96,16 +96,45 @@ pub spec fn frames_before(db: State, index: Int) -> Int {
   playing_order(db)[..index].sum(row => row.1.frames.last - row.1.frames.first + 1)
 }
 
-// Whether some piece of the cut has this frame of a take, on either side of a dissolve.
+// Whether some piece of the cut has this frame of a take.
 pub spec fn is_kept(db: State, take_id: Text, frame: Int) -> Bool {
   any id: Text {
-    db.pieces.row(id) is some(row)
-      and ((row.take_id == take_id and row.frames.first <= frame <= row.frames.last)
-        or (row.outgoing is some(shot)
-          and shot.take_id == take_id
-          and shot.frames.first <= frame <= shot.frames.last))
+    db.pieces.row(id) is some(row) and keeps(row, take_id, frame)
   }
 }
+
+// Whether this piece has it, on either side of a dissolve.
+pub spec fn keeps(piece: Piece, take_id: Str, frame: Int) -> Bool {
+  (piece.take_id == take_id and piece.frames.first <= frame <= piece.frames.last)
+    or (piece.outgoing is some(shot)
+      and shot.take_id == take_id
+      and shot.frames.first <= frame <= shot.frames.last)
+}
+
+// Whether this frame of a cut shows that frame of a take.
+pub spec fn plays(cut: [Piece], frame: Int, take_id: Text, take_frame: Int) -> Bool {
+  any i in 0..cut.size {
+    piece_plays(cut[i], frame - 1 - length_of(cut[..i]), take_id, take_frame)
+  }
+}
+
+// The same for the frame that's `offset` frames after a piece's first.
+pub spec fn piece_plays(piece: Piece, offset: Int, take_id: Text, take_frame: Int) -> Bool {
+  (piece.take_id == take_id and is_frame_at(piece.frames, offset, take_frame))
+    or (piece.outgoing is some(shot)
+      and shot.take_id == take_id
+      and is_frame_at(shot.frames, offset, take_frame))
+}
+
+pub spec fn is_frame_at(frames: Span, offset: Int, frame: Int) -> Bool {
+  offset >= 0 and frame == frames.first + offset and frame <= frames.last
+}
+
+pub spec fn length_of(cut: [Piece]) -> Int {
+  cut.sum(piece => piece.frames.last - piece.frames.first + 1)
+}
+
+pub spec fn saved_cut(db: State) -> [Piece] { playing_order(db).map(row => row.1) }
 
 // ## Appearances
 
@@ -153,7 +182,7 @@ pub spec fn appears(db: State, person_id: Text, frame: Int) -> Bool {
 
 // The same for the frame that's `offset` frames after a piece's first, on either side of a
 // dissolve.
-spec fn piece_shows(db: State, piece: Piece, person_id: Text, offset: Int) -> Bool {
+pub spec fn piece_shows(db: State, piece: Piece, person_id: Text, offset: Int) -> Bool {
   (piece.take_id is some(take_id) and shot_shows(db, take_id, piece.frames, person_id, offset))
     or (piece.outgoing is some(shot)
       and shot_shows(db, shot.take_id, shot.frames, person_id, offset))
@@ -162,6 +191,24 @@ spec fn piece_shows(db: State, piece: Piece, person_id: Text, offset: Int) -> Bo
 spec fn shot_shows(db: State, take_id: Text, frames: Span, person_id: Text, offset: Int) -> Bool {
   take_frame = frames.first + offset
   offset >= 0 and take_frame <= frames.last and is_logged_at(db, take_id, person_id, take_frame)
+}
+
+// The timelines go by `appears` and an import by `plays`, and the two agree.
+pub proof fn what_plays_appears(
+  db: State,
+  frame: Int,
+  take_id: Text,
+  take_frame: Int,
+  person_id: Text,
+) {
+  claim if plays(saved_cut(db), frame, take_id, take_frame)
+      and is_logged_at(db, take_id, person_id, take_frame) {
+    appears(db, person_id, frame)
+  }
+
+  prove every i in 0..=playing_order(db).size {
+    length_of(saved_cut(db)[..i]) == frames_before(db, i)
+  }
 }
 
 // ## Removals

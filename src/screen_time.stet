@@ -3,7 +3,7 @@ import server/backend { User }
 import ../share/clearance { Clip, frames_of, is_sighted, Layer, on_screen, shows, Sighting }
 import ../share/frames { are_joined, covers, in_both, Span }
 import ./access { PersonalFootage }
-import ./meaning { appears, frames_before, is_kept, is_logged_at, playing_order }
+import ./meaning { appears, frames_before, is_kept, is_logged_at, keeps, playing_order }
 import ./state { State }
 
 // `logged` is their frames of a take, and `kept` is those of them that are in the cut.
@@ -68,14 +68,26 @@ fn TakePart.new(own: PersonalFootage, take_id: Text, name: Text) -> TakePart {
   }
 
   logged = frames_of(sightings(own, take_id), own.person_id)
-  used = own.cut.flat_map(row => row.1.frames_from(take_id))
-  prove every db: State {
+  TakePart { name, logged, kept: in_both(logged, frames_used(own, take_id)) }
+}
+
+fn frames_used(own: PersonalFootage, take_id: Text) -> List<Span> {
+  claim every db: State {
     if own.is_from(db) {
-      every frame: Int { covers(used, frame) == is_kept(db, take_id, frame) }
+      every frame: Int { covers(result, frame) == is_kept(db, take_id, frame) }
     }
   }
 
-  TakePart { name, logged, kept: in_both(logged, used) }
+  var used = List<Span>()
+  for done, (_, piece) in own.cut {
+    invariant every frame: Int {
+      covers(used, frame) == any row in own.cut[..done] { keeps(row.1, take_id, frame) }
+    }
+
+    used.append(piece.frames_from(take_id))
+  }
+
+  used
 }
 
 fn sightings(own: PersonalFootage, take_id: Text) -> List<Sighting> {
