@@ -11,7 +11,7 @@ import ./account { joined, signed_in }
 import ./appearances { log }
 import ./cast { cast_member }
 import ./cut { add_piece, piece_at }
-import ./importing { import_list }
+import ./importing { previewed, Totals }
 import ./main { play }
 import ./overview { Overview }
 import ./release { say_yes }
@@ -173,9 +173,19 @@ fn recut(editor: TestClient, edit model: Model, cues: [Cue]) {
   if has_fault {
     expect editor.send(Server.importing.preview(list)) is :faulty(_)
   } else {
-    import_list(editor, list)
+    preview = previewed(editor, list)
+    compare_totals(preview.now, model)
     model.pieces = pieces
+    compare_totals(preview.after, model)
+    editor.send(Server.importing.confirm(list, preview.plan))
   }
+}
+
+fn compare_totals(totals: Totals, model: Model) {
+  expect totals.pieces == model.pieces.size
+  expect totals.length == model.pieces.sum(piece => piece.pictures.size)
+  expect totals.uncleared.map(it => (it.use, it.frames))
+    == Use.all.map(use => (use, model.runs_uncleared(use).sum(run => run.last - run.first + 1)))
 }
 
 fn event_line(number: Int, cue: Cue, transition: Str, first: Int, out: Int, record: Int) -> Text {
@@ -291,6 +301,10 @@ fn Model.runs_showing(self, people: [Person]) -> List<Span> {
   runs
 }
 
+fn Model.runs_uncleared(self, use: Use) -> List<Span> {
+  @runs_showing(Person.all.filter(who => not @allowed.has((who, use))))
+}
+
 fn pictures_of(placed: PlacedPiece) -> List<Picture> {
   List.filled_by(placed.place.length(), offset => {
     placed.shots().filter(it => it.place.has(placed.place.first + offset)).map(it => {
@@ -303,8 +317,7 @@ fn compare(crew: Crew, model: Model) {
   Overview { pieces, timelines, unlogged, .. } = crew.editor.send(Server.overview.get())
   expect pieces.map(pictures_of) == model.pieces.map(piece => piece.pictures)
   for use in Use.all {
-    unwilling = Person.all.filter(who => not model.allowed.has((who, use)))
-    expect timelines[Int(use)].stretches.map(it => it.frames) == model.runs_showing(unwilling)
+    expect timelines[Int(use)].stretches.map(it => it.frames) == model.runs_uncleared(use)
   }
 
   scenes = model.pieces.flat_map(piece => piece.scenes())
