@@ -4,6 +4,7 @@ import json
 import os
 import pathlib
 import subprocess
+import tarfile
 import tempfile
 import time
 import urllib.request
@@ -45,10 +46,14 @@ def is_up():
 
 
 @contextlib.contextmanager
-def running(**settings):
-    """Runs the server with no data, an admin, and no mail settings but these. Gives its log's path."""
+def running(archive=None, **settings):
+    """Runs the server with an admin, no data but the archive's, and no mail settings but these. Gives
+    its log's path."""
     inherited = {name: value for name, value in os.environ.items() if name not in MAIL_SETTINGS}
     with tempfile.TemporaryDirectory() as data, tempfile.NamedTemporaryFile() as log:
+        if archive:
+            with tarfile.open(archive) as saved:
+                saved.extractall(data)
         settings |= {"DATA": data, "ADMIN_EMAIL": ADMIN["email"], "ADMIN_PASSWORD": ADMIN["password"]}
         server = subprocess.Popen([os.environ["PROGRAM"]], env=inherited | settings, stderr=log)
         try:
