@@ -73,9 +73,9 @@
 - Editors see all removals in one list, newest first. Someone there who has left the cast counts as having no account. A performer sees their own beside where they appear, without the editor.
 - A new piece goes at the end of the cut. Removing one closes the gap, and a take's frames may be used more than once.
 - The report has a row for each uncleared stretch, so a use that's cleared has none. After those it has a row for each piece whose take has nobody logged, in the cut's order, with the use "All". It treats the frames that play on in a dissolve as a piece just before the incoming one, and never lists black.
-- A take's start timecode is that of its first frame, and is 00:00:00:00 if it's left blank. A new one has to be possible at the frame rate. It stays as it was typed when the rate changes.
+- A take's start timecode is that of its first frame, and is 00:00:00:00 if it's left blank. A new one has to be possible at the frame rate. It stays as it was typed when the rate or the take's frames change, so an editor who drops a take's first frames has to correct it too.
 - In an edit list, capitals and the spaces around a line never matter. Reel `BL` is black whatever name is under it, and a name that two older takes share is refused.
 - A line that begins with a digit is only passed over if it's plainly not picture. One whose track can't be made out, as when its reel has a space in it, is refused as unreadable.
 - A refusal gives one reason for each faulty line. If a take runs out during a dissolve, the `D` line is the faulty one.
-- A dissolve of no frames is a plain cut.
+- A dissolve of no frames is a plain cut. A timecode is four pairs of digits, and its hours may pass 23.
 - A preview can still be confirmed after changes to answers or to the log, or after a change to the cut that was undone.
