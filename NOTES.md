@@ -1,13 +1,13 @@
 # Notes
 
 ## Open questions
-- **In a dissolve, should the report's row for an unlogged take also list the other take?** Here it lists only its own take's frames, since the row says "Nobody is logged in this take". A stretch's row lists both.
+- **Should a take be protected while an undo would need it?** Here it isn't. Once an import has taken it out of the cut, it can be deleted or shortened as before, and the undo is then refused. So an editor who tidies the takes after a mistaken import can still lose the earlier cut.
 
 ## Rules that always hold
 ### Who may see and do what
 - A visitor can only join, sign in or reset a password.
 - A performer is anyone with an account. They see the video's title, their own answers, where they appear, their own removals, and the cut's length if they're in it. They see nothing about anyone else.
-- An editor also logs takes, builds or imports the cut, invites performers, and sees everyone's answers, the timelines and every removal.
+- An editor also logs takes, builds or imports the cut, undoes an import, invites performers, and sees everyone's answers, the timelines and every removal.
 - An admin is an editor who also gives out roles.
 
 ### Permission
@@ -33,10 +33,18 @@
 
 ### Importing an edit list
 - After an import, each frame of the cut shows exactly the take frames that the list puts there.
-- An import replaces the whole cut or nothing, and changes nothing else. A preview changes nothing.
+- An import replaces the whole cut or nothing, and changes nothing else but what can be undone. A preview changes nothing.
 - Confirming is refused if the cut has changed since the preview, or the list would now give different pieces.
 - A list with a fault is refused, with every faulty line's number and why. So is one that gives no pieces.
 - Changing a take's start timecode moves no piece.
+
+### Undoing an import
+- An undo brings back exactly the cut that the import replaced, or changes nothing.
+- It never takes back an answer or a change to the log. The timelines, the report and what performers see go by today's.
+- Any editor can undo the last import, once. There's no redo.
+- Once the cut has been changed by hand, the import can't be undone, even if that change is reversed.
+- An undo is refused if there's been another import since the editor was asked to confirm, even of the same list.
+- It's also refused if a take no longer has frames that the earlier cut used, on either side of a dissolve. A refusal says why.
 
 ### Removals
 - Every frame that leaves a person's log is in a removal, and nobody can alter or erase one.
@@ -73,9 +81,14 @@
 - Editors see all removals in one list, newest first. Someone there who has left the cast counts as having no account. A performer sees their own beside where they appear, without the editor.
 - A new piece goes at the end of the cut. Removing one closes the gap, and a take's frames may be used more than once.
 - The report has a row for each uncleared stretch, so a use that's cleared has none. After those it has a row for each piece whose take has nobody logged, in the cut's order, with the use "All". It treats the frames that play on in a dissolve as a piece just before the incoming one, and never lists black.
+- In a dissolve, the report's row for an unlogged take lists only that take's frames. A stretch's row lists both takes.
 - A take's start timecode is that of its first frame, and is 00:00:00:00 if it's left blank. A new one has to be possible at the frame rate. It stays as it was typed when the rate or the take's frames change, so an editor who drops a take's first frames has to correct it too.
 - In an edit list, capitals and the spaces around a line never matter. Reel `BL` is black whatever name is under it, and a name that two older takes share is refused.
 - A line that begins with a digit is only passed over if it's plainly not picture. One whose track can't be made out, as when its reel has a space in it, is refused as unreadable.
 - A refusal gives one reason for each faulty line. If a take runs out during a dissolve, the `D` line is the faulty one.
 - A dissolve of no frames is a plain cut. A timecode is four pairs of digits, and its hours may pass 23.
-- A preview can still be confirmed after changes to answers or to the log, or after a change to the cut that was undone.
+- A preview can still be confirmed after changes to answers or to the log, or after a change to the cut that was reversed or an import that was undone.
+- The cut's screen offers Undo import until the import is undone or the cut is changed by hand. It asks first, with the import's date and time, and the pieces and length that would come back. Data from before there was undoing has nothing to undo.
+- A preview, a refused import or edit, and a trim or a move that leaves the cut just as it was don't count as changing it by hand.
+- If a take has been shortened past the earlier cut, giving it those frames again lets the undo go ahead. If it's been deleted, a new take of the same name doesn't.
+- On the cut's screen, a piece's ranges of frames never break across lines.
