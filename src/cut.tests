@@ -148,10 +148,10 @@ test "an editor cuts around someone, and then splits, trims and removes" with sc
     tab.type("First frame", "116")
     tab.click("Save")
     expect tab.texts(css(".source small")) == ["Take frames 116–120", "Take frames 121–150"]
-    expect tab.texts(css(".place span")) == ["Cut frames 1–5", "Cut frames 6–35"]
+    expect tab.texts(css(".place > span")) == ["Cut frames 1–5", "Cut frames 6–35"]
     tab.click("Remove Stoop at 1–5")
     tab.click("Remove")
-    expect tab.texts(css(".place span")) == ["Cut frames 1–30"]
+    expect tab.texts(css(".place > span")) == ["Cut frames 1–30"]
   })
 }
 

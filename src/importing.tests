@@ -351,7 +351,7 @@ test "an editor previews a list, cancels, and then imports it" with scenarios, t
     tab.click("Replace the cut")
     expect becomes_true(20s, () => tab.is_visible("The cut has been replaced."))
     expect tab.texts(css(".source > :first-child")) == ["Street", "Black", "Roof"]
-    expect tab.texts(css(".place span"))
+    expect tab.texts(css(".place > span"))
       == ["Cut frames 1–100", "Cut frames 101–125", "Cut frames 126–175"]
   })
 }
@@ -412,5 +412,23 @@ test "a preview and a dissolve fit a phone, even with a long name" with scenario
 
     tab.click("Replace the cut")
     expect tab.is_visible("Nobody logged in {name}") and not tab.overflows_horizontally(css("html"))
+  })
+}
+
+test "a dissolve's ranges each stay on one line, wherever the take's name ends"
+    with scenarios, test_tabs {
+  play(() => {
+    Shoot { ed, sky, .. } = three_takes()
+    import_list(ed, sky_into_street)
+    tab = ed.open_tab("/cut")
+    for length in 1..=16 {
+      name: TakeName = "n".repeat(length)
+      rename_take(ed, sky, name)
+      tab.reload()
+      expect tab.texts(css(".piece .range"))
+        == ["71–95", "1–25", "101–125", "96–100", "26–30", "26–50"]
+      boxes = tab.bounding_boxes(css(".piece .range"))
+      expect boxes.all(box => box.height < 1.5 * boxes[0].height)
+    }
   })
 }

@@ -4,6 +4,7 @@
 .source a, .source strong { color: inherit; font-weight: 600; text-decoration: none }
 .source a:hover { text-decoration: underline }
 .place { flex: 0 1 11rem; font-variant-numeric: tabular-nums }
+.range { white-space: nowrap }
 .uses { max-width: 100% }
 .uses .warning { max-width: 100%; white-space: normal; overflow-wrap: anywhere }
 .buttons { display: flex; margin-inline-start: auto }

@@ -90,25 +90,29 @@ view PieceRow(placed: PlacedPiece, takes: [LoggedTake], cut: Overview) {
     <div class="source">
       if placed.own is some(own) {
         <a href="/takes/{own.shot.take_id}">{own.take_name}</a>
-        <small class="muted">"Take frames {own.shot.frames.label()}"</small>
+        <small class="muted">"Take frames " <Range frames={own.shot.frames}/></small>
       } else {
         <strong>"Black"</strong>
       }
       if placed.outgoing is some(outgoing) {
         <small>
           "Dissolves from " <a href="/takes/{outgoing.shot.take_id}">{outgoing.take_name}</a>
-          " {outgoing.shot.frames.label()}, over cut frames {outgoing.place.label()}"
+          " " <Range frames={outgoing.shot.frames}/> ", over cut frames "
+          <Range frames={outgoing.place}/>
         </small>
       }
     </div>
     <div class="place">
-      <span>"Cut frames {placed.place.label()}"</span>
+      <span>"Cut frames " <Range frames={placed.place}/></span>
       <small class="muted">{placed.place.length().with_noun("frame", "frames")}</small>
     </div>
     <PieceBadges placed={placed} cut={cut}/>
     <PieceButtons placed={placed} takes={takes} everyone={cut.everyone}/>
   </div>
 }
+
+// A line could otherwise break after the dash.
+view Range(frames: Span) { <span class="range">{frames.label()}</span> }
 
 // One side of a dissolve may be unlogged while the other is uncleared, and neither hides the other.
 view PieceBadges(placed: PlacedPiece, cut: Overview) {
