@@ -6,7 +6,7 @@ import server/private_rows { Private }
 import ../share/clearance { Clip, clip_shows, is_sighted, Layer, shows, Sighting }
 import ../share/permission { Permission, Use }
 import ./decisions { Decision }
-import ./footage { Appearance, Piece, Removal, Take }
+import ./footage { Appearance, Import, Piece, Removal, Take }
 import ./meaning {
   appears, fits_in_a_list, has_anyone, is_logged_at, only_one_order, piece_shows, playing_order,
   standing,
@@ -125,6 +125,13 @@ pub fn pieces(db: State, _editor: Staff) -> List<(Text, Piece)> { whole_cut(db) 
 
 pub fn piece(db: State, _editor: Staff, id: Str) -> Piece {
   db.pieces.get(id) else fail calls.not_found("That piece is no longer in the cut.")
+}
+
+pub fn last_import(db: State, _editor: Staff) -> Import? { db.last_import }
+
+// The cut as it was just before the last import, by id.
+pub fn replaced_pieces(db: State, _editor: Staff) -> List<(Text, Piece)> {
+  db.replaced_pieces.all().to_list()
 }
 
 // The cut, with everyone who is logged in each piece's takes.

@@ -132,7 +132,7 @@ fn set_up_users(name: Str) -> Customer {
     staff_only: [
       "/_calls/appearances/*", "/_calls/cast/*", "/_calls/cut/*", "/_calls/importing/*",
       "/_calls/overview/*", "/_calls/people/*", "/_calls/removals/list", "/_calls/takes/*",
-      "/_calls/video/update",
+      "/_calls/undoing/*", "/_calls/video/update",
     ],
     refused: [(signed_out, "/_calls/account/me"), (clerk, only_for_admins)],
     leavers: [(leaver, admin.new_call(Server.people.set_disabled(leaver_id, true)))],

@@ -109,3 +109,7 @@ pub PieceIndexes is store.Indexes<Text, Piece> {
     if row.outgoing is some(shot) { @take_id.add(shot.take_id) }
   }
 }
+
+// Imports are numbered from 1. One is `edited` once its cut has been changed by hand.
+pub data Import { number: Int, at: Moment, status: ImportStatus }
+pub type ImportStatus = undoable | undone | edited

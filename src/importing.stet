@@ -11,7 +11,7 @@ import ./cast { CastMember }
 import ./conform { are_numbered, conform, FaultyList, is_cut_of, puts }
 import ./cut { cut_piece }
 import ./edit_list { EditList, Fault }
-import ./footage { Piece }
+import ./footage { Import, Piece }
 import ./meaning {
   appears, plays, what_plays_appears, is_logged_at, is_playing_order, only_one_order, playing_order,
   saved_cut, standing,
@@ -76,8 +76,14 @@ export mutation confirm(
   // The cut was the one in the preview, and is now just the pieces that it offered.
   claim if succeeds { is_plan_of(previewed, playing_order(old db), saved_cut(db)) }
 
-  // Nothing else changes, and a refusal changes nothing.
-  claim identical(db, State { ..old db, pieces: db.pieces })
+  // Nothing else changes but what can be undone, and a refusal changes nothing.
+  claim identical(db, State {
+    ..old db,
+    pieces: db.pieces,
+    last_import: db.last_import,
+    replaced_pieces: db.replaced_pieces,
+  })
+
   claim if fails { identical(db, old db) }
 
   cut = access.pieces(db, editor).map(((id, piece)) => cut_piece(id, piece))
@@ -91,7 +97,14 @@ export mutation confirm(
     fail calls.invalid("The list would now give different pieces.")
   }
 
+  keep_for_undo(edit db, tx.now)
   replace_cut(edit db, edit tx, pieces)
+}
+
+fn keep_for_undo(edit db: State, at: Moment) {
+  db.last_import = Import { number: (db.last_import?.number else 0) + 1, at, status: :undoable }
+  db.replaced_pieces.clear()
+  for (id, piece) in db.pieces.all().to_list() { db.replaced_pieces.insert(id, piece) }
 }
 
 fn replace_cut(edit db: State, edit tx: Tx, pieces: [Piece]) {

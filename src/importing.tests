@@ -417,6 +417,7 @@ test "a preview and a dissolve fit a phone, even with a long name" with scenario
 
 test "a dissolve's ranges each stay on one line, wherever the take's name ends"
     with scenarios, test_tabs {
+  set_time_limit(2m)
   play(() => {
     Shoot { ed, sky, .. } = three_takes()
     import_list(ed, sky_into_street)

@@ -15,6 +15,7 @@ import ./reset
 import ./screen_time
 import ./state { database }
 import ./takes
+import ./undoing
 import ./video
 
 // To keep one user from filling the server, add `calls_per_tenant` (`stet doc OVERLOAD`).
@@ -41,6 +42,7 @@ pub fn add(edit router: backend.Router) {
   reset.add_routes(edit router)
   screen_time.add_routes(edit router)
   takes.add_routes(edit router)
+  undoing.add_routes(edit router)
   video.add_routes(edit router)
   backend.add_sign_out(edit router, database)
   router.background(() => account_mail.send_codes(database))

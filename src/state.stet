@@ -8,7 +8,7 @@ import ../share/frames { Span }
 import ../share/permission { Permission, Use }
 import ./decisions { Decision, most_answers }
 import ./footage {
-  Appearance, AppearanceIndexes, Piece, PieceIndexes, Removal, Take, TakeIndexes, Video,
+  Appearance, AppearanceIndexes, Import, Piece, PieceIndexes, Removal, Take, TakeIndexes, Video,
 }
 import ./meaning {
   are_appearances_of, are_decisions_of, are_removals_of, is_latest, traces_every_loss,
@@ -31,6 +31,9 @@ pub type State {
   pub takes: store.Table<Text, Take, store.InMemory, TakeIndexes> = store.Table(),
   pub appearances: store.Table<Text, Appearance, store.InMemory, AppearanceIndexes> = store.Table(),
   pub pieces: store.Table<Text, Piece, store.InMemory, PieceIndexes> = store.Table(),
+  pub last_import: Import? = none,
+  // The cut as it was just before that import. Nothing protects these pieces' takes.
+  pub replaced_pieces: store.Table<Text, Piece> = store.Table(),
   // By the person's id, and how many removals of anyone's had been saved before.
   pub removals: store.Table<(Text, Int), Private<Removal>> = store.Table(),
 }
@@ -55,10 +58,31 @@ pub State is saved_state.Stored {
   keeps_jobs = true
   staff_role = Role.editor.rank()  // The lowest rank for an export that takes `Staff`.
 
+  // Any change to the cut that isn't an import or an undo is one by hand, whichever mutation made
+  // it. An edit that leaves every piece as it was doesn't count.
+  fn add_to_change(before: State, edit after: State, edit _tx: saved_state.Tx) {
+    last = after.undoable_import() else return
+    is_cut_untouched = after.pieces.all_changes(before.pieces, (_, _, _) => false)
+    if before.last_import == last and not is_cut_untouched {
+      after.last_import = Import { ..last, status: :edited }
+    }
+  }
+
   // This runs after every change, whichever mutation, job or sign-up made it. If a rule is broken,
   // nothing is saved. state.tests breaks each one on purpose.
   fn rules(before: State, after: State, edit tx: saved_state.Tx) {
-    State { video, profiles, decisions, takes, appearances, pieces, removals } = after
+    State {
+      video,
+      profiles,
+      decisions,
+      takes,
+      appearances,
+      pieces,
+      last_import,
+      replaced_pieces,
+      removals,
+    } = after
+
     is_editor = tx.role >= Role.editor.rank()
 
     only_own_name = profiles.all_changes(before.profiles, (id, _, _) => id == tx.user_id)
@@ -106,14 +130,27 @@ pub State is saved_state.Stored {
     kept_limit = tx.keeps_rule("past the limit on answers, only a new no is saved", answers_end)
     proved require kept_limit
 
+    is_cut_untouched = pieces.all_changes(before.pieces, (_, _, _) => false)
+    is_undo_untouched = last_import == before.last_import
+      and replaced_pieces.all_changes(before.replaced_pieces, (_, _, _) => false)
     is_footage_untouched = video == before.video
       and takes.all_changes(before.takes, (_, _, _) => false)
       and appearances.all_changes(before.appearances, (_, _, _) => false)
-      and pieces.all_changes(before.pieces, (_, _, _) => false)
+      and is_cut_untouched
+      and is_undo_untouched
       and removals.all_changes(before.removals, (_, _, _) => false)
     kept_footage =
       tx.keeps_rule("only an editor changes the footage", is_editor or is_footage_untouched)
     proved require kept_footage
+
+    // An editor confirms an undo by the import's number, so no number is used twice.
+    (was_number, number) = (before.last_import?.number else 0, last_import?.number else 0)
+    is_undo_safe = number > was_number
+      or (number == was_number
+        and (after.undoable_import() is none or (is_cut_untouched and is_undo_untouched)))
+    kept_undo =
+      tx.keeps_rule("an import can only be undone while nothing has changed", is_undo_safe)
+    proved require kept_undo
 
     are_removals_fixed = removals.all_old_rows(before.removals, _ => false)
     kept_removals = tx.keeps_rule("a removal is never altered or erased", are_removals_fixed)
@@ -248,6 +285,11 @@ pub fn State.is_in_use(self, take_id: Str) -> Bool {
 
 pub fn State.is_in_cut(self, take_id: Str) -> Bool {
   @pieces.count_by(it => it.take_id, take_id) > 0
+}
+
+pub fn State.undoable_import(self) -> Import? {
+  last = try @last_import
+  if last.status is :undoable { last } else { none }
 }
 
 pub fn State.is_logged(self, person_id: Str) -> Bool {

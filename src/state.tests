@@ -3,7 +3,7 @@
 import ../share/frames { span }
 import ../share/permission { Permission }
 import ../share/pieces { Shot }
-import ./footage { Named }
+import ./footage { ImportStatus, Named }
 
 const dance = Appearance { take_id: "roof", person_id: "ann", frames: span(10, 20) }
 const opening = Piece { take_id: "street", frames: span(1, 50), position: 1 }
@@ -50,14 +50,13 @@ fn set_name(edit db: State, id: Str, name: UserName) {
 
 // Returns whether the rules let this user make this edit to the sample. Eve is an editor, Max is an
 // admin, and everyone else is a performer.
-fn is_allowed(user_id: Str, make_edit: fn(edit State)) -> Bool {
+fn is_allowed(user_id: Str, before: State = sample_state(), make_edit: fn(edit State)) -> Bool {
   role: Role = match user_id {
     "eve" => :editor
     "max" => :admin
     else => :performer
   }
 
-  before = sample_state()
   var after = copy before, tx = saved_state.fake_tx(user_id, Moment.epoch(), role.rank())
   make_edit(edit after)
   saved_state.run_rules(before, after, edit tx)
@@ -172,4 +171,37 @@ test "only an editor saves a removal, and nobody alters or erases one" {
   anyone = each("ann", "eve", "max")
   expect not is_allowed(anyone, db => db.removals.remove(("ann", 0)))
   expect not is_allowed(anyone, db => db.removals.put(("ann", 0), lost(span(21, 29))))
+}
+
+fn an_import(number: Int, status: ImportStatus) -> Import {
+  Import { number, at: Moment.epoch(), status }
+}
+
+fn after_import(status: ImportStatus) -> State {
+  var sample = sample_state()
+  sample.last_import = an_import(2, status)
+  sample.replaced_pieces.insert("earlier", opening)
+  sample
+}
+
+test "only an editor changes what can be undone" {
+  expect is_allowed("eve", db => { db.last_import = an_import(1, :undoable) })
+  expect not is_allowed("ann", db => { db.last_import = an_import(1, :undoable) })
+  expect not is_allowed("ann", db => db.replaced_pieces.put("earlier", opening))
+}
+
+test "an import can only be undone while nothing has changed" {
+  (fresh, over) = (after_import(:undoable), after_import(each(:undone, :edited)))
+  expect not is_allowed("eve", before: fresh, db => db.replaced_pieces.remove("earlier"))
+
+  // `add_to_change` ends the undo when just the cut changes, so only the second breaks the rule.
+  expect is_allowed("eve", before: fresh, db => db.pieces.remove("opening"))
+  expect not is_allowed("eve", before: fresh, db => {
+    db.pieces.remove("opening")
+    db.last_import = Import { ..an_import(2, :undoable), at: Moment.epoch() + 1h }
+  })
+
+  expect is_allowed("eve", before: over, db => { db.last_import = an_import(3, :undoable) })
+  reused = each(some(an_import(2, :undoable)), some(an_import(1, :undone)), none)
+  expect not is_allowed("eve", before: over, db => { db.last_import = reused })
 }
