@@ -17,6 +17,7 @@
 .thirds { --column-width: 15rem; --gap: 1rem; align-items: stretch }
 .labeled { --gap: 0.375rem }
 .short-form { max-width: 28rem }
+.choices { justify-content: end }
 
 /* Two fields side by side, such as a first and a last frame. */
 .pair { display: grid; grid-template-columns: 1fr 1fr; gap: 0.75rem; align-items: start }

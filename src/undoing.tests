@@ -1,12 +1,13 @@
 import calls { Edit, Seen }
 import tasks
-import server/scenarios { TestClient, kill, start, wait }
+import test_tabs { css }
+import server/scenarios { TestClient, becomes_true, kill, start, wait }
 import ../share/frames { span }
 import ../share/permission { Use }
 import ./appearances { log }
 import ./conform { fade_in_and_out, seven_faults }
 import ./cut { add_piece, piece_at }
-import ./importing { cut_in_words, import_list, previewed, Shoot, three_takes }
+import ./importing { choose_list, cut_in_words, import_list, previewed, Shoot, three_takes }
 import ./main { play }
 import ./overview { marked }
 import ./people { invited }
@@ -253,5 +254,93 @@ test "an undo is all or nothing, even if the server crashes or its disk fails" w
     expect cut_in_words(ed) == if ed.send(Server.undoing.is_offered()) { cut_a } else { by_hand }
     same_call.send(undoing)
     expect cut_in_words(ed) == by_hand
+  })
+}
+
+// ## Through the page
+
+test "an editor is asked before an import is undone, and may cancel" with scenarios, test_tabs {
+  play(() => {
+    (Shoot { ed, rosa, .. }, (eve, _)) = (cut_by_hand(), invited("Eve", :editor))
+    eds = ed.open_tab("/cut")
+    expect not eds.is_visible("Undo import")
+    eds.click("Import an edit list")
+    choose_list(eds, list_a)
+    eds.click("Replace the cut")
+    expect eds.is_visible("Undo import")
+    eds.close()
+    kill()
+    wait(3h)
+    start([])
+
+    tab = eve.open_tab("/cut")
+    tab.click("Undo import")
+    expect tab.texts(css("dialog :is(h2, p)")) == [
+      "Undo the import of Mar 1, 2027, 9:00 AM?",
+      "The cut from just before it comes back, with 2 pieces and 120 frames. There's no redo.",
+    ]
+    tab.click("Cancel")
+    expect cut_in_words(ed) == cut_a
+
+    tab.click("Undo import")
+    tab.set_network(:lost_reply(1))
+    tab.click("Undo the import")
+    expect becomes_true(20s, () => tab.is_visible("The import has been undone."))
+    expect tab.texts(css(".source > *"))
+      == ["Sky", "Take frames 1–100", "Street", "Take frames 91–110"]
+    expect tab.texts(css(".piece .badge.danger")) == ["Broadcast: 11 uncleared"]
+    expect not tab.is_visible("Undo import")
+    expect rosa.open_tab("/").texts(css(".moments li")) == ["110–120, from 00:00:04:09"]
+  })
+}
+
+test "the question doesn't quietly follow another editor's import" with scenarios, test_tabs {
+  play(() => {
+    (ed, (eve, _)) = (cut_by_hand().ed, invited("Eve", :editor))
+    import_list(ed, list_a)
+    tab = ed.open_tab("/cut")
+    tab.click("Undo import")
+    import_list(eve, list_b)
+    expect becomes_true(15s, () => tab.count(css(".piece")) == 1)
+    tab.click("Undo the import")
+    expect tab.is_visible(another_import) and cut_in_words(ed) == cut_b
+
+    tab.click("Undo import")
+    expect tab.screen().contains("with 3 pieces and 170 frames")
+    tab.click("Undo the import")
+    expect cut_in_words(ed) == cut_a
+  })
+}
+
+test "an editor is told why there's no undo, even once its button has gone"
+    with scenarios, test_tabs {
+  play(() => {
+    Shoot { ed, sky, .. } = cut_by_hand()
+    import_list(ed, list_b)
+    tab = ed.open_tab("/cut")
+    tab.click("Undo import")
+    add_piece(ed, sky, 1, 10)
+    expect becomes_true(15s, () => tab.count(css("header button", text: "Undo import")) == 0)
+    tab.click("Undo the import")
+    expect tab.is_visible(edited)
+
+    import_list(ed, list_a)
+    delete_take(ed, sky)
+    tab.reload()
+    tab.click("Undo import")
+    expect tab.is_visible("The earlier cut uses a take that has since been deleted.")
+    expect not tab.is_visible("Undo the import")
+  })
+}
+
+test "the button and the question fit a phone" with scenarios, test_tabs {
+  play(() => {
+    ed = cut_by_hand().ed
+    import_list(ed, list_a)
+    tab = ed.open_tab("/cut")
+    tab.resize(360, 740)
+    expect not tab.overflows_horizontally(css("html"))
+    tab.click("Undo import")
+    expect not tab.overflows_horizontally(css("dialog"))
   })
 }

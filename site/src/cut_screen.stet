@@ -14,11 +14,14 @@ import ./layout { Shell }
 import ./lookups { whole_cut }
 import ./piece_forms { NewPieceDialog, SplitDialog, TrimDialog }
 import ./timeline { CutLanes }
+import ./undo_button { UndoButton }
 import ../../src/cut
+import ../../src/undoing
 
 view CutScreen() at "/cut" in Shell {
   live cut = await Server.overview.get()
   live takes = await Server.takes.list()
+  live is_undo_offered = await Server.undoing.is_offered()
   live moves = Server.cut.move.pending.map(call => (call.args.id, call.args.before))
   live order = after_moves(@cut.pieces, @moves)
   var is_adding = false
@@ -29,6 +32,7 @@ view CutScreen() at "/cut" in Shell {
     <hgroup>
       <h1>"The cut"</h1><p>"The pieces play from top to bottom. Drag one to move it."</p>
     </hgroup>
+    <UndoButton is_offered={@is_undo_offered}/>
     <button on.click={@is_importing = true}>
       <Icon name={icons.upload}/>"Import an edit list"
     </button>

@@ -2,4 +2,3 @@
 .importing { width: 38rem; max-height: 88dvh; margin-top: 6vh }
 
 .file-name { overflow-wrap: anywhere }
-.choices { justify-content: end }
