@@ -89,6 +89,6 @@
 - A dissolve of no frames is a plain cut. A timecode is four pairs of digits, and its hours may pass 23.
 - A preview can still be confirmed after changes to answers or to the log, or after a change to the cut that was reversed or an import that was undone.
 - The cut's screen offers Undo import until the import is undone or the cut is changed by hand. It asks first, with the import's date and time, and the pieces and length that would come back. Data from before there was undoing has nothing to undo.
-- A preview, a refused import or edit, and a trim or a move that leaves the cut just as it was don't count as changing it by hand.
+- A preview, a refused import or edit, a trim to the same frames and a move to the same place don't count as changing it by hand.
 - If a take has been shortened past the earlier cut, giving it those frames again lets the undo go ahead. If it's been deleted, a new take of the same name doesn't.
 - On the cut's screen, a piece's ranges of frames never break across lines.

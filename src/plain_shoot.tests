@@ -18,6 +18,7 @@ import ./release { say_yes }
 import ./removals { delete_take, identify }
 import ./screen_time
 import ./takes { add_take }
+import ./undoing
 
 type Performer = ann | bo
 type Person = ann | bo | jogger
@@ -33,6 +34,7 @@ type Step =
   | add(Scene, Small, Small)
   | change(Small, PieceChange)
   | recut(Cue, Cue?, Cue?)
+  | undo
   | restart
 
 type LogChange = correct(Small, Small) | delete
@@ -73,6 +75,9 @@ fn ModelPiece.scenes(self) -> List<Scene> { @pictures[0].map(frame => frame.0) }
 
 data Model {
   pieces: List<ModelPiece> = [],
+  // The cut from before the last import, while that's offered, and the takes deleted since.
+  replaced: List<ModelPiece>? = none,
+  deleted: List<Scene> = [],
   // A frame is here once for each appearance that has it.
   logged: List<(Person, Scene, Int)> = [],
   // Newest first, with those of one step together.
@@ -105,6 +110,7 @@ fn take_step(crew: Crew, edit model: Model, step: Step) {
       delete_take(crew.editor, crew.take_id(scene))
       _ = add_take(crew.editor, scene.name, 0, 7)
       model.logged.retain(entry => entry.1 != scene)
+      model.deleted.push(scene)
     }
     :answer(who, use, true) => {
       say_yes(crew.performers[Int(who)], use)
@@ -117,13 +123,17 @@ fn take_step(crew: Crew, edit model: Model, step: Step) {
     :add(scene, a, b) => {
       add_piece(crew.editor, crew.take_id(scene), min(a, b), max(a, b))
       model.pieces.push(plain_piece(scene, a, b))
+      model.replaced = none
     }
     :change(choice, change) => if not model.pieces.is_empty() {
       index = choice % model.pieces.size
+      before = copy model.pieces
       change_piece(crew.editor, edit model, index, change)
+      if model.pieces != before { model.replaced = none }
     }
     :recut(first, second, third) =>
       recut(crew.editor, edit model, [some(first), second, third].filter_map(cue => cue))
+    :undo => undo(crew.editor, edit model)
     :restart => {
       kill()
       start([])
@@ -175,9 +185,23 @@ fn recut(editor: TestClient, edit model: Model, cues: [Cue]) {
   } else {
     preview = previewed(editor, list)
     compare_totals(preview.now, model)
-    model.pieces = pieces
+    model.replaced = replace(edit model.pieces, pieces)
+    model.deleted.clear()
     compare_totals(preview.after, model)
     editor.send(Server.importing.confirm(list, preview.plan))
+  }
+}
+
+fn undo(editor: TestClient, edit model: Model) {
+  if model.replaced is some(earlier)
+      and not earlier.any(piece => piece.scenes().any(scene => model.deleted.has(scene))) {
+    asked = editor.send(Server.undoing.preview())
+    expect asked.pieces == earlier.size and asked.length == earlier.sum(it => it.pictures.size)
+    editor.send(Server.undoing.confirm(asked))
+    model.pieces = earlier
+    model.replaced = none
+  } else {
+    expect editor.send(Server.undoing.preview()) fails e and e.kind is :invalid
   }
 }
 
@@ -270,6 +294,7 @@ fn change_piece(editor: TestClient, edit model: Model, index: Int, change: Piece
       place = choice % (others.size + 1)
       editor.send(Server.cut.move(saved.id, others.get(place)?.piece.id))
       model.pieces.insert(place, piece)
+      if place != index { model.replaced = none }  // even past a piece that's just like it
     }
     :split_after(count) => {
       splitting = Server.cut.split(Seen.of(saved), (piece.pictures[0].last()?.1 else 1) + count)
@@ -316,6 +341,7 @@ fn pictures_of(placed: PlacedPiece) -> List<Picture> {
 fn compare(crew: Crew, model: Model) {
   Overview { pieces, timelines, unlogged, .. } = crew.editor.send(Server.overview.get())
   expect pieces.map(pictures_of) == model.pieces.map(piece => piece.pictures)
+  expect crew.editor.send(Server.undoing.is_offered()) == (model.replaced is not none)
   for use in Use.all {
     expect timelines[Int(use)].stretches.map(it => it.frames) == model.runs_uncleared(use)
   }
@@ -367,6 +393,14 @@ const opening: List<Step> = [
   :answer(:ann, :online, true),
 ]
 
+// Generated steps seldom undo an import in time, so each run ends by trying that, two steps later.
+fn closing(steps: [Step]) -> List<Step> {
+  black = Cue { gap: none, scene: none, ends: (0, 3), dissolve: none, is_by_reel: true }
+  var ending: List<Step> = [:undo, :recut(black, none, none)]
+  ending.extend(steps[..min(2, steps.size)])
+  ending + [:undo]
+}
+
 test "the server agrees with a plain model of the shoot" (steps: Steps) with scenarios {
   set_time_limit(5m)
   play(() => {
@@ -375,7 +409,7 @@ test "the server agrees with a plain model of the shoot" (steps: Steps) with sce
     _ = editor.send(Server.cast.add_untraced("jogger"))
     crew = Crew { editor, performers: Performer.all.map(who => joined(who.name)) }
     var model = Model {}
-    for step in opening + steps {
+    for step in opening + steps + closing(steps) {
       before = copy model.logged
       take_step(crew, edit model, step)
       model.note_losses(before, step)
