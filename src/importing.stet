@@ -14,7 +14,7 @@ import ./edit_list { EditList, Fault }
 import ./footage { Import, Piece }
 import ./meaning {
   appears, plays, what_plays_appears, is_logged_at, is_playing_order, only_one_order, playing_order,
-  saved_cut, standing,
+  remembers_the_cut, saved_cut, standing,
 }
 import ./overview { agreed }
 import ./state { State }
@@ -76,6 +76,15 @@ export mutation confirm(
   // The cut was the one in the preview, and is now just the pieces that it offered.
   claim if succeeds { is_plan_of(previewed, playing_order(old db), saved_cut(db)) }
 
+  // It can be undone, under a number that no earlier import had.
+  claim if succeeds {
+    db.last_import is some(last)
+      and last.status is :undoable
+      and last.at == tx.now
+      and last.number > ((old db).last_import?.number else 0)
+      and remembers_the_cut(old db, db)
+  }
+
   // Nothing else changes but what can be undone, and a refusal changes nothing.
   claim identical(db, State {
     ..old db,
@@ -102,9 +111,19 @@ export mutation confirm(
 }
 
 fn keep_for_undo(edit db: State, at: Moment) {
+  claim remembers_the_cut(old db, db)
+  claim db.last_import
+    == Import { number: ((old db).last_import?.number else 0) + 1, at, status: :undoable }
+
   db.last_import = Import { number: (db.last_import?.number else 0) + 1, at, status: :undoable }
   db.replaced_pieces.clear()
-  for (id, piece) in db.pieces.all().to_list() { db.replaced_pieces.insert(id, piece) }
+  cut = db.pieces.all().to_list()
+  for done, (id, piece) in cut {
+    invariant every i in 0..done { db.replaced_pieces.row(cut[i].0) == cut[i].1 }
+    invariant every key: Text { db.replaced_pieces.row(key) is none or db.pieces.has(key) }
+
+    db.replaced_pieces.insert(id, piece)
+  }
 }
 
 fn replace_cut(edit db: State, edit tx: Tx, pieces: [Piece]) {

@@ -136,6 +136,13 @@ pub spec fn length_of(cut: [Piece]) -> Int {
 
 pub spec fn saved_cut(db: State) -> [Piece] { playing_order(db).map(row => row.1) }
 
+// ## Undoing an import
+
+// Whether what `now` would bring back is exactly the cut that `was` had.
+pub spec fn remembers_the_cut(was: State, now: State) -> Bool {
+  every id: Text { now.replaced_pieces.row(id) == was.pieces.row(id) }
+}
+
 // ## Appearances
 
 // Whether these are all of the person's appearances and nobody else's, in the order of their ids.

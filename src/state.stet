@@ -11,7 +11,8 @@ import ./footage {
   Appearance, AppearanceIndexes, Import, Piece, PieceIndexes, Removal, Take, TakeIndexes, Video,
 }
 import ./meaning {
-  are_appearances_of, are_decisions_of, are_removals_of, is_latest, traces_every_loss,
+  are_appearances_of, are_decisions_of, are_removals_of, is_latest, remembers_the_cut,
+  traces_every_loss,
 }
 import ./roles { Role }
 
@@ -61,9 +62,12 @@ pub State is saved_state.Stored {
   // Any change to the cut that isn't an import or an undo is one by hand, whichever mutation made
   // it. An edit that leaves every piece as it was doesn't count.
   fn add_to_change(before: State, edit after: State, edit _tx: saved_state.Tx) {
+    claim if after.undoable_import() is some(still) and before.last_import == still {
+      after.has_the_cut_of(before)
+    }
+
     last = after.undoable_import() else return
-    is_cut_untouched = after.pieces.all_changes(before.pieces, (_, _, _) => false)
-    if before.last_import == last and not is_cut_untouched {
+    if before.last_import == last and not after.has_the_cut_of(before) {
       after.last_import = Import { ..last, status: :edited }
     }
   }
@@ -77,7 +81,7 @@ pub State is saved_state.Stored {
       decisions,
       takes,
       appearances,
-      pieces,
+      pieces: _,
       last_import,
       replaced_pieces,
       removals,
@@ -130,7 +134,7 @@ pub State is saved_state.Stored {
     kept_limit = tx.keeps_rule("past the limit on answers, only a new no is saved", answers_end)
     proved require kept_limit
 
-    is_cut_untouched = pieces.all_changes(before.pieces, (_, _, _) => false)
+    is_cut_untouched = after.has_the_cut_of(before)
     is_undo_untouched = last_import == before.last_import
       and replaced_pieces.all_changes(before.replaced_pieces, (_, _, _) => false)
     is_footage_untouched = video == before.video
@@ -156,9 +160,10 @@ pub State is saved_state.Stored {
     kept_removals = tx.keeps_rule("a removal is never altered or erased", are_removals_fixed)
     proved require kept_removals
 
-    // This one is only proved, and never runs. Only a test can skip the proof.
+    // These are only proved, and never run. Only a test can skip the proof.
     if not tx.skips_proof {
       proved require traces_every_loss(before, after)
+      proved require if number > was_number { remembers_the_cut(before, after) }
     }
   }
 
@@ -285,6 +290,11 @@ pub fn State.is_in_use(self, take_id: Str) -> Bool {
 
 pub fn State.is_in_cut(self, take_id: Str) -> Bool {
   @pieces.count_by(it => it.take_id, take_id) > 0
+}
+
+// `before` has to be from earlier in the same change.
+fn State.has_the_cut_of(self, before: State) -> Bool {
+  @pieces.all_changes(before.pieces, (_, _, _) => false)
 }
 
 pub fn State.undoable_import(self) -> Import? {
