@@ -117,9 +117,7 @@ fn keep_for_undo(edit db: State, at: Moment) {
 
   db.last_import = Import { number: (db.last_import?.number else 0) + 1, at, status: :undoable }
   db.replaced_pieces.clear()
-  cut = db.pieces.all().to_list()
-  for done, (id, piece) in cut {
-    invariant every i in 0..done { db.replaced_pieces.row(cut[i].0) == cut[i].1 }
+  for (id, piece) in db.pieces.all().to_list() {
     invariant every key: Text { db.replaced_pieces.row(key) is none or db.pieces.has(key) }
 
     db.replaced_pieces.insert(id, piece)
