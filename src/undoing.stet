@@ -71,7 +71,10 @@ export mutation confirm(editor: Staff, edit db: State, previewed: Undo) {
   claim identical(db, State { ..old db, pieces: db.pieces, last_import: db.last_import })
   claim if fails { identical(db, old db) }
 
-  if preview(editor, db) != previewed {
+  // A later import is the reason, even if it can't be undone either. The rest is compared too,
+  // since a number comes again after a backup is restored.
+  is_replaced = access.last_import(db, editor) is some(last) and last.number != previewed.number
+  if is_replaced or preview(editor, db) != previewed {
     fail calls.invalid("There's been another import since you were asked, so nothing was undone.")
   }
 

@@ -169,7 +169,7 @@ test "an undo is refused after another import, even one that looks the same" wit
     second = asked(ed)
     expect second.figures() == (3, 170)
     ed.send(Server.undoing.confirm(second))
-    expect cut_in_words(ed) == cut_a
+    expect cut_in_words(ed) == cut_a and refusal(ed, first) == another_import
 
     // Even the time is the same.
     import_list(eve, list_b)
