@@ -1,5 +1,6 @@
 #!/usr/bin/env python3
-"""Imports an edit list of 999 events on the built server, and then the largest lists that it takes."""
+"""Imports an edit list of 999 events on the built server, and then the largest lists that it takes,
+and undoes one."""
 import time
 import urllib.error
 
@@ -55,7 +56,18 @@ def main():
     events = MOST_BYTES // len(f"1 S V C {times(0)}\n")
     largest = "".join(f"1 S V C {times(i * 11)}\n" for i in range(events)).ljust(MOST_BYTES)
     check_import(largest, events, 11)
+    replaced = call("cut/pieces")
     check_import(largest, events, 11)
+
+    undo = timed("undoing/preview")
+    assert (undo["pieces"], undo["length"]) == (2 * events - 1, 11 * events - 1)
+    timed("undoing/confirm", previewed=undo)
+    assert call("cut/pieces") == replaced
+
+    # The first edit after an import also ends its undo.
+    check_import(largest, events, 11)
+    timed("cut/add", take_id=street, frames={"first": 1, "last": 1})
+    assert timed("undoing/is_offered") is False
 
     assert len(timed("importing/preview", list="1\n" * (MOST_BYTES // 2))["faulty"]) == MOST_BYTES // 2
     try:
