@@ -24,6 +24,8 @@ Only events whose track is B or contains V count. Cuts, dissolves and black can 
 
 A list that gives no pieces is refused too, and so is a file of over 500 kB (500,000 bytes). The file is read as UTF-8, so in another encoding a name with an accent won't find its take.
 
+**Undo import,** on the same screen, brings back the cut from just before the last import. Any editor can do that once, until the cut is changed by hand. Undo before you tidy the takes, since it's refused if one that the earlier cut used has been deleted, or no longer has those frames.
+
 ## What's proved
 These hold for any saved rows. src/meaning.stet defines the words that the claims use, such as who appears in a frame and which answer stands.
 
@@ -62,7 +64,14 @@ An import that's accepted (src/importing.stet, src/conform.stet). These go by th
 - Each frame of the cut then shows exactly the take frames that the events put there, and the cut runs from the first record in to the last record out.
 - Anyone whom the events put in a frame, and who has no standing yes to a use, has that frame marked on its timeline.
 - The cut that it replaced and the pieces that it saved are the ones that the page sent back from its preview.
-- It changes nothing that's saved but the cut. One that's refused changes nothing at all.
+- It changes nothing that's saved but the cut and what can be undone. One that's refused changes nothing at all.
+
+Undoing an import (src/undoing.stet, src/importing.stet, src/state.stet):
+- An import keeps exactly the pieces that it replaces, and its own time. An undo makes just those the cut, with their order, black and dissolves, and leaves nothing more to undo.
+- It changes no answer, appearance, removal or take. One that's refused changes nothing at all.
+- It's accepted exactly when the last import can still be undone, the takes still have all of the earlier cut's frames, and the editor was asked about that same import. What they're asked has its time, and the earlier cut's pieces and length.
+- Once any change, even by code that's added later, has altered the imported cut, that import can never be undone.
+- An import that's undone straight away always gives back the cut that was there.
 
 Edits to the log (src/appearances.stet, src/cast.stet, src/takes.stet):
 - Logging an appearance logs each chosen person in just those frames. Correcting or deleting one changes no other.
@@ -78,7 +87,7 @@ Every change that the server can save (src/state.stet). These are also checked a
 - Nobody records an answer for someone else, and no answer is altered or erased.
 - A new answer follows the person's last one, says yes or no to one use, and leaves the other uses as they were.
 - After a person's 1,000th answer, only a no that changes where they stand is saved.
-- Only editors and admins change the takes, the appearances or the cut, or save a removal.
+- Only editors and admins change the takes, the appearances, the cut or what can be undone, or save a removal.
 - No removal is altered or erased.
 - Appearances, pieces and the frames that play on in dissolves stay within their takes, and whoever is logged stays in the cast.
 - Nobody in the cast is renamed.
@@ -93,7 +102,8 @@ The proofs are about calls that return, so they don't rule out a panic. They tru
 - That someone who is disabled can't say yes, even at the same moment, and that an invitation can't be withdrawn once it's accepted.
 - That performers are refused the editors' calls, and that no mutation tells one performer about another. The compiler also checks that saved names, addresses, answers and removals are only opened for their owner, for editors, and for the store's rules on answers and names.
 - Reading an edit list's lines, names and timecodes, that a fair list is accepted, and which lines a refusal gives and why. Also a preview's figures, and that it names the cut and the pieces that confirming then checks.
-- That data from before importing opens with the same cut and timelines.
+- That an undo is still offered after a restart, after other changes, and after an edit that leaves the cut as it was. Also which reason its refusal gives.
+- That data from before importing opens with the same cut and timelines, and data from before undoing with the same cut and nothing to undo.
 - That takes are saved as they were typed, and that a name which would be shown as another take's is refused.
 - That the list of characters which set text's direction is Unicode's, and that the rest of a name is shown.
 - The names that editors are shown, and that no two are the same. Letters of different alphabets can still look alike, so go by the address.
@@ -101,7 +111,7 @@ The proofs are about calls that return, so they don't rule out a panic. They tru
 - That removals are numbered as they're saved, and so are listed newest first, and the names that editors are shown in them.
 - That someone who allows nothing and was never logged can be disabled.
 - That a fair trim, split, removal or edit to the log is accepted, and that an editor isn't refused the timelines.
-- Several editors at once, old screens, lost replies and crashes. The whole server is also compared with a plain model, on generated edits, imports and answers.
+- Several editors at once, old screens, lost replies and crashes. The whole server is also compared with a plain model, on generated edits, imports, undos and answers.
 - That performers can be invited and can join, on a server that's started with the settings above.
 - All that the page shows, including the drawings, totals, timecodes, the warnings about unlogged takes and the report's text.
 
@@ -110,13 +120,14 @@ The app never sees the footage, so a timeline is only as right as the editors' l
 ## How large a shoot can be
 The timelines take time and memory for each piece, times the appearances in its take. 1,000 pieces of one take that has 6,000 appearances are refused their timelines, since the request runs out of memory.
 
-A list of 999 events is previewed in under a second, and imported and drawn in about two. The largest file can give 17,855 pieces. The server answers each call for those in under two seconds, but the cut's screen takes over half a minute to draw them.
+A list of 999 events is previewed in under a second, and imported and drawn in about two. The largest file can give 17,855 pieces. The server answers each call for those, including an undo, in under two seconds, but the cut's screen takes over half a minute to draw them.
 
 ## Ready-made parts
 The page uses Stet's look, icons, avatars, data tables, sortable list, dialogs, toasts, tabs, menus, tooltips, shortcuts, MultiSelect, and the uploads' file button and drop zone. It leaves out these:
 - extra/zoomable enlarges a picture both ways, labels and all. A timeline has to stretch only along time, in whole frames.
 - widgets/range_slider can't land on an exact frame of a long take, so frames are typed, with a preview.
 - The uploads' queue is for files that are kept. An edit list is read on the page and sent as text, so that the same text is previewed and confirmed.
+- `dialog.confirm` drops its question if the button that asked it goes. Undo import uses a plain dialog, so that an editor whose undo has been overtaken is told why.
 - extra/panes would take width from the timelines, and no screen has two parts that compete for room.
 
 ## Putting it online
@@ -125,6 +136,6 @@ Stet's pages are experimental. Replace SMTP=log with real mail before performers
 For a hosting service, run `stet release --verify --target x86_64-linux-gnu` and then `stet deploy docker`, which adds a Dockerfile and out/backup. Ship everything in out/, and give it these settings. `stet doc DEPLOY BACKUPS` has the rest.
 - HOST=0.0.0.0 serves other machines, and PORT is 8080 by default. HOSTS lists the names that people call it by, separated by commas, such as notes.example.com or a router's nas.lan or nas.fritz.box. The server refuses any other, apart from an address or a local name such as localhost.
 - STET_BEHIND_PROXY=https says that a proxy in front of it handles TLS. With no proxy, as on a local network, set it to `none`. Passwords and cookies then travel unencrypted.
-- DATA is the folder that it saves in, which has to be on a disk that lasts. After the first start, set DATA_THERE=1, so that it won't start empty if that disk is missing. Back it up with `out/backup --from FOLDER --to NEW_FOLDER`, and never with cp. Restoring a backup loses any no that was given since, so ask the performers to check their answers afterward. It loses any later removal too, and undoes the edit that made it. Once a removal has been saved, a release from before there were removals won't start on the data. One from before importing may not either, once a take or a piece has been saved.
+- DATA is the folder that it saves in, which has to be on a disk that lasts. After the first start, set DATA_THERE=1, so that it won't start empty if that disk is missing. Back it up with `out/backup --from FOLDER --to NEW_FOLDER`, and never with cp. Restoring a backup loses any no that was given since, so ask the performers to check their answers afterward. It loses any later removal too, and undoes the edit that made it. Once a removal has been saved, a release from before there were removals won't start on the data. One from before importing may not either, once a take or a piece has been saved, and one from before undoing refuses the data once there's been an import.
 - ADMIN_EMAIL and ADMIN_PASSWORD add an admin. Use an address that's yours, since its mail can reset the password. If no admin can sign in, a new address adds another.
 - SMTP is the mail relay's HOST:PORT, and SMTP_LOGIN is user:password@HOST if it needs a login. MAIL_FROM is the sender's address, and SITE_URL is where a mail's links lead.
