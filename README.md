@@ -27,23 +27,26 @@ A list that gives no pieces is refused too, and so is a file of over 500 kB (500
 **Undo import,** on the same screen, brings back the cut from just before the last import. Any editor can do that once, until the cut is changed by hand. Undo before you tidy the takes, since it's refused if one that the earlier cut used has been deleted, or no longer has those frames.
 
 ## What's proved
-These hold for any saved rows. src/meaning.stet defines the words that the claims use, such as who appears in a frame and which answer stands.
+These hold for any saved data. src/meaning.stet defines the words that the claims use, such as who appears in a frame and which answer stands.
+
+The proofs don't rule out a call that panics or runs out of memory, and they trust Stet's store and its sign-in. Apart from the one on the report, they cover what the server sends, and not what the page shows.
 
 The timelines that the server sends an editor (src/overview.stet):
 - Each use has one. A frame is marked exactly when it shows someone with no standing yes to that use, on either side of a dissolve. So an appearance that's trimmed out never counts, and black shows nobody.
 - The stretches are in order, and no two touch.
 - Each stretch lists everyone who is missing in it once, with their exact frames in order and joined, and names nobody else.
-- Every saved piece is listed in order, with no gaps and with any frames that play on over it, at the same frames that the timelines go by.
-- A piece, or the frames that play on over one, is listed as unlogged exactly when its take has no appearance. Black never is.
+- Every piece is listed in order, with its dissolve and with no gaps, at the same frames that the timelines go by.
+- A take in the cut is listed as unlogged exactly when nobody is logged in it. Finding the cut's takes for that list, on both sides of each dissolve, is only tested.
 - Straight after a no, every frame that the performer was shown as theirs is marked for that use.
 
 The report that the page makes from those (site/src/report.stet):
-- It finds no row to write exactly when no use has a stretch and nothing is listed as unlogged. What a row says, and writing it to the file, are only tested.
+- It has no rows exactly when no use has an uncleared stretch and no take is listed as unlogged. What a row says, and writing it to the file, are only tested.
 
 Answers (src/release.stet, src/people.stet):
 - A no is never refused. A yes is taken exactly when what the performer's screen showed for that use is still current, and they've answered fewer than 1,000 times.
 - An answer that's taken is then in force, and changes no other use and nobody else's. The performer and the editors are sent the answers that are in force.
-- If a no overtakes a yes that's on its way, the no stands, even if it repeats an earlier one. Each answer that's taken is saved as a new row, apart from a repeated no past the limit.
+- If a no overtakes a yes that's on its way, the no stands, even if it repeats an earlier one.
+- Each answer that's taken is added to the person's history, apart from a repeated no after their 1,000th answer.
 - A call to disable someone fails while a yes of theirs stands, while they're logged in a take, or if they have a removal. The compiler checks that no other code of ours disables an account, and that none calls the library's functions for setting someone else's password or address.
 
 What a performer is told (src/screen_time.stet, src/removals.stet, src/privacy.stet):
@@ -60,17 +63,18 @@ Edits to the cut (src/cut.stet):
 - A new piece is accepted exactly when its frames were filmed, and goes last. Adding, trimming or removing a piece changes no other.
 - A black piece, or one that begins with a dissolve, is never trimmed or split.
 
-An import that's accepted (src/importing.stet, src/conform.stet). These go by the events as they were read, and reading them from the text is only tested:
+An import that's accepted (src/importing.stet, src/conform.stet). These go by the events that were read from the file, and by each take's start timecode as it was typed. Reading the file is only tested, and **an event that's missed is left out or becomes black, so nobody in it is marked.** REVIEWS.md has two ways that this happens.
 - Each frame of the cut then shows exactly the take frames that the events put there, and the cut runs from the first record in to the last record out.
 - Anyone whom the events put in a frame, and who has no standing yes to a use, has that frame marked on its timeline.
-- The cut that it replaced and the pieces that it saved are the ones that the page sent back from its preview.
+- The cut that it replaces and the pieces that it saves are the ones that the editor's page confirmed.
 - It changes nothing that's saved but the cut and what can be undone. One that's refused changes nothing at all.
 
 Undoing an import (src/undoing.stet, src/importing.stet, src/state.stet):
-- An import keeps exactly the pieces that it replaces, and its own time. An undo makes just those the cut, with their order, black and dissolves, and leaves nothing more to undo.
+- An undo brings back exactly the pieces that the import replaced, with their order, black and dissolves, and leaves nothing more to undo.
 - It changes no answer, appearance, removal or take. One that's refused changes nothing at all.
-- It's accepted exactly when the last import can still be undone, the takes still have all of the earlier cut's frames, and the editor was asked about that same import. What they're asked has its time, and the earlier cut's pieces and length.
-- Once any change, even by code that's added later, has altered the imported cut, that import can never be undone.
+- It's accepted exactly when the last import hasn't been undone or marked as changed by hand, the takes still have all of the earlier cut's frames, and the editor was asked about that same import.
+- The editor is asked with the import's time, and the earlier cut's number of pieces and length.
+- Once the server has noticed a change to the imported cut, that import can never be undone. Noticing it is only tested.
 - An import that's undone straight away always gives back the cut that was there.
 
 Edits to the log (src/appearances.stet, src/cast.stet, src/takes.stet):
@@ -87,12 +91,12 @@ Every change that the server can save (src/state.stet). These are also checked a
 - Nobody records an answer for someone else, and no answer is altered or erased.
 - A new answer follows the person's last one, says yes or no to one use, and leaves the other uses as they were.
 - After a person's 1,000th answer, only a no that changes where they stand is saved.
-- Only editors and admins change the takes, the appearances, the cut or what can be undone, or save a removal.
+- Only editors and admins change the takes, the appearances, the cut or what can be undone, or save a removal. That the server notices every change to the cut is only tested.
 - No removal is altered or erased.
-- Appearances, pieces and the frames that play on in dissolves stay within their takes, and whoever is logged stays in the cast.
+- An appearance, a piece or a dissolve is only saved with frames that its take has.
+- A take can't be shortened past the frames that are found to be in use. Finding them is only tested.
+- Whoever is logged stays in the cast.
 - Nobody in the cast is renamed.
-
-The proofs are about calls that return, so they don't rule out a panic. They trust Stet's store and its sign-in. Apart from the one on the report, they stop at the server's reply.
 
 ## What's only checked as it runs
 - That only an editor sets someone else's name, that no two takes share a name, and that no dissolve outlasts its piece.
@@ -101,7 +105,7 @@ The proofs are about calls that return, so they don't rule out a panic. They tru
 - That a late yes is still refused when several answers have overtaken it. Also the list of past answers, and their dates.
 - That someone who is disabled can't say yes, even at the same moment, and that an invitation can't be withdrawn once it's accepted.
 - That performers are refused the editors' calls, and that no mutation tells one performer about another. The compiler also checks that saved names, addresses, answers and removals are only opened for their owner, for editors, and for the store's rules on answers and names.
-- Reading an edit list's lines, names and timecodes, that a fair list is accepted, and which lines a refusal gives and why. Also a preview's figures, and that it names the cut and the pieces that confirming then checks.
+- Reading an edit list's lines, names and timecodes, that a fair list is accepted and a faulty one refused, and which lines a refusal gives and why. Also a preview's figures, and that it names the cut and the pieces that confirming then checks.
 - That an undo is still offered after a restart, after other changes, and after an edit that leaves the cut as it was. Also which reason its refusal gives.
 - That data from before importing opens with the same cut and timelines, and data from before undoing with the same cut and nothing to undo.
 - That takes are saved as they were typed, and that a name which would be shown as another take's is refused.
@@ -118,9 +122,9 @@ The proofs are about calls that return, so they don't rule out a panic. They tru
 The app never sees the footage, so a timeline is only as right as the editors' log. A removal shows that the log has shrunk, but not that someone was never logged.
 
 ## How large a shoot can be
-The timelines take time and memory for each piece, times the appearances in its take. 1,000 pieces of one take that has 6,000 appearances are refused their timelines, since the request runs out of memory.
+The timelines take time and memory for each piece, times the appearances in its take. 1,000 pieces of one take that has 6,000 appearances are refused their timelines, since the request runs out of memory. With that many pieces, the limit is about 3,500 appearances.
 
-A list of 999 events is previewed in under a second, and imported and drawn in about two. The largest file can give 17,855 pieces. The server answers each call for those, including an undo, in under two seconds, but the cut's screen takes over half a minute to draw them.
+A list of 999 events is previewed in under a second, and imported and drawn in about two. The largest file can give 17,855 pieces. With one person on screen, the server answers each call for those, including an undo, in under two seconds. With 32 people the timelines take nine. The cut's screen takes over half a minute to draw that many pieces.
 
 ## Ready-made parts
 The page uses Stet's look, icons, avatars, data tables, sortable list, dialogs, toasts, tabs, menus, tooltips, shortcuts, MultiSelect, and the uploads' file button and drop zone. It leaves out these:
