@@ -54,3 +54,32 @@ In a scratch copy, these three slips together passed `stet prove`, and tests fai
 - `PlacedPiece.shots` left out a dissolve's outgoing take, so that it's never listed as unlogged.
 - `State.has_the_cut_of` overlooked trims and moves, so that they don't end an undo, and the store's rule on editors doesn't see them.
 - `State.frames_in_use` left out the pieces, so that a take can be shortened past one.
+
+## 2027-01-08, second review, of ad9263a
+One small bug, in how a timeline is drawn. The code is the same as in the review above, so its two bugs are still open, and matter more. The examples use the same shoot, on the built server, with the page in Chromium.
+
+### Bug 3: a short stretch at the end of the cut isn't drawn
+Add a take "Dance" with frames 1–6000, and log Maya, who allows broadcast, in all of it. Make the cut Dance 1–5900 and Street 3–102, which is four minutes. Open the clearance screen or the cut's screen, in a window of 1280 × 1000.
+
+- **The right answer:** the broadcast timeline has a red mark at its right end, since Rosa is in the cut's 5998–6000. SPEC.md says that the app draws a timeline "marking the stretches that aren't cleared". A stretch of just one frame in the middle of the cut does get a mark.
+- **What it did:** the broadcast timeline was green from end to end, with no red pixel, just like the cleared one for online. The total and the list of stretches were right, and picking the stretch zooms in and shows it.
+- Stretches of one and three frames were missing on both screens at all eight widths that were tried, from 360 to 1920. On a phone, so was one of six. At one other window size, the clearance screen drew a line of one pixel.
+- A stretch at the start is hidden too, under the playhead, until that's moved. With Street 186–285 and then Dance 1–5900, the clearance screen opens with no red for 1–15.
+
+### For the owner to decide
+Each was seen, and may be what's wanted. The numbers go on from those above.
+
+9. **Should changing the frame rate warn that an imported cut may be wrong?** The settings say "The rate only changes timecodes", but it also decides which frames an import takes. At the default 25 fps, `001 STREET V C 10:00:08:00 10:00:09:00 01:00:00:00 01:00:01:00` gives Street 201–225, which is cleared. Correct the rate to 24, and that cut stays, still cleared. Imported at 24, it's Street 193–216, with Rosa in its first eight frames.
+10. **Should logging stop at a name that's typed but not picked?** Under "Who appears", pick Maya, type "Rosa", press Tab, and give the frames. Only Maya is logged, with no message. "Rosa" stays in the box.
+11. **Should a clip's name under an event's sound line count for its picture too?** With `001 ROOF V C …`, then `001 ROOF AA C …`, then `* FROM CLIP NAME: Street`, the picture goes by its reel, and is imported as Roof with no fault.
+12. **Should Undo import be offered when the timelines are too large?** A list of 300 pieces, each of which keeps all 1,200 appearances of one take, is previewed and imported. Its timelines are then refused for memory, and the cut's screen says only "Something went wrong", with no way to undo or to remove a piece. With 960 appearances they take 16 s. That's far past a music video, but well under README.md's 1,000 pieces and 3,500 appearances.
+
+### What else was tried, with no bug found
+- **Whole videos:** three random shoots of 60 people, 150 takes and 300 events, with dissolves, black and gaps, imported through the page. Every row of each downloaded report matched a separate frame-by-frame model.
+- **Accounts:** joining at an invited address, addresses in other capitals, invitations that are disabled or have expired, and restarting after the first admin is demoted.
+- **Mail:** a relay that refuses, defers or stalls on some addresses among good ones, one that's down over a restart, and SITE_URL with a closing slash. An invitation that the relay refuses shows only in the server's log.
+- **A shared browser:** an old tab after someone else signs in, Back after signing out, a no that's held up until its session has ended, and eight windows at once.
+- **Editing:** frames typed in odd ways, two corrections that cross, quick moves over a slow line, a piece that's dropped where it was, a list that's mended and chosen again, the playhead's keys, and the cast's search and filter.
+- **Saved data:** data from before there were removals (5c82759), with takes that are now shown alike, then an import and an undo. Also a write that fails, and two servers on one folder.
+
+Backups weren't tried, since `stet deploy docker` needs a tool that this copy of Stet lacks.
