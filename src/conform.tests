@@ -155,3 +155,30 @@ test "an event with no frames gives no piece, but a gap beside it is still black
     """)
     == ["black 1–2", "black 1–3", "black 1–4"]
 }
+
+// ## Damaged lists
+
+// Its third line has a blank reel.
+pub const list_a = """
+  001  ROOF   V  C      00:00:04:00 00:00:05:00 01:00:00:00 01:00:01:00
+  002  ROOF   V  C      00:00:05:00 00:00:05:00 01:00:01:00 01:00:01:00
+  002         V  D 010  10:00:04:00 10:00:05:00 01:00:01:00 01:00:02:00
+  003  ROOF   V  C      00:00:05:00 00:00:06:00 01:00:02:00 01:00:03:00
+  """
+
+pub fn list_a_with(start: Str) -> Text { list_a.replace("002         V  D 010", start) }
+
+test "a dissolve, a wipe or a key that lacks its reel or its track is refused" {
+  start = each(
+    "002         V  D 010",
+    "002 STREET D 010",
+    "002 STREETV D 010",
+    "002 V W001 010",
+    "002 V K B",
+    "002 STREET X D 010",
+  )
+  expect outcome(list_a_with(start)) == ["3: This event can't be read."]
+}
+
+expect outcome(list_a_with("002 STREET V D 010"))
+  == ["Roof 1101–1125", "Roof 1126–1135 over Street 101–125", "Roof 1126–1150"]

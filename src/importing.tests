@@ -6,7 +6,7 @@ import ../share/frames { span }
 import ../share/list_limit { most_list_bytes }
 import ./appearances { bar_place, log }
 import ./conform {
-  fade_in_and_out, night_bus_list, seven_faults, sky_into_street, street_into_roof,
+  fade_in_and_out, list_a, list_a_with, night_bus_list, seven_faults, sky_into_street, street_into_roof,
 }
 import ./cut { add_piece, piece_at }
 import ./footage { TakeName }
@@ -157,6 +157,16 @@ test "a list with faults or with no pieces is refused, whatever is sent with it"
     }
 
     expect cut_in_words(ed) == ["Sky 1–100"]
+  })
+}
+
+test "a damaged dissolve is refused, and shows Rosa once it's mended" with scenarios {
+  play(() => {
+    ed = three_takes().ed
+    expect ed.send(Server.importing.preview(list_a)) is :faulty(faults)
+      and faults == [Fault { line: 3, reason: "This event can't be read." }]
+    import_list(ed, ListText.of(list_a_with("002 STREET V D 010")) else panic("it's short"))
+    expect marked(ed, :broadcast) == ["26–50"]
   })
 }
 
