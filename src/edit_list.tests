@@ -104,3 +104,101 @@ test "speed changes, split edits and dropped frames are faults" {
 test "no text makes reading panic" (text: Text) {
   _ = EditList.read("{text}\n1{text}\n* FROM {text}")
 }
+
+// ## No event is lost
+
+type Outcome = picture | passed_over | refused
+
+// What becomes of a line that's between two good events. A wipe or a key is read, and refused
+// later.
+fn outcome_of(line: Str) -> Outcome {
+  list = EditList.read("001 ROOF V C {times}\n{line}\n003 ROOF V C {times}")
+  match (list.events.map(it => it.line), list.faults.map(it => it.line)) {
+    ([1, 2, 3], []) => if list.events[1].transition is :other { :refused } else { :picture }
+    ([1, 3], []) => :passed_over
+    ([1, 3], [2]) => :refused
+    else => panic("a line has one outcome, and spoils no other line")
+  }
+}
+
+table Reel  | word: Str {
+  street    | "STREET"
+  auxiliary | "AX"
+  black     | "BL"
+  numbered  | "007"
+}
+
+table Track       | word: Str | is_picture: Bool | is_sound: Bool {
+  video           | "V"       | true             | false
+  both            | "b"       | true             | false
+  sound_and_video | "AA/V"    | true             | false
+  stereo          | "AA"      | false            | true
+  second_sound    | "a2"      | false            | true
+  silent          | "NONE"    | false            | true
+  unknown         | "X"       | false            | false
+  doubled         | "BB"      | false            | false
+}
+
+table Effect | words: Str {
+  cut        | "C"
+  dissolve   | "D 010"
+  wipe       | "W001 010"
+  key        | "K B"
+  key_out    | "K O 030"
+}
+
+type Place = Int where 0 <= it <= 9
+type Damage = drop(Place) | join_to_next(Place) | repeat(Place) | insert(Place, Track)
+type Damages = List<Damage> where it.size <= 3
+
+fn damaged_words(reel: Reel, track: Track, effect: Effect, damages: [Damage]) -> List<Text> {
+  whole: Text = "002 {reel.word} {track.word} {effect.words} {times}"
+  var words = whole.words().list().map(word => Text(word))
+  for damage in damages {
+    // The number is left where it is, so the line still begins with a digit.
+    match damage {
+      :drop(place) => _ = words.remove(1 + place % (words.size - 1))
+      :join_to_next(place) => {
+        at = place % (words.size - 1)
+        next = words.remove(at + 1)
+        words[at] += next
+      }
+      :repeat(place) => words.insert(place % words.size, copy words[place % words.size])
+      :insert(place, stray) => words.insert(1 + place % words.size, stray.word)
+    }
+  }
+
+  words
+}
+
+test "an event is read as picture, passed over as sound or refused, however it's damaged" (
+  reel: Reel,
+  damages: Damages,
+) {
+  for track in Track.all {
+    for effect in Effect.all {
+      words = damaged_words(reel, track, effect, damages)
+      third = words[2].upper_ascii()
+      match outcome_of(words.join(" ")) {
+        :passed_over => expect third == "NONE" or (third.starts_with("A") and not third.has('V'))
+        :picture => expect third == "B" or third.has('V')
+        :refused => {}
+      }
+    }
+  }
+}
+
+test "an event that isn't damaged goes by its track" {
+  (reel, track, effect) = (each(Reel.all), each(Track.all), each(Effect.all))
+  outcome = outcome_of(damaged_words(reel, track, effect, []).join(" "))
+
+  // The B of a key may be a picture's track that's out of place.
+  expect outcome
+    == if track.is_picture and effect is :cut | :dissolve {
+      :picture
+    } else if track.is_sound and effect is not :key {
+      :passed_over
+    } else {
+      :refused
+    }
+}
