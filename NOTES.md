@@ -32,6 +32,7 @@
 - A black piece, or one that begins with a dissolve, can be moved or removed whole, but not trimmed or split.
 
 ### Importing an edit list
+- Each event in an edit list is read as picture, passed over as sound, or refused by its line.
 - After an import, each frame of the cut shows exactly the take frames that the list puts there.
 - An import replaces the whole cut or nothing, and changes nothing else but what can be undone. A preview changes nothing.
 - Confirming is refused if the cut has changed since the preview, or the list would now give different pieces.
@@ -84,7 +85,7 @@
 - In a dissolve, the report's row for an unlogged take lists only that take's frames. A stretch's row lists both takes.
 - A take's start timecode is that of its first frame, and is 00:00:00:00 if it's left blank. A new one has to be possible at the frame rate. It stays as it was typed when the rate or the take's frames change, so an editor who drops a take's first frames has to correct it too.
 - In an edit list, capitals and the spaces around a line never matter. Reel `BL` is black whatever name is under it, and a name that two older takes share is refused.
-- A line that begins with a digit is only passed over if it's plainly not picture. One whose track can't be made out, as when its reel has a space in it, is refused as unreadable.
+- An event whose track looks like sound is still refused if a later word could be a picture's track, as when its reel is `CAM A`, or its transition is `K B`.
 - A refusal gives one reason for each faulty line. If a take runs out during a dissolve, the `D` line is the faulty one.
 - A dissolve of no frames is a plain cut. A timecode is four pairs of digits, and its hours may pass 23.
 - A preview can still be confirmed after changes to answers or to the log, or after a change to the cut that was reversed or an import that was undone.

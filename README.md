@@ -14,8 +14,9 @@ To work on it, use `SMTP=log stet run --watch`, `stet prove` and `stet test --sc
 ## Importing an edit list
 On the cut's screen, an editor chooses a CMX 3600 edit list (EDL), sees the cut's figures now and after, and confirms. That replaces the whole cut. First log each take under its clip's name or its reel, and give it the start timecode of its first frame.
 
-Only events whose track is B or contains V count. Cuts, dissolves and black can be imported. A list is refused, with every faulty line's number and why, for:
-- an event that can't be read, or a timecode that's impossible at the video's frame rate, including a take's start
+An event is picture if its track is B or contains V. It's passed over as sound if its track is NONE, or begins with A and has no V. Cuts, dissolves and black can be imported. A list is refused, with every faulty line's number and why, for:
+- an event that can't be read, such as one with no reel, no track or an unknown track
+- a timecode that's impossible at the video's frame rate, including a take's start
 - an unknown take, or frames outside the take, including those that play on in a dissolve
 - an out before its in, or source and record lengths that differ
 - a record in before the previous event's record out

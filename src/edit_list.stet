@@ -41,7 +41,7 @@ pub fn EditList.read(text: Str) -> EditList {
     }
   }
 
-  entries.retain(entry => entry.may_be_picture())
+  entries.retain(entry => not entry.is_plainly_sound())
   var events = List<Event>()
   for i, entry in entries {
     if read_event(entry, clip_name(entries, i)) is some(event) {
@@ -92,14 +92,16 @@ fn name_in(line: Str, side: Str) -> Str? {
   if name.is_empty() { none } else { name }
 }
 
-// A picture that was passed over would become black, and so look cleared. So a line is only passed
-// over if it has a sound track, or if it can be read and has some other.
-fn Entry.may_be_picture(self) -> Bool {
+// A picture that was passed over would become black, and so look cleared. So nothing is passed over
+// but sound, and not even that if a later word may be its real track, as in `001 CAM A V C`.
+fn Entry.is_plainly_sound(self) -> Bool {
   words = @text.upper_ascii().words().list()
-  track = words.get(2) else return true
-  if is_picture(track) { return true }
-  if track.starts_with("A") or track == "NONE" { return words[3..].any(is_picture) }
-  read_event(self, none) is none
+  track = words.get(2) else return false
+  is_sound(track) and not words[3..].any(is_picture)
+}
+
+fn is_sound(track: Str) -> Bool {
+  track == "NONE" or (track.starts_with("A") and not track.has('V'))
 }
 
 fn is_picture(track: Str) -> Bool { track == "B" or track.has('V') }
@@ -130,7 +132,9 @@ fn read_event(entry: Entry, name: Str?) -> Event? {
   words = entry.text.words().list()
   if words.size < 8 { return none }
 
-  (reel, times) = (words[1], words[words.size - 4..])
+  (reel, track, times) = (words[1], words[2].upper_ascii(), words[words.size - 4..])
+  if not is_picture(track) and not is_sound(track) { return none }
+
   Event {
     line: entry.line,
     number: try words[0].parse_digits(10),

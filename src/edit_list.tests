@@ -30,7 +30,8 @@ test "an event is read whatever the line endings and spacing" {
 
 test "only an event whose track is B or has a V counts" {
   expect names(["001 ROOF {each("V", "B", "A/V", "AA/V", "V2", "v")} C {times}"]) == ["ROOF"]
-  expect names(["001 ROOF {each("A", "AA", "A2", "NONE", "BB", "X")} C {times}"]).is_empty()
+  expect names(["001 ROOF {each("A", "AA", "A2", "NONE")} C {times}"]).is_empty()
+  expect faults(["001 ROOF {each("BB", "X")} C {times}"]) == ["1: This event can't be read."]
   expect names(["001 ROOF AA W001 010 {times}", "002 SONG A C 00:00:00;99"]).is_empty()
 }
 
