@@ -182,3 +182,37 @@ test "a dissolve, a wipe or a key that lacks its reel or its track is refused" {
 
 expect outcome(list_a_with("002 STREET V D 010"))
   == ["Roof 1101–1125", "Roof 1126–1135 over Street 101–125", "Roof 1126–1150"]
+
+pub const list_b = """
+  001  ROOF   V  C  00:00:04:00 00:00:05:00 01:00:00:00 01:00:01:00
+  002  STREET V  C  10:00:04:00 10:00:05:00 01:00:01:00 01:00:02:00
+  003  ROOF   V  C  00:00:05:00 00:00:06:00 01:00:02:00 01:00:03:00
+  """
+
+const with_street: List<Text> = ["Roof 1101–1125", "Street 101–125", "Roof 1126–1150"]
+const with_black: List<Text> = ["Roof 1101–1125", "black 1–25", "Roof 1126–1150"]
+
+test "an odd space at either end of an event, or between its words, changes nothing" {
+  (odd, line) =
+    (each("", "\u{a0}", "\u{2003}", "\u{3000}", "\u{200b}", "\u{feff}"), list_b.lines()[1])
+  expect outcome(list_b.replace(line, "{odd}{line}")) == with_street
+  expect outcome(list_b.replace(line, "{line}{odd}")) == with_street
+  expect outcome(list_b.replace(" ", "\u{a0}")) == with_street
+}
+
+test "sound and a comment leave black" {
+  expect outcome(list_b.replace("STREET V", "STREET {each("AA", "A2", "NONE")}")) == with_black
+  expect outcome(list_b.replace("002", "* 002")) == with_black
+}
+
+test "an event that doesn't begin with its number is refused" {
+  start = each("> 002", "\u{2060}002", "")
+  expect outcome(list_b.replace("002", start)) == ["2: This event can't be read."]
+}
+
+test "an odd space doesn't hide a speed change or a clip's name" {
+  expect outcome("{list_b}\n\u{a0}M2 ROOF 050.0 00:00:05:00")
+    == ["4: A speed change can't be imported."]
+  named = list_b.replace("STREET", "AX").replace("003", "*\u{a0}FROM CLIP NAME: Street\n003")
+  expect outcome(named) == with_street
+}

@@ -6,7 +6,8 @@ import ../share/frames { span }
 import ../share/list_limit { most_list_bytes }
 import ./appearances { bar_place, log }
 import ./conform {
-  fade_in_and_out, list_a, list_a_with, night_bus_list, seven_faults, sky_into_street, street_into_roof,
+  fade_in_and_out, list_a, list_a_with, list_b, night_bus_list, seven_faults, sky_into_street,
+  street_into_roof,
 }
 import ./cut { add_piece, piece_at }
 import ./footage { TakeName }
@@ -363,6 +364,18 @@ test "an editor previews a list, cancels, and then imports it" with scenarios, t
     expect tab.texts(css(".source > :first-child")) == ["Street", "Black", "Roof"]
     expect tab.texts(css(".place > span"))
       == ["Cut frames 1–100", "Cut frames 101–125", "Cut frames 126–175"]
+  })
+}
+
+test "a list that was pasted from a mail still shows Rosa" with scenarios, test_tabs {
+  play(() => {
+    ed = three_takes().ed
+    tab = ed.open_tab("/cut")
+    tab.click("Import an edit list")
+    choose_list(tab, list_b.replace("002", "\u{a0}002"))
+    tab.click("Replace the cut")
+    expect cut_in_words(ed) == ["Roof 1101–1125", "Street 101–125", "Roof 1126–1150"]
+    expect marked(ed, :broadcast) == ["26–50"]
   })
 }
 
