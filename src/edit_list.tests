@@ -1,3 +1,5 @@
+import random
+
 const times = "00:00:01:00 00:00:02:00 01:00:00:00 01:00:01:00"
 
 fn names(lines: [Text]) -> List<Text> {
@@ -202,4 +204,83 @@ test "an event that isn't damaged goes by its track" {
     } else {
       :refused
     }
+}
+
+// ## Odd characters
+
+// Unicode's White_Space, apart from the two that end a line.
+const spaces = "\t\u{b}\u{c} \u{85}\u{a0}\u{1680}\u{2000}\u{2001}\u{2002}\u{2003}\u{2004}\u{2005}"
+  + "\u{2006}\u{2007}\u{2008}\u{2009}\u{200a}\u{2028}\u{2029}\u{202f}\u{205f}\u{3000}"
+
+// Each # stands for a clip's name.
+const every_kind_of_line = """
+  TITLE: Night Bus
+  FCM: DROP FRAME
+
+  001 AX V C {times}
+  * FROM CLIP NAME: #
+  002 SONG AA C {times}
+  003 ROOF V C {times}
+  003 AX B D 010 {times}
+  * TO CLIP NAME: #
+  004 SKY V C {times}
+  * FROM CLIP NAME:
+  * 005 SKY V C {times}
+  006 BL V W001 010 {times}
+  007 V D 010 {times}
+  M2 ROOF 050.0 00:00:05:00
+  SPLIT: AUDIO DELAY= 00:00:01:00
+  """
+
+// Puts some of `spaces` for each space and at the ends of each line, and invisible marks anywhere.
+fn respaced(text: Str, seed: Int) -> Text {
+  var rng = random.new(seed), written = ""
+  choices = spaces.chars.list()
+  for c in " {text.replace("\n", " \n ")} ".chars {
+    if rng.below(4) == 0 { written += ["\u{200b}", "\u{feff}"][rng.below(2)] }
+    if c == ' ' {
+      for _ in 0..=rng.below(2) { written.push_char(choices[rng.below(choices.size)]) }
+    } else {
+      written.push_char(c)
+    }
+  }
+
+  written
+}
+
+test "a list reads the same with any spaces and invisible marks, but a name keeps its own" (
+  seed: Int,
+) {
+  name = "Café\u{a0} wide\u{200b}:\u{3000}2\u{feff}.mov"
+  read = EditList.read(respaced(every_kind_of_line, seed).replace("#", name))
+  expect read == EditList.read(every_kind_of_line.replace("#", name))
+  expect read.events.map(it => it.take_name else "(black)")
+    == [name, "ROOF", name, "SKY", "(black)"]
+  expect read.faults.map(it => it.line).sorted() == [2, 14, 15, 16]
+}
+
+test "whatever is put around an event, only a * can hide it" (before: Text, after: Text) {
+  line = "{before}002 STREET V C {times}{after}".replace("\n", "").replace("\r", "")
+  first = line.chars.list().first_where(c => not "{spaces}\u{200b}\u{feff}".contains("{c}"))
+  expect (outcome_of(line) is :passed_over) == (first == '*')
+}
+
+test "a line with four timecodes in a row is refused if it doesn't begin with a number" {
+  line = each(
+    "> 002 SONG AA C {times}",
+    "\"002 STREET V C {times}\"",
+    "> 002 STREET V C 00:00:01;00 00:00:02;00 01:00:00;00 01:00:01;00",
+    "\u{ff12} STREET V C {times}",
+    times,
+  )
+  expect faults([line]) == ["1: This event can't be read."]
+}
+
+test "a line with fewer timecodes in a row isn't an event" {
+  expect outcome_of("AUD 00:00:01:00 00:00:02:00 01:00:00:00 to 01:00:01:00") is :passed_over
+}
+
+test "a name under an unreadable event isn't given to the event before" {
+  list = EditList.read("001 ROOF V C {times}\n> 002 AX V C {times}\n* FROM CLIP NAME: Street")
+  expect list.events.map(it => it.take_name else "(black)") == ["ROOF"]
 }
