@@ -84,8 +84,9 @@
 - The report has a row for each uncleared stretch, so a use that's cleared has none. After those it has a row for each piece whose take has nobody logged, in the cut's order, with the use "All". It treats the frames that play on in a dissolve as a piece just before the incoming one, and never lists black.
 - In a dissolve, the report's row for an unlogged take lists only that take's frames. A stretch's row lists both takes.
 - A take's start timecode is that of its first frame, and is 00:00:00:00 if it's left blank. A new one has to be possible at the frame rate. It stays as it was typed when the rate or the take's frames change, so an editor who drops a take's first frames has to correct it too.
-- In an edit list, capitals and the spaces around a line never matter. Reel `BL` is black whatever name is under it, and a name that two older takes share is refused.
+- In an edit list, capitals never matter, and nor do spaces or invisible marks around a line or a clip's name. Reel `BL` is black whatever name is under it, and a name that two older takes share is refused.
 - An event whose track looks like sound is still refused if a later word could be a picture's track, as when its reel is `CAM A`, or its transition is `K B`.
+- Four timecodes in a row make a line an event even if they're drop-frame, or have something such as a quotation mark against them.
 - A refusal gives one reason for each faulty line. If a take runs out during a dissolve, the `D` line is the faulty one.
 - A dissolve of no frames is a plain cut. A timecode is four pairs of digits, and its hours may pass 23.
 - A preview can still be confirmed after changes to answers or to the log, or after a change to the cut that was reversed or an import that was undone.

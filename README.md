@@ -16,6 +16,7 @@ On the cut's screen, an editor chooses a CMX 3600 edit list (EDL), sees the cut'
 
 An event is picture if its track is B or contains V. It's passed over as sound if its track is NONE, or begins with A and has no V. Cuts, dissolves and black can be imported. A list is refused, with every faulty line's number and why, for:
 - an event that can't be read, such as one with no reel, no track or an unknown track
+- a line that has four timecodes in a row, but begins with neither a digit nor `*`
 - a timecode that's impossible at the video's frame rate, including a take's start
 - an unknown take, or frames outside the take, including those that play on in a dissolve
 - an out before its in, or source and record lengths that differ
@@ -23,7 +24,7 @@ An event is picture if its track is B or contains V. It's passed over as sound i
 - any other transition, such as a wipe or a key, a `D` without its `C` ending where it starts, or a dissolve that's longer than its incoming piece
 - a line that begins `M2` (a speed change), `SPLIT:` or `FCM: DROP FRAME`.
 
-A list that gives no pieces is refused too, and so is a file of over 500 kB (500,000 bytes). The file is read as UTF-8, so in another encoding a name with an accent won't find its take.
+A list that gives no pieces is refused too, and so is a file of over 500 kB (500,000 bytes). The file is read as UTF-8, so in another encoding a name with an accent won't find its take. Except inside a clip's name, every Unicode space counts as an ordinary one, and zero-width spaces (U+200B) and byte order marks (U+FEFF) are ignored.
 
 **Undo import,** on the same screen, brings back the cut from just before the last import. Any editor can do that once, until the cut is changed by hand. Undo before you tidy the takes, since it's refused if one that the earlier cut used has been deleted, or no longer has those frames.
 
@@ -64,7 +65,7 @@ Edits to the cut (src/cut.stet):
 - A new piece is accepted exactly when its frames were filmed, and goes last. Adding, trimming or removing a piece changes no other.
 - A black piece, or one that begins with a dissolve, is never trimmed or split.
 
-An import that's accepted (src/importing.stet, src/conform.stet). These go by the events that were read from the file, and by each take's start timecode as it was typed. Reading the file is only tested, and **an event that's missed is left out or becomes black, so nobody in it is marked.** REVIEWS.md has two ways that this happens.
+An import that's accepted (src/importing.stet, src/conform.stet). These go by the events that were read from the file, and by each take's start timecode as it was typed. Reading the file is only tested, and an event that it missed would be left out or become black, so nobody in it would be marked.
 - Each frame of the cut then shows exactly the take frames that the events put there, and the cut runs from the first record in to the last record out.
 - Anyone whom the events put in a frame, and who has no standing yes to a use, has that frame marked on its timeline.
 - The cut that it replaces and the pieces that it saves are the ones that the editor's page confirmed.
@@ -106,6 +107,7 @@ Every change that the server can save (src/state.stet). These are also checked a
 - That a late yes is still refused when several answers have overtaken it. Also the list of past answers, and their dates.
 - That someone who is disabled can't say yes, even at the same moment, and that an invitation can't be withdrawn once it's accepted.
 - That performers are refused the editors' calls, and that no mutation tells one performer about another. The compiler also checks that saved names, addresses, answers and removals are only opened for their owner, for editors, and for the store's rules on answers and names.
+- That each event in an edit list is read as picture, passed over as sound or refused, on generated lists with damaged events and odd spaces.
 - Reading an edit list's lines, names and timecodes, that a fair list is accepted and a faulty one refused, and which lines a refusal gives and why. Also a preview's figures, and that it names the cut and the pieces that confirming then checks.
 - That an undo is still offered after a restart, after other changes, and after an edit that leaves the cut as it was. Also which reason its refusal gives.
 - That data from before importing opens with the same cut and timelines, and data from before undoing with the same cut and nothing to undo.

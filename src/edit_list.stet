@@ -1,4 +1,5 @@
 // Reads the text of a CMX 3600 edit list. Whether it suits the takes is left to conform.stet.
+import unicode
 import ../share/timecode { Timecode }
 
 pub type Length = Int where it >= 0
@@ -22,22 +23,20 @@ pub fn Event.fault(self, reason: Str) -> Fault { Fault { line: @line, reason } }
 
 pub data EditList { events: List<Event>, faults: List<Fault> }
 
-// A line that begins with a digit, and the names in the lines under it.
-data Entry { line: Int, text: Str, from_name: Str? = none, to_name: Str? = none }
+// A line that's meant as an event, with plain spaces, and the names in the lines under it.
+data Entry { line: Int, text: Text, from_name: Str? = none, to_name: Str? = none }
 
 pub fn EditList.read(text: Str) -> EditList {
   with_newlines = text.replace("\r\n", "\n").replace("\r", "\n")
   var entries = List<Entry>(), faults = List<Fault>()
-  for index, untrimmed in with_newlines.lines() {
-    line = untrimmed.trim()
-    if line.is_empty() { continue }
-
-    if line[0].is_digit() {
-      entries.push(Entry { line: index + 1, text: line })
-    } else if unsupported(line) is some(reason) {
+  for index, written in with_newlines.lines() {
+    line = with_plain_spaces(written)
+    if unsupported(line) is some(reason) {
       faults.push(Fault { line: index + 1, reason })
+    } else if is_meant_as_event(line) {
+      entries.push(Entry { line: index + 1, text: line })
     } else if not entries.is_empty() {
-      entries[entries.size - 1].note_name(line)
+      entries[entries.size - 1].note_name(line, written)
     }
   }
 
@@ -54,41 +53,75 @@ pub fn EditList.read(text: Str) -> EditList {
   EditList { events, faults }
 }
 
+// Returns the line's words with one ordinary space between each two, and no invisible marks.
+fn with_plain_spaces(line: Str) -> Text {
+  var plain = "", is_after_space = false
+  for c in unicode.trim_where(line, is_spacing).chars {
+    if c.is_space() {
+      is_after_space = true
+    } else if not is_ignored(c) {
+      if is_after_space { plain.push(' ') }
+      plain.push_char(c)
+      is_after_space = false
+    }
+  }
+
+  plain
+}
+
+// A zero-width space, or a byte order mark.
+fn is_ignored(c: Char) -> Bool { c is '\u{200b}' | '\u{feff}' }
+
+fn is_spacing(c: Char) -> Bool { c.is_space() or is_ignored(c) }
+
+fn is_meant_as_event(line: Str) -> Bool {
+  starts_with_digit(line) or (not line.starts_with("*") and has_four_timecodes(line))
+}
+
+fn starts_with_digit(line: Str) -> Bool { not line.is_empty() and line[0].is_digit() }
+
+// They count even if they're drop-frame, or have something such as a quotation mark against them.
+fn has_four_timecodes(line: Str) -> Bool {
+  shape = line.bytes.map(c => if c.is_digit() { '0' } else if c == ';' { ':' } else { c })
+  shape.contains("00:00:00:00 00:00:00:00 00:00:00:00 00:00:00:00")
+}
+
 fn unsupported(line: Str) -> Str? {
-  if after_words(line, ["M2"]) is not none { return "A speed change can't be imported." }
-  if after_words(line, ["SPLIT:"]) is not none { return "A split edit can't be imported." }
-  if after_words(line, ["FCM:", "DROP", "FRAME"]) is not none {
+  if begins_with(line, ["M2"]) { return "A speed change can't be imported." }
+  if begins_with(line, ["SPLIT:"]) { return "A split edit can't be imported." }
+  if begins_with(line, ["FCM:", "DROP", "FRAME"]) {
     return "Drop-frame timecodes can't be imported."
   }
 
   none
 }
 
-// Returns the rest of a line that begins with these words, whatever their capitals and spacing.
-fn after_words(line: Str, words: [Str]) -> Str? {
-  from line
-
+// Whether a line begins with these words, whatever their capitals and spacing.
+fn begins_with(line: Str, words: [Str]) -> Bool {
   var rest = line
   for word in words {
     start = rest.first_bytes(word.size)
-    if not start.equals_no_case_ascii(word) { return none }
+    if not start.equals_no_case_ascii(word) { return false }
     rest = rest[start.size..].trim()
   }
 
-  rest
+  true
 }
 
-fn Entry.note_name(edit self, line: Str) {
-  from line
+fn Entry.note_name(edit self, line: Str, written: Str) {
+  from written
 
-  if @from_name is none { @from_name = name_in(line, "FROM") }
-  if @to_name is none { @to_name = name_in(line, "TO") }
+  if @from_name is none { @from_name = name_in(line, written, "FROM") }
+  if @to_name is none { @to_name = name_in(line, written, "TO") }
 }
 
-fn name_in(line: Str, side: Str) -> Str? {
-  from line
+// The name is taken from the line as it was written, since a take's may have an odd space in it
+// too.
+fn name_in(line: Str, written: Str, side: Str) -> Str? {
+  from written
 
-  name = try after_words(line, ["*", side, "CLIP", "NAME:"])
+  if not begins_with(line, ["*", side, "CLIP", "NAME:"]) { return none }
+  name = unicode.trim_where(try written.cut(':').1, is_spacing)
   if name.is_empty() { none } else { name }
 }
 
@@ -97,7 +130,7 @@ fn name_in(line: Str, side: Str) -> Str? {
 fn Entry.is_plainly_sound(self) -> Bool {
   words = @text.upper_ascii().words().list()
   track = words.get(2) else return false
-  is_sound(track) and not words[3..].any(is_picture)
+  starts_with_digit(@text) and is_sound(track) and not words[3..].any(is_picture)
 }
 
 fn is_sound(track: Str) -> Bool {
