@@ -1,11 +1,13 @@
-import test_tabs { css }
+import test_tabs { BrowserTab, css }
 import server/scenarios { TestClient, anonymous }
 import ../share/frames { span }
 import ./account { joined, signed_in, stranger_called }
 import ./appearances { log }
 import ./cast { cast_member }
+import ./cut { piece_at }
+import ./importing { cut_in_words, import_list, Shoot, three_takes }
 import ./main { play }
-import ./overview { report_rows, street_and_sky, street_and_sky_report }
+import ./overview { marked, report_rows, street_and_sky, street_and_sky_report }
 import ./video { set_frame_rate }
 
 // Logs a take, and returns its id.
@@ -177,5 +179,83 @@ test "a take keeps its start through other edits, even once the rate rules it ou
     rename_take(editor, roof, "Attic")
     expect editor.send(Server.takes.one(roof)).details == TakeDetails { ..details, name: "Attic" }
     expect editor.send(Server.takes.add(details)) fails e and e.field == "start"
+  })
+}
+
+// ## Changing a take's first frame
+
+const list_c = "001  STREET V  C  10:00:06:10 10:00:08:00 01:00:00:00 01:00:01:15"
+
+const question = "[role=alertdialog]"
+
+// Opens a take's form, changes these fields and saves.
+fn save_take(tab: BrowserTab, id: Str, fields: [(Str, Str)]) {
+  tab.visit("/takes/{id}")
+  tab.click("Edit take")
+  for (label, text) in fields { tab.type(label, text) }
+  tab.click("Save")
+}
+
+fn frames_and_start(editor: TestClient, id: Str) -> Text {
+  details = editor.send(Server.takes.one(id)).details
+  "{details.frames.label()} at {details.start}"
+}
+
+test "an editor who drops a take's first frames can move its start with them"
+    with scenarios, test_tabs {
+  play(() => {
+    Shoot { ed, street, .. } = three_takes()
+    tab = ed.open_tab("/takes")
+    save_take(tab, street, [("First frame", "51")])
+    expect frames_and_start(ed, street) == "1–500 at 10:00:00:00"
+    expect tab.texts(css("{question} button"))
+      == ["Cancel", "Keep 10:00:00:00", "Move to 10:00:02:00"]
+    tab.click(css("{question} button", text: "Cancel"))
+    expect frames_and_start(ed, street) == "1–500 at 10:00:00:00"
+
+    tab.click("Save")
+    tab.click("Move to 10:00:02:00")
+    expect tab.is_visible("450 frames, numbered 51–500, starting at 10:00:02:00")
+    expect ed.send(Server.takes.one(street)).appearances.map(it => it.frames) == [span(100, 200)]
+    import_list(ed, list_c)
+    expect cut_in_words(ed) == ["Street 161–200"] and marked(ed, :broadcast) == ["1–40"]
+
+    save_take(tab, street, [("First frame", "1")])
+    tab.click("Move to 10:00:00:00")
+    expect frames_and_start(ed, street) == "1–500 at 10:00:00:00"
+    expect cut_in_words(ed) == ["Street 161–200"]
+  })
+}
+
+test "an editor can keep a take's start, and has to if it can't move" with scenarios, test_tabs {
+  play(() => {
+    Shoot { ed, sky, .. } = three_takes()
+    ed.send(Server.cut.remove(Seen.of(piece_at(ed, 0))))
+    tab = ed.open_tab("/takes")
+    save_take(tab, sky, [("First frame", "1001"), ("Last frame", "1100")])
+    expect tab.is_visible("Move to 00:00:40:00")
+    tab.click("Keep 00:00:00:00")
+    expect frames_and_start(ed, sky) == "1001–1100 at 00:00:00:00"
+
+    roof = ed.send(Server.takes.list()).filter(it => it.details.name == "Roof")[0].id
+    save_take(tab, roof, [("First frame", "901")])
+    expect tab.screen().contains("The start can't move")
+    expect tab.texts(css("{question} button")) == ["Cancel", "Keep 00:00:00:00"]
+    tab.click("Keep 00:00:00:00")
+    expect frames_and_start(ed, roof) == "901–1400 at 00:00:00:00"
+  })
+}
+
+test "an editor isn't asked if the first frame stays, or they give a new start"
+    with scenarios, test_tabs {
+  play(() => {
+    Shoot { ed, street, .. } = three_takes()
+    tab = ed.open_tab("/takes")
+    save_take(tab, street, [("Last frame", "400")])
+    expect frames_and_start(ed, street) == "1–400 at 10:00:00:00"
+    save_take(tab, street, [("Name", "Alley")])
+    expect tab.texts(css("h1")) == ["Alley"]
+    save_take(tab, street, [("First frame", "26"), ("Start timecode", "11:00:00:00")])
+    expect frames_and_start(ed, street) == "26–400 at 11:00:00:00"
   })
 }
