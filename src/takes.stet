@@ -52,6 +52,16 @@ export mutation update(
 ) -> TakeDetails {
   claim keeps_the_log(old db, db)
 
+  // If the start is left alone, an edit list still finds each frame at the same timecode.
+  claim if succeeds {
+    (old db).takes.row(id) is some(before)
+      and db.takes.row(id) is some(after)
+      and if change.over(TakeDetails(before)).start == before.start.label()
+          or after.start == before.start {
+            keeps_its_timecodes(before, after, db.video.frame_rate)
+          }
+  }
+
   was = access.filmed(db, editor, id)
   details = change.over(TakeDetails(was))
   check_name(db, id, details.name)
@@ -130,4 +140,18 @@ fn check_name(db: State, id: Str, typed: Str) {
       fail calls.invalid("There's already a take called “{other.shown_name()}”.", field: "name")
     }
   }
+}
+
+// ## What the claims mean
+
+spec fn keeps_its_timecodes(before: Take, after: Take, rate: Int) -> Bool {
+  every frame in after.frames.first..=after.frames.last {
+    timecode_of(after, frame, rate) == timecode_of(before, frame, rate)
+  }
+}
+
+// This counts in frames from 00:00:00:00.
+spec fn timecode_of(filmed: Take, frame: Int, rate: Int) -> Int {
+  Timecode { hours, minutes, seconds, frames } = filmed.start
+  (hours * 3600 + minutes * 60 + seconds) * rate + frames + frame - filmed.frames.first
 }
