@@ -37,7 +37,8 @@
 - An import replaces the whole cut or nothing, and changes nothing else but what can be undone. A preview changes nothing.
 - Confirming is refused if the cut has changed since the preview, or the list would now give different pieces.
 - A list with a fault is refused, with every faulty line's number and why. So is one that gives no pieces.
-- Changing a take's start timecode moves no piece.
+- Changing a take's start timecode moves no piece or appearance.
+- An edit that changes a take's first frame and not its start timecode is only saved once the editor has chosen to move the start or keep it. Moving it leaves every frame at its timecode.
 
 ### Undoing an import
 - An undo brings back exactly the cut that the import replaced, or changes nothing.
@@ -83,7 +84,8 @@
 - A new piece goes at the end of the cut. Removing one closes the gap, and a take's frames may be used more than once.
 - The report has a row for each uncleared stretch, so a use that's cleared has none. After those it has a row for each piece whose take has nobody logged, in the cut's order, with the use "All". It treats the frames that play on in a dissolve as a piece just before the incoming one, and never lists black.
 - In a dissolve, the report's row for an unlogged take lists only that take's frames. A stretch's row lists both takes.
-- A take's start timecode is that of its first frame, and is 00:00:00:00 if it's left blank. A new one has to be possible at the frame rate. It stays as it was typed when the rate or the take's frames change, so an editor who drops a take's first frames has to correct it too.
+- A take's start timecode is that of its first frame, and is 00:00:00:00 if it's left blank. A new one has to be possible at the frame rate. It stays as it was typed when the rate changes, and can't move with the first frame while it's impossible.
+- An editor is only asked about the start if their edit is otherwise accepted. Cancelling goes back to the form, with what they typed. They're asked again if the start, or the timecode that it would move to, has changed meanwhile.
 - In an edit list, capitals never matter, and nor do spaces or invisible marks around a line or a clip's name. Reel `BL` is black whatever name is under it, and a name that two older takes share is refused.
 - An event whose track looks like sound is still refused if a later word could be a picture's track, as when its reel is `CAM A`, or its transition is `K B`.
 - Four timecodes in a row make a line an event even if they're drop-frame, or have something such as a quotation mark against them.

@@ -14,6 +14,10 @@ To work on it, use `SMTP=log stet run --watch`, `stet prove` and `stet test --sc
 ## Importing an edit list
 On the cut's screen, an editor chooses a CMX 3600 edit list (EDL), sees the cut's figures now and after, and confirms. That replaces the whole cut. First log each take under its clip's name or its reel, and give it the start timecode of its first frame.
 
+If you later change a take's first frame and not its start timecode, you're asked about the start. Neither choice moves a piece or an appearance.
+- **Move the start** if you're dropping the take's first frames, or adding earlier ones. Every frame keeps its timecode, so a list still gives the same frames. That isn't offered if the start would be impossible, such as before 00:00:00:00.
+- **Keep the start** if you're renumbering the same footage, as from 1–100 to 1001–1100. Then correct any appearances and pieces, which still have the old numbers.
+
 An event is picture if its track is B or contains V. It's passed over as sound if its track is NONE, or begins with A and has no V. Cuts, dissolves and black can be imported. A list is refused, with every faulty line's number and why, for:
 - an event that can't be read, such as one with no reel, no track or an unknown track
 - a line that has four timecodes in a row, but begins with neither a digit nor `*`
@@ -58,6 +62,10 @@ What a performer is told (src/screen_time.stet, src/removals.stet, src/privacy.s
 
 A take's name (src/footage.stet):
 - As it's shown, it has none of the characters that set text's direction. The compiler checks that code outside that file can't read the name as it was typed.
+
+Editing a take (src/takes.stet):
+- If the editor gives no new start timecode, each frame keeps its timecode, unless they chose to keep the start, which then stays as it was.
+- It changes nothing that's saved but the takes, so it moves no piece or appearance.
 
 Edits to the cut (src/cut.stet):
 - A move is accepted if its pieces exist. It puts the piece where it was asked to go, keeps every piece's frames and dissolve, and leaves the others in order.
@@ -111,6 +119,7 @@ Every change that the server can save (src/state.stet). These are also checked a
 - Reading an edit list's lines, names and timecodes, that a fair list is accepted and a faulty one refused, and which lines a refusal gives and why. Also a preview's figures, and that it names the cut and the pieces that confirming then checks.
 - That an undo is still offered after a restart, after other changes, and after an edit that leaves the cut as it was. Also which reason its refusal gives.
 - That data from before importing opens with the same cut and timelines, and data from before undoing with the same cut and nothing to undo.
+- That an editor is only asked about a take's start when that's needed, and is offered the move whenever it's possible.
 - That takes are saved as they were typed, and that a name which would be shown as another take's is refused.
 - That the list of characters which set text's direction is Unicode's, and that the rest of a name is shown.
 - The names that editors are shown, and that no two are the same. Letters of different alphabets can still look alike, so go by the address.
@@ -134,7 +143,7 @@ The page uses Stet's look, icons, avatars, data tables, sortable list, dialogs, 
 - extra/zoomable enlarges a picture both ways, labels and all. A timeline has to stretch only along time, in whole frames.
 - widgets/range_slider can't land on an exact frame of a long take, so frames are typed, with a preview.
 - The uploads' queue is for files that are kept. An edit list is read on the page and sent as text, so that the same text is previewed and confirmed.
-- `dialog.confirm` drops its question if the button that asked it goes. Undo import uses a plain dialog, so that an editor whose undo has been overtaken is told why.
+- `dialog.confirm` drops its question if the button that asked it goes. Undo import uses a plain dialog, so that an editor whose undo has been overtaken is told why. The question about a take's start has its own dialog too, since it has three answers.
 - extra/panes would take width from the timelines, and no screen has two parts that compete for room.
 
 ## Putting it online

@@ -47,3 +47,23 @@ pub fn Timecode.elapsed(self, rate: FrameRate) -> Int? {
   if @minutes >= 60 or @seconds >= 60 or @frames >= rate { return none }
   ((@hours * 60 + @minutes) * 60 + @seconds) * rate + @frames
 }
+
+// Returns the timecode that's `count` frames later, or earlier if that's negative. It's none unless
+// both are possible at that rate.
+pub fn Timecode.shifted(self, count: Int, rate: FrameRate) -> Timecode? {
+  claim if result is some(moved) {
+    @elapsed(rate) is some(was) and moved.elapsed(rate) == was + count
+  }
+
+  elapsed = (try @elapsed(rate)) + count
+  if elapsed < 0 { return none }
+
+  (seconds, frames) = (elapsed / rate, elapsed % rate)
+  minutes = seconds / 60
+  Timecode {
+    hours: try TwoDigits.of(minutes / 60),
+    minutes: minutes % 60,
+    seconds: seconds % 60,
+    frames,
+  }
+}

@@ -18,3 +18,18 @@ test "a frame's timecode reads back as that frame" (elapsed: u32, rate: FrameRat
     and code.elapsed(rate) == frame - 1
     and code.label() == written
 }
+
+test "a timecode shifts to any other that's possible" (from: u32, to: u32, rate: FrameRate) {
+  (first, second) = (Int(from) % (360_000 * rate), Int(to) % (360_000 * rate))
+  expect Timecode.read(timecode(first + 1, rate))?.shifted(second - first, rate)?.label()
+    == timecode(second + 1, rate)
+}
+
+test "a timecode doesn't shift past either end, or from one that's impossible" {
+  expect Timecode { frames: 1 }.shifted(-1, 25) == Timecode {}
+  expect Timecode { frames: 1 }.shifted(-2, 25) is none
+  last_second = Timecode { hours: 99, minutes: 59, seconds: 59 }
+  expect last_second.shifted(24, 25) == Timecode { ..last_second, frames: 24 }
+  expect last_second.shifted(25, 25) is none
+  expect Timecode { frames: 24 }.shifted(1, 24) is none
+}

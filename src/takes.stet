@@ -3,6 +3,7 @@ import calls { Edit, Seen }
 import unicode
 import server/backend { Staff, Tx }
 import ../share/frames { possible_frames, Span }
+import ../share/start_question { needs_start_answer, StartAnswer, StartQuestion }
 import ../share/timecode { Timecode }
 import ./access
 import ./appearances { LoggedAppearance }
@@ -44,21 +45,29 @@ export mutation add(_editor: Staff, edit db: State, edit tx: Tx, details: TakeDe
   id
 }
 
+// `answer` is needed if the edit changes the first frame and not the start.
 export mutation update(
   editor: Staff,
   edit db: State,
   id: Text,
+  answer: StartAnswer?,
   change: Edit<TakeDetails>,
 ) -> TakeDetails {
   claim keeps_the_log(old db, db)
+  claim identical(db, State { ..old db, takes: db.takes })
 
-  // If the start is left alone, an edit list still finds each frame at the same timecode.
+  // If the start is left alone, an edit list still finds each frame at the same timecode, unless
+  // the editor has chosen to keep the start.
   claim if succeeds {
     (old db).takes.row(id) is some(before)
       and db.takes.row(id) is some(after)
       and if change.over(TakeDetails(before)).start == before.start.label()
           or after.start == before.start {
-            keeps_its_timecodes(before, after, db.video.frame_rate)
+            if answer is some(:keep) {
+              after.start == before.start
+            } else {
+              keeps_its_timecodes(before, after, db.video.frame_rate)
+            }
           }
   }
 
@@ -72,10 +81,44 @@ export mutation update(
   }
 
   // A change of frame rate may have made the old start impossible, which mustn't stop other edits.
-  start = if details.start == was.start.label() { was.start } else { read_start(db, details.start) }
+  var start = if details.start == was.start.label() {
+    was.start
+  } else {
+    read_start(db, details.start)
+  }
+
+  if details.frames.first != was.frames.first and start == was.start {
+    start = answered_start(question_for(db, was, details), answer)
+  }
+
   saved = Take(details.name, details.frames, start: start)
   db.takes.put(id, saved)
   TakeDetails(saved)
+}
+
+// What to ask an editor whose edit needs an answer.
+export query ask_about_start(
+  editor: Staff,
+  db: State,
+  id: Text,
+  details: TakeDetails,
+) -> StartQuestion {
+  question_for(db, access.filmed(db, editor, id), details)
+}
+
+fn question_for(db: State, was: Take, details: TakeDetails) -> StartQuestion {
+  dropped = details.frames.first - was.frames.first
+  StartQuestion { kept: was.start, moved: was.start.shifted(dropped, db.video.frame_rate) }
+}
+
+// A move that was offered at another frame rate no longer counts.
+fn answered_start(question: StartQuestion, answer: StartAnswer?) -> Timecode {
+  match answer {
+    some(:keep) => question.kept
+    some(:move(shown)) if shown == question.moved => shown
+    else => fail calls.invalid("Choose whether the start timecode moves with the first frame.")
+      .with_code(needs_start_answer)
+  }
 }
 
 // Deletes the take's appearances too.

@@ -1,5 +1,5 @@
 import test_tabs { BrowserTab, css }
-import server/scenarios { TestClient, anonymous }
+import server/scenarios { TestClient, anonymous, becomes_true }
 import ../share/frames { span }
 import ./account { joined, signed_in, stranger_called }
 import ./appearances { log }
@@ -7,6 +7,7 @@ import ./cast { cast_member }
 import ./cut { piece_at }
 import ./importing { cut_in_words, import_list, Shoot, three_takes }
 import ./main { play }
+import ./people { invited }
 import ./overview { marked, report_rows, street_and_sky, street_and_sky_report }
 import ./video { set_frame_rate }
 
@@ -15,9 +16,15 @@ pub fn add_take(editor: TestClient, name: TakeName, first: Int, last: Int) -> Te
   editor.send(Server.takes.add(TakeDetails { name, frames: span(first, last) }))
 }
 
-pub fn resize_take(editor: TestClient, id: Str, first: Int, last: Int) {
+pub fn resize_take(
+  editor: TestClient,
+  id: Str,
+  first: Int,
+  last: Int,
+  answer: StartAnswer? = some(:keep),
+) {
   seen = editor.send(Server.takes.one(id)).details
-  _ = editor.send(Server.takes.update(id, Edit.of(seen, TakeDetails {
+  _ = editor.send(Server.takes.update(id, answer, Edit.of(seen, TakeDetails {
     ..seen,
     frames: span(first, last),
   })))
@@ -25,12 +32,12 @@ pub fn resize_take(editor: TestClient, id: Str, first: Int, last: Int) {
 
 pub fn rename_take(editor: TestClient, id: Str, name: TakeName) {
   seen = editor.send(Server.takes.one(id)).details
-  _ = editor.send(Server.takes.update(id, Edit.of(seen, TakeDetails { ..seen, name })))
+  _ = editor.send(Server.takes.update(id, none, Edit.of(seen, TakeDetails { ..seen, name })))
 }
 
 pub fn set_start(editor: TestClient, id: Str, start: Str) {
   seen = editor.send(Server.takes.one(id)).details
-  _ = editor.send(Server.takes.update(id, Edit.of(seen, TakeDetails { ..seen, start })))
+  _ = editor.send(Server.takes.update(id, none, Edit.of(seen, TakeDetails { ..seen, start })))
 }
 
 test "an editor logs a take, and is told of each mistake" with scenarios, test_tabs {
@@ -257,5 +264,60 @@ test "an editor isn't asked if the first frame stays, or they give a new start"
     expect tab.texts(css("h1")) == ["Alley"]
     save_take(tab, street, [("First frame", "26"), ("Start timecode", "11:00:00:00")])
     expect frames_and_start(ed, street) == "26–400 at 11:00:00:00"
+  })
+}
+
+test "the question is safe from stray keys, and an answer isn't used for a later try"
+    with scenarios, test_tabs {
+  play(() => {
+    Shoot { ed, street, .. } = three_takes()
+    tab = ed.open_tab("/takes")
+    tab.resize(360, 740)
+    save_take(tab, street, [("First frame", "51"), ("Start timecode", " 10:00:00:00")])
+    expect not tab.overflows_horizontally(css(question))
+    tab.press(each("enter", "escape"))
+    expect not tab.is_visible(css(question)) and tab.value("First frame") == "51"
+
+    tab.click("Save")
+    log(ed, street, "Maya", 40, 45)
+    tab.click("Keep 10:00:00:00")
+    expect tab.screen().contains("keep frames 40–45")
+    tab.type("First frame", "26")
+    tab.click("Save")
+    expect tab.is_visible("Move to 10:00:01:00")
+    expect frames_and_start(ed, street) == "1–500 at 10:00:00:00"
+  })
+}
+
+test "an editor is asked again if the rate or the start changes before they answer"
+    with scenarios, test_tabs {
+  play(() => {
+    (Shoot { ed, street, .. }, (eve, _)) = (three_takes(), invited("Eve", :editor))
+    tab = ed.open_tab("/takes")
+    save_take(tab, street, [("First frame", "51")])
+    set_frame_rate(eve, 24)
+    tab.click("Move to 10:00:02:00")
+    expect tab.is_visible("Move to 10:00:02:02")
+
+    set_start(eve, street, "11:00:00:00")
+    expect becomes_true(15s, () => tab.value("Start timecode") == "11:00:00:00")
+    tab.click("Keep 10:00:00:00")
+    expect frames_and_start(ed, street) == "1–500 at 11:00:00:00"
+    tab.click("Save")
+    tab.click("Move to 11:00:02:02")
+    expect frames_and_start(ed, street) == "51–500 at 11:00:02:02"
+  })
+}
+
+test "the server takes no new first frame without an answer that fits" with scenarios {
+  play(() => {
+    Shoot { ed, street, .. } = three_takes()
+    answers: List<StartAnswer?> = [none, some(:move(Timecode { hours: 10, seconds: 1 }))]
+    for answer in answers {
+      expect resize_take(ed, street, 51, 500, answer: answer) fails e
+        and e.code == needs_start_answer
+    }
+
+    expect frames_and_start(ed, street) == "1–500 at 10:00:00:00"
   })
 }

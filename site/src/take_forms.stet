@@ -3,7 +3,9 @@ import editing { Draft }
 import router
 import text_search
 import widgets/combobox
+import widgets/dialog { AlertDialog }
 import ../../share/frames { Span }
+import ../../share/start_question { needs_start_answer, StartAnswer, StartQuestion }
 import ../../src/appearances { LoggedAppearance }
 import ../../src/cast { CastMember }
 import ../../src/takes { LoggedTake, TakeDetails }
@@ -30,20 +32,65 @@ pub view NewTakeDialog(on.close) {
 
 pub view EditTakeDialog(logged: LoggedTake, on.close) {
   var draft = Draft.of(logged.details)
+  var asked: StartQuestion? = none
+  var answer: StartAnswer? = none
 
   <FormDialog title="Edit this take" on.close={on.close()}>
     <form
       edits={edit @draft}
       key={logged.id}
       on.submit={
-        await Server.takes.update(logged.id, form)
+        // An answer only counts once, since the frames may be changed before the next try.
+        given = @answer.take()
+        @asked = none
+        await Server.takes.update(logged.id, given, form) catch error {
+          if error.code != needs_start_answer { fail error }
+          @asked = await Server.takes.ask_about_start(logged.id, form)
+          return
+        }
+
         on.close()
       }
     >
       <TakeFields details={edit @draft}/>
       <FormButtons submit="Save" on.cancel={on.close()}/>
+      if @asked is some(question) {
+        <StartDialog question={question} on.answer={@answer = value} on.close={@asked = none}/>
+      }
     </form>
   </FormDialog>
+}
+
+// Answering also sends the form that this is in.
+view StartDialog(question: StartQuestion, on.answer: StartAnswer, on.close) {
+  live kept = question.kept.label()
+  live title = if question.moved is none { "Keep the start timecode?" } else { "Move the start timecode too?" }
+
+  <AlertDialog aria-label={@title} on.close={on.close()}>
+    <div class="stack">
+      <h2>{@title}</h2>
+      if question.moved is some(moved) {
+        <p>
+          "If you're dropping frames or adding earlier ones, move the start to {moved.label()}. "
+          "Every frame then keeps its timecode."
+        </p>
+        <p>"If you're only renumbering the frames, keep {@kept}."</p>
+      } else {
+        <p>"The start can't move with the first frame, since that gives no possible timecode."</p>
+        <p>
+          "If you keep {@kept}, each frame number gets a different timecode. "
+          "That's right if you're only renumbering the frames."
+        </p>
+      }
+      <footer class="row choices">
+        <button type="button" on.click={on.close()}>"Cancel"</button>
+        <button type="submit" on.click={on.answer(:keep)}>"Keep {@kept}"</button>
+        if question.moved is some(moved) {
+          <button type="submit" on.click={on.answer(:move(moved))}>"Move to {moved.label()}"</button>
+        }
+      </footer>
+    </div>
+  </AlertDialog>
 }
 
 view TakeFields(edit details: Draft<TakeDetails>) {
