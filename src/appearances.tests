@@ -3,6 +3,7 @@ import server/scenarios { TestClient }
 import ../share/frames { span }
 import ./account { joined, signed_in }
 import ./cast { cast_member }
+import ./importing { Shoot, three_takes }
 import ./main { play }
 import ./people
 import ./takes { add_take }
@@ -87,5 +88,57 @@ test "someone whose invitation is withdrawn stays in their takes, untraced" with
     log(editor, add_take(editor, "Roof", 1, 100), "Ann", 1, 10)
     editor.send(Server.people.withdraw(cast_member(editor, "Ann").id))
     expect cast_member(editor, "Ann").email is none
+  })
+}
+
+// ## A name that's typed but not picked
+
+const not_picked = "Pick this name from the list, or clear it."
+
+fn pick(tab: BrowserTab, typed: Str, name: Str) {
+  tab.type("Who appears", typed)
+  tab.click(role(:option, "{name} ({name.lower_ascii()}@example.com)"))
+}
+
+fn log_frames(tab: BrowserTab, first: Int, last: Int) {
+  tab.press_in("Who appears", "tab")
+  tab.type("First frame", "{first}")
+  tab.type("Last frame", "{last}")
+  tab.click("Log appearance")
+}
+
+// Writes each appearance as in "Maya 11–20".
+fn logged_in(editor: TestClient, take_id: Str) -> List<Text> {
+  everyone = editor.send(Server.cast.list())
+  editor.send(Server.takes.one(take_id)).appearances
+    .map(it => {
+      "{everyone.filter(member => member.id == it.person_id)[0].name} {it.frames.label()}"
+    })
+    .sorted()
+}
+
+test "nobody is logged while a name is typed but not picked" with scenarios, test_tabs {
+  play(() => {
+    Shoot { ed, sky, .. } = three_takes()
+    tab = ed.open_tab("/takes/{sky}")
+    pick(tab, "Maya", "Maya")
+    for name in ["Rosa", "Zed"] {
+      tab.type("Who appears", name)
+      log_frames(tab, 11, 20)
+      expect logged_in(ed, sky).is_empty()
+      expect tab.texts(css("fieldset[name=people] .field-error")) == [not_picked]
+      expect tab.has_text(css("fieldset[name=people]"), "Maya") and tab.value("Who appears") == name
+      expect tab.value("First frame") == "11" and tab.value("Last frame") == "20"
+    }
+
+    pick(tab, "Ro", "Rosa")
+    tab.press("escape")
+    tab.click("Log appearance")
+    expect logged_in(ed, sky) == ["Maya 11–20", "Rosa 11–20"] and not tab.is_visible(not_picked)
+
+    pick(tab, "Maya", "Maya")
+    tab.type("Who appears", " ")
+    log_frames(tab, 31, 40)
+    expect logged_in(ed, sky) == ["Maya 11–20", "Maya 31–40", "Rosa 11–20"]
   })
 }
