@@ -95,16 +95,17 @@ test "someone whose invitation is withdrawn stays in their takes, untraced" with
 
 const not_picked = "Pick this name from the list, or clear it."
 
+fn option_for(name: Str) -> Text { "{name} ({name.lower_ascii()}@example.com)" }
+
 fn pick(tab: BrowserTab, typed: Str, name: Str) {
   tab.type("Who appears", typed)
-  tab.click(role(:option, "{name} ({name.lower_ascii()}@example.com)"))
+  tab.click(role(:option, option_for(name)))
 }
 
-fn log_frames(tab: BrowserTab, first: Int, last: Int) {
+fn enter_frames(tab: BrowserTab, first: Int, last: Int) {
   tab.press_in("Who appears", "tab")
   tab.type("First frame", "{first}")
   tab.type("Last frame", "{last}")
-  tab.click("Log appearance")
 }
 
 // Writes each appearance as in "Maya 11–20".
@@ -124,10 +125,11 @@ test "nobody is logged while a name is typed but not picked" with scenarios, tes
     pick(tab, "Maya", "Maya")
     for name in ["Rosa", "Zed"] {
       tab.type("Who appears", name)
-      log_frames(tab, 11, 20)
+      enter_frames(tab, 11, 20)
+      tab.click("Log appearance")
       expect logged_in(ed, sky).is_empty()
       expect tab.texts(css("fieldset[name=people] .field-error")) == [not_picked]
-      expect tab.has_text(css("fieldset[name=people]"), "Maya") and tab.value("Who appears") == name
+      expect picked_in(tab) == ["Maya"] and tab.value("Who appears") == name
       expect tab.value("First frame") == "11" and tab.value("Last frame") == "20"
     }
 
@@ -138,7 +140,56 @@ test "nobody is logged while a name is typed but not picked" with scenarios, tes
 
     pick(tab, "Maya", "Maya")
     tab.type("Who appears", " ")
-    log_frames(tab, 31, 40)
+    enter_frames(tab, 31, 40)
+    tab.click("Log appearance")
     expect logged_in(ed, sky) == ["Maya 11–20", "Maya 31–40", "Rosa 11–20"]
+  })
+}
+
+table BoxText | text: Str {
+  nothing     | ""
+  spaces      | " \u{a0}"
+  part        | "Ro"
+  whole       | " Maya (maya@example.com)"
+  not_anyone  | "Zed"
+}
+
+// What's pressed after the text is entered.
+const box_keys: List<Text> = ["", "backspace", "tab", "down enter"]
+
+fn picked_in(tab: BrowserTab) -> List<Text> {
+  everyone: List<Text> = ["Admin", "Ed", "Maya", "Rosa"]
+  everyone.filter(name => tab.is_visible("Remove: {option_for(name)}"))
+}
+
+test "the form logs everyone who is named in it or nobody, whatever is done in the box"
+    with scenarios, test_tabs {
+  set_time_limit(3m)
+  (entered, is_pasted) = (each(BoxText.all), each(false, true))
+  play(() => {
+    Shoot { ed, sky, .. } = three_takes()
+    tab = ed.open_tab("/takes/{sky}")
+    for frame, keys in box_keys {
+      if not picked_in(tab).has("Ed") { pick(tab, "Ed", "Ed") }
+      enter_frames(tab, frame + 1, frame + 1)
+      if is_pasted {
+        tab.paste("Who appears", entered.text)
+      } else {
+        tab.type("Who appears", entered.text)
+      }
+
+      for key in keys.words() { tab.press_in("Who appears", key) }
+      tab.press_in("Who appears", "escape")  // Enter would pick from an open list.
+      (left, picked, before) = (tab.value("Who appears"), picked_in(tab), logged_in(ed, sky))
+      tab.press_in(if is_pasted { "Last frame" } else { "Who appears" }, "enter")
+
+      added = logged_in(ed, sky).filter(it => not before.has(it))
+      if left.chars.all(c => c.is_space()) {
+        expect added == picked.map(name => "{name} {frame + 1}")
+      } else {
+        expect added.is_empty() and tab.is_visible(not_picked)
+        expect tab.value("Who appears") == left and picked_in(tab) == picked
+      }
+    }
   })
 }
