@@ -24,6 +24,7 @@
 
 ### Takes and the cut
 - Only editors change the takes, who is logged in them, and the cut.
+- The form that logs an appearance never logs some of the people named in it and silently leaves out others. While "Who appears" holds anything but spaces that hasn't been picked, it logs nobody, says why, and keeps what was entered.
 - No two takes have the same name, whatever its capitals.
 - Every appearance and every piece lies within its take's frames.
 - A take that's in the cut can't be deleted, and nor can a person who is logged in a take.

@@ -120,6 +120,7 @@ Every change that the server can save (src/state.stet). These are also checked a
 - That an undo is still offered after a restart, after other changes, and after an edit that leaves the cut as it was. Also which reason its refusal gives.
 - That data from before importing opens with the same cut and timelines, and data from before undoing with the same cut and nothing to undo.
 - That an editor is only asked about a take's start when that's needed, and is offered the move whenever it's possible.
+- That the form logs nobody while a name in it is typed but not picked.
 - That takes are saved as they were typed, and that a name which would be shown as another take's is refused.
 - That the list of characters which set text's direction is Unicode's, and that the rest of a name is shown.
 - The names that editors are shown, and that no two are the same. Letters of different alphabets can still look alike, so go by the address.

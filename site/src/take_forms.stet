@@ -1,7 +1,9 @@
 // The forms that log a take and who appears in it.
+import calls
 import editing { Draft }
 import router
 import text_search
+import unicode
 import widgets/combobox
 import widgets/dialog { AlertDialog }
 import ../../share/frames { Span }
@@ -113,6 +115,11 @@ pub view NewAppearanceForm(logged: LoggedTake, everyone: [CastMember]) {
     edits={edit @draft}
     key={logged.id}
     on.submit={
+      // Whoever is still in the box would be left out, and their frames would count as cleared.
+      if not unicode.trim(@search).is_empty() {
+        fail calls.invalid("Pick this name from the list, or clear it.", field: "people")
+      }
+
       await Server.appearances.add(logged.id, form)
       form.reset()
       @chosen = []
