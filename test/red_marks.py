@@ -1,6 +1,8 @@
 #!/usr/bin/env python3
 """Takes pictures of the timelines in Chromium, and looks for red wherever a stretch is uncleared."""
 import json
+import random
+import re
 
 from built_server import ADMIN, Browser, running
 from chromium import open_tab
@@ -53,6 +55,16 @@ def move_playhead(tab, frame):
     tab.evaluate("document.querySelector('.frame-field input').select()")
     tab.send("Input.insertText", text=str(frame))
     tab.evaluate("document.activeElement.blur()")
+    tab.wait_until(f"document.querySelector('.frame-details').innerText.includes('{timecode(frame - 1)}')")
+
+
+def zoom_in(tab):
+    """Returns the frames that are then in view."""
+    showing = "document.querySelector('.position small')?.innerText"
+    before = tab.evaluate(showing)
+    tab.evaluate("document.querySelector('[aria-label=\"Zoom in\"]').click()")
+    tab.wait_until(f"{showing} != {json.dumps(before)}")
+    return tuple(map(int, re.findall(r"\d+", tab.evaluate(showing))[:2]))
 
 
 def red_along(tab, use):
@@ -91,11 +103,38 @@ def check_four_minute_cuts(tab):
     cut(("Dance", 1, 2999), ("Street", 200, 200), ("Dance", 3001, 6000))
     show(tab, "/clearance")
     move_playhead(tab, 3000)
-    tab.wait_until("document.querySelector('.frame-details').innerText.includes('Street: 200')")
     check(tab, [(3000, 3000)], (1, 6000))
+
+
+def check_drawn_cut(tab, rng, length):
+    """Stretches are at each end, in between, and at the edges of the view once it's zoomed in."""
+    middle, reach = length // 2, length // 4
+    starts = [1, middle - reach, rng.randrange(middle, middle + reach - 4), middle + reach - 1]
+    stretches = [(first, first + rng.choice([0, 0, 2])) for first in starts]
+    stretches.append((length - rng.choice([0, 2]), length))
+    pieces, end = [], 0
+    for first, last in stretches:
+        pieces += [("Dance", end + 1, first - 1), ("Street", 100, 100 + last - first)]
+        end = last
+    cut(*pieces)
+
+    def some_widths():
+        return [360, rng.randrange(361, 2561)]
+
+    show(tab, "/cut")
+    check(tab, stretches, (1, length), some_widths())
+    show(tab, "/clearance")
+    for first, last in stretches:
+        move_playhead(tab, min(max(rng.randint(first - 1, last + 1), 1), length))
+        check(tab, stretches, (1, length), some_widths())
+    move_playhead(tab, middle)
+    check(tab, stretches, zoom_in(tab), some_widths())
 
 
 with running(), open_tab() as tab:
     film()
     sign_in(tab)
     check_four_minute_cuts(tab)
+    rng = random.Random(1)
+    for length in [40, 300, 6000, 900_000]:
+        check_drawn_cut(tab, rng, length)
