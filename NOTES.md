@@ -60,6 +60,7 @@
 - Uncleared stretches that touch or overlap are one stretch, even across pieces, whoever is missing in each.
 - A stretch names everyone whose permission is missing in it, and nobody else.
 - An appearance that's trimmed out of the cut never counts.
+- A timeline with an uncleared stretch in view never looks fully cleared. Each has a red mark that can be seen, however short it is, wherever it and the playhead are, in any window from 360 pixels wide.
 - A report with no rows means that every use is cleared and every take in the cut has someone logged.
 
 ## Other rules
@@ -76,6 +77,7 @@
 - Someone whose invitation is withdrawn stays in their takes, as untraced.
 - An editor can withdraw the invitation of someone who has a removal. Editors still see the removal, but that person never does, even if they're invited again.
 - A frame with nobody logged in it is cleared. The clearance screen points out any take in the cut that has nobody logged at all, and on the cut's screen its pieces say "Nobody logged" in place of their "cleared" badges. A piece that begins with a dissolve says in which take, and still shows what's uncleared.
+- An uncleared stretch is drawn at least four pixels wide, so a short one may cover cleared frames beside it. The playhead passes behind a short stretch.
 - Timecodes start at 00:00:00:00 on the cut's frame 1, and don't drop frames. A stretch's second timecode is that of its last frame.
 - Editors can disable a performer who allows nothing and has never been logged, such as a stranger who joined. A refusal says why. An editor who leaves with a yes standing is demoted instead.
 - Someone who is disabled can be logged, and stays disabled until they're enabled, even if they have a removal. They can't look meanwhile, though their frames are uncleared and editors see their removals.

@@ -130,6 +130,7 @@ Every change that the server can save (src/state.stet). These are also checked a
 - That a fair trim, split, removal or edit to the log is accepted, and that an editor isn't refused the timelines.
 - Several editors at once, old screens, lost replies and crashes. The whole server is also compared with a plain model, on generated edits, imports, undos and answers.
 - That performers can be invited and can join, on a server that's started with the settings above.
+- That every uncleared stretch in view has a red mark, in pictures that test/red_marks.py takes in Chromium. No other browser is tried.
 - All that the page shows, including the drawings, totals, timecodes, the warnings about unlogged takes and the report's text.
 
 The app never sees the footage, so a timeline is only as right as the editors' log. A removal shows that the log has shrunk, but not that someone was never logged.

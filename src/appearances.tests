@@ -15,7 +15,7 @@ pub fn log(editor: TestClient, take_id: Str, name: Str, first: Int, last: Int) {
 // Where the bar with this label is drawn, as its left edge and its width.
 pub fn bar_place(tab: BrowserTab, label: Str) -> Text {
   style = tab.attribute(css(".bar[aria-label=\"{label}\"]"), "style") else ""
-  style.replace("left: ", "").replace("; width:", "").replace(";", "")
+  style.replace("--left: ", "").replace("; width:", "").replace(";", "")
 }
 
 test "an editor logs two people at once, corrects one and deletes the other"

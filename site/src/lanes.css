@@ -1,4 +1,12 @@
-.lanes { --name-width: 10rem; position: relative; display: grid; gap: 0.375rem; direction: ltr }
+.lanes {
+  --name-width: 10rem;
+  --least-width: 2px;
+  position: relative;
+  isolation: isolate;
+  display: grid;
+  gap: 0.375rem;
+  direction: ltr;
+}
 
 .lane {
   display: grid;
@@ -18,11 +26,13 @@
   print-color-adjust: exact;
 }
 
-/* A bar has no padding or border, so its width is exact. But even one frame has to show. */
+/* A bar has no padding or border, so its width is exact. But even one frame has to show, so a bar
+   has a least width, and all of that stays inside the track. */
 .bar {
   position: absolute;
   inset-block: 0;
-  min-width: 2px;
+  left: min(var(--left), 100% - var(--least-width));
+  min-width: var(--least-width);
   display: flex;
   align-items: center;
   container-type: inline-size;
@@ -31,6 +41,9 @@
   font-size: 0.75rem;
   font-weight: 600;
 }
+
+/* The marker passes behind a bar that it would hide. */
+.bar.short { z-index: 1 }
 
 .bar span { padding-inline: 0.375rem; overflow: hidden; text-overflow: ellipsis; white-space: nowrap }
 @container (max-width: 3.25rem) { .bar span { display: none } }

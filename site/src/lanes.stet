@@ -29,16 +29,21 @@ pub view Bar(frames: Span, shown: Span, tip: Str, caption: Str = "", ...div) {
   visible = frames.overlap(shown) else return
   <div
     class="bar"
+    class.short={is_short(visible, shown)}
     role="img"
     aria-label={tip}
     data-tip={tip}
-    style.left="{percent(visible.first - shown.first, shown)}%"
+    style.--left="{percent(visible.first - shown.first, shown)}%"
     style.width="{percent(visible.length(), shown)}%"
     ...
   >
     <span>{caption}</span>
   </div>
 }
+
+// Whether the marker could hide most of a bar. That covers one frame and two pixels, and a fiftieth
+// of the narrowest lane is about six.
+fn is_short(frames: Span, shown: Span) -> Bool { frames.length() <= 1 + shown.length() / 50 }
 
 // Marks one frame across all the lanes.
 pub view Marker(frame: Int, shown: Span) {

@@ -6,6 +6,9 @@
   box-shadow: inset -1px 0 var(--card), inset 1px 0 var(--card);
 }
 
+/* A fast cut's pieces are all short, and would hide the marker from end to end. */
+.piece-lane .bar.short { z-index: auto }
+
 .piece-lane .black { --bar: #000 }
 
 /* A wedge, for the take that's fading out. */
@@ -19,6 +22,7 @@
 
 /* The stripes are for those who can't tell red from green. */
 .uncleared {
+  --least-width: 4px;
   --bar: repeating-linear-gradient(135deg, transparent 0 6px, #0002 6px 12px) var(--uncleared);
 }
 
