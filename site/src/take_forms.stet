@@ -47,6 +47,8 @@ pub view EditTakeDialog(logged: LoggedTake, on.close) {
         @asked = none
         await Server.takes.update(logged.id, given, form) catch error {
           if error.code != needs_start_answer { fail error }
+
+          // allow(unchecked-edit): this only asks, and saves nothing.
           @asked = await Server.takes.ask_about_start(logged.id, form)
           return
         }
@@ -66,7 +68,11 @@ pub view EditTakeDialog(logged: LoggedTake, on.close) {
 // Answering also sends the form that this is in.
 view StartDialog(question: StartQuestion, on.answer: StartAnswer, on.close) {
   live kept = question.kept.label()
-  live title = if question.moved is none { "Keep the start timecode?" } else { "Move the start timecode too?" }
+  live title = if question.moved is none {
+    "Keep the start timecode?"
+  } else {
+    "Move the start timecode too?"
+  }
 
   <AlertDialog aria-label={@title} on.close={on.close()}>
     <div class="stack">
@@ -88,7 +94,9 @@ view StartDialog(question: StartQuestion, on.answer: StartAnswer, on.close) {
         <button type="button" on.click={on.close()}>"Cancel"</button>
         <button type="submit" on.click={on.answer(:keep)}>"Keep {@kept}"</button>
         if question.moved is some(moved) {
-          <button type="submit" on.click={on.answer(:move(moved))}>"Move to {moved.label()}"</button>
+          <button type="submit" on.click={on.answer(:move(moved))}>
+            "Move to {moved.label()}"
+          </button>
         }
       </footer>
     </div>
