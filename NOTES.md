@@ -1,7 +1,7 @@
 # Notes
 
 ## Open questions
-- **Should a take be protected while an undo would need it?** Here it isn't. Once an import has taken it out of the cut, it can be deleted or shortened as before, and the undo is then refused. So an editor who tidies the takes after a mistaken import can still lose the earlier cut.
+- **Should a speed change or a clip's name be refused if it has stray text before it,** such as `> ` or U+2060? Here only an event is. Such an `M2` or `* FROM CLIP NAME:` line is ignored, so its event plays at normal speed, or goes by its reel. A list that's quoted throughout is refused for its events.
 
 ## Rules that always hold
 ### Who may see and do what
@@ -97,5 +97,6 @@
 - A preview can still be confirmed after changes to answers or to the log, or after a change to the cut that was reversed or an import that was undone.
 - The cut's screen offers Undo import until the import is undone or the cut is changed by hand. It asks first, with the import's date and time, and the pieces and length that would come back. Data from before there was undoing has nothing to undo.
 - A preview, a refused import or edit, a trim to the same frames and a move to the same place don't count as changing it by hand.
+- A take isn't protected while an undo needs it. Once it's out of the cut, it can be deleted or shortened.
 - If a take has been shortened past the earlier cut, giving it those frames again lets the undo go ahead. If it's been deleted, a new take of the same name doesn't.
 - On the cut's screen, a piece's ranges of frames never break across lines.

@@ -14,6 +14,8 @@ To work on it, use `SMTP=log stet run --watch`, `stet prove` and `stet test --sc
 ## Importing an edit list
 On the cut's screen, an editor chooses a CMX 3600 edit list (EDL), sees the cut's figures now and after, and confirms. That replaces the whole cut. First log each take under its clip's name or its reel, and give it the start timecode of its first frame.
 
+**Set the frame rate before importing,** in the video's settings, since it decides which frames a list's timecodes stand for. If you correct the rate afterward, import the list again, or the cut keeps the wrong frames.
+
 If you later change a take's first frame and not its start timecode, you're asked about the start. Neither choice moves a piece or an appearance.
 - **Move the start** if you're dropping the take's first frames, or adding earlier ones. Every frame keeps its timecode, so a list still gives the same frames. That isn't offered if the start would be impossible, such as before 00:00:00:00.
 - **Keep the start** if you're renumbering the same footage, as from 1–100 to 1001–1100. Then correct any appearances and pieces, which still have the old numbers.
@@ -136,7 +138,7 @@ Every change that the server can save (src/state.stet). These are also checked a
 The app never sees the footage, so a timeline is only as right as the editors' log. A removal shows that the log has shrunk, but not that someone was never logged.
 
 ## How large a shoot can be
-The timelines take time and memory for each piece, times the appearances in its take. 1,000 pieces of one take that has 6,000 appearances are refused their timelines, since the request runs out of memory. With that many pieces, the limit is about 3,500 appearances.
+The timelines take time and memory for each piece, times the appearances in its take. 1,000 pieces of one take that has 6,000 appearances are refused their timelines, since the request runs out of memory. With that many pieces, the limit is about 3,500 appearances. It's far lower if every piece keeps all of its take's appearances: 300 such pieces with 1,200 are refused.
 
 A list of 999 events is previewed in under a second, and imported and drawn in about two. The largest file can give 17,855 pieces. With one person on screen, the server answers each call for those, including an undo, in under two seconds. With 32 people the timelines take nine. The cut's screen takes over half a minute to draw that many pieces.
 

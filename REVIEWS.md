@@ -1,4 +1,5 @@
 # Reviews
+Bugs 1 to 3 have been fixed, and so has what questions 1 and 10 describe. The owner has chosen to leave what the other questions describe.
 
 ## 2027-01-08, of a9751c9
 Two bugs, both in reading an edit list. In each, an event is dropped without a word, and someone who said no looks cleared.
