@@ -89,7 +89,7 @@
 - In a dissolve, the report's row for an unlogged take lists only that take's frames. A stretch's row lists both takes.
 - A take's start timecode is that of its first frame, and is 00:00:00:00 if it's left blank. A new one has to be possible at the frame rate. It stays as it was typed when the rate changes, and can't move with the first frame while it's impossible.
 - An editor is only asked about the start if their edit is otherwise accepted. Cancelling goes back to the form, with what they typed. They're asked again if the start, or the timecode that it would move to, has changed meanwhile.
-- In an edit list, capitals never matter, and nor do spaces or invisible marks around a line or a clip's name. Reel `BL` is black whatever name is under it, and a name that two older takes share is refused.
+- In an edit list, capitals never matter, and nor do spaces, U+200B or U+FEFF at either end of a line or of a clip's name. Reel `BL` is black whatever name is under it, and a name that two older takes share is refused.
 - An event whose track looks like sound is still refused if a later word could be a picture's track, as when its reel is `CAM A`, or its transition is `K B`.
 - Four timecodes in a row make a line an event even if they're drop-frame, or have something such as a quotation mark against them.
 - A refusal gives one reason for each faulty line. If a take runs out during a dissolve, the `D` line is the faulty one.

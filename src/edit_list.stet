@@ -115,8 +115,7 @@ fn Entry.note_name(edit self, line: Str, written: Str) {
   if @to_name is none { @to_name = name_in(line, written, "TO") }
 }
 
-// The name is taken from the line as it was written, since a take's may have an odd space in it
-// too.
+// The name is kept as it was written, since its take's name may have the same odd space in it.
 fn name_in(line: Str, written: Str, side: Str) -> Str? {
   from written
 

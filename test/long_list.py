@@ -70,6 +70,9 @@ def main():
     assert timed("undoing/is_offered") is False
 
     assert len(timed("importing/preview", list="1\n" * (MOST_BYTES // 2))["faulty"]) == MOST_BYTES // 2
+    quoted = f">\u00a0{times(0)}\n"
+    lines = MOST_BYTES // len(quoted.encode())
+    assert len(timed("importing/preview", list=quoted * lines)["faulty"]) == lines
     try:
         call("importing/preview", list=largest + " ")
         raise SystemExit("a list that's too large was taken")
