@@ -1,8 +1,5 @@
 # Notes
 
-## Open questions
-- **Should a speed change or a clip's name be refused if it has stray text before it,** such as `> ` or U+2060? Here only an event is. Such an `M2` or `* FROM CLIP NAME:` line is ignored, so its event plays at normal speed, or goes by its reel. A list that's quoted throughout is refused for its events.
-
 ## Rules that always hold
 ### Who may see and do what
 - A visitor can only join, sign in or reset a password.

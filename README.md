@@ -32,6 +32,8 @@ An event is picture if its track is B or contains V. It's passed over as sound i
 
 A list that gives no pieces is refused too, and so is a file of over 500 kB (500,000 bytes). The file is read as UTF-8, so in another encoding a name with an accent won't find its take. Except inside a clip's name, every Unicode space counts as an ordinary one, and zero-width spaces (U+200B) and byte order marks (U+FEFF) are ignored.
 
+**A speed change or a clip's name is ignored if its line has stray text before it,** such as the `> ` of a quoted mail, or an invisible U+2060. Its event then plays at normal speed, or goes by its reel, so someone could look cleared. Import the file that your editing program wrote, and not a copy that has been pasted.
+
 **Undo import,** on the same screen, brings back the cut from just before the last import. Any editor can do that once, until the cut is changed by hand. Undo before you tidy the takes, since it's refused if one that the earlier cut used has been deleted, or no longer has those frames.
 
 ## What's proved
