@@ -5,16 +5,15 @@ import server/scenarios { TestClient, anonymous }
 import server/two_worlds
 import ../share/frames { span }
 import ./account { joined, signed_in }
-import ./appearances { log }
-import ./cast { cast_member, Untraced }
+import ./appearances { correct, first_appearance, log }
+import ./cast { cast_member, identify_as, Untraced }
 import ./cut { add_piece, piece_at }
 import ./importing { import_list }
 import ./main { play }
 import ./overview { sample_video }
 import ./people { invited }
 import ./release { say_yes, seen_choice }
-import ./removals { first_appearance }
-import ./takes { add_take, resize_take }
+import ./takes { add_take, delete_take, resize_take }
 
 // This fails if a performer can see or change what's another's, or use what's only for editors. It
 // finds each export by itself.
@@ -167,10 +166,8 @@ fn correct_a_take(editor: TestClient, name: Str) {
   (take_id, alias) = (add_take(editor, "Outtake of {name}", 1, 100), "Maybe {name}")
   id = editor.send(Server.cast.add_untraced(alias))
   log(editor, take_id, alias, 1, 50)
-  logged = editor.send(Server.takes.one(take_id)).appearances[0]
-  _ = editor.send(Server.appearances.update(logged.id, Edit.of(logged.frames, span(1, 40))))
+  correct(editor, take_id, 1, 40)
   resize_take(editor, take_id, 1, 40)
-  untraced = Untraced { id, takes: editor.send(Server.cast.record(id)).time.takes }
-  editor.send(Server.cast.identify(Seen.of(untraced), cast_member(editor, name).id))
-  editor.send(Server.takes.delete(Seen.of(editor.send(Server.takes.one(take_id)))))
+  identify_as(editor, id, cast_member(editor, name).id)
+  delete_take(editor, take_id)
 }

@@ -12,6 +12,19 @@ pub fn log(editor: TestClient, take_id: Str, name: Str, first: Int, last: Int) {
   editor.send(Server.appearances.add(take_id, span(first, last), [cast_member(editor, name).id]))
 }
 
+pub fn first_appearance(editor: TestClient, take_id: Str) -> LoggedAppearance {
+  editor.send(Server.takes.one(take_id)).appearances[0]
+}
+
+pub fn correct(editor: TestClient, take_id: Str, first: Int, last: Int) {
+  seen = first_appearance(editor, take_id)
+  _ = editor.send(Server.appearances.update(seen.id, Edit.of(seen.frames, span(first, last))))
+}
+
+pub fn delete_appearance(editor: TestClient, take_id: Str) {
+  editor.send(Server.appearances.delete(Seen.of(first_appearance(editor, take_id))))
+}
+
 // Where the bar with this label is drawn, as its left edge and its width.
 pub fn bar_place(tab: BrowserTab, label: Str) -> Text {
   style = tab.attribute(css(".bar[aria-label=\"{label}\"]"), "style") else ""
@@ -52,7 +65,7 @@ test "an appearance has to be of someone in the cast, and within its take" with 
     editor = signed_in("admin")
     roof = add_take(editor, "Roof", 10, 20)
     log(editor, roof, "Admin", 10, 20)
-    id = editor.send(Server.takes.one(roof)).appearances[0].id
+    id = first_appearance(editor, roof).id
     for outside in [span(9, 20), span(10, 21), span(Int.min_value(), Int.max_value())] {
       expect log(editor, roof, "Admin", outside.first, outside.last) fails e
         and e.message == "“Roof” only has frames 10–20."
@@ -72,12 +85,12 @@ test "an appearance isn't changed or deleted from a screen that's out of date" w
     editor = signed_in("admin")
     roof = add_take(editor, "Roof", 1, 100)
     log(editor, roof, "Admin", 1, 10)
-    seen = editor.send(Server.takes.one(roof)).appearances[0]
+    seen = first_appearance(editor, roof)
     _ = editor.send(Server.appearances.update(seen.id, Edit.of(seen.frames, span(1, 50))))
     expect editor.send(Server.appearances.update(seen.id, Edit.of(seen.frames, span(1, 5)))) fails _
     expect editor.send(Server.appearances.delete(Seen.of(seen))) fails e
       and e.code == "changed_elsewhere"
-    expect editor.send(Server.takes.one(roof)).appearances[0].frames == span(1, 50)
+    expect first_appearance(editor, roof).frames == span(1, 50)
   })
 }
 

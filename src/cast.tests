@@ -14,6 +14,11 @@ pub fn cast_member(editor: TestClient, name: Str) -> CastMember {
   editor.send(Server.cast.list()).first_where(it => it.name == name) else panic("not in the cast")
 }
 
+pub fn identify_as(editor: TestClient, id: Str, performer_id: Str) {
+  untraced = Untraced { id, takes: editor.send(Server.cast.record(id)).time.takes }
+  editor.send(Server.cast.identify(Seen.of(untraced), performer_id))
+}
+
 test "the cast has those who joined, were invited or are untraced" with scenarios, test_tabs {
   play(() => {
     (_, tab, since) = (joined("Sam"), signed_in("admin").open_tab("/cast"), checkpoint())

@@ -6,7 +6,7 @@ import ./account { signed_in }
 import ./appearances { bar_place, log }
 import ./main { play }
 import ./people { invited }
-import ./takes { add_take, resize_take }
+import ./takes { add_take, delete_take, resize_take }
 
 pub fn add_piece(editor: TestClient, take_id: Str, first: Int, last: Int) {
   editor.send(Server.cut.add(take_id, span(first, last)))
@@ -63,7 +63,7 @@ test "the cut only has frames that were filmed" with scenarios {
     }
 
     expect resize_take(editor, roof, 2, 100) fails e and e.message.contains("keep frames 1–5")
-    expect editor.send(Server.takes.delete(Seen.of(editor.send(Server.takes.one(roof))))) fails e
+    expect delete_take(editor, roof) fails e
       and e.message == "This take is in the cut. Remove its pieces first."
   })
 }

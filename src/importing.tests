@@ -15,9 +15,9 @@ import ./main { play }
 import ./overview { marked, report_rows }
 import ./people { invited }
 import ./release { say_yes }
-import ./removals { delete_take }
 import ./screen_time { ScreenTime, TakePart }
-import ./takes { add_take, rename_take, resize_take, set_start }
+import ./takes { add_take, delete_take, rename_take, resize_take, set_start }
+import ./removals
 
 // Ed is an editor, and the cut is Sky 1–100.
 //

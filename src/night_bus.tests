@@ -3,17 +3,13 @@
 //   stet eval src/main.stet 'night_bus().open_tab("/").screenshot("clearance")'
 import calls { Edit }
 import test_tabs { css }
-import server/scenarios { TestClient, anonymous, checkpoint }
-import ../share/permission { Use }
-import ./account { mailed_code, signed_in }
-import ./appearances { log }
-import ./cast { cast_member }
+import server/scenarios { TestClient }
+import ./account { signed_in }
+import ./appearances { correct, log }
+import ./cast { cast_member, identify_as }
 import ./cut { add_piece }
 import ./main { play }
-import ./people
-import ./release { say_yes }
-import ./removals { correct, identify }
-import ./reset
+import ./release { performer_who_says }
 import ./takes { add_take }
 import ./video { VideoDetails }
 
@@ -22,23 +18,14 @@ pub fn night_bus() -> TestClient {
   editor = signed_in("admin")
   details = VideoDetails { title: "Night Bus", frame_rate: 24 }
   _ = editor.send(Server.video.update(Edit.of(editor.send(Server.video.details()), details)))
-  perform(editor, "Maya Okafor", yes: [:broadcast, :online], no: [:advertising])
-  perform(editor, "Luis Ferreira", yes: [:broadcast, :online, :advertising])
-  perform(editor, "Jun Watanabe", yes: [:broadcast, :online, :advertising])
-  perform(editor, "Rosa Delgado", yes: [:online], no: [:broadcast, :advertising])
-  perform(editor, "Walter Pruitt", yes: [:online])
+  _ = performer_who_says("Maya Okafor", yes: [:broadcast, :online], no: [:advertising])
+  _ = performer_who_says("Luis Ferreira", yes: [:broadcast, :online, :advertising])
+  _ = performer_who_says("Jun Watanabe", yes: [:broadcast, :online, :advertising])
+  _ = performer_who_says("Rosa Delgado", yes: [:online], no: [:broadcast, :advertising])
+  _ = performer_who_says("Walter Pruitt", yes: [:online])
   _ = editor.send(Server.cast.add_untraced("Man with a dog"))
   film_and_cut(editor)
   editor
-}
-
-fn perform(editor: TestClient, name: Str, yes: [Use] = [], no: [Use] = []) {
-  (login, since) = (name.cut(' ').0.lower_ascii(), checkpoint())
-  editor.send(Server.people.invite(name, "{login}@example.com", :performer))
-  anonymous().send(Server.reset.set_password(mailed_code(login, since), "a-password"))
-  performer = signed_in(login)
-  for use in yes { say_yes(performer, use) }
-  for use in no { performer.send(Server.release.refuse(use)) }
 }
 
 fn film_and_cut(editor: TestClient) {
@@ -55,7 +42,7 @@ fn film_and_cut(editor: TestClient) {
   log(editor, laundry, "Jun Watanabe", 1, 960)
   neighbor = editor.send(Server.cast.add_untraced("Neighbor in a hat"))
   log(editor, laundry, "Neighbor in a hat", 300, 540)
-  identify(editor, neighbor, cast_member(editor, "Walter Pruitt").id)
+  identify_as(editor, neighbor, cast_member(editor, "Walter Pruitt").id)
   log(editor, laundry, "Rosa Delgado", 702, 704)
   sky = add_take(editor, "Skyline at dusk", 1, 480)
 

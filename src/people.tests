@@ -2,22 +2,23 @@ import test_tabs { open_tab }
 import server/scenarios { TestClient, anonymous, checkpoint }
 import ../share/permission { Use }
 import ./account { joined, mailed_code, signed_in }
-import ./appearances { log }
+import ./appearances { delete_appearance, first_appearance, log }
 import ./cast
 import ./main { play }
 import ./overview { street_and_sky }
 import ./people
-import ./removals { delete_appearance }
+import ./removals
 import ./reset
 import ./roles { Role }
 import ./takes { add_take }
 import ./release
 
-// Returns someone whom the admin has invited, and their account's id.
+// Returns someone whom the admin has invited, and their account's id. They sign in under their
+// first name, so Maya Okafor is `signed_in("maya")`.
 pub fn invited(name: Str, role: Role = :performer) -> (TestClient, Text) {
-  (admin, login, since) = (signed_in("admin"), name.lower_ascii(), checkpoint())
+  (admin, login, since) = (signed_in("admin"), name.cut(' ').0.lower_ascii(), checkpoint())
   admin.send(Server.people.invite(name, "{login}@example.com", role))
-  anonymous().send(Server.reset.set_password(mailed_code(name, since), "a-password"))
+  anonymous().send(Server.reset.set_password(mailed_code(login, since), "a-password"))
   (signed_in(login), id_of(admin, login))
 }
 
@@ -111,7 +112,7 @@ test "inviting a housemate at the same address doesn't give them the first one's
 
     housemate = Server.people.invite("Bo", each("home@example.com", "Home@Example.com"), :performer)
     reply = editor.post_call(housemate)
-    logged_id = editor.send(Server.takes.one(roof)).appearances[0].person_id
+    logged_id = first_appearance(editor, roof).person_id
     expect editor.send(Server.cast.record(logged_id)).member.name == "Ann"
     expect reply.status() == 400 and reply.contains("“Ann” has been invited at that address")
   })

@@ -9,15 +9,15 @@ import ../share/pieces { PlacedPiece }
 import ../share/timecode { timecode }
 import ./account { joined, signed_in }
 import ./appearances { log }
-import ./cast { cast_member }
+import ./cast { cast_member, identify_as }
 import ./cut { add_piece, piece_at }
 import ./importing { previewed, Totals }
 import ./main { play }
 import ./overview { Overview }
 import ./release { say_yes }
-import ./removals { delete_take, identify }
+import ./removals
 import ./screen_time
-import ./takes { add_take }
+import ./takes { add_take, delete_take }
 import ./undoing
 
 type Performer = ann | bo
@@ -98,7 +98,7 @@ fn take_step(crew: Crew, edit model: Model, step: Step) {
     :amend(scene, choice, change) => amend(crew, edit model, scene, choice, change)
     :identify_jogger(who) => {
       editor = crew.editor
-      identify(editor, cast_member(editor, "jogger").id, cast_member(editor, who.name).id)
+      identify_as(editor, cast_member(editor, "jogger").id, cast_member(editor, who.name).id)
       _ = editor.send(Server.cast.add_untraced("jogger"))
       for edit entry in model.logged {
         if entry.0 is :jogger { entry.0 = who.person() }

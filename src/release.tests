@@ -6,6 +6,14 @@ import ./cast { cast_member }
 import ./main { play }
 import ./people { invited }
 
+// Returns someone who has been invited, and has given these answers.
+pub fn performer_who_says(name: Str, yes: [Use] = [], no: [Use] = []) -> TestClient {
+  (performer, _) = invited(name)
+  for use in yes { say_yes(performer, use) }
+  for use in no { performer.send(Server.release.refuse(use)) }
+  performer
+}
+
 pub fn say_yes(performer: TestClient, use: Use) {
   performer.send(Server.release.allow(seen_choice(performer, use)))
 }

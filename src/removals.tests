@@ -1,18 +1,17 @@
-import calls { Edit, Seen }
+import calls { Seen }
 import tasks
 import test_tabs { css }
 import server/scenarios { TestClient, kill, start, wait }
-import ../share/frames { span }
 import ../share/permission { Use }
 import ./account { joined, signed_in }
-import ./appearances { log, LoggedAppearance }
-import ./cast { cast_member, Untraced }
+import ./appearances { correct, delete_appearance, log }
+import ./cast { cast_member, identify_as }
 import ./cut { piece_at }
 import ./main { play }
 import ./overview { marked, street_and_sky }
 import ./people
 import ./release { say_yes }
-import ./takes { rename_take }
+import ./takes { delete_take, rename_take }
 
 // The editors' list, as "Rosa, Street, 100–200, by Ed".
 fn listed(editor: TestClient) -> List<Text> {
@@ -21,28 +20,6 @@ fn listed(editor: TestClient) -> List<Text> {
     found: Text = if it.identified_as is some(name) { ", as {name}" } else { "" }
     "{it.person}, {it.lost.take_name}, {frames}, by {it.editor}{found}"
   })
-}
-
-pub fn first_appearance(editor: TestClient, take_id: Str) -> LoggedAppearance {
-  editor.send(Server.takes.one(take_id)).appearances[0]
-}
-
-pub fn correct(editor: TestClient, take_id: Str, first: Int, last: Int) {
-  seen = first_appearance(editor, take_id)
-  _ = editor.send(Server.appearances.update(seen.id, Edit.of(seen.frames, span(first, last))))
-}
-
-pub fn delete_appearance(editor: TestClient, take_id: Str) {
-  editor.send(Server.appearances.delete(Seen.of(first_appearance(editor, take_id))))
-}
-
-pub fn delete_take(editor: TestClient, id: Str) {
-  editor.send(Server.takes.delete(Seen.of(editor.send(Server.takes.one(id)))))
-}
-
-pub fn identify(editor: TestClient, id: Str, performer_id: Str) {
-  untraced = Untraced { id, takes: editor.send(Server.cast.record(id)).time.takes }
-  editor.send(Server.cast.identify(Seen.of(untraced), performer_id))
 }
 
 test "a correction saves the frames that it loses, and undoing it leaves them saved"
@@ -91,7 +68,7 @@ test "identifying a passer-by saves a removal for each take, which outlasts them
     log(ed, street, "Man with a dog", 60, 70)
     log(ed, street, "Man with a dog", 71, 80)
     log(ed, sky, "Man with a dog", 5, 9)
-    identify(ed, man, cast_member(ed, "Ed").id)
+    identify_as(ed, man, cast_member(ed, "Ed").id)
     expect listed(ed)
       == ["Man with a dog, Street, 60–80, by Ed, as Ed", "Man with a dog, Sky, 5–9, by Ed, as Ed"]
     expect ed.send(Server.cast.list()).all(member => member.id != man)
@@ -124,7 +101,7 @@ test "a removal keeps its take's name, and tells namesakes apart after they've g
     (other, jogger) =
       (cast_member(ed, "Rosa (typo@example.com)").id, ed.send(Server.cast.add_untraced("Jogger")))
     log(ed, sky, "Jogger", 5, 9)
-    identify(ed, jogger, other)
+    identify_as(ed, jogger, other)
     delete_appearance(ed, sky)
     ed.send(Server.people.withdraw(other))
     expect listed(ed) == [
@@ -146,7 +123,7 @@ test "editors see every removal on one screen, newest first" with scenarios, tes
     wait(2m)
     man = ed.send(Server.cast.add_untraced("Man with a dog"))
     log(ed, sky, "Man with a dog", 5, 9)
-    identify(signed_in("admin"), man, cast_member(ed, "Ed").id)
+    identify_as(signed_in("admin"), man, cast_member(ed, "Ed").id)
     tab.reload()
     expect tab.texts(css("td")).chunks(5).map(row => row.join(" | ")) == [
       "Man with a dog Identified as Ed | Sky | 5–9 | Admin | Mar 1, 2027, 9:02 AM",

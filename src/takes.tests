@@ -40,6 +40,10 @@ pub fn set_start(editor: TestClient, id: Str, start: Str) {
   _ = editor.send(Server.takes.update(id, none, Edit.of(seen, TakeDetails { ..seen, start })))
 }
 
+pub fn delete_take(editor: TestClient, id: Str) {
+  editor.send(Server.takes.delete(Seen.of(editor.send(Server.takes.one(id)))))
+}
+
 test "an editor logs a take, and is told of each mistake" with scenarios, test_tabs {
   play(() => {
     editor = signed_in("admin")
@@ -93,7 +97,7 @@ test "a take isn't deleted if someone has been logged in it since it was seen" w
     log(editor, roof, "Admin", 40, 60)
     expect editor.send(Server.takes.delete(Seen.of(unlogged))) fails e
       and e.code == "changed_elsewhere"
-    editor.send(Server.takes.delete(Seen.of(editor.send(Server.takes.one(roof)))))
+    delete_take(editor, roof)
     expect editor.send(Server.takes.list()).is_empty()
   })
 }

@@ -12,9 +12,9 @@ import ./main { play }
 import ./overview { marked }
 import ./people { invited }
 import ./release { say_yes }
-import ./removals { delete_take }
-import ./takes { add_take, rename_take, resize_take }
+import ./takes { add_take, delete_take, rename_take, resize_take }
 import ./screen_time
+import ./removals
 
 // The lists from the ticket that asked for undoing.
 

@@ -5,15 +5,11 @@ import time
 import urllib.error
 
 from built_server import ADMIN, Browser, running
+from timecodes import timecode
 
 MOST_BYTES = 500_000
 
 call = Browser().call
-
-
-def timecode(frames):
-    seconds = frames // 25
-    return f"{seconds // 3600:02}:{seconds // 60 % 60:02}:{seconds % 60:02}:{frames % 25:02}"
 
 
 def times(record):

@@ -6,6 +6,7 @@ import re
 
 from built_server import ADMIN, Browser, running
 from chromium import open_tab
+from timecodes import timecode
 
 BROADCAST, ONLINE = 0, 1
 WIDTHS = [360, 1280, 1920]
@@ -23,11 +24,6 @@ def film():
     call("release/refuse", use="broadcast")
     for choice in call("release/mine")["choices"][1:]:
         call("release/allow", seen=choice)
-
-
-def timecode(frames):
-    seconds = frames // 25
-    return f"{seconds // 3600:02}:{seconds // 60 % 60:02}:{seconds % 60:02}:{frames % 25:02}"
 
 
 def cut(*pieces):
