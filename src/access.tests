@@ -10,9 +10,9 @@ import ./cast { cast_member, identify_as, Untraced }
 import ./cut { add_piece, piece_at }
 import ./importing { import_list }
 import ./main { play }
-import ./overview { sample_video }
 import ./people { invited }
 import ./release { say_yes, seen_choice }
+import ./shoots { sample_video }
 import ./takes { add_take, delete_take, resize_take }
 
 // This fails if a performer can see or change what's another's, or use what's only for editors. It

@@ -3,9 +3,9 @@ import server/scenarios { TestClient }
 import ../share/frames { span }
 import ./account { joined, signed_in }
 import ./cast { cast_member }
-import ./importing { Shoot, three_takes }
 import ./main { play }
 import ./people
+import ./shoots { Shoot, three_takes }
 import ./takes { add_take }
 
 pub fn log(editor: TestClient, take_id: Str, name: Str, first: Int, last: Int) {

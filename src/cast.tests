@@ -5,9 +5,10 @@ import ./account { joined, mailed_code, signed_in, stranger_called }
 import ./appearances { log }
 import ./cut { add_piece }
 import ./main { play }
-import ./overview { report_rows, sample_video }
+import ./overview { report_rows }
 import ./people
 import ./release { say_yes }
+import ./shoots { sample_video }
 import ./takes { add_take }
 
 pub fn cast_member(editor: TestClient, name: Str) -> CastMember {

@@ -4,7 +4,7 @@ import test_tabs { BrowserTab, css }
 import server/scenarios { TestClient, becomes_true, kill, start }
 import ../share/frames { span }
 import ../share/list_limit { most_list_bytes }
-import ./appearances { bar_place, log }
+import ./appearances { bar_place }
 import ./conform {
   fade_in_and_out, list_a, list_a_with, list_b, night_bus_list, seven_faults, sky_into_street,
   street_into_roof,
@@ -16,29 +16,9 @@ import ./overview { marked, report_rows }
 import ./people { invited }
 import ./release { say_yes }
 import ./screen_time { ScreenTime, TakePart }
-import ./takes { add_take, delete_take, rename_take, resize_take, set_start }
+import ./shoots { only_sky, Shoot }
+import ./takes { delete_take, rename_take, resize_take, set_start }
 import ./removals
-
-// Ed is an editor, and the cut is Sky 1–100.
-//
-//   Take     Frames      Starts at     Logged           Who allows
-//   Street   1–500       10:00:00:00   Rosa 100–200     online and advertising
-//   Roof     1001–1400                 Maya 1001–1060   broadcast and online
-//   Sky      1–100
-pub data Shoot { ed: TestClient, rosa: TestClient, maya: TestClient, street: Text, sky: Text }
-
-pub fn three_takes() -> Shoot {
-  ((ed, _), (rosa, _), (maya, _)) = (invited("Ed", :editor), invited("Rosa"), invited("Maya"))
-  (street, sky) = (add_take(ed, "Street", 1, 500), add_take(ed, "Sky", 1, 100))
-  set_start(ed, street, "10:00:00:00")
-  log(ed, street, "Rosa", 100, 200)
-  log(ed, add_take(ed, "Roof", 1001, 1400), "Maya", 1001, 1060)
-  rosa.send(Server.release.refuse(:broadcast))
-  for use in [Use.online, :advertising] { say_yes(rosa, use) }
-  for use in [Use.broadcast, :online] { say_yes(maya, use) }
-  add_piece(ed, sky, 1, 100)
-  Shoot { ed, rosa, maya, street, sky }
-}
 
 pub fn previewed(editor: TestClient, list: ListText) -> Comparison {
   :ready(comparison) = editor.send(Server.importing.preview(list)) else panic("it has faults")
@@ -63,7 +43,7 @@ fn Totals.figures(self) -> List<Int> { [@pieces, @length] + @uncleared.map(it =>
 
 test "a preview changes nothing, and confirming replaces just the cut" with scenarios {
   play(() => {
-    ed = three_takes().ed
+    ed = only_sky().ed
     (before, takes) = (ed.send(Server.overview.get()), ed.send(Server.takes.list()))
     Comparison { now, after, plan } = previewed(ed, night_bus_list)
     expect now.figures() == [1, 100, 0, 0, 0] and after.figures() == [3, 175, 51, 0, 50]
@@ -79,7 +59,7 @@ test "a preview changes nothing, and confirming replaces just the cut" with scen
 
 test "someone who is only in a dissolve is uncleared, and is told so" with scenarios {
   play(() => {
-    Shoot { ed, rosa, .. } = three_takes()
+    Shoot { ed, rosa, .. } = only_sky()
     import_list(ed, street_into_roof)
     kill()
     start([])
@@ -109,7 +89,7 @@ fn stays_whole(editor: TestClient, index: Int) -> Bool {
 
 test "the frames that play on stay in the cut when the piece before has gone" with scenarios {
   play(() => {
-    Shoot { ed, street, .. } = three_takes()
+    Shoot { ed, street, .. } = only_sky()
     import_list(ed, street_into_roof)
     ed.send(Server.cut.remove(Seen.of(piece_at(ed, 0))))
     expect ed.send(Server.cut.pieces()).map(it => it.place) == [span(1, 50)]
@@ -126,7 +106,7 @@ test "the frames that play on stay in the cut when the piece before has gone" wi
 
 test "black and dissolves move whole, and a fade from black is an ordinary piece" with scenarios {
   play(() => {
-    ed = three_takes().ed
+    ed = only_sky().ed
     import_list(ed, night_bus_list)
     expect stays_whole(ed, 1) and ed.send(Server.overview.get()).unlogged.is_empty()
 
@@ -141,7 +121,7 @@ test "black and dissolves move whole, and a fade from black is an ordinary piece
 
 test "a list with faults or with no pieces is refused, whatever is sent with it" with scenarios {
   play(() => {
-    ed = three_takes().ed
+    ed = only_sky().ed
     expect ed.send(Server.importing.preview(seven_faults)) is :faulty(faults)
       and faults.map(it => it.line) == [1, 2, 3, 4, 5, 7, 8]
     only_sound: ListText = night_bus_list.lines()[5]
@@ -163,7 +143,7 @@ test "a list with faults or with no pieces is refused, whatever is sent with it"
 
 test "a damaged dissolve is refused, and shows Rosa once it's mended" with scenarios {
   play(() => {
-    ed = three_takes().ed
+    ed = only_sky().ed
     expect ed.send(Server.importing.preview(list_a)) is :faulty(faults)
       and faults == [Fault { line: 3, reason: "This event can't be read." }]
     import_list(ed, ListText.of(list_a_with("002 STREET V D 010")) else panic("it's short"))
@@ -174,7 +154,7 @@ test "a damaged dissolve is refused, and shows Rosa once it's mended" with scena
 test "a preview goes out of date with the cut or the pieces, but not with an answer"
     with scenarios {
   play(() => {
-    (Shoot { ed, rosa, maya, street, sky }, (eve, _)) = (three_takes(), invited("Eve", :editor))
+    (Shoot { ed, rosa, maya, street, sky, .. }, (eve, _)) = (only_sky(), invited("Eve", :editor))
     first = Server.importing.confirm(night_bus_list, previewed(ed, night_bus_list).plan)
     add_piece(eve, sky, 1, 10)
     expect ed.send(first) fails e and e.message == "The cut has changed since the preview."
@@ -201,7 +181,7 @@ test "a preview goes out of date with the cut or the pieces, but not with an ans
 test "of two imports and an edit at once, none is lost unseen or mixed with another"
     with scenarios {
   play(() => {
-    (Shoot { ed, sky, .. }, (eve, _)) = (three_takes(), invited("Eve", :editor))
+    (Shoot { ed, sky, .. }, (eve, _)) = (only_sky(), invited("Eve", :editor))
     (eds, eves) = (previewed(ed, night_bus_list).plan, previewed(eve, fade_in_and_out).plan)
     statuses = simulate(only: [], () => tasks.map_index(3, i => match i {
       0 => ed.post_call(Server.importing.confirm(night_bus_list, eds)).status()
@@ -220,7 +200,7 @@ test "of two imports and an edit at once, none is lost unseen or mixed with anot
 
 test "an import is all or nothing, even if the server crashes or its disk fails" with scenarios {
   play(() => {
-    ed = three_takes().ed
+    ed = only_sky().ed
     importing = Server.importing.confirm(night_bus_list, previewed(ed, night_bus_list).plan)
     imported: List<Text> = ["Street 51–150", "25 black", "Roof 1001–1050"]
     same_call = ed.with_header("idempotency-key", "first-import")
@@ -236,7 +216,7 @@ test "an import is all or nothing, even if the server crashes or its disk fails"
 test "the report lists a dissolve's frames before the incoming piece, and never lists black"
     with scenarios, test_tabs {
   play(() => {
-    ed = three_takes().ed
+    ed = only_sky().ed
     import_list(ed, night_bus_list)
     expect report_rows(ed) == [
       "Broadcast,50,100,00:00:01:24,00:00:03:24,Rosa (50–100),Street: 100–150",
@@ -263,7 +243,7 @@ test "the report lists a dissolve's frames before the incoming piece, and never 
 test "one side of a dissolve is shown as unlogged, and the other as uncleared"
     with scenarios, test_tabs {
   play(() => {
-    ed = three_takes().ed
+    ed = only_sky().ed
     import_list(ed, sky_into_street)
     expect report_rows(ed) == [
       "Broadcast,26,50,00:00:01:00,00:00:01:24,Rosa (26–50),Sky: 96–100; Street: 101–125",
@@ -278,7 +258,7 @@ test "one side of a dissolve is shown as unlogged, and the other as uncleared"
 test "a dissolve is shown on its incoming piece, and a performer sees only their side"
     with scenarios, test_tabs {
   play(() => {
-    Shoot { ed, rosa, .. } = three_takes()
+    Shoot { ed, rosa, .. } = only_sky()
     import_list(ed, street_into_roof)
     tab = ed.open_tab("/cut")
     expect tab.texts(css(".source > *")) == [
@@ -306,7 +286,7 @@ test "a dissolve is shown on its incoming piece, and a performer sees only their
 
 test "black is shown as black, even once there are no takes left" with scenarios, test_tabs {
   play(() => {
-    ed = three_takes().ed
+    ed = only_sky().ed
     import_list(
       ed,
       fade_in_and_out.replace(
@@ -339,7 +319,7 @@ pub fn choose_list(tab: BrowserTab, contents: [u8], name: Str = "cut.edl") {
 
 test "an editor previews a list, cancels, and then imports it" with scenarios, test_tabs {
   play(() => {
-    ed = three_takes().ed
+    ed = only_sky().ed
     tab = ed.open_tab("/cut")
     tab.click("Import an edit list")
     choose_list(tab, night_bus_list)
@@ -369,7 +349,7 @@ test "an editor previews a list, cancels, and then imports it" with scenarios, t
 
 test "a list that was pasted from a mail still shows Rosa" with scenarios, test_tabs {
   play(() => {
-    ed = three_takes().ed
+    ed = only_sky().ed
     tab = ed.open_tab("/cut")
     tab.click("Import an edit list")
     choose_list(tab, list_b.replace("002", "\u{a0}002"))
@@ -382,7 +362,7 @@ test "a list that was pasted from a mail still shows Rosa" with scenarios, test_
 test "an editor is told why a file is refused, and has nothing to confirm"
     with scenarios, test_tabs {
   play(() => {
-    tab = three_takes().ed.open_tab("/cut")
+    tab = only_sky().ed.open_tab("/cut")
     tab.click("Import an edit list")
     choose_list(tab, night_bus_list)
     choose_list(tab, seven_faults, name: "faults.edl")
@@ -403,7 +383,7 @@ test "an editor is told why a file is refused, and has nothing to confirm"
 
 test "a preview doesn't quietly follow another editor's change" with scenarios, test_tabs {
   play(() => {
-    (Shoot { ed, sky, .. }, (eve, _)) = (three_takes(), invited("Eve", :editor))
+    (Shoot { ed, sky, .. }, (eve, _)) = (only_sky(), invited("Eve", :editor))
     tab = ed.open_tab("/cut")
     tab.click("Import an edit list")
     choose_list(tab, night_bus_list)
@@ -422,7 +402,7 @@ test "a preview doesn't quietly follow another editor's change" with scenarios, 
 
 test "a preview and a dissolve fit a phone, even with a long name" with scenarios, test_tabs {
   play(() => {
-    Shoot { ed, sky, .. } = three_takes()
+    Shoot { ed, sky, .. } = only_sky()
     name: TakeName = "Sky".repeat(26)
     rename_take(ed, sky, name)
     tab = ed.open_tab("/cut")
@@ -442,7 +422,7 @@ test "a dissolve's ranges each stay on one line, wherever the take's name ends"
     with scenarios, test_tabs {
   set_time_limit(2m)
   play(() => {
-    Shoot { ed, sky, .. } = three_takes()
+    Shoot { ed, sky, .. } = only_sky()
     import_list(ed, sky_into_street)
     tab = ed.open_tab("/cut")
     for length in 1..=16 {

@@ -4,60 +4,9 @@ import ./account { joined, signed_in, stranger_called }
 import ./appearances { bar_place, log }
 import ./cut { add_piece, piece_at }
 import ./main { play }
-import ./people { invited }
 import ./release { say_yes }
+import ./shoots { sample_video, Shoot, street_and_sky, street_and_sky_report }
 import ./takes { add_take }
-
-// Makes a cut of 200 frames, and returns the editor, Ann and Bo. Ann allows broadcast and online.
-// Bo allows online, and refuses broadcast. Cy hasn't answered, but is trimmed out by one frame.
-//
-//   Cut frames   Piece           Ann       Bo
-//   1–50         Roof 101–150    21–50
-//   51–150       Stoop 1–100     51–60     61–80, 82
-//   151–200      Roof 141–190    151–170
-pub fn sample_video() -> (TestClient, TestClient, TestClient) {
-  (editor, ann, bo, _) = (signed_in("admin"), joined("ann"), joined("bo"), joined("cy"))
-  (roof, stoop) = (add_take(editor, "Roof", 1, 300), add_take(editor, "Stoop", 1, 100))
-  log(editor, roof, "ann", 121, 160)
-  log(editor, roof, "cy", 191, 300)
-  log(editor, stoop, "ann", 1, 10)
-  log(editor, stoop, "bo", 11, 30)
-  log(editor, stoop, "bo", 32, 32)
-  add_piece(editor, roof, 101, 150)
-  add_piece(editor, stoop, 1, 100)
-  add_piece(editor, roof, 141, 190)
-  say_yes(ann, :broadcast)
-  say_yes(ann, :online)
-  say_yes(bo, :online)
-  bo.send(Server.release.refuse(:broadcast))
-  (editor, ann, bo)
-}
-
-// Returns Ed, who is an editor, Rosa, and the ids of Street and Sky. Rosa is logged in Street
-// 100–200, and refuses just broadcast. Nobody is logged in Sky.
-//
-//   Cut frames   Piece           Rosa
-//   1–40         Sky 11–50
-//   41–240       Street 51–250   90–190
-//   241–250      Sky 1–10
-pub fn street_and_sky() -> (TestClient, TestClient, Text, Text) {
-  ((ed, _), (rosa, _)) = (invited("Ed", :editor), invited("Rosa"))
-  (street, sky) = (add_take(ed, "Street", 1, 500), add_take(ed, "Sky", 1, 100))
-  log(ed, street, "Rosa", 100, 200)
-  rosa.send(Server.release.refuse(:broadcast))
-  say_yes(rosa, :online)
-  say_yes(rosa, :advertising)
-  add_piece(ed, sky, 11, 50)
-  add_piece(ed, street, 51, 250)
-  add_piece(ed, sky, 1, 10)
-  (ed, rosa, street, sky)
-}
-
-pub const street_and_sky_report: List<Text> = [
-  "Broadcast,90,190,00:00:03:14,00:00:07:14,Rosa (90–190),Street: 100–200",
-  "All,1,40,00:00:00:00,00:00:01:14,Nobody is logged in this take,Sky: 11–50",
-  "All,241,250,00:00:09:15,00:00:09:24,Nobody is logged in this take,Sky: 1–10",
-]
 
 // The rows of the report that an editor downloads, without their quotes.
 pub fn report_rows(editor: TestClient) -> List<Text> {
@@ -233,7 +182,7 @@ test "a take in the cut that has nobody logged is pointed out" with scenarios, t
 test "a piece with nobody logged is in the report, and isn't called cleared on the cut's screen"
     with scenarios, test_tabs {
   play(() => {
-    (ed, _, _, _) = street_and_sky()
+    ed = street_and_sky().ed
     expect report_rows(ed) == street_and_sky_report
     expect ed.open_tab("/cut").texts(css(".piece .badge")) == [
       "Nobody logged",
@@ -250,7 +199,7 @@ test "a piece with nobody logged is in the report, and isn't called cleared on t
 test "a report loses its last row only once every take in the cut has someone logged"
     with scenarios, test_tabs {
   play(() => {
-    (ed, rosa, _, sky) = street_and_sky()
+    Shoot { ed, rosa, sky, .. } = street_and_sky()
     say_yes(rosa, :broadcast)
     expect report_rows(ed) == street_and_sky_report[1..]
     log(ed, sky, "Ed", 99, 100)  // No piece keeps these frames.
@@ -261,11 +210,11 @@ test "a report loses its last row only once every take in the cut has someone lo
 test "the report doesn't give a namesake's address, though the editors' screens do"
     with scenarios, test_tabs {
   play(() => {
-    ((ed, _, _, _), _) = (street_and_sky(), stranger_called("Rosa"))
+    (ed, _) = (street_and_sky().ed, stranger_called("Rosa"))
     expect report_rows(ed) == street_and_sky_report
     expect ed.open_tab("/clearance").texts(css(".missing span")) == ["Rosa (rosa@example.com)"]
     expect ed.open_tab("/cast").texts(css("td .name"))
-      == ["Admin", "Ed", "Rosa (mal@example.com)", "Rosa (rosa@example.com)"]
+      == ["Admin", "Ed", "Maya", "Rosa (mal@example.com)", "Rosa (rosa@example.com)"]
   })
 }
 

@@ -1,15 +1,15 @@
-import test_tabs { open_tab }
+import test_tabs
 import server/scenarios { TestClient, anonymous, checkpoint }
 import ../share/permission { Use }
 import ./account { joined, mailed_code, signed_in }
 import ./appearances { delete_appearance, first_appearance, log }
 import ./cast
 import ./main { play }
-import ./overview { street_and_sky }
 import ./people
 import ./removals
 import ./reset
 import ./roles { Role }
+import ./shoots { Shoot, street_and_sky }
 import ./takes { add_take }
 import ./release
 
@@ -72,7 +72,7 @@ test "an admin can disable another, even the first, but not themselves" with sce
 test "nobody is locked out who is logged in a take or has a removal, and the editor is told why"
     with scenarios, test_tabs {
   play(() => {
-    ((ed, rosa, street, _), stranger) = (street_and_sky(), joined("mal"))
+    (Shoot { ed, rosa, street, .. }, stranger) = (street_and_sky(), joined("mal"))
     for use in Use.all { rosa.send(Server.release.refuse(use)) }
     disabling = Server.people.set_disabled(id_of(ed, "rosa"), true)
     expect ed.send(disabling) fails e and e.message.contains("logged in a take")

@@ -8,9 +8,10 @@ import ./appearances { correct, delete_appearance, log }
 import ./cast { cast_member, identify_as }
 import ./cut { piece_at }
 import ./main { play }
-import ./overview { marked, street_and_sky }
+import ./overview { marked }
 import ./people
 import ./release { say_yes }
+import ./shoots { Shoot, street_and_sky }
 import ./takes { delete_take, rename_take }
 
 // The editors' list, as "Rosa, Street, 100–200, by Ed".
@@ -25,7 +26,7 @@ fn listed(editor: TestClient) -> List<Text> {
 test "a correction saves the frames that it loses, and undoing it leaves them saved"
     with scenarios {
   play(() => {
-    (ed, _, street, _) = street_and_sky()
+    Shoot { ed, street, .. } = street_and_sky()
     expect listed(ed).is_empty()
     correct(ed, street, 120, 180)
     expect listed(ed) == ["Rosa, Street, 100–119 and 181–200, by Ed"]
@@ -41,7 +42,7 @@ test "a correction saves the frames that it loses, and undoing it leaves them sa
 
 test "frames that another appearance of theirs still covers aren't lost" with scenarios {
   play(() => {
-    (ed, _, street, sky) = street_and_sky()
+    Shoot { ed, street, sky, .. } = street_and_sky()
     log(ed, street, "Rosa", 150, 260)
     delete_appearance(ed, street)
     expect listed(ed) == ["Rosa, Street, 100–149, by Ed"] and marked(ed, :broadcast) == ["140–240"]
@@ -62,7 +63,7 @@ test "frames that another appearance of theirs still covers aren't lost" with sc
 
 test "identifying a passer-by saves a removal for each take, which outlasts them" with scenarios {
   play(() => {
-    (ed, rosa, street, sky) = street_and_sky()
+    Shoot { ed, rosa, street, sky, .. } = street_and_sky()
     for use in Use.all { say_yes(ed, use) }
     man = ed.send(Server.cast.add_untraced("Man with a dog"))
     log(ed, street, "Man with a dog", 60, 70)
@@ -79,7 +80,7 @@ test "identifying a passer-by saves a removal for each take, which outlasts them
 
 test "deleting a take saves a removal under its last name, unless that's refused" with scenarios {
   play(() => {
-    (ed, rosa, street, _) = street_and_sky()
+    Shoot { ed, rosa, street, .. } = street_and_sky()
     expect delete_take(ed, street) fails e and e.message.contains("in the cut")
     expect correct(ed, street, 150, 501) fails e and e.message.contains("only has frames")
     ed.send(Server.cut.remove(Seen.of(piece_at(ed, 1))))
@@ -94,7 +95,7 @@ test "deleting a take saves a removal under its last name, unless that's refused
 test "a removal keeps its take's name, and tells namesakes apart after they've gone"
     with scenarios {
   play(() => {
-    (ed, _, street, sky) = street_and_sky()
+    Shoot { ed, street, sky, .. } = street_and_sky()
     delete_appearance(ed, street)
     rename_take(ed, street, "Lane")
     ed.send(Server.people.invite("Rosa\u{202e}", "typo@example.com", :performer))
@@ -114,7 +115,7 @@ test "a removal keeps its take's name, and tells namesakes apart after they've g
 
 test "editors see every removal on one screen, newest first" with scenarios, test_tabs {
   play(() => {
-    (ed, _, street, sky) = street_and_sky()
+    Shoot { ed, street, sky, .. } = street_and_sky()
     tab = ed.open_tab("/cast")
     tab.click("Removals")
     expect tab.is_visible("No frames have left anyone's log.")
@@ -135,7 +136,7 @@ test "editors see every removal on one screen, newest first" with scenarios, tes
 test "a performer sees their own removals without the editor, even once they're in no take"
     with scenarios, test_tabs {
   play(() => {
-    ((ed, rosa, street, _), bo) = (street_and_sky(), joined("bo"))
+    (Shoot { ed, rosa, street, .. }, bo) = (street_and_sky(), joined("bo"))
     correct(ed, street, 120, 180)
     wait(2m)
     ed.send(Server.cut.remove(Seen.of(piece_at(ed, 1))))
@@ -156,7 +157,7 @@ test "a performer sees their own removals without the editor, even once they're 
 
 test "overlapping appearances that are deleted at once lose each frame just once" with scenarios {
   play(() => {
-    ((ed, _, street, _), admin) = (street_and_sky(), signed_in("admin"))
+    (Shoot { ed, street, .. }, admin) = (street_and_sky(), signed_in("admin"))
     log(ed, street, "Rosa", 150, 260)
     both = ed.send(Server.takes.one(street)).appearances
     simulate(only: [], () => {
@@ -173,7 +174,7 @@ test "overlapping appearances that are deleted at once lose each frame just once
 
 test "a removal is saved once, whatever the network does" with scenarios, test_tabs {
   play(() => {
-    (ed, _, street, _) = street_and_sky()
+    Shoot { ed, street, .. } = street_and_sky()
     tab = ed.open_tab("/takes/{street}")
     tab.click("Delete Rosa in 100–200")
     tab.set_network(each(:lost_reply(1), :repeat(5s)))

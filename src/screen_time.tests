@@ -5,7 +5,7 @@ import ./account { joined, signed_in }
 import ./appearances { bar_place }
 import ./cut { piece_at }
 import ./main { play }
-import ./overview { sample_video }
+import ./shoots { sample_video }
 
 test "a performer sees where they appear, and nobody else" with scenarios, test_tabs {
   play(() => {

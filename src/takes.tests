@@ -4,11 +4,11 @@ import ../share/frames { span }
 import ./account { joined, signed_in, stranger_called }
 import ./appearances { log }
 import ./cast { cast_member }
-import ./cut { piece_at }
-import ./importing { cut_in_words, import_list, Shoot, three_takes }
+import ./importing { cut_in_words, import_list }
 import ./main { play }
 import ./people { invited }
-import ./overview { marked, report_rows, street_and_sky, street_and_sky_report }
+import ./overview { marked, report_rows }
+import ./shoots { Shoot, street_and_sky, street_and_sky_report, three_takes }
 import ./video { set_frame_rate }
 
 // Logs a take, and returns its id.
@@ -119,7 +119,7 @@ test "an editor renames a take, and deletes it" with scenarios, test_tabs {
 test "a take's name can't reverse the frames that follow it" with scenarios, test_tabs {
   set_time_limit(2m)
   play(() => {
-    ((ed, rosa, street, _), _) = (street_and_sky(), stranger_called("Rosa"))
+    (Shoot { ed, rosa, street, .. }, _) = (street_and_sky(), stranger_called("Rosa"))
     rename_take(ed, street, "Street\u{202e}")
     expect report_rows(ed) == street_and_sky_report
 
@@ -158,7 +158,8 @@ test "a take that was saved with only those characters for a name can still be l
 
 test "an editor gives a take a start timecode, which moves no piece" with scenarios, test_tabs {
   play(() => {
-    (ed, _, street, _) = street_and_sky()
+    Shoot { ed, street, .. } = street_and_sky()
+    set_start(ed, street, "00:00:00:00")
     before = ed.send(Server.overview.get())
     tab = ed.open_tab("/takes/{street}")
     tab.click("Edit take")
@@ -240,15 +241,13 @@ test "an editor who drops a take's first frames can move its start with them"
 
 test "an editor can keep a take's start, and has to if it can't move" with scenarios, test_tabs {
   play(() => {
-    Shoot { ed, sky, .. } = three_takes()
-    ed.send(Server.cut.remove(Seen.of(piece_at(ed, 0))))
+    Shoot { ed, roof, sky, .. } = three_takes()
     tab = ed.open_tab("/takes")
     save_take(tab, sky, [("First frame", "1001"), ("Last frame", "1100")])
     expect tab.is_visible("Move to 00:00:40:00")
     tab.click("Keep 00:00:00:00")
     expect frames_and_start(ed, sky) == "1001–1100 at 00:00:00:00"
 
-    roof = ed.send(Server.takes.list()).filter(it => it.details.name == "Roof")[0].id
     save_take(tab, roof, [("First frame", "901")])
     expect tab.screen().contains("The start can't move")
     expect tab.texts(css("{question} button")) == ["Cancel", "Keep 00:00:00:00"]

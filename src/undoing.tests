@@ -7,11 +7,12 @@ import ../share/permission { Use }
 import ./appearances { log }
 import ./conform { fade_in_and_out, seven_faults }
 import ./cut { add_piece, piece_at }
-import ./importing { choose_list, cut_in_words, import_list, previewed, Shoot, three_takes }
+import ./importing { choose_list, cut_in_words, import_list, previewed }
 import ./main { play }
 import ./overview { marked }
 import ./people { invited }
 import ./release { say_yes }
+import ./shoots { only_sky, Shoot }
 import ./takes { add_take, delete_take, rename_take, resize_take }
 import ./screen_time
 import ./removals
@@ -36,7 +37,7 @@ const edited = "The cut has been changed by hand since the import."
 const another_import = "There's been another import since you were asked, so nothing was undone."
 
 fn cut_by_hand() -> Shoot {
-  shoot = three_takes()
+  shoot = only_sky()
   add_piece(shoot.ed, shoot.street, 91, 110)
   shoot
 }

@@ -2,7 +2,7 @@ import test_tabs { css }
 import server/scenarios { TestClient }
 import ./account { joined, signed_in }
 import ./main { play }
-import ./overview { sample_video }
+import ./shoots { sample_video }
 
 pub fn set_frame_rate(editor: TestClient, frame_rate: FrameRate) {
   seen = editor.send(Server.video.details())
