@@ -1,52 +1,12 @@
 import ../share/frames { span }
+import ./cut { piece_in_words }
 import ./footage { TakeName }
+import ./sample_lists {
+  blank_reel, fade_in_and_out, night_bus_list, roof_street_roof, seven_faults, sky_into_street,
+  street_into_roof, third_line_beginning,
+}
 
-// The lists from the ticket that asked for importing.
-
-pub const night_bus_list = """
-  TITLE: Night Bus
-  FCM: NON-DROP FRAME
-
-  001  AX     V   C      10:00:02:00 10:00:06:00 01:00:00:00 01:00:04:00
-  * FROM CLIP NAME: street.mov
-  002  AX     AA  C      00:00:00:00 00:00:10:00 01:00:00:00 01:00:10:00
-  * FROM CLIP NAME: Song.wav
-  003  ROOF   V   C      00:00:00:00 00:00:02:00 01:00:05:00 01:00:07:00
-  """
-
-pub const street_into_roof = """
-  001  STREET V   C      10:00:00:00 10:00:03:20 01:00:00:00 01:00:03:20
-  002  AX     V   C      10:00:03:20 10:00:03:20 01:00:03:20 01:00:03:20
-  002  AX     V   D 010  00:00:04:00 00:00:06:00 01:00:03:20 01:00:05:20
-  EFFECTS NAME IS CROSS DISSOLVE
-  * FROM CLIP NAME: Street
-  * TO CLIP NAME: Roof
-  """
-
-pub const fade_in_and_out = """
-  001  BL     V   C      00:00:00:00 00:00:00:00 01:00:00:00 01:00:00:00
-  001  SKY    V   D 005  00:00:00:00 00:00:01:00 01:00:00:00 01:00:01:00
-  002  SKY    V   C      00:00:01:00 00:00:01:00 01:00:01:00 01:00:01:00
-  002  BL     V   D 010  00:00:00:00 00:00:00:20 01:00:01:00 01:00:01:20
-  """
-
-pub const seven_faults = """
-  001  ALLEY  V   C      00:00:00:00 00:00:01:00 01:00:00:00 01:00:01:00
-  002  SKY    V   C      00:00:03:00 00:00:04:01 01:00:01:00 01:00:02:01
-  003  SKY    V   C      00:00:00:00 00:00:01:00 01:00:02:01 01:00:04:01
-  M2   SKY    012.5      00:00:00:00
-  004  ROOF   V   C      00:00:00:00 00:00:01:00 01:00:04:00 01:00:05:00
-  005  ROOF   V   C      00:00:01:00 00:00:01:00 01:00:05:00 01:00:05:00
-  005  SKY    V   W001 010 00:00:00:00 00:00:01:00 01:00:05:00 01:00:06:00
-  006  ROOF   V   C      00:00:00:00 00:00:00:25 01:00:06:00 01:00:07:00
-  """
-
-pub const sky_into_street = """
-  001  SKY    V   C      00:00:02:20 00:00:03:20 01:00:00:00 01:00:01:00
-  001  STREET B   D 005  10:00:04:00 10:00:05:00 01:00:01:00 01:00:02:00
-  """
-
-// Each take's id is its name.
+// The takes of `three_takes`, with no server. Each one's id is its name.
 fn shoot() -> State {
   var db = State {}
   db.takes.insert("Street", Take("Street", span(1, 500), start: Timecode { hours: 10 }))
@@ -55,15 +15,14 @@ fn shoot() -> State {
   db
 }
 
-// Gives the pieces, as in "Sky 96–100 over Street 101–125", or else the faults.
+// Gives the pieces in words, or else the faults.
 fn outcome(text: Str, db: State = shoot()) -> List<Text> {
   pieces = conform(db, EditList.read(text)) catch refusal {
     return refusal.faults.map(fault => "{fault.line}: {fault.reason}")
   }
 
   pieces.map(piece => {
-    own: Text = "{piece.take_id else "black"} {piece.frames.label()}"
-    if piece.outgoing is some(it) { "{it.take_id} {it.frames.label()} over {own}" } else { own }
+    piece_in_words(piece.take_id, piece.frames, piece.outgoing.map(it => (it.take_id, it.frames)))
   })
 }
 
@@ -158,16 +117,6 @@ test "an event with no frames gives no piece, but a gap beside it is still black
 
 // ## Damaged lists
 
-// Its third line has a blank reel.
-pub const list_a = """
-  001  ROOF   V  C      00:00:04:00 00:00:05:00 01:00:00:00 01:00:01:00
-  002  ROOF   V  C      00:00:05:00 00:00:05:00 01:00:01:00 01:00:01:00
-  002         V  D 010  10:00:04:00 10:00:05:00 01:00:01:00 01:00:02:00
-  003  ROOF   V  C      00:00:05:00 00:00:06:00 01:00:02:00 01:00:03:00
-  """
-
-pub fn list_a_with(start: Str) -> Text { list_a.replace("002         V  D 010", start) }
-
 test "a dissolve, a wipe or a key that lacks its reel or its track is refused" {
   start = each(
     "002         V  D 010",
@@ -177,42 +126,40 @@ test "a dissolve, a wipe or a key that lacks its reel or its track is refused" {
     "002 V K B",
     "002 STREET X D 010",
   )
-  expect outcome(list_a_with(start)) == ["3: This event can't be read."]
+  expect outcome(third_line_beginning(start)) == ["3: This event can't be read."]
 }
 
-expect outcome(list_a_with("002 STREET V D 010"))
+expect outcome(third_line_beginning("002 STREET V D 010"))
   == ["Roof 1101–1125", "Roof 1126–1135 over Street 101–125", "Roof 1126–1150"]
-
-pub const list_b = """
-  001  ROOF   V  C  00:00:04:00 00:00:05:00 01:00:00:00 01:00:01:00
-  002  STREET V  C  10:00:04:00 10:00:05:00 01:00:01:00 01:00:02:00
-  003  ROOF   V  C  00:00:05:00 00:00:06:00 01:00:02:00 01:00:03:00
-  """
 
 const with_street: List<Text> = ["Roof 1101–1125", "Street 101–125", "Roof 1126–1150"]
 const with_black: List<Text> = ["Roof 1101–1125", "black 1–25", "Roof 1126–1150"]
 
 test "an odd space at either end of an event, or between its words, changes nothing" {
-  (odd, line) =
-    (each("", "\u{a0}", "\u{2003}", "\u{3000}", "\u{200b}", "\u{feff}"), list_b.lines()[1])
-  expect outcome(list_b.replace(line, "{odd}{line}")) == with_street
-  expect outcome(list_b.replace(line, "{line}{odd}")) == with_street
-  expect outcome(list_b.replace(" ", "\u{a0}")) == with_street
+  (odd, line) = (
+    each("", "\u{a0}", "\u{2003}", "\u{3000}", "\u{200b}", "\u{feff}"),
+    roof_street_roof.lines()[1],
+  )
+  expect outcome(roof_street_roof.replace(line, "{odd}{line}")) == with_street
+  expect outcome(roof_street_roof.replace(line, "{line}{odd}")) == with_street
+  expect outcome(roof_street_roof.replace(" ", "\u{a0}")) == with_street
 }
 
 test "sound and a comment leave black" {
-  expect outcome(list_b.replace("STREET V", "STREET {each("AA", "A2", "NONE")}")) == with_black
-  expect outcome(list_b.replace("002", "* 002")) == with_black
+  expect outcome(roof_street_roof.replace("STREET V", "STREET {each("AA", "A2", "NONE")}"))
+    == with_black
+  expect outcome(roof_street_roof.replace("002", "* 002")) == with_black
 }
 
 test "an event that doesn't begin with its number is refused" {
   start = each("> 002", "\u{2060}002", "")
-  expect outcome(list_b.replace("002", start)) == ["2: This event can't be read."]
+  expect outcome(roof_street_roof.replace("002", start)) == ["2: This event can't be read."]
 }
 
 test "an odd space doesn't hide a speed change or a clip's name" {
-  expect outcome("{list_b}\n\u{a0}M2 ROOF 050.0 00:00:05:00")
+  expect outcome("{roof_street_roof}\n\u{a0}M2 ROOF 050.0 00:00:05:00")
     == ["4: A speed change can't be imported."]
-  named = list_b.replace("STREET", "AX").replace("003", "*\u{a0}FROM CLIP NAME: Street\n003")
+  named =
+    roof_street_roof.replace("STREET", "AX").replace("003", "*\u{a0}FROM CLIP NAME: Street\n003")
   expect outcome(named) == with_street
 }

@@ -16,6 +16,22 @@ pub fn piece_at(editor: TestClient, index: Int) -> CutPiece {
   editor.send(Server.cut.pieces())[index].piece
 }
 
+// Writes a piece as in "Sky 96–100 over Street 101–125", or "black 1–25" if it has no take.
+pub fn piece_in_words(take_name: Text?, frames: Span, outgoing: (Text, Span)?) -> Text {
+  own: Text = "{take_name else "black"} {frames.label()}"
+  (name, playing_on) = outgoing else return own
+  "{name} {playing_on.label()} over {own}"
+}
+
+pub fn cut_in_words(editor: TestClient) -> List<Text> {
+  editor.send(Server.cut.pieces()).map(placed => {
+    frames = placed.own?.shot.frames else placed.piece.frames
+    expect placed.place.length() == frames.length()
+    outgoing = placed.outgoing.map(it => (it.take_name, it.shot.frames))
+    piece_in_words(placed.own?.take_name, frames, outgoing)
+  })
+}
+
 // Writes each piece as its frames in the take, and then in the cut.
 fn listing(editor: TestClient) -> List<Text> {
   editor.send(Server.cut.pieces()).map(it => "{it.piece.frames.label()} at {it.place.label()}")

@@ -5,16 +5,16 @@ import server/scenarios { TestClient, becomes_true, kill, start }
 import ../share/frames { span }
 import ../share/list_limit { most_list_bytes }
 import ./appearances { bar_place }
-import ./conform {
-  fade_in_and_out, list_a, list_a_with, list_b, night_bus_list, seven_faults, sky_into_street,
-  street_into_roof,
-}
-import ./cut { add_piece, piece_at }
+import ./cut { add_piece, cut_in_words, piece_at }
 import ./footage { TakeName }
 import ./main { play }
 import ./overview { marked, report_rows }
 import ./people { invited }
 import ./release { say_yes }
+import ./sample_lists {
+  blank_reel, fade_in_and_out, night_bus_list, roof_street_roof, seven_faults, sky_into_street,
+  street_into_roof, third_line_beginning,
+}
 import ./screen_time { ScreenTime, TakePart }
 import ./shoots { only_sky, Shoot }
 import ./takes { delete_take, rename_take, resize_take, set_start }
@@ -29,15 +29,6 @@ pub fn import_list(editor: TestClient, list: ListText) {
   editor.send(Server.importing.confirm(list, previewed(editor, list).plan))
 }
 
-// Writes each piece as in "Sky 96–100 over Street 101–125", or "25 black".
-pub fn cut_in_words(editor: TestClient) -> List<Text> {
-  editor.send(Server.cut.pieces()).map(placed => {
-    var parts = placed.shots().map(it => "{it.take_name} {it.shot.frames.label()}")
-    if placed.own is none { parts.push("{placed.place.length()} black") }
-    parts.join(" over ")
-  })
-}
-
 // The pieces, the length, and each use's uncleared frames.
 fn Totals.figures(self) -> List<Int> { [@pieces, @length] + @uncleared.map(it => it.frames) }
 
@@ -50,7 +41,7 @@ test "a preview changes nothing, and confirming replaces just the cut" with scen
     expect ed.send(Server.overview.get()) == before
 
     ed.send(Server.importing.confirm(night_bus_list, plan))
-    expect cut_in_words(ed) == ["Street 51–150", "25 black", "Roof 1001–1050"]
+    expect cut_in_words(ed) == ["Street 51–150", "black 1–25", "Roof 1001–1050"]
     expect marked(ed, :broadcast) == ["50–100"] and marked(ed, :advertising) == ["126–175"]
     expect previewed(ed, street_into_roof).now == after
     expect ed.send(Server.takes.list()) == takes and ed.send(Server.cast.list()) == before.everyone
@@ -111,11 +102,11 @@ test "black and dissolves move whole, and a fade from black is an ordinary piece
     expect stays_whole(ed, 1) and ed.send(Server.overview.get()).unlogged.is_empty()
 
     import_list(ed, fade_in_and_out)
-    expect cut_in_words(ed) == ["Sky 1–25", "Sky 26–35 over 20 black"] and stays_whole(ed, 1)
+    expect cut_in_words(ed) == ["Sky 1–25", "Sky 26–35 over black 1–20"] and stays_whole(ed, 1)
     first = piece_at(ed, 0)
     _ = ed.send(Server.cut.trim(first.id, Edit.of(first.frames, span(2, 9))))
     ed.send(Server.cut.move(piece_at(ed, 1).id, first.id))
-    expect cut_in_words(ed) == ["Sky 26–35 over 20 black", "Sky 2–9"]
+    expect cut_in_words(ed) == ["Sky 26–35 over black 1–20", "Sky 2–9"]
   })
 }
 
@@ -144,9 +135,12 @@ test "a list with faults or with no pieces is refused, whatever is sent with it"
 test "a damaged dissolve is refused, and shows Rosa once it's mended" with scenarios {
   play(() => {
     ed = only_sky().ed
-    expect ed.send(Server.importing.preview(list_a)) is :faulty(faults)
+    expect ed.send(Server.importing.preview(blank_reel)) is :faulty(faults)
       and faults == [Fault { line: 3, reason: "This event can't be read." }]
-    import_list(ed, ListText.of(list_a_with("002 STREET V D 010")) else panic("it's short"))
+    import_list(
+      ed,
+      ListText.of(third_line_beginning("002 STREET V D 010")) else panic("it's short"),
+    )
     expect marked(ed, :broadcast) == ["26–50"]
   })
 }
@@ -173,7 +167,7 @@ test "a preview goes out of date with the cut or the pieces, but not with an ans
     expect cut_in_words(ed) == ["Sky 1–100", "Sky 1–10"]
 
     ed.send(third)
-    expect cut_in_words(ed) == ["Street 26–125", "25 black", "Roof 1001–1050"]
+    expect cut_in_words(ed) == ["Street 26–125", "black 1–25", "Roof 1001–1050"]
     expect marked(ed, :advertising).is_empty() and ed.send(Server.removals.list()).is_empty()
   })
 }
@@ -190,8 +184,8 @@ test "of two imports and an edit at once, none is lost unseen or mixed with anot
     }))
 
     expect cut_in_words(ed).join(", ") == match statuses {
-      [200, 400, 200] => "Street 51–150, 25 black, Roof 1001–1050, Sky 7–8"
-      [400, 200, 200] => "Sky 1–25, Sky 26–35 over 20 black, Sky 7–8"
+      [200, 400, 200] => "Street 51–150, black 1–25, Roof 1001–1050, Sky 7–8"
+      [400, 200, 200] => "Sky 1–25, Sky 26–35 over black 1–20, Sky 7–8"
       [400, 400, 200] => "Sky 1–100, Sky 7–8"
       else => panic("at most one import is accepted, and so is the edit")
     }
@@ -202,7 +196,7 @@ test "an import is all or nothing, even if the server crashes or its disk fails"
   play(() => {
     ed = only_sky().ed
     importing = Server.importing.confirm(night_bus_list, previewed(ed, night_bus_list).plan)
-    imported: List<Text> = ["Street 51–150", "25 black", "Roof 1001–1050"]
+    imported: List<Text> = ["Street 51–150", "black 1–25", "Roof 1001–1050"]
     same_call = ed.with_header("idempotency-key", "first-import")
     _ = simulate(() => same_call.post_call(importing))
     expect cut_in_words(ed) == imported or cut_in_words(ed) == ["Sky 1–100"]
@@ -352,7 +346,7 @@ test "a list that was pasted from a mail still shows Rosa" with scenarios, test_
     ed = only_sky().ed
     tab = ed.open_tab("/cut")
     tab.click("Import an edit list")
-    choose_list(tab, list_b.replace("002", "\u{a0}002"))
+    choose_list(tab, roof_street_roof.replace("002", "\u{a0}002"))
     tab.click("Replace the cut")
     expect cut_in_words(ed) == ["Roof 1101–1125", "Street 101–125", "Roof 1126–1150"]
     expect marked(ed, :broadcast) == ["26–50"]
@@ -396,7 +390,7 @@ test "a preview doesn't quietly follow another editor's change" with scenarios, 
     tab.click("Preview again")
     expect tab.texts(css("dialog tbody tr"))[..2] == ["Pieces 2 3", "Length in frames 110 175"]
     tab.click("Replace the cut")
-    expect cut_in_words(ed) == ["Street 51–150", "25 black", "Roof 1001–1050"]
+    expect cut_in_words(ed) == ["Street 51–150", "black 1–25", "Roof 1001–1050"]
   })
 }
 

@@ -4,10 +4,12 @@ import ../share/frames { span }
 import ./account { joined, signed_in, stranger_called }
 import ./appearances { log }
 import ./cast { cast_member }
-import ./importing { cut_in_words, import_list }
+import ./cut { cut_in_words }
+import ./importing { import_list }
 import ./main { play }
 import ./people { invited }
 import ./overview { marked, report_rows }
+import ./sample_lists { only_street }
 import ./shoots { Shoot, street_and_sky, street_and_sky_report, three_takes }
 import ./video { set_frame_rate }
 
@@ -196,8 +198,6 @@ test "a take keeps its start through other edits, even once the rate rules it ou
 
 // ## Changing a take's first frame
 
-const list_c = "001  STREET V  C  10:00:06:10 10:00:08:00 01:00:00:00 01:00:01:15"
-
 const question = "[role=alertdialog]"
 
 // Opens a take's form, changes these fields and saves.
@@ -229,7 +229,7 @@ test "an editor who drops a take's first frames can move its start with them"
     tab.click("Move to 10:00:02:00")
     expect tab.is_visible("450 frames, numbered 51–500, starting at 10:00:02:00")
     expect ed.send(Server.takes.one(street)).appearances.map(it => it.frames) == [span(100, 200)]
-    import_list(ed, list_c)
+    import_list(ed, only_street)
     expect cut_in_words(ed) == ["Street 161–200"] and marked(ed, :broadcast) == ["1–40"]
 
     save_take(tab, street, [("First frame", "1")])
