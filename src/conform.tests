@@ -115,7 +115,36 @@ test "an event with no frames gives no piece, but a gap beside it is still black
     == ["black 1–2", "black 1–3", "black 1–4"]
 }
 
+test "a dissolve's lines find their names in any capitals, even with sound between them" {
+  expect outcome("""
+    1    ax  v  c      00:00:04:00 00:00:05:00 01:00:00:00 01:00:01:00
+    * to clip name: street.MOV
+    002  ax  a  c      00:00:00:00 00:00:02:00 01:00:00:00 01:00:02:00
+    001  ax  b  d 010  10:00:04:00 10:00:05:00 01:00:01:00 01:00:02:00
+    * from clip name: roof
+    003  bl  v  c      00:00:00:00 00:00:00:05 01:00:02:00 01:00:02:05
+    """)
+    == ["Roof 1101–1125", "Roof 1126–1135 over Street 101–125", "black 1–5"]
+}
+
 // ## Damaged lists
+
+test "sound is refused if a later word could be a picture's track, and only then" {
+  expect outcome("""
+    001  ROOF   V   C         00:00:04:00 00:00:05:00 01:00:00:00 01:00:01:00
+    002  SONG   AA  K B       00:00:00:00 00:00:01:00 01:00:01:00 01:00:02:00
+    003  CAM A  V   C         00:00:00:00 00:00:01:00 01:00:02:00 01:00:03:00
+    004  SONG   AA  W001 010  00:00:00:00 00:00:01:00 01:00:03:00 01:00:04:00
+    m2   ROOF   050.0         00:00:04:00
+    fcm:drop frame
+    """)
+    == [
+      "2: Only cuts and dissolves can be imported, and not a wipe or a key.",
+      "3: This event can't be read.",
+      "5: A speed change can't be imported.",
+      "6: Drop-frame timecodes can't be imported.",
+    ]
+}
 
 test "a dissolve, a wipe or a key that lacks its reel or its track is refused" {
   start = each(

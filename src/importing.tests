@@ -5,6 +5,7 @@ import server/scenarios { TestClient, becomes_true, kill, start }
 import ../share/frames { span }
 import ../share/list_limit { most_list_bytes }
 import ./appearances { bar_place }
+import ./cast { cast_member }
 import ./cut { add_piece, cut_in_words, piece_at }
 import ./footage { TakeName }
 import ./main { play }
@@ -13,10 +14,10 @@ import ./people { invited }
 import ./release { say_yes }
 import ./sample_lists {
   blank_reel, fade_in_and_out, night_bus_list, roof_street_roof, seven_faults, sky_into_street,
-  street_into_roof, third_line_beginning,
+  street_into_itself, street_into_roof, third_line_beginning,
 }
 import ./screen_time { ScreenTime, TakePart }
-import ./shoots { only_sky, Shoot }
+import ./shoots { only_sky, Shoot, three_takes }
 import ./takes { delete_take, rename_take, resize_take, set_start }
 import ./removals
 
@@ -246,6 +247,20 @@ test "one side of a dissolve is shown as unlogged, and the other as uncleared"
     ]
     expect ed.open_tab("/cut").texts(css(".piece .badge"))
       == ["Nobody logged", "Nobody logged in Sky", "Broadcast: 25 uncleared"]
+  })
+}
+
+test "a dissolve within one take counts both of its sides" with scenarios, test_tabs {
+  play(() => {
+    Shoot { ed, rosa, .. } = three_takes()
+    import_list(ed, street_into_itself)
+    expect cut_in_words(ed) == ["Street 176–195", "Street 196–205 over Street 92–111"]
+    expect marked(ed, :broadcast) == ["1–25", "29–40"]
+    expect report_rows(ed)[1]
+      == "Broadcast,29,40,00:00:01:03,00:00:01:14,Rosa (29–40),Street: 204–205; Street: 100–111"
+    for tab in [rosa.open_tab("/"), ed.open_tab("/cast/{cast_member(ed, "Rosa").id}")] {
+      expect tab.texts(css("td")) == ["Street", "100–200", "100–111, 176–200"]
+    }
   })
 }
 

@@ -5,7 +5,7 @@ import ./appearances { bar_place, log }
 import ./cut { add_piece, piece_at }
 import ./main { play }
 import ./release { say_yes }
-import ./shoots { sample_video, Shoot, street_and_sky, street_and_sky_report }
+import ./shoots { sample_video, Shoot, street_and_sky, street_and_sky_report, three_takes }
 import ./takes { add_take }
 
 // The rows of the report that an editor downloads, without their quotes.
@@ -99,6 +99,37 @@ test "the report has every stretch of every use" with scenarios, test_tabs {
       "Advertising,21,80,00:00:00:20,00:00:03:04,ann (21–60); bo (61–80),Roof: 121–150; Stoop: 1–30",
       "Advertising,82,82,00:00:03:06,00:00:03:06,bo (82),Stoop: 32",
       "Advertising,151,170,00:00:06:00,00:00:06:19,ann (151–170),Roof: 141–160",
+    ]
+  })
+}
+
+test "a spreadsheet can open the report, and won't take a name for a formula"
+    with scenarios, test_tabs {
+  play(() => {
+    Shoot { ed, sky, .. } = three_takes()
+    name = `=Man, "Bo"`
+    _ = ed.send(Server.cast.add_untraced(name))
+    log(ed, sky, name, 11, 20)
+    add_piece(ed, sky, 1, 100)
+    tab = ed.open_tab("/clearance")
+    tab.click("Download report")
+
+    heading = "Use,First frame,Last frame,From,To,Missing,Take frames\r\n"
+    stretch = `"11","20","00:00:00:10","00:00:00:19","'=Man, ""Bo"" (11–20)","Sky: 11–20"`
+    rows = Use.all.map(use => "\"{use.title}\",{stretch}\r\n")
+    expect tab.downloads()[0].text() == "\u{feff}{heading}{rows.join("")}"
+  })
+}
+
+test "a cut's timecodes go on past 99 hours" with scenarios, test_tabs {
+  play(() => {
+    ed = three_takes().ed
+    long = add_take(ed, "Long", 1, 9_000_100)
+    log(ed, long, "Rosa", 9_000_000, 9_000_001)
+    add_piece(ed, long, 1, 9_000_100)
+    expect ed.open_tab("/clearance").screen().contains("running 100:00:04:00 at 25 fps")
+    expect report_rows(ed) == [
+      "Broadcast,9000000,9000001,99:59:59:24,100:00:00:00,Rosa (9000000–9000001),Long: 9000000–9000001",
     ]
   })
 }

@@ -11,7 +11,7 @@ import ./main { play }
 import ./overview { marked }
 import ./people
 import ./release { say_yes }
-import ./shoots { Shoot, street_and_sky }
+import ./shoots { Shoot, street_and_sky, three_takes }
 import ./takes { delete_take, rename_take }
 
 // The editors' list, as "Rosa, Street, 100–200, by Ed".
@@ -89,6 +89,19 @@ test "deleting a take saves a removal under its last name, unless that's refused
     delete_take(ed, street)
     expect listed(ed) == ["Rosa, Lane, 100–200, by Ed"]
     expect rosa.send(Server.removals.mine()) == [ed.send(Server.removals.list())[0].lost]
+  })
+}
+
+test "deleting a take lists its people as they were first logged, and tells each their own"
+    with scenarios {
+  play(() => {
+    Shoot { ed, maya, street, .. } = three_takes()
+    log(ed, street, "Maya", 301, 310)
+    log(ed, street, "Rosa", 201, 220)
+    log(ed, street, "Maya", 11, 20)
+    delete_take(ed, street)
+    expect listed(ed) == ["Rosa, Street, 100–220, by Ed", "Maya, Street, 11–20 and 301–310, by Ed"]
+    expect maya.send(Server.removals.mine()) == [ed.send(Server.removals.list())[1].lost]
   })
 }
 

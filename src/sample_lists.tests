@@ -32,6 +32,11 @@ pub const sky_into_street = """
   001  STREET B   D 005  10:00:04:00 10:00:05:00 01:00:01:00 01:00:02:00
   """
 
+pub const street_into_itself = """
+  001  STREET V  C      10:00:07:00 10:00:07:20 01:00:00:00 01:00:00:20
+  001  STREET V  D 010  10:00:03:16 10:00:04:11 01:00:00:20 01:00:01:15
+  """
+
 pub const roof_street_roof = """
   001  ROOF   V  C  00:00:04:00 00:00:05:00 01:00:00:00 01:00:01:00
   002  STREET V  C  10:00:04:00 10:00:05:00 01:00:01:00 01:00:02:00

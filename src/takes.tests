@@ -270,6 +270,37 @@ test "an editor isn't asked if the first frame stays, or they give a new start"
   })
 }
 
+test "an emptied start is a new one, unless it was already 00:00:00:00" with scenarios, test_tabs {
+  play(() => {
+    Shoot { ed, street, .. } = three_takes()
+    tab = ed.open_tab("/takes")
+    save_take(tab, street, [("First frame", "6"), ("Start timecode", "")])
+    expect frames_and_start(ed, street) == "6–500 at 00:00:00:00"
+
+    save_take(tab, street, [("First frame", "11"), ("Start timecode", "")])
+    expect tab.texts(css("{question} button"))
+      == ["Cancel", "Keep 00:00:00:00", "Move to 00:00:00:05"]
+    tab.click("Move to 00:00:00:05")
+    expect frames_and_start(ed, street) == "11–500 at 00:00:00:05"
+  })
+}
+
+test "a start that the rate rules out can be kept, but not moved or typed afresh"
+    with scenarios, test_tabs {
+  play(() => {
+    Shoot { ed, street, .. } = three_takes()
+    set_start(ed, street, "10:00:00:24")
+    set_frame_rate(ed, 24)
+    tab = ed.open_tab("/takes")
+    save_take(tab, street, [("First frame", "51")])
+    expect tab.texts(css("{question} button")) == ["Cancel", "Keep 10:00:00:24"]
+    tab.click("Keep 10:00:00:24")
+    expect frames_and_start(ed, street) == "51–500 at 10:00:00:24"
+    expect set_start(ed, street, " 10:00:00:24") fails e
+      and e.message == "10:00:00:24 is impossible at 24 fps."
+  })
+}
+
 test "the question is safe from stray keys, and an answer isn't used for a later try"
     with scenarios, test_tabs {
   play(() => {
