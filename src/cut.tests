@@ -78,7 +78,8 @@ test "the cut only has frames that were filmed" with scenarios {
         and e.message == "Choose a frame after 11, up to 20."
     }
 
-    expect resize_take(editor, roof, 2, 100) fails e and e.message.contains("keep frames 1–5")
+    expect resize_take(editor, roof, 2, 100, answer: :keep) fails e
+      and e.message.contains("keep frames 1–5")
     expect delete_take(editor, roof) fails e
       and e.message == "This take is in the cut. Remove its pieces first."
   })

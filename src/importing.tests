@@ -87,8 +87,9 @@ test "the frames that play on stay in the cut when the piece before has gone" wi
     expect ed.send(Server.cut.pieces()).map(it => it.place) == [span(1, 50)]
     expect marked(ed, :broadcast) == ["5–10"] and stays_whole(ed, 0)
     expect delete_take(ed, street) fails e and e.message.contains("in the cut")
-    expect resize_take(ed, street, 97, 500) fails e and e.message.contains("keep frames 96–105")
-    resize_take(ed, street, 96, 500)
+    expect resize_take(ed, street, 97, 500, answer: :keep) fails e
+      and e.message.contains("keep frames 96–105")
+    resize_take(ed, street, 96, 500, answer: :keep)
     expect marked(ed, :broadcast) == ["5–10"]
 
     ed.send(Server.cut.remove(Seen.of(piece_at(ed, 0))))

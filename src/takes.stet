@@ -45,7 +45,7 @@ export mutation add(_editor: Staff, edit db: State, edit tx: Tx, details: TakeDe
   id
 }
 
-// `answer` is needed if the edit changes the first frame and not the start.
+// An edit that changes the first frame and gives no new start is refused until it has an `answer`.
 export mutation update(
   editor: Staff,
   edit db: State,
@@ -55,20 +55,10 @@ export mutation update(
 ) -> TakeDetails {
   claim keeps_the_log(old db, db)
   claim identical(db, State { ..old db, takes: db.takes })
-
-  // If the start is left alone, an edit list still finds each frame at the same timecode, unless
-  // the editor has chosen to keep the start.
   claim if succeeds {
     (old db).takes.row(id) is some(before)
       and db.takes.row(id) is some(after)
-      and if change.over(TakeDetails(before)).start == before.start.label()
-          or after.start == before.start {
-            if answer is some(:keep) {
-              after.start == before.start
-            } else {
-              keeps_its_timecodes(before, after, db.video.frame_rate)
-            }
-          }
+      and starts_as_chosen(db, before, after, change.over(TakeDetails(before)).start, answer)
   }
 
   was = access.filmed(db, editor, id)
@@ -80,20 +70,24 @@ export mutation update(
     )
   }
 
-  // A change of frame rate may have made the old start impossible, which mustn't stop other edits.
-  var start = if details.start == was.start.label() {
-    was.start
-  } else {
-    read_start(db, details.start)
-  }
-
-  if details.frames.first != was.frames.first and start == was.start {
-    start = answered_start(question_for(db, was, details), answer)
+  start = match new_start(db, was, details.start) {
+    some(given) => given
+    none if details.frames.first == was.frames.first => was.start
+    none => answered_start(question_for(db, was, details), answer)
   }
 
   saved = Take(details.name, details.frames, start: start)
   db.takes.put(id, saved)
   TakeDetails(saved)
+}
+
+// Returns none if the editor has left the start alone, or has typed the same one again.
+fn new_start(db: State, was: Take, typed: Str) -> Timecode? {
+  // A new frame rate may have made the old start impossible, which mustn't stop other edits.
+  if typed == was.start.label() { return none }
+
+  start = read_start(db, typed)
+  if start == was.start { none } else { start }
 }
 
 // What to ask an editor whose edit needs an answer.
@@ -187,9 +181,22 @@ fn check_name(db: State, id: Str, typed: Str) {
 
 // ## What the claims mean
 
-spec fn keeps_its_timecodes(before: Take, after: Take, rate: Int) -> Bool {
+// Whether a take has the new start that was typed. With none, an edit list has to find each frame
+// at the same timecode as before, unless the editor has chosen to keep the start.
+spec fn starts_as_chosen(
+  db: State,
+  before: Take,
+  after: Take,
+  typed: Str,
+  answer: StartAnswer?,
+) -> Bool {
+  entered: Timecode? = if typed.is_blank() { Timecode {} } else { Timecode.read(typed.trim()) }
+  if typed != before.start.label() and entered != before.start { return after.start == entered }
+  if answer is some(:keep) { return after.start == before.start }
+
   every frame in after.frames.first..=after.frames.last {
-    timecode_of(after, frame, rate) == timecode_of(before, frame, rate)
+    timecode_of(after, frame, db.video.frame_rate)
+      == timecode_of(before, frame, db.video.frame_rate)
   }
 }
 

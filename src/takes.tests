@@ -18,28 +18,30 @@ pub fn add_take(editor: TestClient, name: TakeName, first: Int, last: Int) -> Te
   editor.send(Server.takes.add(TakeDetails { name, frames: span(first, last) }))
 }
 
+fn edit_take(editor: TestClient, id: Str, answer: StartAnswer?, change: fn(edit TakeDetails)) {
+  seen = editor.send(Server.takes.one(id)).details
+  var typed = copy seen
+  change(edit typed)
+  _ = editor.send(Server.takes.update(id, answer, Edit.of(seen, typed)))
+}
+
+// A new first frame is refused unless there's an `answer` about the start.
 pub fn resize_take(
   editor: TestClient,
   id: Str,
   first: Int,
   last: Int,
-  answer: StartAnswer? = some(:keep),
+  answer: StartAnswer? = none,
 ) {
-  seen = editor.send(Server.takes.one(id)).details
-  _ = editor.send(Server.takes.update(id, answer, Edit.of(seen, TakeDetails {
-    ..seen,
-    frames: span(first, last),
-  })))
+  edit_take(editor, id, answer, typed => { typed.frames = span(first, last) })
 }
 
 pub fn rename_take(editor: TestClient, id: Str, name: TakeName) {
-  seen = editor.send(Server.takes.one(id)).details
-  _ = editor.send(Server.takes.update(id, none, Edit.of(seen, TakeDetails { ..seen, name })))
+  edit_take(editor, id, none, typed => { typed.name = name })
 }
 
 pub fn set_start(editor: TestClient, id: Str, start: Str) {
-  seen = editor.send(Server.takes.one(id)).details
-  _ = editor.send(Server.takes.update(id, none, Edit.of(seen, TakeDetails { ..seen, start })))
+  edit_take(editor, id, none, typed => { typed.start = start })
 }
 
 pub fn delete_take(editor: TestClient, id: Str) {
@@ -86,7 +88,7 @@ test "a take can be shortened, but not past anyone who is logged in it" with sce
     editor = signed_in("admin")
     roof = add_take(editor, "Roof", 1, 100)
     log(editor, roof, "Admin", 40, 60)
-    resize_take(editor, roof, 40, 60)
+    resize_take(editor, roof, 40, 60, answer: :keep)
     expect resize_take(editor, roof, 40, 59) fails e and e.message.contains("keep frames 40–60")
   })
 }

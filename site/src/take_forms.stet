@@ -7,7 +7,7 @@ import unicode
 import widgets/combobox
 import widgets/dialog { AlertDialog }
 import ../../share/frames { Span }
-import ../../share/start_question { needs_start_answer, StartAnswer, StartQuestion }
+import ../../share/start_question { needs_start_answer, StartQuestion }
 import ../../src/appearances { LoggedAppearance }
 import ../../src/cast { CastMember }
 import ../../src/takes { LoggedTake, TakeDetails }
@@ -32,20 +32,19 @@ pub view NewTakeDialog(on.close) {
   </FormDialog>
 }
 
+// The server decides when the editor is asked. It refuses a new first frame that has no new start,
+// and the question then opens inside the form. Answering sends the form again, with the answer.
 pub view EditTakeDialog(logged: LoggedTake, on.close) {
   var draft = Draft.of(logged.details)
   var asked: StartQuestion? = none
-  var answer: StartAnswer? = none
 
   <FormDialog title="Edit this take" on.close={on.close()}>
     <form
       edits={edit @draft}
       key={logged.id}
       on.submit={
-        // An answer only counts once, since the frames may be changed before the next try.
-        given = @answer.take()
         @asked = none
-        await Server.takes.update(logged.id, given, form) catch error {
+        await Server.takes.update(logged.id, form) catch error {
           if error.code != needs_start_answer { fail error }
 
           // allow(unchecked-edit): this only asks, and saves nothing.
@@ -58,15 +57,13 @@ pub view EditTakeDialog(logged: LoggedTake, on.close) {
     >
       <TakeFields details={edit @draft}/>
       <FormButtons submit="Save" on.cancel={on.close()}/>
-      if @asked is some(question) {
-        <StartDialog question={question} on.answer={@answer = value} on.close={@asked = none}/>
-      }
+      if @asked is some(question) { <StartDialog question={question} on.close={@asked = none}/> }
     </form>
   </FormDialog>
 }
 
-// Answering also sends the form that this is in.
-view StartDialog(question: StartQuestion, on.answer: StartAnswer, on.close) {
+// The button that's pressed is the form's `answer` field, so Save itself never sends one.
+view StartDialog(question: StartQuestion, on.close) {
   live kept = question.kept.label()
   live title = if question.moved is none {
     "Keep the start timecode?"
@@ -92,11 +89,13 @@ view StartDialog(question: StartQuestion, on.answer: StartAnswer, on.close) {
       }
       <footer class="row choices">
         <button type="button" on.click={on.close()}>"Cancel"</button>
-        <button type="submit" on.click={on.answer(:keep)}>"Keep {@kept}"</button>
+        <button name="answer" value="keep">"Keep {@kept}"</button>
         if question.moved is some(moved) {
-          <button type="submit" on.click={on.answer(:move(moved))}>
-            "Move to {moved.label()}"
-          </button>
+          <input type="hidden" name="answer.move.hours" value={moved.hours}/>
+          <input type="hidden" name="answer.move.minutes" value={moved.minutes}/>
+          <input type="hidden" name="answer.move.seconds" value={moved.seconds}/>
+          <input type="hidden" name="answer.move.frames" value={moved.frames}/>
+          <button name="answer" value="move">"Move to {moved.label()}"</button>
         }
       </footer>
     </div>
