@@ -15,6 +15,7 @@ import server/password_reset
 import server/private_rows
 import server/saved_state
 import ./access
+import ./changes
 import ./people
 import ./privacy
 import ./routes
@@ -25,9 +26,9 @@ import ./state { database }
 claim never uses private_rows.read_as except [
   access.own,
   access.as_editor,
-  state.answers_one_use,
-  state.has_same_name,
-  state.is_new_no,
+  changes.answers_one_use,
+  changes.has_same_name,
+  changes.is_new_no,
 ]
 
 // Only the function that looks for a standing yes disables an account, and nothing removes one

@@ -5,8 +5,8 @@ import server/private_rows { Private }
 import server/saved_state
 import server/store
 import ../share/frames { Span }
-import ../share/permission { Permission, Use }
-import ./decisions { Decision, most_answers }
+import ./changes
+import ./decisions { Decision }
 import ./footage {
   Appearance, AppearanceIndexes, Import, Piece, PieceIndexes, Removal, Take, TakeIndexes, Video,
 }
@@ -63,11 +63,11 @@ pub State is saved_state.Stored {
   // it. An edit that leaves every piece as it was doesn't count.
   fn add_to_change(before: State, edit after: State, edit _tx: saved_state.Tx) {
     claim if after.undoable_import() is some(still) and before.last_import == still {
-      after.has_the_cut_of(before)
+      changes.keeps_the_cut(before, after)
     }
 
     last = after.undoable_import() else return
-    if before.last_import == last and not after.has_the_cut_of(before) {
+    if before.last_import == last and not changes.keeps_the_cut(before, after) {
       after.last_import = Import { ..last, status: :edited }
     }
   }
@@ -75,95 +75,14 @@ pub State is saved_state.Stored {
   // This runs after every change, whichever mutation, job or sign-up made it. If a rule is broken,
   // nothing is saved. state.tests breaks each one on purpose.
   fn rules(before: State, after: State, edit tx: saved_state.Tx) {
-    State {
-      video,
-      profiles,
-      decisions,
-      takes,
-      appearances,
-      pieces: _,
-      last_import,
-      replaced_pieces,
-      removals,
-    } = after
-
-    is_editor = tx.role >= Role.editor.rank()
-
-    only_own_name = profiles.all_changes(before.profiles, (id, _, _) => id == tx.user_id)
-    tx.guard_rule("only an editor can set someone else's name", only_own_name or is_editor)
-
-    // Appearances and answers go by id, so a new name would hand one person's frames to another.
-    names_stay = profiles.all_changes(before.profiles, (_, old_row, new_row) => {
-      if old_row is some(was) and new_row is some(now) { has_same_name(was, now) } else { true }
-    })
-
-    kept_names = tx.keeps_rule("nobody in the cast is renamed", names_stay)
-    proved require kept_names
-
-    only_own_answers = decisions.all_changes(before.decisions, (key, _, decision) => {
-      key.0 == tx.user_id and decision?.owner == tx.user_id
-    })
-
-    kept_own_answers = tx.keeps_rule("only a performer changes their permission", only_own_answers)
-    proved require kept_own_answers
-
-    is_history_fixed = decisions.all_old_rows(before.decisions, _ => false)
-    kept_history = tx.keeps_rule("an answer is never altered or erased", is_history_fixed)
-    proved require kept_history
-
-    answers_follow_on = decisions.all_changes(before.decisions, (key, old_row, new_row) => {
-      if old_row is not none { return true }
-      (id, number) = key
-      previous = if number.checked_sub(1) is some(last) { decisions.get((id, last)) } else { none }
-      (number == 0 or previous is not none)
-        and new_row is some(next)
-        and answers_one_use(previous, next)
-    })
-
-    kept_sequence =
-      tx.keeps_rule("an answer follows the last, and is for one use", answers_follow_on)
-    proved require kept_sequence
-
-    answers_end = decisions.all_changes(before.decisions, ((id, number), old_row, new_row) => {
-      if old_row is not none or number < most_answers { return true }
-      decisions.get((id, number - 1)) is some(previous)
-        and new_row is some(next)
-        and is_new_no(previous, next)
-    })
-
-    kept_limit = tx.keeps_rule("past the limit on answers, only a new no is saved", answers_end)
-    proved require kept_limit
-
-    is_cut_untouched = after.has_the_cut_of(before)
-    is_undo_untouched = last_import == before.last_import
-      and replaced_pieces.all_changes(before.replaced_pieces, (_, _, _) => false)
-    is_footage_untouched = video == before.video
-      and takes.all_changes(before.takes, (_, _, _) => false)
-      and appearances.all_changes(before.appearances, (_, _, _) => false)
-      and is_cut_untouched
-      and is_undo_untouched
-      and removals.all_changes(before.removals, (_, _, _) => false)
-    kept_footage =
-      tx.keeps_rule("only an editor changes the footage", is_editor or is_footage_untouched)
-    proved require kept_footage
-
-    // An editor confirms an undo by the import's number, so no number is used twice.
-    (was_number, number) = (before.last_import?.number else 0, last_import?.number else 0)
-    is_undo_safe = number > was_number
-      or (number == was_number
-        and (after.undoable_import() is none or (is_cut_untouched and is_undo_untouched)))
-    kept_undo =
-      tx.keeps_rule("an import can only be undone while nothing has changed", is_undo_safe)
-    proved require kept_undo
-
-    are_removals_fixed = removals.all_old_rows(before.removals, _ => false)
-    kept_removals = tx.keeps_rule("a removal is never altered or erased", are_removals_fixed)
-    proved require kept_removals
+    check_names(before, after, edit tx)
+    check_answers(before, after, edit tx)
+    check_editors_work(before, after, edit tx)
 
     // These are only proved, and never run. Only a test can skip the proof.
     if not tx.skips_proof {
       proved require traces_every_loss(before, after)
-      proved require if number > was_number { remembers_the_cut(before, after) }
+      proved require if changes.is_import(before, after) { remembers_the_cut(before, after) }
     }
   }
 
@@ -215,6 +134,48 @@ pub State is saved_state.Stored {
   }
 }
 
+fn check_names(before: State, after: State, edit tx: saved_state.Tx) {
+  may_set_names = is_by_editor(tx) or changes.only_sets_name_of(before, after, tx.user_id)
+  tx.guard_rule("only an editor can set someone else's name", may_set_names)
+
+  kept_names = tx.keeps_rule("nobody in the cast is renamed", changes.renames_nobody(before, after))
+  proved require kept_names
+}
+
+fn check_answers(before: State, after: State, edit tx: saved_state.Tx) {
+  are_their_own = changes.only_answers_for(before, after, tx.user_id)
+  kept_own_answers = tx.keeps_rule("only a performer changes their permission", are_their_own)
+  proved require kept_own_answers
+
+  is_history_fixed = changes.keeps_old_answers(before, after)
+  kept_history = tx.keeps_rule("an answer is never altered or erased", is_history_fixed)
+  proved require kept_history
+
+  follow_on = changes.answers_follow_on(before, after)
+  kept_sequence = tx.keeps_rule("an answer follows the last, and is for one use", follow_on)
+  proved require kept_sequence
+
+  are_in_limit = changes.keeps_to_answer_limit(before, after)
+  kept_limit = tx.keeps_rule("past the limit on answers, only a new no is saved", are_in_limit)
+  proved require kept_limit
+}
+
+fn check_editors_work(before: State, after: State, edit tx: saved_state.Tx) {
+  is_allowed = is_by_editor(tx) or changes.keeps_editors_work(before, after)
+  kept_work = tx.keeps_rule("only an editor changes anything but names and answers", is_allowed)
+  proved require kept_work
+
+  is_undo_safe = changes.leaves_undo_safe(before, after)
+  kept_undo = tx.keeps_rule("an import can only be undone while nothing has changed", is_undo_safe)
+  proved require kept_undo
+
+  are_removals_fixed = changes.keeps_old_removals(before, after)
+  kept_removals = tx.keeps_rule("a removal is never altered or erased", are_removals_fixed)
+  proved require kept_removals
+}
+
+fn is_by_editor(tx: saved_state.Tx) -> Bool { tx.role >= Role.editor.rank() }
+
 // The person's decision that's in force, and its number.
 pub fn State.latest_decision(self, person_id: Text) -> (Int, Private<Decision>)? {
   claim match result {
@@ -226,31 +187,6 @@ pub fn State.latest_decision(self, person_id: Text) -> (Int, Private<Decision>)?
   latest = @decisions.all().under(person_id).reversed().limit(1).to_list()
   (key, stored) = try latest.first()
   (key.1, stored)
-}
-
-fn has_same_name(was: Private<Profile>, now: Private<Profile>) -> Bool {
-  was.read(private_rows.read_as(was.owner))?.name == now.read(private_rows.read_as(now.owner))?.name
-}
-
-// Whether `next` says yes or no to its own use, and leaves the others as they were. If it didn't,
-// a use could be allowed with no yes to show for it in the history.
-fn answers_one_use(previous: Private<Decision>?, next: Private<Decision>) -> Bool {
-  var was = Permission {}
-  if previous is some(stored) {
-    was = stored.read(private_rows.read_as(next.owner))?.permission else return false
-  }
-
-  decision = next.read(private_rows.read_as(next.owner)) else return false
-  Use.all.all(use => {
-    answer = decision.permission.answer(use)
-    if use == decision.use { answer != :unanswered } else { answer == was.answer(use) }
-  })
-}
-
-fn is_new_no(previous: Private<Decision>, next: Private<Decision>) -> Bool {
-  was = previous.read(private_rows.read_as(next.owner)) else return false
-  now = next.read(private_rows.read_as(next.owner)) else return false
-  now.permission.answer(now.use) is :refused and was.permission.answer(now.use) is not :refused
 }
 
 pub fn State.decisions_of(self, person_id: Text) -> List<((Text, Int), Private<Decision>)> {
@@ -290,11 +226,6 @@ pub fn State.is_in_use(self, take_id: Str) -> Bool {
 
 pub fn State.is_in_cut(self, take_id: Str) -> Bool {
   @pieces.count_by(it => it.take_id, take_id) > 0
-}
-
-// `before` has to be from earlier in the same change.
-fn State.has_the_cut_of(self, before: State) -> Bool {
-  @pieces.all_changes(before.pieces, (_, _, _) => false)
 }
 
 pub fn State.undoable_import(self) -> Import? {

@@ -1,7 +1,7 @@
 // These tests break each rule on purpose. The mutations never do, so nothing else would notice if a
 // rule were weakened or removed.
 import ../share/frames { span }
-import ../share/permission { Permission }
+import ../share/permission { Permission, Use }
 import ../share/pieces { Shot }
 import ./footage { ImportStatus, Named }
 

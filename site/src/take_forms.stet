@@ -57,7 +57,9 @@ pub view EditTakeDialog(logged: LoggedTake, on.close) {
     >
       <TakeFields details={edit @draft}/>
       <FormButtons submit="Save" on.cancel={on.close()}/>
-      if @asked is some(question) { <StartDialog question={question} on.close={@asked = none}/> }
+      if @asked is some(question) {
+        <StartDialog question={question} on.close={@asked = none}/>
+      }
     </form>
   </FormDialog>
 }
