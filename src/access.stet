@@ -6,7 +6,8 @@ import server/private_rows { Private }
 import ../share/clearance { Clip, clip_shows, is_sighted, Layer, shows, Sighting }
 import ../share/permission { Permission, Use }
 import ./decisions { Decision }
-import ./footage { Appearance, Import, Piece, Removal, Take }
+import ./edit_records { Import, Removal }
+import ./footage { Appearance, Piece, Take }
 import ./meaning {
   appears, fits_in_a_list, has_anyone, is_logged_at, only_one_order, piece_shows, playing_order,
   standing,

@@ -1,4 +1,4 @@
-// The saved rows that say what was filmed.
+// The saved rows that describe the video: its settings, its takes, who is in them, and the cut.
 import calls
 import unicode
 import server/store
@@ -67,20 +67,6 @@ pub AppearanceIndexes is store.Indexes<Text, Appearance> {
   }
 }
 
-// Frames of a take in which someone was logged until an editor's change. It has its own copy of
-// each name, since it outlasts the take and the people.
-pub data Removal {
-  at: Moment,
-  person: Named,
-  take_id: Text,
-  take_name: Text,
-  frames: List<Span>,
-  editor: Named,
-  identified_as: Named?,
-}
-
-pub data Named { id: Text, name: Text }
-
 // Frames of a take that are in the cut. The cut plays its pieces from the lowest `position` up.
 // A piece with no take is black, and its frames only give its length. If it begins with a dissolve,
 // `outgoing` is the frames that play on over its start.
@@ -109,7 +95,3 @@ pub PieceIndexes is store.Indexes<Text, Piece> {
     if row.outgoing is some(shot) { @take_id.add(shot.take_id) }
   }
 }
-
-// Imports are numbered from 1. One is `edited` once its cut has been changed by hand.
-pub data Import { number: Int, at: Moment, status: ImportStatus }
-pub type ImportStatus = undoable | undone | edited

@@ -11,7 +11,8 @@ import ./cast { CastMember }
 import ./conform { are_numbered, conform, FaultyList, is_cut_of, puts }
 import ./cut { cut_piece }
 import ./edit_list { EditList, Fault }
-import ./footage { Import, Piece }
+import ./edit_records { Import }
+import ./footage { Piece }
 import ./meaning {
   appears, plays, what_plays_appears, is_logged_at, is_playing_order, only_one_order, playing_order,
   remembers_the_cut, saved_cut, standing,

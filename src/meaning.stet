@@ -4,7 +4,8 @@ import server/private_rows { Private }
 import ../share/frames { are_joined, covers, Span }
 import ../share/permission { Answer, Use }
 import ./decisions { Decision }
-import ./footage { Appearance, Named, Piece, Removal }
+import ./edit_records { Named, Removal }
+import ./footage { Appearance, Piece }
 import ./state { State }
 
 pub spec fn saved_name(db: State, person_id: Text) -> Text? {

@@ -5,7 +5,8 @@ import server/private_rows { Private }
 import ../share/clearance { frames_of }
 import ../share/frames { are_joined, covers, Span, without }
 import ./access
-import ./footage { Appearance, Named, Removal }
+import ./edit_records { Named, Removal }
+import ./footage { Appearance }
 import ./listed_names { listed_names }
 import ./meaning {
   are_separate_removals, are_true_removals, is_logged_at, is_new_removal, is_newly_removed,

@@ -7,9 +7,8 @@ import server/store
 import ../share/frames { Span }
 import ./changes
 import ./decisions { Decision }
-import ./footage {
-  Appearance, AppearanceIndexes, Import, Piece, PieceIndexes, Removal, Take, TakeIndexes, Video,
-}
+import ./edit_records { Import, Removal }
+import ./footage { Appearance, AppearanceIndexes, Piece, PieceIndexes, Take, TakeIndexes, Video }
 import ./meaning {
   are_appearances_of, are_decisions_of, are_removals_of, is_latest, remembers_the_cut,
   traces_every_loss,

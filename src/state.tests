@@ -3,7 +3,7 @@
 import ../share/frames { span }
 import ../share/permission { Permission, Use }
 import ../share/pieces { Shot }
-import ./footage { ImportStatus, Named }
+import ./edit_records { ImportStatus, Named }
 
 const dance = Appearance { take_id: "roof", person_id: "ann", frames: span(10, 20) }
 const opening = Piece { take_id: "street", frames: span(1, 50), position: 1 }

@@ -4,7 +4,8 @@ import server/backend { Staff, Tx }
 import ../share/list_limit { ListText }
 import ./access
 import ./conform { is_filmed }
-import ./footage { Import, Piece }
+import ./edit_records { Import }
+import ./footage { Piece }
 import ./importing { Plan }
 import ./meaning { fits_in_a_list, length_of, only_one_order, playing_order, remembers_the_cut }
 import ./state { State }
