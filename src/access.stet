@@ -3,7 +3,7 @@
 import calls
 import server/backend { Staff, User }
 import server/private_rows { Private }
-import ../share/clearance { Clip, clip_shows, is_sighted, Layer, shows, Sighting }
+import ../share/clearance { Clip, clip_shows, is_sighted, shows, Sighting }
 import ../share/permission { Permission, Use }
 import ./decisions { Decision }
 import ./edit_records { Import, Removal }
@@ -149,11 +149,7 @@ pub fn clip(db: State, editor: Staff, piece: Piece) -> Clip {
     clip_shows(result, id, offset) == piece_shows(db, piece, id, offset)
   }
 
-  Clip {
-    length: piece.frames.length(),
-    layers: piece.shots()
-      .map(shot => Layer { frames: shot.frames, logged: sightings_in(db, editor, shot.take_id) }),
-  }
+  piece.clip(take_id => sightings_in(db, editor, take_id))
 }
 
 pub fn sightings_in(db: State, _editor: Staff, take_id: Text) -> List<Sighting> {

@@ -22,12 +22,7 @@ export query pieces(editor: Staff, db: State) -> List<PlacedPiece> {
       piece: cut_piece(id, saved),
       place: saved.frames.shifted(start - saved.frames.first),
       outgoing: place_shot(db, editor, saved.outgoing, start),
-      own: place_shot(
-        db,
-        editor,
-        saved.take_id.map(take_id => Shot { take_id, frames: saved.frames }),
-        start,
-      ),
+      own: place_shot(db, editor, saved.own_shot(), start),
     })
 
     start += saved.frames.length()

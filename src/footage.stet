@@ -2,6 +2,7 @@
 import calls
 import unicode
 import server/store
+import ../share/clearance { Clip, Layer, Sighting }
 import ../share/frames { covers, possible_frames, Span }
 import ../share/pieces { Shot }
 import ../share/timecode { FrameRate, Timecode }
@@ -73,12 +74,23 @@ pub AppearanceIndexes is store.Indexes<Text, Appearance> {
 pub data Piece { take_id: Text?, frames: Span, position: Int, outgoing: Shot? = none }
   where if outgoing is some(shot) { shot.frames.length() <= frames.length() } else { true }
 
+// It's none if the piece is black.
+pub fn Piece.own_shot(self) -> Shot? { @take_id.map(take_id => Shot { take_id, frames: @frames }) }
+
 // All that the piece shows. Each begins at the piece's first frame.
 pub fn Piece.shots(self) -> List<Shot> {
   var shots = List<Shot>()
   if @outgoing is some(shot) { shots.push(shot) }
-  if @take_id is some(take_id) { shots.push(Shot { take_id, frames: @frames }) }
+  if @own_shot() is some(shot) { shots.push(shot) }
   shots
+}
+
+// `logged_in` is given a take's id, and returns the appearances in it that count.
+pub fn Piece.clip(self, logged_in: fn(Text) -> List<Sighting>) -> Clip {
+  Clip {
+    length: @frames.length(),
+    layers: @shots().map(shot => Layer { frames: shot.frames, logged: logged_in(shot.take_id) }),
+  }
 }
 
 pub fn Piece.frames_from(self, take_id: Str) -> List<Span> {

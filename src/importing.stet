@@ -27,6 +27,10 @@ pub data Totals { pieces: Int, length: Int, uncleared: List<UseTotal> }
 pub data Plan { cut: List<CutPiece>, pieces: List<NewPiece> }
 pub data NewPiece { take_id: Text?, frames: Span, outgoing: Shot? }
 
+fn planned_cut(saved: [(Text, Piece)]) -> List<CutPiece> {
+  saved.map(((id, piece)) => cut_piece(id, piece))
+}
+
 fn new_piece(piece: Piece) -> NewPiece {
   NewPiece { take_id: piece.take_id, frames: piece.frames, outgoing: piece.outgoing }
 }
@@ -40,10 +44,7 @@ export query preview(editor: Staff, db: State, list: ListText) -> Preview {
   :ready(Comparison {
     now: totals(db, editor, everyone, saved.map(row => row.1)),
     after: totals(db, editor, everyone, pieces),
-    plan: Plan {
-      cut: saved.map(((id, piece)) => cut_piece(id, piece)),
-      pieces: pieces.map(new_piece),
-    },
+    plan: Plan { cut: planned_cut(saved), pieces: pieces.map(new_piece) },
   })
 }
 
@@ -96,8 +97,9 @@ export mutation confirm(
 
   claim if fails { identical(db, old db) }
 
-  cut = access.pieces(db, editor).map(((id, piece)) => cut_piece(id, piece))
-  if cut != previewed.cut { fail calls.invalid("The cut has changed since the preview.") }
+  if planned_cut(access.pieces(db, editor)) != previewed.cut {
+    fail calls.invalid("The cut has changed since the preview.")
+  }
 
   pieces = pieces_from(db, list) catch FaultyList(_) {
     fail calls.invalid("The list no longer fits the takes.")

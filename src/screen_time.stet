@@ -1,6 +1,6 @@
 // Where one person appears, in the cut and in the takes.
 import server/backend { User }
-import ../share/clearance { Clip, frames_of, is_sighted, Layer, on_screen, shows, Sighting }
+import ../share/clearance { frames_of, is_sighted, on_screen, shows, Sighting }
 import ../share/frames { are_joined, covers, in_both, Span }
 import ./access { PersonalFootage }
 import ./meaning { appears, frames_before, is_kept, is_logged_at, keeps, playing_order }
@@ -38,12 +38,7 @@ fn frames_in_cut(own: PersonalFootage) -> List<Span> {
     }
   }
 
-  clips = own.cut.map(((_, piece)) => Clip {
-    length: piece.frames.length(),
-    layers: piece.shots()
-      .map(shot => Layer { frames: shot.frames, logged: sightings(own, shot.take_id) }),
-  })
-
+  clips = own.cut.map(((_, piece)) => piece.clip(take_id => sightings(own, take_id)))
   prove every db: State {
     if own.is_from(db) {
       every frame: Int {
