@@ -4,7 +4,7 @@ import server/backend { Staff, Tx }
 import ../share/frames { Span }
 import ./access
 import ./footage { Appearance }
-import ./meaning { is_logged_at, are_separate_removals, are_true_removals, traces_every_loss }
+import ./meaning { is_logged_at, saves_its_removals }
 import ./removals
 import ./state { State }
 
@@ -61,11 +61,7 @@ export mutation update(
       and db.appearances.row(id) == Appearance { ..was, frames: change.over(was.frames) }
   }
 
-  claim if succeeds {
-    traces_every_loss(old db, db)
-      and are_true_removals(old db, db, tx.now, tx.user_id, none)
-      and are_separate_removals(old db, db)
-  }
+  claim if succeeds { saves_its_removals(old db, db, tx.now, tx.user_id, none) }
 
   saved = access.appearance(db, editor, id)
   frames = change.over(saved.frames)
@@ -81,11 +77,7 @@ export mutation delete(editor: Staff, edit db: State, edit tx: Tx, seen: Seen<Lo
       and not db.appearances.has(seen.value.id)
   }
 
-  claim if succeeds {
-    traces_every_loss(old db, db)
-      and are_true_removals(old db, db, tx.now, tx.user_id, none)
-      and are_separate_removals(old db, db)
-  }
+  claim if succeeds { saves_its_removals(old db, db, tx.now, tx.user_id, none) }
 
   id = seen.value.id
   saved = access.appearance(db, editor, id)

@@ -8,9 +8,7 @@ import ../share/permission { PastAnswer, Permission, Use }
 import ./access
 import ./footage { Appearance }
 import ./listed_names { listed_names, plain_name }
-import ./meaning {
-  is_logged_at, standing, are_separate_removals, are_true_removals, traces_every_loss,
-}
+import ./meaning { is_logged_at, saves_its_removals, standing }
 import ./removals
 import ./screen_time { is_screen_time, ScreenTime, TakePart }
 import ./state { Profile, State, UserName }
@@ -110,9 +108,7 @@ export mutation identify(
   }
 
   claim if succeeds {
-    traces_every_loss(old db, db)
-      and are_true_removals(old db, db, tx.now, tx.user_id, performer_id)
-      and are_separate_removals(old db, db)
+    saves_its_removals(old db, db, tx.now, tx.user_id, performer_id)
   }
 
   id = seen.value.id

@@ -6,7 +6,7 @@ import ../share/timecode { Timecode }
 import ./direction { without_direction }
 import ./edit_list { EditList, Event, Fault }
 import ./footage { Piece, Take }
-import ./meaning { is_frame_at, length_of, piece_plays, plays }
+import ./meaning { frames_to, is_frame_at, length_of, plays }
 import ./state { State }
 
 // It has one reason for each faulty line, in order.
@@ -226,7 +226,7 @@ pub spec fn is_cut_of(db: State, events: [Event], cut: [Piece]) -> Bool {
     plays(cut, frame, take_id, take_frame) == puts(db, events, frame, take_id, take_frame)
   })
     and if events.last() is some(last) {
-      length_of(cut) == count(db, last.record_out) - count(db, events[0].record_in)
+      length_of(cut) == frames_to(db, last.record_out) - frames_to(db, events[0].record_in)
     } else {
       cut.is_empty()
     }
@@ -237,7 +237,7 @@ pub spec fn puts(db: State, events: [Event], frame: Int, take_id: Text, take_fra
   opaque
 
   any i in 0..events.size {
-    offset = count(db, events[0].record_in) + frame - 1 - count(db, events[i].record_in)
+    offset = frames_to(db, events[0].record_in) + frame - 1 - frames_to(db, events[i].record_in)
     event_puts(db, events[i], events.get(i - 1), offset, take_id, take_frame)
   }
 }
@@ -253,12 +253,12 @@ spec fn event_puts(
 ) -> Bool {
   opaque
 
-  (0 <= offset < count(db, event.record_out) - count(db, event.record_in)
-      and is_source(db, event, count(db, event.source_in) + offset, take_id, take_frame))
+  (0 <= offset < frames_to(db, event.record_out) - frames_to(db, event.record_in)
+      and is_source(db, event, frames_to(db, event.source_in) + offset, take_id, take_frame))
     or (event.transition is :dissolve(length)
       and previous is some(first)
       and 0 <= offset < length
-      and is_source(db, first, count(db, first.source_out) + offset, take_id, take_frame))
+      and is_source(db, first, frames_to(db, first.source_out) + offset, take_id, take_frame))
 }
 
 // Whether this is the event's take, and its frame that's `source` frames after 00:00:00:00.
@@ -266,7 +266,7 @@ spec fn is_source(db: State, event: Event, source: Int, take_id: Text, take_fram
   event.take_name is some(name)
     and is_meant(db, name, take_id)
     and db.takes.row(take_id) is some(filmed)
-    and take_frame - filmed.frames.first == source - count(db, filmed.start)
+    and take_frame - filmed.frames.first == source - frames_to(db, filmed.start)
 }
 
 spec fn is_meant(db: State, name: Str, take_id: Text) -> Bool {
@@ -278,10 +278,6 @@ spec fn is_meant(db: State, name: Str, take_id: Text) -> Bool {
 spec fn is_called(db: State, name: Str, take_id: Text) -> Bool {
   db.takes.row(take_id) is some(filmed)
     and unicode.name_key(filmed.shown_name()) == unicode.name_key(without_direction(name))
-}
-
-spec fn count(db: State, at: Timecode) -> Int {
-  (at.hours * 3600 + at.minutes * 60 + at.seconds) * db.video.frame_rate + at.frames
 }
 
 pub spec fn are_numbered(cut: [Piece]) -> Bool {
@@ -331,7 +327,7 @@ proof fn same_in_one_frame(
     == puts(db, events, frame, take_id, take_frame)
 
   prove every i in 0..events.size {
-    offset = count(db, events[0].record_in) + frame - 1 - count(db, events[i].record_in)
+    offset = frames_to(db, events[0].record_in) + frame - 1 - frames_to(db, events[i].record_in)
     places(placings[i], placings[0].start + frame - 1 - placings[i].start, take_id, take_frame)
       == event_puts(db, events[i], events.get(i - 1), offset, take_id, take_frame)
   } by {
@@ -379,9 +375,9 @@ spec fn are_placings_of(db: State, events: [Event], placings: [Placing]) -> Bool
 }
 
 spec fn is_placing_of(db: State, event: Event, previous: Event?, placing: Placing) -> Bool {
-  placing.start == count(db, event.record_in)
+  placing.start == frames_to(db, event.record_in)
     and event.record_out.elapsed(db.video.frame_rate) == placing.start + placing.length
-    and placing.start + placing.length == count(db, event.record_out)
+    and placing.start + placing.length == frames_to(db, event.record_out)
     and (if previous?.record_out.elapsed(db.video.frame_rate) is some(ended) {
       ended <= placing.start
     })

@@ -3,6 +3,7 @@
 import server/private_rows { Private }
 import ../share/frames { are_joined, covers, Span }
 import ../share/permission { Answer, Use }
+import ../share/timecode { Timecode }
 import ./decisions { Decision }
 import ./edit_records { Named, Removal }
 import ./footage { Appearance, Piece }
@@ -11,6 +12,11 @@ import ./state { State }
 pub spec fn saved_name(db: State, person_id: Text) -> Text? {
   stored = try db.profiles.row(person_id)
   stored.read(private_rows.read_as(stored.owner))?.name
+}
+
+// How many frames a timecode is after 00:00:00:00, at the video's rate.
+pub spec fn frames_to(db: State, at: Timecode) -> Int {
+  (at.hours * 3600 + at.minutes * 60 + at.seconds) * db.video.frame_rate + at.frames
 }
 
 // ## Permission
@@ -246,6 +252,19 @@ pub spec fn is_newly_removed(
       and removal.take_id == take_id
       and covers(removal.frames, frame)
   }
+}
+
+// All that an edit to the log has to do about removals.
+pub spec fn saves_its_removals(
+  before: State,
+  after: State,
+  at: Moment,
+  editor_id: Text,
+  identified_as: Text?,
+) -> Bool {
+  traces_every_loss(before, after)
+    and are_true_removals(before, after, at, editor_id, identified_as)
+    and are_separate_removals(before, after)
 }
 
 // Whether a change's new removals have all the frames that it took out of anyone's log, and no

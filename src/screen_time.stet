@@ -1,9 +1,12 @@
 // Where one person appears, in the cut and in the takes.
 import server/backend { User }
-import ../share/clearance { frames_of, is_sighted, on_screen, shows, Sighting }
+import ../share/clearance { Clip, clip_shows, frames_of, is_sighted, on_screen, shows, Sighting }
 import ../share/frames { are_joined, covers, in_both, Span }
 import ./access { PersonalFootage }
-import ./meaning { appears, frames_before, is_kept, is_logged_at, keeps, playing_order }
+import ./footage { Piece }
+import ./meaning {
+  appears, frames_before, is_kept, is_logged_at, keeps, piece_shows, playing_order,
+}
 import ./state { State }
 
 // `logged` is their frames of a take, and `kept` is those of them that are in the cut.
@@ -38,7 +41,7 @@ fn frames_in_cut(own: PersonalFootage) -> List<Span> {
     }
   }
 
-  clips = own.cut.map(((_, piece)) => piece.clip(take_id => sightings(own, take_id)))
+  clips = own.cut.map(((_, piece)) => own_clip(own, piece))
   prove every db: State {
     if own.is_from(db) {
       every frame: Int {
@@ -48,6 +51,19 @@ fn frames_in_cut(own: PersonalFootage) -> List<Span> {
   }
 
   frames_of(on_screen(clips), own.person_id)
+}
+
+fn own_clip(own: PersonalFootage, piece: Piece) -> Clip {
+  claim result.length == piece.frames.last - piece.frames.first + 1
+  claim every db: State {
+    if own.is_from(db) {
+      every offset: Int {
+        clip_shows(result, own.person_id, offset) == piece_shows(db, piece, own.person_id, offset)
+      }
+    }
+  }
+
+  piece.clip(take_id => sightings(own, take_id))
 }
 
 fn TakePart.new(own: PersonalFootage, take_id: Text, name: Text) -> TakePart {

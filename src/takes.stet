@@ -9,9 +9,7 @@ import ./access
 import ./appearances { LoggedAppearance }
 import ./direction { without_direction }
 import ./footage { Take, TakeName }
-import ./meaning {
-  is_logged_at, keeps_the_log, are_separate_removals, are_true_removals, traces_every_loss,
-}
+import ./meaning { frames_to, is_logged_at, keeps_the_log, saves_its_removals }
 import ./removals
 import ./state { State }
 
@@ -130,11 +128,7 @@ export mutation delete(editor: Staff, edit db: State, edit tx: Tx, seen: Seen<Lo
     was?.take_id == seen.value.id or db.appearances.row(key) == was
   }
 
-  claim if succeeds {
-    traces_every_loss(old db, db)
-      and are_true_removals(old db, db, tx.now, tx.user_id, none)
-      and are_separate_removals(old db, db)
-  }
+  claim if succeeds { saves_its_removals(old db, db, tx.now, tx.user_id, none) }
 
   id = seen.value.id
   seen.check_unchanged(describe(db, editor, id))
@@ -195,13 +189,7 @@ spec fn starts_as_chosen(
   if answer is some(:keep) { return after.start == before.start }
 
   every frame in after.frames.first..=after.frames.last {
-    timecode_of(after, frame, db.video.frame_rate)
-      == timecode_of(before, frame, db.video.frame_rate)
+    frames_to(db, after.start) + frame - after.frames.first
+      == frames_to(db, before.start) + frame - before.frames.first
   }
-}
-
-// This counts in frames from 00:00:00:00.
-spec fn timecode_of(filmed: Take, frame: Int, rate: Int) -> Int {
-  Timecode { hours, minutes, seconds, frames } = filmed.start
-  (hours * 3600 + minutes * 60 + seconds) * rate + frames + frame - filmed.frames.first
 }

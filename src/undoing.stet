@@ -7,7 +7,7 @@ import ./conform { is_filmed }
 import ./edit_records { Import }
 import ./footage { Piece }
 import ./importing { Plan }
-import ./meaning { fits_in_a_list, length_of, only_one_order, playing_order, remembers_the_cut }
+import ./meaning { fits_in_a_list, length_of, only_one_order, playing_order }
 import ./state { State }
 
 // The import that would be undone, and the size of the cut that would come back.
@@ -65,7 +65,7 @@ export mutation confirm(editor: Staff, edit db: State, previewed: Undo) {
 
   // The cut is just what the import replaced, and there's nothing more to undo.
   claim if succeeds {
-    remembers_the_cut(db, old db) and db.last_import?.status is some(:undone)
+    brings_back_the_cut(old db, db) and db.last_import?.status is some(:undone)
   }
 
   // No answer, appearance, removal or take changes, and a refusal changes nothing.
@@ -119,6 +119,10 @@ spec fn can_be_undone(db: State) -> Bool {
   db.last_import?.status is some(:undoable) and every id: Text {
     if db.replaced_pieces.row(id) is some(piece) { is_filmed(db, piece) }
   }
+}
+
+spec fn brings_back_the_cut(before: State, after: State) -> Bool {
+  every id: Text { after.pieces.row(id) == before.replaced_pieces.row(id) }
 }
 
 spec fn describes(db: State, undo: Undo) -> Bool {
