@@ -1,17 +1,19 @@
 // Who may see what. Queries and mutations get their rows from these functions. Those that take a
 // `Staff` are for editors, since the server only gives one to a caller of that rank or above.
+//
+// Any code may read the video's settings, count rows, ask whether one exists, or check a change
+// with one of State's methods, such as `frames_in_use`.
 import calls
+import unicode
 import server/backend { Staff, User }
 import server/private_rows { Private }
 import ../share/clearance { Clip, clip_shows, is_sighted, shows, Sighting }
 import ../share/permission { Permission, Use }
 import ./decisions { Decision }
+import ./direction { without_direction }
 import ./edit_records { Import, Removal }
 import ./footage { Appearance, Piece, Take }
-import ./meaning {
-  appears, fits_in_a_list, has_anyone, is_logged_at, only_one_order, piece_shows, playing_order,
-  standing,
-}
+import ./meaning { appears, fits_in_a_list, has_anyone, is_called, is_logged_at, piece_shows, playing_order, standing }
 import ./state { Profile, State }
 
 // ## What a performer sees
@@ -107,8 +109,23 @@ pub fn filmed(db: State, _editor: Staff, take_id: Str) -> Take {
   db.takes.get(take_id) else fail calls.not_found("That take has been deleted.")
 }
 
-pub fn appearances_in(db: State, _editor: Staff, take_id: Str) -> Map<Text, Appearance> {
-  db.appearances.all_with_key(it => it.take_id, take_id).to_map()
+// This is only for editors too. It takes no `Staff`, since conform.stet is tested without a server,
+// and a test can't make one.
+pub fn takes_called(db: State, name: Str) -> List<(Text, Take)> {
+  claim every row in result { db.takes.row(row.0) == row.1 }
+  claim every id: Text {
+    is_called(db, name, id) == any row in result { row.0 == id }
+  }
+
+  db.takes.all_with_key(it => it.shown_name, unicode.name_key(without_direction(name))).to_list()
+}
+
+pub fn appearances_in(db: State, _editor: Staff, take_id: Str) -> List<(Text, Appearance)> {
+  db.appearances.all_with_key(it => it.take_id, take_id).to_list()
+}
+
+pub fn appearances_of(db: State, _editor: Staff, person_id: Text) -> List<(Text, Appearance)> {
+  db.appearances_of(person_id)
 }
 
 pub fn is_unlogged(db: State, _editor: Staff, take_id: Text) -> Bool {

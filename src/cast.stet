@@ -118,8 +118,8 @@ export mutation identify(
     fail calls.invalid("Choose someone who has an account.", field: "performer_id")
   }
 
-  moved = db.appearances.all_with_key(it => it.person_id, id).values()
-  theirs = db.appearances.all_with_key(it => it.person_id, id).keys()
+  logged = access.appearances_of(db, editor, id)
+  (theirs, moved) = (logged.map(row => row.0), logged.map(row => row.1))
   for done, key in theirs {
     invariant every other: Text {
       if (old db).appearances.row(other) is some(was) and theirs[..done].has(other) {

@@ -1,12 +1,12 @@
 // Turns an edit list's events into pieces of the logged takes, which editors call conforming.
-import unicode
 import ../share/frames { Span }
 import ../share/pieces { Shot }
 import ../share/timecode { Timecode }
+import ./access
 import ./direction { without_direction }
 import ./edit_list { EditList, Event, Fault }
 import ./footage { Piece, Take }
-import ./meaning { frames_to, is_frame_at, length_of, plays }
+import ./meaning { frames_to, is_called, is_frame_at, length_of, plays }
 import ./state { State }
 
 // It has one reason for each faulty line, in order.
@@ -191,8 +191,8 @@ fn find_take(db: State, event: Event, name: Str) -> (Text, Take) {
       and every id: Text { is_meant(db, name, id) == (id == result.0) }
   }
 
-  var found = takes_called(db, name)
-  if found.is_empty() { found = takes_called(db, name.cut_last('.').0) }
+  var found = access.takes_called(db, name)
+  if found.is_empty() { found = access.takes_called(db, name.cut_last('.').0) }
 
   match found {
     [only] => only
@@ -200,15 +200,6 @@ fn find_take(db: State, event: Event, name: Str) -> (Text, Take) {
     // Older data may have two that are shown alike.
     else => fail event.fault("Two takes are called “{found[0].1.shown_name()}”. Rename one.")
   }
-}
-
-fn takes_called(db: State, name: Str) -> List<(Text, Take)> {
-  claim every row in result { db.takes.row(row.0) == row.1 }
-  claim every id: Text {
-    is_called(db, name, id) == any row in result { row.0 == id }
-  }
-
-  db.takes.all_with_key(it => it.shown_name, unicode.name_key(without_direction(name))).to_list()
 }
 
 // How many frames one of the event's timecodes is after 00:00:00:00.
@@ -273,11 +264,6 @@ spec fn is_meant(db: State, name: Str, take_id: Text) -> Bool {
   is_called(db, name, take_id)
     or (is_called(db, name.cut_last('.').0, take_id)
       and every id: Text { not is_called(db, name, id) })
-}
-
-spec fn is_called(db: State, name: Str, take_id: Text) -> Bool {
-  db.takes.row(take_id) is some(filmed)
-    and unicode.name_key(filmed.shown_name()) == unicode.name_key(without_direction(name))
 }
 
 pub spec fn are_numbered(cut: [Piece]) -> Bool {

@@ -97,7 +97,8 @@ export mutation confirm(
 
   claim if fails { identical(db, old db) }
 
-  if planned_cut(access.pieces(db, editor)) != previewed.cut {
+  saved = access.pieces(db, editor)
+  if planned_cut(saved) != previewed.cut {
     fail calls.invalid("The cut has changed since the preview.")
   }
 
@@ -109,18 +110,20 @@ export mutation confirm(
     fail calls.invalid("The list would now give different pieces.")
   }
 
-  keep_for_undo(edit db, tx.now)
+  keep_for_undo(edit db, editor, saved, tx.now)
   replace_cut(edit db, edit tx, pieces)
 }
 
-fn keep_for_undo(edit db: State, at: Moment) {
+fn keep_for_undo(edit db: State, editor: Staff, cut: [(Text, Piece)], at: Moment) {
+  proved require is_playing_order(db, cut)
   claim remembers_the_cut(old db, db)
   claim db.last_import
     == Import { number: ((old db).last_import?.number else 0) + 1, at, status: :undoable }
 
-  db.last_import = Import { number: (db.last_import?.number else 0) + 1, at, status: :undoable }
+  number = (access.last_import(db, editor)?.number else 0) + 1
+  db.last_import = Import { number, at, status: :undoable }
   db.replaced_pieces.clear()
-  for (id, piece) in db.pieces.all().to_list() {
+  for (id, piece) in cut {
     invariant every key: Text { db.replaced_pieces.row(key) is none or db.pieces.has(key) }
 
     db.replaced_pieces.insert(id, piece)

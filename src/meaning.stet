@@ -1,10 +1,12 @@
 // What the saved rows mean, in the words that claims use. None of this is built, and it calls none
 // of the code that it's there to check.
+import unicode
 import server/private_rows { Private }
 import ../share/frames { are_joined, covers, Span }
 import ../share/permission { Answer, Use }
 import ../share/timecode { Timecode }
 import ./decisions { Decision }
+import ./direction { without_direction }
 import ./edit_records { Named, Removal }
 import ./footage { Appearance, Piece }
 import ./state { State }
@@ -57,6 +59,14 @@ pub spec fn are_decisions_of(
     and every i in 0..rows.size {
       every j in 0..i { rows[j].0.1 > rows[i].0.1 }
     }
+}
+
+// ## Takes
+
+// Whether a take is shown under this name, whatever its capitals.
+pub spec fn is_called(db: State, name: Str, take_id: Text) -> Bool {
+  db.takes.row(take_id) is some(filmed)
+    and unicode.name_key(filmed.shown_name()) == unicode.name_key(without_direction(name))
 }
 
 // ## The cut

@@ -25,7 +25,7 @@ fn TakeDetails.new(saved: Take) -> TakeDetails {
 
 fn describe(db: State, editor: Staff, id: Str) -> LoggedTake {
   details = TakeDetails(access.filmed(db, editor, id))
-  logged = access.appearances_in(db, editor, id).map((key, saved) => LoggedAppearance(key, saved))
+  logged = access.appearances_in(db, editor, id).map(((key, saved)) => LoggedAppearance(key, saved))
   LoggedTake { id, details, appearances: logged.sorted_by(it => it.frames.first) }
 }
 
@@ -136,8 +136,9 @@ export mutation delete(editor: Staff, edit db: State, edit tx: Tx, seen: Seen<Lo
     fail calls.invalid("This take is in the cut. Remove its pieces first.")
   }
 
-  was = db.appearances.all_with_key(it => it.take_id, id).values()
-  for key in db.appearances.all_with_key(it => it.take_id, id).keys() { db.appearances.remove(key) }
+  logged = access.appearances_in(db, editor, id)
+  was = logged.map(row => row.1)
+  for (key, _) in logged { db.appearances.remove(key) }
   prove every take_id: Text, person_id: Text, frame: Int {
     removals.is_lost(db, was, take_id, person_id, frame)
       == (is_logged_at(old db, take_id, person_id, frame)
@@ -164,9 +165,11 @@ fn read_start(db: State, typed: Str) -> Timecode {
 
 // This goes by the name as it will be shown.
 fn check_name(db: State, id: Str, typed: Str) {
-  key = unicode.name_key(without_direction(typed))
-  if key.is_empty() { fail calls.invalid("Name the take.", field: "name") }
-  for (other_id, other) in db.takes.all_with_key(it => it.shown_name, key).to_list() {
+  if unicode.name_key(without_direction(typed)).is_empty() {
+    fail calls.invalid("Name the take.", field: "name")
+  }
+
+  for (other_id, other) in access.takes_called(db, typed) {
     if other_id != id {
       fail calls.invalid("There's already a take called “{other.shown_name()}”.", field: "name")
     }
