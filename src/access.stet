@@ -13,7 +13,10 @@ import ./decisions { Decision }
 import ./direction { without_direction }
 import ./edit_records { Import, Removal }
 import ./footage { Appearance, Piece, Take }
-import ./meaning { appears, fits_in_a_list, has_anyone, is_called, is_logged_at, piece_shows, playing_order, standing }
+import ./meaning {
+  appears, fits_in_a_list, has_anyone, is_called, is_logged_at, piece_shows, playing_order,
+  standing,
+}
 import ./state { Profile, State }
 
 // ## What a performer sees

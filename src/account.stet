@@ -2,13 +2,10 @@
 import calls
 import server/backend { Password, Session, User }
 import server/private_rows { Private }
-import ../share/joining { anyone_may_join }
 import ./access
 import ./account_mail
 import ./roles { Role }
-import ./state { database, Profile, State }
-
-pub type UserName = state.UserName
+import ./state { database, Profile, State, UserName }
 
 pub data Me { name: Text, is_editor: Bool, is_admin: Bool }
 
@@ -33,7 +30,6 @@ export mutation join(
 ) by anyone {
   safe to repeat
 
-  if not anyone_may_join { fail calls.forbidden("You need an invitation to join.") }
   account_mail.check_can_send()
   backend.sign_up_with_code(edit session, email, password, code, database, (draft, user) => {
     draft.state.profiles.insert(user.id, Private(user.id, Profile { name, email: user.name }))

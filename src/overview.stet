@@ -11,7 +11,7 @@ import ../share/timecode { FrameRate }
 import ./access
 import ./cast { CastMember, is_the_cast }
 import ./cut { is_laid_out }
-import ./meaning { appears, has_anyone, playing_order, standing }
+import ./meaning { appears, has_anyone, standing }
 import ./release
 import ./screen_time
 import ./state { State }

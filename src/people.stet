@@ -12,11 +12,10 @@ import server/password_reset
 import server/private_rows { Private }
 import ../share/permission { Use }
 import ./access
-import ./account { UserName }
 import ./account_mail
 import ./meaning { has_no_log, keeps_the_log, saved_name, standing }
 import ./roles { Role }
-import ./state { database, Profile, State }
+import ./state { database, Profile, State, UserName }
 
 // If the role went to whoever joined first, a stranger could take over a new server. If no admin
 // can sign in, a new ADMIN_EMAIL adds another, who can then disable the old ones.

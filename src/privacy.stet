@@ -4,7 +4,7 @@
 // Nothing calls these. Add one for each new query that doesn't take `Staff`.
 import server/backend { User }
 import ./account
-import ./meaning { playing_order, saved_removal }
+import ./meaning { saved_removal }
 import ./release
 import ./removals
 import ./screen_time

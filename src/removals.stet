@@ -68,15 +68,20 @@ export query list(editor: Staff, db: State) -> List<ListedRemoval> {
   })
 }
 
-// Someone who has left the cast mustn't be taken for a namesake who is still in it.
+// Someone who has left the cast mustn't be taken for a namesake who is still in it. This goes from
+// the oldest removal, so that a later one doesn't renumber those who have gone.
 fn with_those_gone(take cast: Map<Text, Profile>, all: [(Int, Removal)]) -> Map<Text, Profile> {
   for (_, saved) in reverse all {
-    for named in [saved.person, saved.editor, saved.identified_as else saved.person] {
-      _ = cast.get_or_insert(named.id, Profile { name: named.name, email: none })
-    }
+    add_if_gone(edit cast, saved.person)
+    add_if_gone(edit cast, saved.editor)
+    if saved.identified_as is some(named) { add_if_gone(edit cast, named) }
   }
 
   cast
+}
+
+fn add_if_gone(edit cast: Map<Text, Profile>, named: Named) {
+  _ = cast.get_or_insert(named.id, Profile { name: named.name, email: none })
 }
 
 fn name_in(names: Map<Text, Text>, named: Named) -> Text {

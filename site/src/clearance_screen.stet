@@ -11,7 +11,6 @@ import ./lookups { whole_cut }
 import ./playhead { Playhead }
 import ./report { download_report }
 import ./stretch_list { MissingPeople, StretchTable }
-import ./timeline { CutLanes, Legend }
 import ./viewer { Viewer }
 
 view ClearanceScreen(edit use: Use = :broadcast) at "/clearance" in Shell {

@@ -1,6 +1,5 @@
 // What's in one frame of the cut.
 import ../../share/frames { covers, Span }
-import ../../share/permission { Use }
 import ../../share/timecode { timecode }
 import ../../src/overview { Overview }
 import ./lookups { sources }

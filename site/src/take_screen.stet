@@ -10,7 +10,7 @@ import ../../src/appearances { LoggedAppearance }
 import ../../src/cast { CastMember }
 import ../../src/takes { LoggedTake }
 import ./layout { Shell }
-import ./lookups { name_of, sightings_in }
+import ./lookups { name_of }
 import ./take_forms { EditAppearanceDialog, EditTakeDialog, NewAppearanceForm }
 import ./timeline { TakeLanes }
 
