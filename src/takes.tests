@@ -325,6 +325,22 @@ test "the question is safe from stray keys, and an answer isn't used for a later
   })
 }
 
+test "a move that was offered before a reload or a cancel isn't the one that's sent"
+    with scenarios, test_tabs {
+  play(() => {
+    Shoot { ed, street, .. } = three_takes()
+    tab = ed.open_tab("/takes")
+    save_take(tab, street, [("First frame", "51")])
+    tab.reload()
+    save_take(tab, street, [("First frame", "41")])
+    tab.click(css("{question} button", text: "Cancel"))
+    tab.type("First frame", "26")
+    tab.click("Save")
+    tab.click("Move to 10:00:01:00")
+    expect frames_and_start(ed, street) == "26–500 at 10:00:01:00"
+  })
+}
+
 test "an editor is asked again if the rate or the start changes before they answer"
     with scenarios, test_tabs {
   play(() => {

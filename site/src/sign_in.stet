@@ -1,8 +1,8 @@
 // Signing in and joining. Either one loads the page afresh, at the same address.
 import calls
+import ../../src/account
 import ../../src/state { UserName }
 import ./forms { Field }
-import ../../src/account
 
 pub view SignInForm() {
   var is_joining = false
