@@ -54,7 +54,7 @@ def running(archive=None, **settings):
         if archive:
             with tarfile.open(archive) as saved:
                 saved.extractall(data)
-        settings |= {"DATA": data, "ADMIN_EMAIL": ADMIN["email"], "ADMIN_PASSWORD": ADMIN["password"]}
+        settings = {"DATA": data, "ADMIN_EMAIL": ADMIN["email"], "ADMIN_PASSWORD": ADMIN["password"]} | settings
         server = subprocess.Popen([os.environ["PROGRAM"]], env=inherited | settings, stderr=log)
         try:
             wait_for("the server to start", is_up)

@@ -12,7 +12,7 @@ BO = {"email": "bo@example.com", "password": "bos-password"}
 
 def readme_settings():
     readme = (pathlib.Path(__file__).resolve().parent.parent / "README.md").read_text("utf-8")
-    command = next(line for line in readme.splitlines() if " tmp/main " in line)
+    command = next(line for line in readme.splitlines() if line.endswith(" tmp/main"))
     return dict(re.findall(r"(\w+)=(\S+)", command))
 
 
@@ -39,9 +39,10 @@ def check_refused_for_mail(attempt):
         raise SystemExit("someone was left waiting for mail that can't come")
 
 
-with running(**readme_settings()) as log:
+settings = readme_settings()
+with running(**settings) as log:
     editor, ann, bo = Browser(), Browser(), Browser()
-    editor.call("account/sign_in", **ADMIN)
+    editor.call("account/sign_in", email=settings["ADMIN_EMAIL"], password=settings["ADMIN_PASSWORD"])
     invite_ann(editor)
     code = mailed(log, ANN["email"], re.escape(URL) + r'/reset#(\w+)"')
     ann.call("reset/set_password", code=code, password=ANN["password"])
