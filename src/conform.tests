@@ -1,7 +1,10 @@
 import ../share/frames { span }
 import ./cut { piece_in_words }
 import ./footage { TakeName }
-import ./sample_lists { fade_in_and_out, night_bus_list, roof_street_roof, seven_faults, sky_into_street, street_into_roof, third_line_beginning }
+import ./sample_lists {
+  fade_in_and_out, night_bus_list, roof_street_roof, seven_faults, sky_into_street,
+  street_into_roof, third_line_beginning,
+}
 
 // The takes of `three_takes`, with no server. Each one's id is its name.
 fn shoot() -> State {
